@@ -1,0 +1,48 @@
+// The colors that a run's inks can make, and the choice of the closest.
+import json { Json }
+import ./color { Color, gap_between }
+import ./ink { Ink, paper }
+
+// Some inks, from the bottom one up, and the color that they make.
+pub data Overprint is Json { inks: List<Ink>, color: Color }
+
+// The color of a spot on the sheet, where `prints` says whether each ink lands on it.
+pub spec fn spot_color(inks: [Ink], prints: [Bool]) -> Color {
+  top = inks.last() else return paper
+  under = spot_color(inks[..inks.size - 1], prints)
+  if prints.get(inks.size - 1) == true { top.over(under) } else { under }
+}
+
+// The color that these inks make when all of them are printed, in order.
+pub spec fn stacked(inks: [Ink]) -> Color {
+  top = inks.last() else return paper
+  top.over(stacked(inks[..inks.size - 1]))
+}
+
+// Every way to print some of these inks in this order, beginning with bare paper.
+pub fn overprints(inks: [Ink]) -> List<Overprint> {
+  claim not result.is_empty()
+  claim every made in result { made.color == stacked(made.inks) }
+  claim every made in result {
+    every ink in made.inks { inks.has(ink) }
+  }
+
+  claim every prints: List<Bool> {
+    any made in result { made.color == spot_color(inks, prints) }
+  }
+
+  top = inks.last() else return [Overprint { inks: [], color: paper }]
+  unders = overprints(inks[..inks.size - 1])
+  unders + unders.map(under => Overprint { inks: under.inks + [top], color: top.over(under.color) })
+}
+
+// Of two that are equally close, this takes the earlier.
+pub fn closest(choices: [Overprint], wanted: Color) -> Overprint {
+  require not choices.is_empty()
+  claim choices.has(result)
+  claim every choice in choices {
+    gap_between(wanted, result.color) <= gap_between(wanted, choice.color)
+  }
+
+  choices.min_by(choice => gap_between(wanted, choice.color)) else panic("there are choices")
+}
