@@ -1,0 +1,73 @@
+// How a job comes out with a run's inks, and what its client makes of that.
+import json { Json }
+import ./color { Color, Gap, gap_between }
+import ./ink { Ink }
+import ./job { Dollars, Job }
+import ./overprint { Overprint, closest, overprints, spot_color, stacked }
+
+// A color that was asked for, and the overprint that stands in for it.
+pub data Match is Json { wanted: Color, printed: Overprint }
+
+pub fn Match.gap(self) -> Gap { gap_between(@wanted, @printed.color) }
+
+pub type Poster { pub readonly job: Job, pub readonly matches: List<Match> }
+  claim @matches.size == @job.colors.size
+  claim every at, pair in @matches { pair.wanted == @job.colors[at] }
+
+pub Poster is Json
+
+pub fn Poster.new(job: Job, inks: [Ink]) -> Poster {
+  claim result.job == job
+
+  // Each color is really made by inks of this run.
+  claim every pair in result.matches {
+    pair.printed.color == stacked(pair.printed.inks)
+      and every ink in pair.printed.inks { inks.has(ink) }
+  }
+
+  // No other choice of which inks to print there would have come closer.
+  claim every pair in result.matches {
+    every prints: List<Bool> {
+      pair.gap() <= gap_between(pair.wanted, spot_color(inks, prints))
+    }
+  }
+
+  choices = overprints(inks)
+  Poster {
+    job,
+    matches: job.colors.map(wanted => Match { wanted, printed: closest(choices, wanted) }),
+  }
+}
+
+pub table Verdict | label: Str  | stars: Int {
+  rejected        | "Rejected"  | -2
+  accepted        | "Accepted"  | 1
+  delighted       | "Delighted" | 2
+}
+
+pub fn Poster.verdict(self) -> Verdict {
+  claim (result == :rejected) == any pair in @matches { pair.gap() > @job.tolerance }
+  claim (result == :delighted) == every pair in @matches { 2 * pair.gap() <= @job.tolerance }
+
+  worst = @worst_gap()
+  if worst > @job.tolerance { return :rejected }
+  if 2 * worst > @job.tolerance { :accepted } else { :delighted }
+}
+
+pub fn Poster.worst_gap(self) -> Gap { @matches.map(pair => pair.gap()).max() else 0 }
+
+// A delighted client tips a quarter of the fee, rounded down.
+pub fn Poster.payment(self) -> Dollars {
+  // Nobody pays for a color that's outside their tolerance, or holds back the fee for a good one.
+  claim if any pair in @matches { pair.gap() > @job.tolerance } {
+    result == 0
+  } else {
+    @job.fee <= result <= @job.fee + @job.fee / 4
+  }
+
+  match @verdict() {
+    :rejected => 0
+    :accepted => @job.fee
+    :delighted => @job.fee + @job.fee / 4
+  }
+}

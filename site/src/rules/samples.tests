@@ -1,0 +1,24 @@
+// Jobs for the tests of several files.
+import ./color { Color, Gap }
+import ./ink { Ink, paper }
+import ./job { Design, Format, Job }
+
+// A job of $50, due on day 2, in yellow on white unless it's given another color.
+pub fn sample_job(
+  id: Int = 1,
+  format: Format = :flyer,
+  color: Color = Ink.yellow.color,
+  tolerance: Gap = 80,
+) -> Job {
+  Job {
+    id,
+    client: :hypnotist,
+    format,
+    design: Design { pattern: :whirlpool, variation: 0 },
+    colors: [paper, color],
+    tolerance,
+    fee: 50,
+    offered_on: 1,
+    due_on: 2,
+  }
+}
