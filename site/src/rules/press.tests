@@ -1,0 +1,47 @@
+test "three inks on a new press take a sheet, three passes and three washes" {
+  bill = Press().bill([:yellow, :pink, :blue])
+  expect bill == Bill { sheets: 1, passes: 3, washes: 3 }
+  expect bill.total() == 99
+}
+
+test "the ink that was left on the drum saves a wash, but only if it goes first" {
+  var press = Press()
+  press.run([:yellow, :blue])
+  expect press.bill([:blue, :pink]).washes == 1
+  expect press.bill([:pink, :blue]).washes == 2
+}
+
+test "a twin press prints three inks in two passes, and an idle drum keeps its ink" {
+  var press = Press()
+  press.add_drum()
+  expect press.bill([:yellow, :pink, :blue]) == Bill { sheets: 1, passes: 2, washes: 3 }
+  press.run([:yellow, :pink, :blue])
+  expect press.drums == [some(:blue), some(:pink)]
+  expect press.bill([:blue, :pink]) == Bill { sheets: 1, passes: 1, washes: 0 }
+}
+
+// Works the press by hand, and keeps a tally.
+fn tally(edit drums: List<Ink?>, inks: [Ink]) -> Bill {
+  var bill = Bill { sheets: 1, passes: 0, washes: 0 }
+  for load in inks.chunks(drums.size) {
+    for drum, ink in load {
+      if drums[drum] != ink { bill.washes += 1 }
+      drums[drum] = ink
+    }
+
+    bill.passes += 1
+  }
+
+  bill
+}
+
+test "run after run, the bill matches a printer's tally" (runs: List<List<Ink>>, is_twin: Bool) {
+  var press = Press()
+  if is_twin { press.add_drum() }
+  var drums = copy press.drums
+  for inks in runs {
+    expect press.bill(inks) == tally(edit drums, inks)
+    press.run(inks)
+    expect press.drums == drums
+  }
+}
