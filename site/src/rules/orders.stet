@@ -1,0 +1,90 @@
+// The jobs that the shop knows of, on their way from the counter to the sheet.
+import json { Json }
+import ./job { Job }
+import ./sheet
+
+pub const docket_size = 6
+
+pub type Stage = offered | accepted | on_sheet
+pub Stage is Json
+
+pub data Order is Json { job: Job, stage: Stage }
+
+fn Order.cells_used(self) -> Size {
+  if @stage == :on_sheet { @job.format.cells() } else { 0 }
+}
+
+pub type Orders { pub readonly all: List<Order> = [] }
+  // The posters never take up more than one sheet.
+  claim @all.sum(order => order.cells_used()) <= sheet.cells
+
+pub Orders is Json
+
+pub fn Orders.new() -> Orders { Orders {} }
+
+pub fn Orders.jobs_at(self, stage: Stage) -> List<Job> {
+  @all.filter(order => order.stage == stage).map(order => order.job)
+}
+
+// The jobs that the shop has promised, whether or not they're on the sheet.
+pub fn Orders.docket(self) -> List<Order> { @all.filter(order => order.stage != :offered) }
+
+pub fn Orders.is_docket_full(self) -> Bool { @docket().size >= docket_size }
+
+pub fn Orders.free_cells(self) -> Int { sheet.cells - @all.sum(order => order.cells_used()) }
+
+// Each move returns false, and changes nothing, if the job can't make it from where it is.
+pub fn Orders.accept(edit self, id: Int) -> ignorable Bool {
+  at = @find(id, :offered) else return false
+  if @is_docket_full() { return false }
+  @all[at].stage = :accepted
+  true
+}
+
+// A promise can be taken back only on the day that it was made.
+pub fn Orders.hand_back(edit self, id: Int, today: Int) -> ignorable Bool {
+  at = @find(id, :accepted) else return false
+  if @all[at].job.offered_on != today { return false }
+  @all[at].stage = :offered
+  true
+}
+
+pub fn Orders.put_on_sheet(edit self, id: Int) -> ignorable Bool {
+  at = @find(id, :accepted) else return false
+  if @all[at].job.format.cells() > @free_cells() { return false }
+  @all[at].stage = :on_sheet
+  true
+}
+
+pub fn Orders.take_off_sheet(edit self, id: Int) -> ignorable Bool {
+  at = @find(id, :on_sheet) else return false
+  @all[at].stage = :accepted
+  true
+}
+
+fn Orders.find(self, id: Int, stage: Stage) -> Int? {
+  @all.find_where(order => order.job.id == id and order.stage == stage)
+}
+
+// The jobs on the sheet have been printed, so they leave the shop.
+pub fn Orders.clear_sheet(edit self) {
+  claim @all == (old @all).filter(order => order.stage != :on_sheet)
+
+  @all.retain(order => order.stage != :on_sheet)
+}
+
+// The promised jobs that will be lost unless they're printed today.
+pub fn Orders.due_by(self, today: Int) -> List<Job> {
+  @docket().filter(order => order.job.due_on <= today).map(order => order.job)
+}
+
+// Drops the offers that weren't taken and the jobs that were due, and lets the next clients in.
+pub fn Orders.end_day(edit self, today: Int, offers: [Job]) {
+  // A promised job stays until its day is over.
+  claim every order in old @all {
+    if order.stage != :offered and order.job.due_on > today { @all.has(order) }
+  }
+
+  @all.retain(order => order.stage != :offered and order.job.due_on > today)
+  for job in offers { @all.push(Order { job, stage: :offered }) }
+}
