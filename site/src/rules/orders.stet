@@ -80,6 +80,8 @@ pub fn Orders.due_by(self, today: Int) -> List<Job> {
 
 // Drops the offers that weren't taken and the jobs that were due, and lets the next clients in.
 pub fn Orders.end_day(edit self, today: Int, offers: [Job]) {
+  claim every order in @all { order.stage == :offered or (old @all).has(order) }
+
   // A promised job stays until its day is over.
   claim every order in old @all {
     if order.stage != :offered and order.job.due_on > today { @all.has(order) }

@@ -1,0 +1,24 @@
+// One sheet's trip through the press. The preview and the real thing are the same value.
+import ./ink { Ink }
+import ./job { Job }
+import ./poster { Poster }
+import ./press { Bill, Layer, Press }
+
+pub data Run { inks: List<Ink>, layers: List<Layer>, posters: List<Poster>, bill: Bill }
+
+pub fn Run.new(jobs: [Job], inks: [Ink], press: Press) -> Run {
+  Run {
+    inks,
+    layers: press.layers(inks),
+    posters: jobs.map(job => Poster(job, inks)),
+    bill: press.bill(inks),
+  }
+}
+
+pub fn Run.takings(self) -> Int { @posters.sum(poster => poster.payment()) }
+pub fn Run.profit(self) -> Int { @takings() - @bill.total() }
+pub fn Run.stars(self) -> Int { @posters.sum(poster => poster.verdict().stars) }
+
+pub fn Run.rejects(self) -> List<Poster> {
+  @posters.filter(poster => poster.verdict() == :rejected)
+}

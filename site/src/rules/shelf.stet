@@ -1,0 +1,44 @@
+// The inks that the shop owns, and those that are chosen for the next run.
+import json { Json }
+import ./ink { Ink, starting_inks }
+
+// The paper won't take more ink than this.
+pub const most_inks = 5
+
+pub type Shelf {
+  pub readonly owned: List<Ink> = starting_inks,
+  pub readonly chosen: List<Ink> = [],
+}
+  claim every ink in starting_inks { @owned.has(ink) }
+  // A run uses only inks that the shop owns, and none of them twice.
+  claim every ink in Ink.all {
+    @chosen.count(other => other == ink) <= (if @owned.has(ink) { 1 } else { 0 })
+  }
+  claim @chosen.size <= most_inks
+
+pub Shelf is Json
+
+pub fn Shelf.new() -> Shelf { Shelf {} }
+
+pub fn Shelf.stock(edit self, ink: Ink) { @owned.push_unique(ink) }
+
+pub fn Shelf.can_choose(self, ink: Ink) -> Bool {
+  @owned.has(ink) and not @chosen.has(ink) and @chosen.size < most_inks
+}
+
+// Makes the ink the last of the run, or takes it out if it's already in.
+pub fn Shelf.toggle(edit self, ink: Ink) {
+  if @chosen.find(ink) is some(at) {
+    @chosen.remove(at)
+  } else if @can_choose(ink) {
+    @chosen.push(ink)
+  }
+}
+
+pub fn Shelf.reorder(edit self, ink: Ink, to: Size) {
+  from = @chosen.find(ink) else return
+  @chosen.remove(from)
+  @chosen.insert(min(to, @chosen.size), ink)
+}
+
+pub fn Shelf.put_away(edit self) { @chosen.clear() }

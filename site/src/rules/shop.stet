@@ -1,0 +1,150 @@
+// The whole game as one value, and the moves that involve money or time.
+import json { Json }
+import ./books { Books, Entry }
+import ./ink { Ink }
+import ./job { Job }
+import ./offers { Town, commission, opening_offers }
+import ./orders { Orders }
+import ./poster { Poster }
+import ./press { Press }
+import ./rank { Rank }
+import ./run { Run }
+import ./shelf { Shelf }
+
+pub const twin_press_price = 320
+pub const stars_lost_when_late = 1
+pub const wall_size = 48
+
+// `orders` is open to callers, since its own type keeps its rules. The wall has the newest last.
+pub type Shop {
+  seed: u32,
+  pub orders: Orders,
+  pub readonly shelf: Shelf = Shelf(),
+  pub readonly press: Press = Press(),
+  pub readonly books: Books = Books(),
+  pub readonly day: Int = 1,
+  pub readonly stars: Int = 0,
+  pub readonly wall: List<Poster> = [],
+  pub readonly won_on: Int? = none,
+}
+
+pub Shop is Json
+
+pub fn Shop.new(seed: u32) -> Shop {
+  var orders = Orders()
+  orders.end_day(0, opening_offers())
+  Shop { seed, orders }
+}
+
+pub fn Shop.rank(self) -> Rank { Rank.with_stars(@stars) }
+
+pub fn Shop.town(self) -> Town {
+  Town { seed: @seed, day: @day, stars: @stars, shelf: @shelf.owned }
+}
+
+pub fn Shop.toggle_ink(edit self, ink: Ink) { @shelf.toggle(ink) }
+pub fn Shop.reorder_ink(edit self, ink: Ink, to: Size) { @shelf.reorder(ink, to) }
+
+// What would happen if the press ran now.
+pub fn Shop.preview(self) -> Run { Run(@orders.jobs_at(:on_sheet), @shelf.chosen, @press) }
+
+pub type Obstacle = no_posters | no_inks | no_money
+
+// The bill is paid out of the takings, so even a shop with an empty till can run a good sheet.
+pub fn obstacle_to(run: Run, cash: Int) -> Obstacle? {
+  if run.posters.is_empty() { return :no_posters }
+  if run.inks.is_empty() { return :no_inks }
+  if cash + run.profit() < 0 { return :no_money }
+  none
+}
+
+// Runs the press, which takes the rest of the day. It refuses unless `previewed` is still what
+// would happen, so a second click or a change in another tab can't print something unseen.
+pub fn Shop.print(edit self, previewed: Run) -> Bool {
+  spec bill = (old @press).bill(old @shelf.chosen)
+  spec takings = previewed.posters.sum(poster => poster.payment())
+  claim result
+    == (previewed == (old self).preview()
+      and not previewed.posters.is_empty()
+      and not previewed.inks.is_empty()
+      and bill.total() <= old @books.cash + takings)
+  claim if not result { identical(self, old self) }
+
+  // The bill is charged once, however many posters share the sheet.
+  claim if result { @books.cash == old @books.cash + takings - bill.total() }
+
+  // Nothing is left on the sheet to be charged for or paid for again.
+  claim if result {
+    every order in @orders.all { order.stage != :on_sheet }
+  }
+
+  if previewed != @preview() or obstacle_to(previewed, @books.cash) is not none { return false }
+  @books.record(Entry {
+    day: @day,
+    posters: previewed.posters.size,
+    takings: previewed.takings(),
+    bill: previewed.bill,
+  })
+
+  @press.run(previewed.inks)
+  @shelf.put_away()
+  @orders.clear_sheet()
+  @deliver(previewed)
+  @end_day()
+  true
+}
+
+fn Shop.deliver(edit self, run: Run) {
+  @stars = max(@stars + run.stars(), 0)
+  @wall = (@wall + run.posters).last_items(wall_size).list()
+  if @won_on is none and run.posters.any(wins_the_game) { @won_on = @day }
+}
+
+pub fn wins_the_game(poster: Poster) -> Bool {
+  poster.job.client == :museum and poster.verdict() != :rejected
+}
+
+pub fn Shop.end_day(edit self) {
+  // Waiting is free.
+  claim identical(@books, old @books)
+  claim every order in @orders.all { order.stage == :offered or (old @orders.all).has(order) }
+
+  @stars = max(@stars - stars_lost_when_late * @orders.due_by(@day).size, 0)
+  @day += 1
+  @orders.end_day(@day - 1, @arrivals())
+}
+
+// The museum takes the last place at the counter until it has had its mural.
+fn Shop.arrivals(self) -> List<Job> {
+  offers = @town().offers()
+  is_promised =
+    @orders.docket().any(order => order.job.client == :museum and order.job.due_on >= @day)
+  if @rank() != :master or @won_on is not none or is_promised { return offers }
+  offers.first_items(3).list() + [commission(@day)]
+}
+
+pub fn Shop.buy_ink(edit self, ink: Ink) -> ignorable Bool {
+  claim result == (not (old @shelf.owned).has(ink) and ink.price <= old @books.cash)
+  claim if result {
+    @shelf.owned.has(ink) and @books.cash == old @books.cash - ink.price
+  }
+
+  claim if not result { identical(self, old self) }
+
+  if @shelf.owned.has(ink) or not @books.invest(ink.price) { return false }
+  @shelf.stock(ink)
+  true
+}
+
+pub fn Shop.buy_twin_press(edit self) -> ignorable Bool {
+  claim result == (not (old @press).is_twin() and twin_press_price <= old @books.cash)
+  claim if result {
+    @press.is_twin() and @books.cash == old @books.cash - twin_press_price
+  }
+
+  claim if not result { identical(self, old self) }
+
+  if @press.is_twin() or not @books.invest(twin_press_price) { return false }
+  @press.add_drum()
+  true
+}

@@ -1,0 +1,89 @@
+const mesmo = 10
+const snails = 11
+const lolly = 12
+const suds = 13
+
+fn ready(ids: [Int], inks: [Ink]) -> Shop {
+  var shop = Shop(7)
+  for id in ids {
+    expect shop.orders.accept(id) and shop.orders.put_on_sheet(id)
+  }
+
+  for ink in inks { shop.toggle_ink(ink) }
+  shop
+}
+
+// The fees are $60, $36 and $95, and Lolly tips $23. Three inks cost $15 + 3 × $10 + 3 × $18.
+fn after_a_good_day() -> Shop {
+  var shop = ready([mesmo, snails, lolly], [:blue, :yellow, :pink])
+  expect shop.print(shop.preview())
+  shop
+}
+
+test "three customers share one bill" {
+  shop = after_a_good_day()
+  expect shop.books.cash == 60 + 214 - 99
+  expect (shop.day, shop.stars, shop.wall.size) == (2, 4, 3)
+  expect shop.press.drums == [some(:pink)] and shop.shelf.chosen.is_empty()
+  expect shop.orders.docket().is_empty()
+}
+
+test "a rejected poster earns nothing, and the run is still paid for" {
+  var shop = ready([mesmo, snails], [:yellow, :blue])
+  expect shop.print(shop.preview())
+  expect shop.books.cash == 60 + 75 - 71 and shop.stars == 0
+}
+
+test "a preview can't be printed twice, or after the plan has changed" {
+  var shop = ready([mesmo], [:yellow, :blue])
+  stale = shop.preview()
+  shop.reorder_ink(:blue, 0)
+  expect not shop.print(stale)
+  fresh = shop.preview()
+  expect shop.print(fresh)
+  expect not shop.print(fresh)
+  expect shop.books.runs.size == 1
+}
+
+test "the press won't run with no posters, no inks or a bill that can't be paid" {
+  expect obstacle_to(ready([], [:blue]).preview(), 60) == :no_posters
+  expect obstacle_to(ready([mesmo], []).preview(), 60) == :no_inks
+  doomed = ready([suds], [:yellow, :blue]).preview()
+  expect obstacle_to(doomed, 70) == :no_money and obstacle_to(doomed, 71) is none
+}
+
+test "a promised job that's missed costs a star, and an offer that's ignored costs none" {
+  var shop = after_a_good_day()
+  job = shop.orders.jobs_at(:offered)[0]
+  shop.orders.accept(job.id)
+  while shop.day < job.due_on { shop.end_day() }
+  expect shop.stars == 4
+  shop.end_day()
+  expect shop.stars == 3 and shop.orders.docket().is_empty()
+}
+
+test "an ink can be used once it's bought, and is only sold once" {
+  var shop = after_a_good_day()
+  shop.toggle_ink(:aqua)
+  expect shop.shelf.chosen.is_empty()
+  expect shop.buy_ink(:aqua) and not shop.buy_ink(:aqua) and not shop.buy_twin_press()
+  shop.toggle_ink(:aqua)
+  expect shop.shelf.chosen == [:aqua] and shop.books.cash == 85
+}
+
+test "a run takes five inks at most, and they can be put in any order" {
+  var shelf = Shelf()
+  for ink in Ink.all {
+    shelf.stock(ink)
+    shelf.toggle(ink)
+  }
+
+  shelf.reorder(:yellow, 2)
+  shelf.toggle(:aqua)
+  expect shelf.chosen == [:pink, :blue, :yellow, :orange]
+}
+
+test "a shop reads back as it was saved" {
+  shop = after_a_good_day()
+  expect json.try_decode<Shop>(json.encode(shop)) == shop
+}
