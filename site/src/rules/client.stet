@@ -13,14 +13,14 @@ pub table Client | label: Str          | headline: Str        | stars: Int | tol
   fair           | "Pier Funfair"      | "HELTER SKELTER"     | 10         | 90             | 110
   record_shop    | "Groove Records"    | "33⅓"                | 10         | 70             | 120
   bakery         | "Swirl Bakery"      | "CINNAMON BUNS"      | 10         | 80             | 115
-  optician       | "Dr. Iris Squint"   | "EYE TESTS"          | 10         | 60             | 130
-  cinema         | "The Roxy Cinema"   | "VERTIGO"            | 28         | 60             | 145
-  planetarium    | "City Planetarium"  | "ANDROMEDA"          | 28         | 70             | 135
-  ballet         | "Ballet Pirouette"  | "THIRTY-TWO TURNS"   | 28         | 50             | 160
-  couturier      | "Maison Tourbillon" | "SPRING SHOW"        | 55         | 45             | 190
-  gallery        | "Galerie Moiré"     | "OP ART NOW"         | 55         | 40             | 205
-  opera          | "The Royal Opera"   | "MAELSTROM"          | 55         | 50             | 180
-  museum         | "Museum of Seeing"  | "THE RESPONSIVE EYE" | 90         | 35             | 240
+  optician       | "Dr. Iris Squint"   | "EYE TESTS"          | 10         | 60             | 125
+  cinema         | "The Roxy Cinema"   | "VERTIGO"            | 28         | 60             | 130
+  planetarium    | "City Planetarium"  | "ANDROMEDA"          | 28         | 70             | 125
+  ballet         | "Ballet Pirouette"  | "THIRTY-TWO TURNS"   | 28         | 50             | 140
+  couturier      | "Maison Tourbillon" | "SPRING SHOW"        | 55         | 45             | 160
+  gallery        | "Galerie Moiré"     | "OP ART NOW"         | 55         | 40             | 170
+  opera          | "The Royal Opera"   | "MAELSTROM"          | 55         | 50             | 150
+  museum         | "Museum of Seeing"  | "THE RESPONSIVE EYE" | 90         | 35             | 100
 }
 
 pub Client is Json

@@ -5,10 +5,10 @@ import ./color { Color, Gap }
 
 // How much of a sheet a job takes up, in cells.
 pub table Format | label: Str   | columns: Int | rows: Int | usual_fee: Int {
-  flyer          | "Flyer"      | 1            | 1         | 38
-  banner         | "Banner"     | 2            | 1         | 60
-  broadsheet     | "Broadsheet" | 2            | 2         | 100
-  mural          | "Mural"      | 4            | 2         | 300
+  flyer          | "Flyer"      | 1            | 1         | 30
+  banner         | "Banner"     | 2            | 1         | 50
+  broadsheet     | "Broadsheet" | 2            | 2         | 85
+  mural          | "Mural"      | 4            | 2         | 900
 }
 
 pub Format is Json

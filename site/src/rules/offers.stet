@@ -10,6 +10,9 @@ import ./rank { Rank }
 
 pub const days_in_fashion = 5
 
+// How many inks are in fashion at once.
+const favorites = 5
+
 // Colors that are closer than this wouldn't make a dizzying pattern.
 const least_contrast = 170
 
@@ -20,7 +23,7 @@ pub data Town { seed: u32, day: Int, stars: Int, shelf: List<Ink> }
 // the shop has those inks. Drawing on only a few inks is what lets jobs share a sheet.
 pub fn Town.offers(self) -> List<Job> {
   var rng = random.stream(@seed, 2 * @day)
-  familiar = @tastes().filter(ink => @shelf.has(ink)).first_items(4).list()
+  familiar = @tastes().filter(ink => @shelf.has(ink)).first_items(favorites).list()
   regulars = Client.all.filter(client => client != :museum and client.stars <= @stars)
   clients = rng.sample(regulars.last_items(9), 4)
   List.filled_by(clients.size, at => {
@@ -31,7 +34,7 @@ pub fn Town.offers(self) -> List<Job> {
 
 pub fn Town.fashion(self) -> List<Ink> {
   in_demand = Rank.with_stars(@stars).inks_in_demand
-  @tastes().filter(ink => Int(ink) < in_demand).first_items(4).list()
+  @tastes().filter(ink => Int(ink) < in_demand).first_items(favorites).list()
 }
 
 // All of the inks, with the town's favorites first. The order changes every few days.
@@ -63,7 +66,7 @@ fn pick<T: Copy>(edit rng: Rng, choices: [T]) -> T { choices[rng.below(choices.s
 
 // A third ink and rare inks both pay extra.
 fn fee(client: Client, format: Format, recipe: [Ink]) -> Dollars {
-  percent = 100 + 25 * (recipe.size - 2) + recipe.sum(ink => ink.price) / 8
+  percent = 100 + 25 * (recipe.size - 2) + recipe.sum(ink => ink.price) / 14
   format.usual_fee * client.rate * percent / 10_000
 }
 
@@ -155,7 +158,7 @@ pub fn commission(day: Int) -> Job {
       rgb(184, 20, 22),
     ],
     tolerance: Client.museum.tolerance,
-    fee: 1500,
+    fee: Format.mural.usual_fee,
     offered_on: day,
     due_on: day + 3,
   }
