@@ -41,7 +41,7 @@ table least_arms(pattern: Pattern) -> Int {
   :whirlpool or :bloom or :tunnel => 3
   :nautilus                       => 14
   :ripple                         => 20
-  :sunflower                      => 18
+  :sunflower                      => 24
   :snakes                         => 24
   :blaze                          => 36
 }
@@ -106,7 +106,10 @@ fn Swirl.seeds(self) -> List<Tile> {
 fn Swirl.blades(self) -> List<Tile> {
   @rings(0.24 * @vigor, (ring, arm) => {
     left = F64(arm)
-    (arm + ring, [(-1.0, left), (-1.0, left + 1.0), (0.0, left + 3.0), (0.0, left + 2.0)].list())
+    (
+      arm + ring * (@areas - 1),
+      [(-1.0, left), (-1.0, left + 1.0), (0.0, left + 3.0), (0.0, left + 2.0)].list(),
+    )
   })
 }
 

@@ -10,14 +10,18 @@ pub data Match is Json { wanted: Color, printed: Overprint }
 
 pub fn Match.gap(self) -> Gap { gap_between(@wanted, @printed.color) }
 
-pub type Poster { pub readonly job: Job, pub readonly matches: List<Match> }
+pub type Poster {
+  pub readonly job: Job,
+  pub readonly inks: List<Ink>,
+  pub readonly matches: List<Match>,
+}
   claim @matches.size == @job.colors.size
   claim every at, pair in @matches { pair.wanted == @job.colors[at] }
 
 pub Poster is Json
 
 pub fn Poster.new(job: Job, inks: [Ink]) -> Poster {
-  claim result.job == job
+  claim result.job == job and result.inks == inks
 
   // Each color is really made by inks of this run.
   claim every pair in result.matches {
@@ -35,6 +39,7 @@ pub fn Poster.new(job: Job, inks: [Ink]) -> Poster {
   choices = overprints(inks)
   Poster {
     job,
+    inks,
     matches: job.colors.map(wanted => Match { wanted, printed: closest(choices, wanted) }),
   }
 }

@@ -1,0 +1,43 @@
+// Separates a picture into plates, each of which is one color printed on some of its areas.
+import ../rules/color { Color, rgb }
+import ../rules/job { Job }
+import ../rules/poster { Poster }
+import ./pattern { Point }
+
+// `slip` is how far out of register the plate lands, as a share of a cell's width.
+pub data Plate { color: Color, areas: List<Int>, slip: Point = Point { x: 0.0, y: 0.0 } }
+
+pub data Artwork { job: Job, plates: List<Plate> }
+
+// The client's own picture, with a perfect ink for each color.
+pub fn as_ordered(job: Job) -> Artwork {
+  plates = List.filled_by(job.colors.size, area => Plate { color: job.colors[area], areas: [area] })
+  Artwork { job, plates }
+}
+
+// A plate for each ink of the run, in order. The painter really does print one over another.
+pub fn as_printed(poster: Poster) -> Artwork {
+  plates = List.filled_by(poster.inks.size, at => Plate {
+    color: poster.inks[at].color,
+    areas: List
+      .filled_by(poster.matches.size, area => area)
+      .filter(area => poster.matches[area].printed.inks.has(poster.inks[at])),
+    slip: Point { x: 0.0028 * (2.4 * F64(at)).cos(), y: 0.0028 * (2.4 * F64(at)).sin() },
+  })
+
+  Artwork { job: poster.job, plates }
+}
+
+// A pale sketch, which holds a job's place on the sheet until there are inks.
+pub fn as_sketched(job: Job) -> Artwork {
+  Artwork { job, plates: [Plate { color: rgb(218, 222, 232), areas: [darkest_area(job)] }] }
+}
+
+pub fn Artwork.after_inks(self, count: Size) -> Artwork {
+  Artwork { job: @job, plates: @plates.first_items(count).list() }
+}
+
+// The lettering is in this area's color.
+pub fn darkest_area(job: Job) -> Int {
+  job.colors.find_min_by(color => color.lightness()) else panic("a job has colors")
+}
