@@ -1,10 +1,10 @@
-import ./art/artwork
-import ./art/picture { Picture }
-import ./rules/offers { opening_offers }
-import ./rules/poster { Poster }
+// Three Inks and a Press, a game about a print shop.
+import ./views/masthead { Masthead }
+import ./views/press_room { PressRoom }
 
 view Page() {
-  live posters = opening_offers().map(job => Poster(job, [:blue, :yellow, :pink]))
-
-  <Picture scene={:sheet(@posters.map(poster => artwork.as_printed(poster)))} pixels={1000}/>
+  <div class="game light">
+    <Masthead/>
+    <main><PressRoom/></main>
+  </div>
 }

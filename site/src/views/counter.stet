@@ -1,0 +1,44 @@
+// Today's offers.
+import ../game
+import ../rules/job { Job }
+import ./job_card { JobCard }
+import ./swatches { InkName, Swatch }
+
+pub view Counter() {
+  live offers = game.shop.orders.jobs_at(:offered)
+
+  <section id="counter" tabindex="-1" aria-label="At the counter">
+    <div class="heading">
+      <h2>"At the counter"</h2>
+      if game.shop.orders.is_docket_full() {
+        <p class="bad">"Your docket is full, so print something first."</p>
+      } else if game.shop.day > 1 {
+        <p class="fashion muted">
+          "In fashion:" for ink in game.shop.town().fashion() { <InkName ink={ink}/> }
+        </p>
+      }
+    </div>
+    <ul class="bare offers">
+      for job in @offers { <Offer job={job}/> }
+      if @offers.is_empty() {
+        <li class="placeholder">"More clients will come tomorrow."</li>
+      }
+    </ul>
+  </section>
+}
+
+view Offer(job: Job) {
+  <JobCard job={job}>
+    <div class="palette">
+      for at, color in job.colors key at { <Swatch class="dab" color={color}/> }
+    </div>
+    <button
+      class="small"
+      aria-label="Accept {job.client.label}"
+      disabled={game.shop.orders.is_docket_full()}
+      on.click={game.accept(job.id)}
+    >
+      "Accept"
+    </button>
+  </JobCard>
+}

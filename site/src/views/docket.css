@@ -1,0 +1,2 @@
+section { outline: none }
+ul { display: grid; gap: 8px }

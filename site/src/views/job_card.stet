@@ -1,0 +1,60 @@
+// A job's ticket, as it looks at the counter and on the docket.
+import ../art/artwork
+import ../art/picture { Picture }
+import ../game
+import ../rules/color { in_points }
+import ../rules/job { Format, Job }
+import ../rules/recipe { recipe_for }
+import ./swatches { InkName }
+import ./wording { deadline, dollars }
+
+pub view JobCard(job: Job, children: view(), ...li) {
+  <li class="slip job" ...>
+    <div class="thumbnail">
+      <Picture
+        scene={:disc(artwork.as_ordered(job))}
+        pixels={240}
+        role="img"
+        aria-label="The {job.design.pattern.name} pattern that {job.client.label} wants"
+      />
+    </div>
+    <div class="details">
+      <h3><span>{job.client.label}</span><span class="fee">{dollars(job.fee)}</span></h3>
+      <p class="terms">
+        <Footprint format={job.format}/>
+        "{job.format.label}, "
+        <span class.urgent={job.due_on == game.shop.day}>
+          {deadline(job.due_on, game.shop.day)}
+        </span>
+      </p>
+      <p class="tolerance">"Each color within " <b>{in_points(job.tolerance)}</b></p>
+      <Recipe job={job}/>
+    </div>
+    <footer>children()</footer>
+  </li>
+}
+
+// A tiny sheet, with the job's share of it filled in.
+view Footprint(format: Format) {
+  <svg viewBox="0 0 22 14" width="20" aria-hidden="true">
+    <rect x="0.5" y="0.5" width="21" height="13" fill="none" stroke="currentColor"/>
+    <rect x="1" y="1" width={5 * format.columns} height={6 * format.rows} fill="currentColor"/>
+  </svg>
+}
+
+view Recipe(job: Job) {
+  // The search is slow enough that it should run only when the shelf has changed.
+  live owned = game.shop.shelf.owned
+  live recipe = recipe_for(job, @owned) else []
+  live missing = @recipe.filter(ink => not @owned.has(ink))
+
+  <p class="recipe" class.bad={not @missing.is_empty()}>
+    if @missing.is_empty() {
+      "Try "
+      for ink in @recipe { <InkName ink={ink}/> }
+    } else {
+      "Needs a can of "
+      for ink in @missing { <InkName ink={ink}/> }
+    }
+  </p>
+}

@@ -1,0 +1,18 @@
+// Small pieces of text that several views share.
+
+pub fn dollars(amount: Int) -> Text {
+  if amount < 0 { "−${(-amount).with_commas()}" } else { "${amount.with_commas()}" }
+}
+
+pub fn deadline(due_on: Int, today: Int) -> Text {
+  match due_on - today {
+    0 => "due today"
+    1 => "due tomorrow"
+    else => "due in {due_on - today} days"
+  }
+}
+
+expect dollars(1200) == "$1,200" and dollars(-7) == "−$7"
+
+expect [4, 5, 7].map(due_on => deadline(due_on, 4))
+  == ["due today", "due tomorrow", "due in 3 days"]
