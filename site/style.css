@@ -16,7 +16,7 @@
   --bad: #bd1630;
 }
 
-body { background: var(--newsprint); color: var(--ink) }
+.game { min-height: 100dvh; background: var(--newsprint); color: var(--ink) }
 :root:has(:modal) { overflow: hidden }
 
 h1, h2, h3 { font-family: var(--font-heading); font-weight: 800; margin: 0 }
@@ -37,3 +37,6 @@ ul.bare { list-style: none; margin: 0; padding: 0 }
 .placeholder { border: 1.5px dashed #c4baa2; border-radius: var(--radius); padding: 18px; color: var(--faded-ink); text-align: center }
 
 @keyframes spin { to { rotate: 1turn } }
+
+main button.small:not(.ghost) { background: var(--ink); color: white; font-weight: 600 }
+main button.small:not(.ghost):hover:enabled { background: var(--primary) }

@@ -1,4 +1,5 @@
 // Three Inks and a Press, a game about a print shop.
+import widgets/tooltips
 import ./views/masthead { Masthead }
 import ./views/press_room { PressRoom }
 
@@ -6,5 +7,6 @@ view Page() {
   <div class="game light">
     <Masthead/>
     <main><PressRoom/></main>
+    <tooltips.Tooltips/>
   </div>
 }

@@ -1,5 +1,6 @@
 // The shop that's being played, which is saved after every move.
 import storage
+import ./rules/ink { Ink }
 import ./rules/shop { Shop }
 
 var first_seed = new_seed()
@@ -15,4 +16,15 @@ pub fn accept(id: Int) { @saved.change(it => _ = it.orders.accept(id)) }
 pub fn hand_back(id: Int) {
   today = @shop.day
   @saved.change(it => _ = it.orders.hand_back(id, today))
+}
+
+pub fn put_on_sheet(id: Int) { @saved.change(it => _ = it.orders.put_on_sheet(id)) }
+pub fn take_off_sheet(id: Int) { @saved.change(it => _ = it.orders.take_off_sheet(id)) }
+
+pub fn toggle_ink(ink: Ink) { @saved.change(it => it.toggle_ink(ink)) }
+pub fn reorder_ink(ink: Ink, to: Size) { @saved.change(it => it.reorder_ink(ink, to)) }
+
+pub fn print_earlier(ink: Ink) {
+  at = @shop.shelf.chosen.find(ink) else return
+  if at > 0 { reorder_ink(ink, at - 1) }
 }

@@ -1,5 +1,5 @@
 // Steps that the page tests share.
-import test_tabs { BrowserTab, css }
+import test_tabs { BrowserTab, TestColor, css }
 
 pub const mesmo = "The Great Mesmo"
 pub const snails = "The Snail Club"
@@ -8,3 +8,33 @@ pub const suds = "Suds Launderette"
 
 // The day, the till and the stars.
 pub fn standing(tab: BrowserTab) -> List<Text> { tab.texts(css("#day, #cash, #stars")) }
+
+pub fn plan(tab: BrowserTab, clients: [Str], inks: [Str]) {
+  for client in clients {
+    tab.click("Accept {client}")
+    tab.click("Put on sheet: {client}")
+  }
+
+  for ink in inks { tab.click(css(".cans button", text: ink)) }
+}
+
+// Reads a line across a canvas, from a tenth of its width to `until`. Each of the colors has to be
+// on it, and nearly nothing else, since only the edge of a stripe is blended.
+pub fn expect_stripes(tab: BrowserTab, selector: Str, until: F64, colors: [(Int, Int, Int)]) {
+  box = tab.bounding_box(css(selector))
+  pixels = List.filled_by(40, at => {
+    tab.color_at(
+      css(selector),
+      box.width * (0.1 + (until - 0.1) * F64(at) / 40.0),
+      box.height * 0.2,
+    )
+  })
+
+  for color in colors { expect pixels.count(pixel => is_near(pixel, color)) >= 3 }
+  expect pixels.count(pixel => colors.any(color => is_near(pixel, color))) >= 30
+}
+
+// A canvas rounds each of its two steps for an ink, where the rules round once.
+fn is_near(pixel: TestColor, color: (Int, Int, Int)) -> Bool {
+  [pixel.r - color.0, pixel.g - color.1, pixel.b - color.2].all(error => error.abs() <= 2)
+}

@@ -43,7 +43,7 @@ pub fn Orders.accept(edit self, id: Int) -> ignorable Bool {
 
 // A promise can be taken back only on the day that it was made.
 pub fn Orders.hand_back(edit self, id: Int, today: Int) -> ignorable Bool {
-  at = @find(id, :accepted) else return false
+  at = @find(id, :accepted) else @find(id, :on_sheet) else return false
   if @all[at].job.offered_on != today { return false }
   @all[at].stage = :offered
   true

@@ -2,10 +2,11 @@
 import ../game
 import ../rules/job { Job }
 import ./job_card { JobCard }
-import ./swatches { InkName, Swatch }
+import ./swatches { InkName, Palette }
 
 pub view Counter() {
-  live offers = game.shop.orders.jobs_at(:offered)
+  // An accepted job leaves a gap, so that the next ticket doesn't slide under the pointer.
+  live todays = game.shop.orders.all.filter(order => order.job.offered_on == game.shop.day)
 
   <section id="counter" tabindex="-1" aria-label="At the counter">
     <div class="heading">
@@ -19,9 +20,8 @@ pub view Counter() {
       }
     </div>
     <ul class="bare offers">
-      for job in @offers { <Offer job={job}/> }
-      if @offers.is_empty() {
-        <li class="placeholder">"More clients will come tomorrow."</li>
+      for order in @todays key order.job.id {
+        if order.stage == :offered { <Offer job={order.job}/> } else { <Taken job={order.job}/> }
       }
     </ul>
   </section>
@@ -29,9 +29,7 @@ pub view Counter() {
 
 view Offer(job: Job) {
   <JobCard job={job}>
-    <div class="palette">
-      for at, color in job.colors key at { <Swatch class="dab" color={color}/> }
-    </div>
+    <Palette colors={job.colors}/>
     <button
       class="small"
       aria-label="Accept {job.client.label}"
@@ -41,4 +39,17 @@ view Offer(job: Job) {
       "Accept"
     </button>
   </JobCard>
+}
+
+view Taken(job: Job) {
+  <li class="placeholder">
+    <p>"You've accepted the job for " <b>{job.client.label}</b></p>
+    <button
+      class="link"
+      aria-label="Hand back {job.client.label}"
+      on.click={game.hand_back(job.id)}
+    >
+      "Hand back"
+    </button>
+  </li>
 }

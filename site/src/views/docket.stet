@@ -1,7 +1,10 @@
 // The jobs that the shop has promised to print.
 import ../game
 import ../rules/orders { Order, docket_size }
+import ../rules/poster { Poster }
 import ./job_card { JobCard }
+import ./matches { Matches, Stamp }
+import ./swatches { Palette }
 
 pub view Docket() {
   live orders = game.shop.orders.docket()
@@ -22,18 +25,36 @@ pub view Docket() {
   </section>
 }
 
+// Every job shows how it would come out with the chosen inks, so it's plain which can share a run.
 view Promise(order: Order) {
   live job = order.job
+  live poster = Poster(@job, game.preview.inks)
 
-  <JobCard job={@job}>
-    if order.stage == :accepted and @job.offered_on == game.shop.day {
-      <button
-        class="small ghost"
-        aria-label="Hand back {@job.client.label}"
-        on.click={game.hand_back(@job.id)}
-      >
-        "Hand back"
-      </button>
+  <JobCard job={@job} class.on-sheet={order.stage == :on_sheet}>
+    if @poster.inks.is_empty() {
+      <Palette colors={@job.colors}/>
+    } else {
+      <Matches poster={@poster}/>
+      <Stamp class="forecast" verdict={@poster.verdict()}/>
     }
+    <SheetButton order={order}/>
   </JobCard>
+}
+
+view SheetButton(order: Order) {
+  live is_on = order.stage == :on_sheet
+  live fits = @is_on or order.job.format.cells() <= game.shop.orders.free_cells()
+  live words = if @is_on { "Take off" } else if @fits { "Put on sheet" } else { "No room" }
+
+  <button
+    class="small"
+    class.ghost={@is_on}
+    aria-label="{@words}: {order.job.client.label}"
+    disabled={not @fits}
+    on.click={
+      if @is_on { game.take_off_sheet(order.job.id) } else { game.put_on_sheet(order.job.id) }
+    }
+  >
+    {@words}
+  </button>
 }

@@ -51,7 +51,10 @@ view Recipe(job: Job) {
   <p class="recipe" class.bad={not @missing.is_empty()}>
     if @missing.is_empty() {
       "Try "
-      for ink in @recipe { <InkName ink={ink}/> }
+      for at, ink in @recipe key ink {
+        if at > 0 { "›" }
+        <InkName ink={ink}/>
+      }
     } else {
       "Needs a can of "
       for ink in @missing { <InkName ink={ink}/> }

@@ -1,4 +1,6 @@
 // Small pieces of text that several views share.
+import ../rules/ink
+import ../rules/overprint { Overprint }
 
 pub fn dollars(amount: Int) -> Text {
   if amount < 0 { "−${(-amount).with_commas()}" } else { "${amount.with_commas()}" }
@@ -10,6 +12,10 @@ pub fn deadline(due_on: Int, today: Int) -> Text {
     1 => "due tomorrow"
     else => "due in {due_on - today} days"
   }
+}
+
+pub fn describe(overprint: Overprint) -> Text {
+  if overprint.inks.is_empty() { "Bare paper" } else { ink.names(overprint.inks) }
 }
 
 expect dollars(1200) == "$1,200" and dollars(-7) == "−$7"

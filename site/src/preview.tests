@@ -1,0 +1,58 @@
+// What the page says of a run before it's printed. The colors and the gaps that are expected here
+// were worked out separately, from the formulas in README.md.
+import test_tabs { BrowserTab, css, open_tab }
+import ./playing { expect_stripes, lolly, mesmo, plan, snails, suds }
+
+with test_tabs
+
+fn verdicts(tab: BrowserTab) -> List<Text> { tab.texts(css("#docket .stamp")) }
+
+test "each color shows its gap, and the order of the inks changes the verdicts" {
+  tab = open_tab("/")
+  plan(tab, [mesmo, snails], ["Yellow", "Blue"])
+  expect tab.texts(css("#docket .gap")) == ["3.4", "3.2", "3.1", "11.7", "0.0"]
+  expect tab.texts(css("#docket .missed .gap")) == ["11.7"]
+  expect verdicts(tab) == ["Delighted", "Rejected"]
+  expect tab.texts(css("#range, #cells")) == ["3 of 8 cells used", "This run makes 4 colors"]
+
+  tab.click("Print Blue earlier")
+  expect tab.texts(css("#docket .gap")) == ["3.4", "8.2", "3.1", "6.9", "0.0"]
+  expect verdicts(tab) == ["Accepted", "Accepted"]
+}
+
+test "the sheet is drawn in the overprints, and not in the colors that were asked for" {
+  tab = open_tab("/")
+  plan(tab, [mesmo], ["Yellow", "Blue"])
+  expect_stripes(tab, "#sheet", 0.45, [(255, 226, 20), (20, 136, 51), (20, 150, 224)])
+  tab.click("Print Blue earlier")
+  expect_stripes(tab, "#sheet", 0.45, [(255, 226, 20), (58, 148, 18), (20, 150, 224)])
+  tab.click("Take off: {mesmo}")
+  expect_stripes(tab, "#sheet", 0.45, [(255, 255, 255)])
+}
+
+test "a pair of swatches has the color asked for, and then the one that's printed" {
+  tab = open_tab("/")
+  plan(tab, [snails], ["Blue", "Yellow"])
+  style = tab.attribute(css(".matches li:first-child .wanted"), "style") else ""
+  expect style.contains("92, 168, 24")
+  printed = tab.attribute(css(".matches li:first-child .printed"), "style") else ""
+  expect printed.contains("58, 148, 18")
+}
+
+test "the passes can be dragged into order, and a second click takes an ink out" {
+  tab = open_tab("/")
+  plan(tab, [], ["Yellow", "Pink", "Blue"])
+  tab.drag(css(".layer .ink-name", text: "Yellow"), css(".layer .ink-name", text: "Blue"))
+  expect tab.texts(css(".layer .ink-name")) == ["Pink", "Blue", "Yellow"]
+  tab.click(css(".cans button", text: "Blue"))
+  expect tab.texts(css(".layer .ink-name")) == ["Pink", "Yellow"]
+  expect tab.texts(css(".layer .turn")) == ["1", "2"]
+}
+
+test "handing a job back takes it off the sheet" {
+  tab = open_tab("/")
+  plan(tab, [mesmo, snails, lolly, suds], [])
+  expect tab.is_visible("8 of 8 cells used")
+  tab.click("Hand back {lolly}")
+  expect tab.is_visible("4 of 8 cells used")
+}
