@@ -1,6 +1,8 @@
 // The shop that's being played, which is saved after every move.
 import storage
+import widgets/toasts
 import ./rules/ink { Ink }
+import ./rules/run { Run }
 import ./rules/shop { Shop }
 
 var first_seed = new_seed()
@@ -27,4 +29,18 @@ pub fn reorder_ink(ink: Ink, to: Size) { @saved.change(it => it.reorder_ink(ink,
 pub fn print_earlier(ink: Ink) {
   at = @shop.shelf.chosen.find(ink) else return
   if at > 0 { reorder_ink(ink, at - 1) }
+}
+
+pub fn print(run: Run) {
+  if not @saved.change(it => it.print(run)) {
+    toasts.show(
+      "The run has changed since you previewed it, so nothing was printed.",
+      kind: :warning,
+    )
+  }
+}
+
+// This names the day, in case another tab has already ended it.
+pub fn close_early(day: Int) {
+  @saved.change(it => if it.day == day { it.end_day() })
 }

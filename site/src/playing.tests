@@ -38,3 +38,8 @@ pub fn expect_stripes(tab: BrowserTab, selector: Str, until: F64, colors: [(Int,
 fn is_near(pixel: TestColor, color: (Int, Int, Int)) -> Bool {
   [pixel.r - color.0, pixel.g - color.1, pixel.b - color.2].all(error => error.abs() <= 2)
 }
+
+pub fn close_early(tab: BrowserTab) {
+  tab.click("Close early")
+  tab.click("Close the shop")
+}

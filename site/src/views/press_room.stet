@@ -1,4 +1,5 @@
 // The main screen, where jobs are taken, grouped and printed.
+import ./checkout { Checkout }
 import ./counter { Counter }
 import ./docket { Docket }
 import ./ink_rack { InkRack, Passes }
@@ -9,6 +10,6 @@ pub view PressRoom() {
   <div class="room">
     <Docket/>
     <PressBed/>
-    <div class="controls"><InkRack/><Passes/></div>
+    <div class="controls"><InkRack/><Passes/><Checkout/></div>
   </div>
 }

@@ -1,0 +1,90 @@
+// Paying for a run, and ending the day.
+import test_tabs { BrowserTab, css, open_tab }
+import ./playing { close_early, lolly, mesmo, plan, snails, standing, suds }
+
+with test_tabs
+
+fn bill(tab: BrowserTab) -> List<Text> { tab.texts(css("#bill dd")) }
+
+test "three jobs share one bill, and the till moves by the profit that was previewed" {
+  tab = open_tab("/")
+  plan(tab, [mesmo, snails, lolly], ["Blue", "Yellow", "Pink"])
+  expect tab.texts(css("#bill small")) == ["1 × $15", "3 × $10", "3 × $18", "3 of 3 paying"]
+
+  // The fees are $60, $36 and $95, and the last earns a tip of $23.
+  expect bill(tab) == ["−$15", "−$30", "−$54", "$214", "$115"]
+  tab.double_click("Run the press")
+  expect standing(tab) == ["2", "$175", "★ 4"]
+  tab.reload()
+  expect standing(tab) == ["2", "$175", "★ 4"] and tab.count(css("#docket .job")) == 0
+}
+
+test "the ink that's left on the drum needs no wash if it goes first" {
+  tab = open_tab("/")
+  plan(tab, [mesmo], ["Yellow", "Blue"])
+  tab.click("Run the press")
+  tab.reload()
+  expect tab.is_visible("The drum holds Blue")
+  plan(tab, [], ["Pink", "Blue"])
+  expect bill(tab)[2] == "−$36"
+  tab.click("Print Blue earlier")
+  expect tab.texts(css(".wash")) == ["no wash", "wash first"] and bill(tab)[2] == "−$18"
+}
+
+test "the press says why it can't run" {
+  tab = open_tab("/")
+  expect tab.is_disabled("Run the press") and tab.is_visible("Put a job on the sheet first.")
+  plan(tab, [suds], [])
+  expect tab.is_disabled("Run the press") and tab.is_visible("Pick at least one ink.")
+  plan(tab, [], ["Yellow", "Blue"])
+  expect tab.is_disabled("Run the press") and bill(tab)[4] == "−$71"
+  expect tab.is_visible("The till and the fees together won't cover this run.")
+}
+
+test "a run that will be rejected asks first, and the client who rejects it pays nothing" {
+  tab = open_tab("/")
+  plan(tab, [mesmo, snails], ["Yellow", "Blue"])
+  tab.click("Run the press")
+  expect tab.is_visible("The Snail Club will reject these colors, and won't pay.")
+  tab.click("Go back")
+  expect standing(tab) == ["1", "$60", "★ 0"]
+  tab.click("Run the press")
+  tab.click("Print anyway")
+  expect standing(tab) == ["2", "$64", "★ 0"]
+}
+
+test "a run that another tab changes during the question isn't printed" {
+  tab = open_tab("/")
+  plan(tab, [mesmo, snails], ["Yellow", "Blue"])
+  tab.click("Run the press")
+  other = open_tab("/")
+  other.click("Take off: {snails}")
+  tab.click("Print anyway")
+  expect tab.is_visible("The run has changed since you previewed it, so nothing was printed.")
+  expect standing(tab) == ["1", "$60", "★ 0"]
+}
+
+test "two tabs that close the same day lose only that day" {
+  (tab, other) = (open_tab("/"), open_tab("/"))
+  tab.click("Close early")
+  close_early(other)
+  tab.click("Close the shop")
+  expect standing(tab)[0] == "2"
+}
+
+test "closing early is free, but a job that's missed costs a star" {
+  tab = open_tab("/")
+  tab.click("Accept {suds}")
+  plan(tab, [mesmo], ["Yellow", "Blue"])
+  tab.click("Run the press")
+  tab.reload()
+  close_early(tab)
+  expect standing(tab) == ["3", "$64", "★ 2"] and tab.texts(css("#docket .urgent")) == ["due today"]
+  tab.click("Close early")
+  expect tab.has_text(
+    css("dialog"),
+    "The job for {suds} is due today, and missing it costs 1 star.",
+  )
+  tab.click("Close the shop")
+  expect standing(tab) == ["4", "$64", "★ 1"] and tab.count(css("#docket .job")) == 0
+}

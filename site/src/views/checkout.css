@@ -1,0 +1,3 @@
+section { display: grid; gap: 8px; font-size: 13px }
+.buttons { display: flex; gap: 6px }
+.primary { flex: 1; font-size: 15px; font-weight: 800 }

@@ -1,0 +1,71 @@
+// The bill, and the two ways to end a day.
+import widgets/dialog
+import ../game
+import ../rules/job { Job }
+import ../rules/run { Run }
+import ../rules/shop { Obstacle, obstacle_to, stars_lost_when_late }
+import ./receipt { Receipt }
+
+pub view Checkout() {
+  live obstacle = obstacle_to(game.preview, game.shop.books.cash)
+
+  <section id="bill" class="slip" aria-label="The bill">
+    if not game.preview.inks.is_empty() { <Receipt run={game.preview}/> }
+    if @obstacle is some(obstacle) { <p class="muted">{advice_on(obstacle)}</p> }
+    <div class="buttons">
+      <button class="primary" disabled={@obstacle is not none} on.click={ask_to_print()}>
+        "Run the press"
+      </button>
+      <button class="ghost" on.click={ask_to_close()}>"Close early"</button>
+    </div>
+  </section>
+}
+
+table advice_on(obstacle: Obstacle) -> Str {
+  :no_posters => "Put a job on the sheet first."
+  :no_inks    => "Pick at least one ink."
+  :no_money   => "The till and the fees together won't cover this run."
+}
+
+// A run that will please everyone goes straight ahead.
+action ask_to_print() {
+  skip if running
+
+  run = copy game.preview
+  left_behind = due_today().filter(job => not run.posters.any(poster => poster.job.id == job.id))
+  warnings = rejection_warnings(run) + left_behind.map(lateness_warning)
+  is_sure = warnings.is_empty()
+    or await dialog.confirm(
+      "Print it anyway?",
+      detail: warnings.join(" "),
+      accept: "Print anyway",
+      decline: "Go back",
+    )
+  if is_sure { game.print(run) }
+}
+
+action ask_to_close() {
+  skip if running
+
+  today = game.shop.day
+  warnings =
+    due_today().map(lateness_warning) + ["Clients who are still at the counter will leave."]
+  if await dialog.confirm(
+    "Close without printing?",
+    detail: warnings.join(" "),
+    accept: "Close the shop",
+    decline: "Go back",
+  ) {
+    game.close_early(today)
+  }
+}
+
+fn due_today() -> List<Job> { game.shop.orders.due_by(game.shop.day) }
+
+fn rejection_warnings(run: Run) -> List<Text> {
+  run.rejects().map(poster => "{poster.job.client.label} will reject these colors, and won't pay.")
+}
+
+fn lateness_warning(job: Job) -> Text {
+  "The job for {job.client.label} is due today, and missing it costs {stars_lost_when_late.with_noun("star", "stars")}."
+}
