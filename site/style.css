@@ -10,6 +10,7 @@
   --ink: #22245c;
   --faded-ink: #5c5d80;
   --newsprint: #f5efe2;
+  --steel: #2b2c3d;
   --rule: #ddd4c0;
   --yellow: #ffe214;
   --good: #08704c;

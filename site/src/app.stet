@@ -2,6 +2,8 @@
 import widgets/dialog
 import widgets/toasts
 import widgets/tooltips
+import ./game
+import ./views/delivery { DeliveryDialog }
 import ./views/masthead { Masthead }
 import ./views/press_room { PressRoom }
 
@@ -9,6 +11,7 @@ view Page() {
   <div class="game light">
     <Masthead/>
     <main><PressRoom/></main>
+    if game.delivery is some(delivery) { <DeliveryDialog delivery={delivery}/> }
     <dialog.ConfirmDialog/>
     <toasts.ToastList/>
     <tooltips.Tooltips/>

@@ -5,6 +5,11 @@ import ./rules/ink { Ink }
 import ./rules/run { Run }
 import ./rules/shop { Shop }
 
+pub data Delivery { run: Run, day: Int, stars_before: Int, stars_after: Int }
+
+// The run that has just been printed, until the player has seen it.
+pub var delivery: Delivery? = none
+
 var first_seed = new_seed()
 
 live saved = storage.slot("shop", Shop(@first_seed))
@@ -32,13 +37,18 @@ pub fn print_earlier(ink: Ink) {
 }
 
 pub fn print(run: Run) {
-  if not @saved.change(it => it.print(run)) {
+  (day, stars_before) = (@shop.day, @shop.stars)
+  if @saved.change(it => it.print(run)) {
+    @delivery = Delivery { run, day, stars_before, stars_after: @shop.stars }
+  } else {
     toasts.show(
       "The run has changed since you previewed it, so nothing was printed.",
       kind: :warning,
     )
   }
 }
+
+pub fn dismiss_delivery() { @delivery = none }
 
 // This names the day, in case another tab has already ended it.
 pub fn close_early(day: Int) {

@@ -39,5 +39,5 @@ pub fn Artwork.after_inks(self, count: Size) -> Artwork {
 
 // The lettering is in this area's color.
 pub fn darkest_area(job: Job) -> Int {
-  job.colors.find_min_by(color => color.lightness()) else panic("a job has colors")
+  job.colors.find_min_by(color => color.oklab().lightness) else panic("a job has colors")
 }

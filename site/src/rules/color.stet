@@ -14,7 +14,7 @@ pub fn Color.css(self) -> Text { "rgb({@red} {@green} {@blue})" }
 
 // The distance in Oklab, a space in which equal steps look about equally large.
 pub fn gap_between(one: Color, other: Color) -> Gap {
-  (a, b) = (oklab(one), oklab(other))
+  (a, b) = (one.oklab(), other.oklab())
   (light, red, yellow) =
     (a.lightness - b.lightness, a.redness - b.redness, a.yellowness - b.yellowness)
   ((light * light + red * red + yellow * yellow).sqrt() * 1000.0).round().to_int_clamped(0, 2000)
@@ -23,14 +23,12 @@ pub fn gap_between(one: Color, other: Color) -> Gap {
 // Writes a gap in points, as in "4.3".
 pub fn in_points(gap: Gap) -> Text { "{gap / 10}.{gap % 10}" }
 
-// From 0 for black to 1 for white.
-pub fn Color.lightness(self) -> F64 { oklab(self).lightness }
-
-data Oklab { lightness: F64, redness: F64, yellowness: F64 }
+// Lightness is from 0 for black to 1 for white. The others are negative for green and for blue.
+pub data Oklab { lightness: F64, redness: F64, yellowness: F64 }
 
 // The matrices are Björn Ottosson's, who defined the space.
-fn oklab(color: Color) -> Oklab {
-  (red, green, blue) = (intensities[color.red], intensities[color.green], intensities[color.blue])
+pub fn Color.oklab(self) -> Oklab {
+  (red, green, blue) = (intensities[@red], intensities[@green], intensities[@blue])
   long = (0.4122214708 * red + 0.5363325363 * green + 0.0514459929 * blue).cbrt()
   medium = (0.2119034982 * red + 0.6806995451 * green + 0.1073969566 * blue).cbrt()
   short = (0.0883024619 * red + 0.2817188376 * green + 0.6299787005 * blue).cbrt()

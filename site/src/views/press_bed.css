@@ -1,5 +1,5 @@
 section { position: sticky; top: 8px }
-.bed { display: grid; gap: 10px; padding: 16px 16px 12px; border-radius: var(--radius); background: #2b2c3d; color: #e6e4f0 }
+.bed { display: grid; gap: 10px; padding: 16px 16px 12px; border-radius: var(--radius); background: var(--steel); color: #e6e4f0 }
 .sheet { position: relative; box-shadow: 0 3px 12px rgb(0 0 0 / 50%) }
 
 .overprints { display: flex; align-items: center; gap: 12px; font-size: 12.5px }

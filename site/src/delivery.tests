@@ -1,0 +1,32 @@
+// What the player sees once the press has started.
+import test_tabs { css, open_tab, wait }
+import ./playing { expect_stripes, mesmo, plan, snails, standing }
+
+with test_tabs
+
+test "the inks go down one pass at a time, and end as they were previewed" {
+  tab = open_tab("/")
+  plan(tab, [mesmo], ["Yellow", "Blue"])
+  tab.click("Run the press")
+  expect tab.is_visible("Pass 1 of 2: Yellow") and not tab.is_visible(css(".paid"))
+  wait(1200ms)
+  expect tab.is_visible("Pass 2 of 2: Blue")
+  expect_stripes(tab, "#printed", 0.45, [(255, 226, 20), (255, 255, 255)])
+  wait(1200ms)
+  expect_stripes(tab, "#printed", 0.45, [(255, 226, 20), (20, 136, 51), (20, 150, 224)])
+  expect tab.texts(css(".paid")) == ["$60 + $15 tip"]
+  expect tab.texts(css("#news")) == ["You earned 2 stars."]
+}
+
+test "each client says what they paid and why, and skipping the passes changes nothing" {
+  tab = open_tab("/")
+  plan(tab, [mesmo, snails], ["Yellow", "Blue"])
+  tab.click("Run the press")
+  tab.click("Print anyway")
+  tab.click("Skip")
+  expect tab.texts(css(".paid")) == ["$60 + $15 tip", "$0"]
+  expect tab.is_visible("“One color is far too dark. I'm not paying for that.”")
+  expect tab.texts(css("dialog dd")) == ["−$15", "−$20", "−$36", "$75", "$4"]
+  tab.click("Open for day 2")
+  expect tab.count(css("dialog")) == 0 and standing(tab) == ["2", "$64", "★ 0"]
+}

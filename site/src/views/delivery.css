@@ -1,0 +1,36 @@
+.delivery { width: min(1120px, 100vw - 24px); max-width: none; padding: 18px 20px; color: var(--ink) }
+h2 { font-size: 22px }
+.spread { display: grid; grid-template-columns: minmax(0, 1fr) 310px; align-items: start; gap: 18px; margin: 12px 0 }
+.bed { padding: 18px; border-radius: var(--radius); background: var(--steel); overflow: hidden; transition: translate 0.4s }
+.bed.centered { translate: 164px }
+.sheet { position: relative; box-shadow: 0 3px 12px rgb(0 0 0 / 50%) }
+
+/* Both animations end a little before `pass_time` does. */
+.wet { position: absolute; inset: 0; animation: uncover 1s ease-in-out both }
+.drums { position: absolute; inset: -12px auto; display: flex; flex-direction: row-reverse; gap: 6px; animation: roll 1s ease-in-out both }
+
+.drums div {
+  width: 44px;
+  border-radius: 7px;
+  background-image: linear-gradient(90deg, rgb(0 0 0 / 45%), rgb(255 255 255 / 45%) 35%, transparent 55%, rgb(0 0 0 / 55%));
+  box-shadow: 4px 0 14px rgb(0 0 0 / 45%);
+}
+
+@keyframes uncover { from { clip-path: inset(0 110% 0 0) } to { clip-path: inset(0 -10% 0 0) } }
+@keyframes roll { from { left: -10%; translate: -50% } to { left: 110%; translate: -50% } }
+
+.results { display: grid; gap: 8px; transition: opacity 0.4s 0.3s }
+.results.waiting { visibility: hidden; opacity: 0 }
+li { display: grid; gap: 2px; margin-bottom: 6px; padding-bottom: 6px; border-bottom: 1px solid var(--rule); font-size: 12.5px }
+h3 { display: flex; justify-content: space-between; gap: 8px; font-size: 14px }
+.judgment { display: flex; align-items: start; gap: 6px; margin-top: 2px }
+footer { display: flex; flex-wrap: wrap; align-items: center; justify-content: end; gap: 8px 16px; margin: 0 }
+footer p { flex: 1 1 240px; font-size: 15px }
+footer b { background: var(--yellow) }
+
+@media (max-width: 800px) {
+  .delivery { padding: 12px }
+  .spread { grid-template-columns: minmax(0, 1fr) }
+  .bed, .bed.centered { padding: 8px; translate: none }
+  .results.waiting { display: none }
+}
