@@ -17,7 +17,7 @@ test "each color shows its gap, and the order of the inks changes the verdicts" 
 
   tab.click("Print Blue earlier")
   expect tab.texts(css("#docket .gap")) == ["3.4", "8.2", "3.1", "6.9", "0.0"]
-  expect verdicts(tab) == ["Accepted", "Accepted"]
+  expect verdicts(tab) == ["Satisfied", "Satisfied"]
 }
 
 test "the sheet is drawn in the overprints, and not in the colors that were asked for" {

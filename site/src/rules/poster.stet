@@ -46,7 +46,7 @@ pub fn Poster.new(job: Job, inks: [Ink]) -> Poster {
 
 pub table Verdict | label: Str  | stars: Int {
   rejected        | "Rejected"  | -2
-  accepted        | "Accepted"  | 1
+  satisfied       | "Satisfied" | 1
   delighted       | "Delighted" | 2
 }
 
@@ -56,7 +56,7 @@ pub fn Poster.verdict(self) -> Verdict {
 
   worst = @worst_gap()
   if worst > @job.tolerance { return :rejected }
-  if 2 * worst > @job.tolerance { :accepted } else { :delighted }
+  if 2 * worst > @job.tolerance { :satisfied } else { :delighted }
 }
 
 pub fn Poster.worst_gap(self) -> Gap { @matches.map(pair => pair.gap()).max() else 0 }
@@ -72,7 +72,7 @@ pub fn Poster.payment(self) -> Dollars {
 
   match @verdict() {
     :rejected => 0
-    :accepted => @job.fee
+    :satisfied => @job.fee
     :delighted => @job.fee + @job.fee / 4
   }
 }

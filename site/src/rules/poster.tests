@@ -8,13 +8,13 @@ fn grass_poster(tolerance: Gap, inks: [Ink]) -> Poster {
   Poster(sample_job(color: grass, tolerance: tolerance), inks)
 }
 
-test "a color that's exactly at the tolerance is accepted, and one just past it is rejected" {
+test "a color that's exactly at the tolerance will do, and one just past it is rejected" {
   expect grass_poster(61, [:yellow, :blue]).payment() == 50
   expect grass_poster(60, [:yellow, :blue]).payment() == 0
 }
 
 test "the order of the inks can earn a tip" {
-  expect grass_poster(80, [:yellow, :blue]).verdict() == :accepted
+  expect grass_poster(80, [:yellow, :blue]).verdict() == :satisfied
   expect grass_poster(80, [:blue, :yellow]).verdict() == :delighted
   expect grass_poster(80, [:blue, :yellow]).payment() == 62
 }

@@ -18,5 +18,5 @@ li { flex: 0 1 38px; font-size: 11.5px; line-height: 1.3; text-align: center; fo
 }
 
 .stamp-rejected { color: var(--bad) }
-.stamp-accepted { color: var(--ink) }
+.stamp-satisfied { color: var(--ink) }
 .stamp-delighted { color: var(--good) }

@@ -16,7 +16,7 @@ pub fn remark(poster: Poster) -> Text {
   turn = poster.job.design.variation
   match poster.verdict() {
     :delighted => raptures[turn % raptures.size]
-    :accepted => "One color is a little {fault(worst)}, {shrugs[turn % shrugs.size]}"
+    :satisfied => "One color is a little {fault(worst)}, {shrugs[turn % shrugs.size]}"
     :rejected => "One color is far too {fault(worst)}. I'm not paying for that."
   }
 }
