@@ -41,3 +41,4 @@ ul.bare { list-style: none; margin: 0; padding: 0 }
 
 main button.small:not(.ghost) { background: var(--ink); color: white; font-weight: 600 }
 main button.small:not(.ghost):hover:enabled { background: var(--primary) }
+[role="tabpanel"] { margin: 0; padding: 0 }

@@ -1,16 +1,42 @@
 // Three Inks and a Press, a game about a print shop.
 import widgets/dialog
+import widgets/tabs
 import widgets/toasts
 import widgets/tooltips
 import ./game
 import ./views/delivery { DeliveryDialog }
 import ./views/masthead { Masthead }
 import ./views/press_room { PressRoom }
+import ./views/supplier { Supplier }
+
+table Room | label: Str {
+  press    | "Press room"
+  supplier | "Supplier"
+}
+
+var room = Room.press
 
 view Page() {
   <div class="game light">
-    <Masthead/>
-    <main><PressRoom/></main>
+    <Masthead>
+      <tabs.Tabs
+        id="rooms"
+        aria-label="Rooms"
+        items={Room.all}
+        selected={@room}
+        on.select={@room = value}
+      >
+        view label(choice) { {choice.label} }
+      </tabs.Tabs>
+    </Masthead>
+    <main>
+      <tabs.Panel id="rooms">
+        match @room {
+          :press => <PressRoom/>
+          :supplier => <Supplier/>
+        }
+      </tabs.Panel>
+    </main>
     if game.delivery is some(delivery) { <DeliveryDialog delivery={delivery}/> }
     <dialog.ConfirmDialog/>
     <toasts.ToastList/>

@@ -54,3 +54,6 @@ pub fn dismiss_delivery() { @delivery = none }
 pub fn close_early(day: Int) {
   @saved.change(it => if it.day == day { it.end_day() })
 }
+
+pub fn buy_ink(ink: Ink) { @saved.change(it => _ = it.buy_ink(ink)) }
+pub fn buy_twin_press() { @saved.change(it => _ = it.buy_twin_press()) }

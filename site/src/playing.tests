@@ -1,5 +1,7 @@
 // Steps that the page tests share.
-import test_tabs { BrowserTab, TestColor, css }
+import json
+import test_tabs { BrowserTab, TestColor, css, open_blank_tab }
+import ./rules/shop { Shop }
 
 pub const mesmo = "The Great Mesmo"
 pub const snails = "The Snail Club"
@@ -42,4 +44,22 @@ fn is_near(pixel: TestColor, color: (Int, Int, Int)) -> Bool {
 pub fn close_early(tab: BrowserTab) {
   tab.click("Close early")
   tab.click("Close the shop")
+}
+
+pub fn open_saved(text: Str) -> BrowserTab {
+  tab = open_blank_tab()
+  tab.store(:local, "shop", text)
+  tab.visit("/")
+  tab
+}
+
+// The first day, but with `windfall` more in the till, from a run that cost nothing.
+pub fn open_with_windfall(windfall: Int) -> BrowserTab {
+  run = json.fill(
+    `{"day":0,"posters":0,"takings":?,"bill":{"sheets":0,"passes":0,"washes":0}}`,
+    windfall,
+  )
+  open_saved(
+    json.encode(Shop(1)).replace(`"cash":60,"runs":[]`, "\"cash\":{60 + windfall},\"runs\":[{run}]")
+  )
 }

@@ -56,7 +56,7 @@ view Recipe(job: Job) {
         <InkName ink={ink}/>
       }
     } else {
-      "Needs a can of "
+      "Calls for a can of "
       for ink in @missing { <InkName ink={ink}/> }
     }
   </p>

@@ -18,3 +18,6 @@ dd { margin: 0; font-size: 19px; line-height: 1.15; font-weight: 800; font-varia
 .standing dd { display: flex; align-items: center; gap: 6px }
 .standing progress { width: 70px }
 .standing small { font-size: 12px; font-weight: 400 }
+
+nav :global([role="tablist"]) { margin: 0; border: 0; box-shadow: none }
+nav :global([role="tab"]) { font-weight: 700 }

@@ -2,9 +2,10 @@
 import ../game
 import ./wording { dollars }
 
-pub view Masthead() {
+pub view Masthead(children: view()) {
   <header>
     <h1><img src="/icon.svg" alt=""/>"Three Inks " <span>"and a Press"</span></h1>
+    <nav>children()</nav>
     <dl>
       <div><dt>"Day"</dt><dd id="day">"{game.shop.day}"</dd></div>
       <div><dt>"Till"</dt><dd id="cash">{dollars(game.shop.books.cash)}</dd></div>

@@ -1,0 +1,51 @@
+// Spending the profits.
+import test_tabs { css, open_tab }
+import ./playing { mesmo, open_with_windfall, plan, standing, suds }
+
+with test_tabs
+
+test "the supplier says what's out of reach, and which ink a client is waiting for" {
+  tab = open_tab("/")
+  tab.click("Supplier")
+  expect tab.is_disabled("Buy Aqua for $90") and tab.is_disabled("Buy the twin press for $320")
+  expect tab.texts(css("#aqua .badge, #aqua .muted")) == ["Wanted for 1 job", "$30 short"]
+  expect tab.count(css(".badge")) == 1
+}
+
+test "a new can is paid for once, and brings a job within reach" {
+  tab = open_with_windfall(140)
+  tab.click("Supplier")
+  tab.double_click("Buy Aqua for $90")
+  expect standing(tab)[1] == "$110" and tab.has_text(css("#aqua"), "Yours")
+  tab.click("Press room")
+  expect tab.count(css(".recipe.bad")) == 0
+  plan(tab, [suds], ["Pink", "Aqua"])
+  expect tab.texts(css(".gap")) == ["3.3", "2.8", "7.4"]
+    and tab.texts(css(".stamp")) == ["Satisfied"]
+}
+
+test "the twin press prints two inks in a pass, and keeps both overnight" {
+  tab = open_with_windfall(400)
+  tab.click("Supplier")
+  tab.click("Buy the twin press for $320")
+  tab.click("Press room")
+  plan(tab, [mesmo], ["Yellow", "Blue", "Pink"])
+  expect tab.texts(css(".turn")) == ["1A", "1B", "2A"]
+  expect tab.texts(css("#bill dd")) == ["−$15", "−$20", "−$54", "$75", "−$14"]
+  tab.click("Run the press")
+  expect tab.is_visible("Pass 1 of 2: Yellow + Blue") and standing(tab)[1] == "$126"
+  tab.press("escape")
+  expect tab.is_visible("Drum A holds Pink, B Blue")
+  plan(tab, [], ["Pink", "Blue"])
+  expect tab.texts(css(".wash")) == ["no wash", "no wash"]
+}
+
+test "with five inks in a run, the other cans wait" {
+  tab = open_with_windfall(400)
+  tab.click("Supplier")
+  for can in ["Aqua for $90", "Orange for $120", "Violet for $160"] { tab.click("Buy {can}") }
+  tab.click("Press room")
+  plan(tab, [], ["Yellow", "Pink", "Blue", "Aqua", "Orange"])
+  expect tab.texts(css(".cans :disabled")) == ["Violet"]
+    and tab.is_visible("This run makes 32 colors")
+}
