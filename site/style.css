@@ -23,7 +23,7 @@
 h1, h2, h3 { font-family: var(--font-heading); font-weight: 800; margin: 0 }
 p { margin: 0 }
 canvas { display: block; width: 100% }
-ul.bare { list-style: none; margin: 0; padding: 0 }
+:where(ul.bare) { list-style: none; margin: 0; padding: 0 }
 .muted { color: var(--faded-ink) }
 .good { color: var(--good) }
 .bad { color: var(--bad) }

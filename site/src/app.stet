@@ -8,10 +8,12 @@ import ./views/delivery { DeliveryDialog }
 import ./views/masthead { Masthead }
 import ./views/press_room { PressRoom }
 import ./views/supplier { Supplier }
+import ./views/wall { Wall }
 
 table Room | label: Str {
   press    | "Press room"
   supplier | "Supplier"
+  wall     | "Wall"
 }
 
 var room = Room.press
@@ -34,6 +36,7 @@ view Page() {
         match @room {
           :press => <PressRoom/>
           :supplier => <Supplier/>
+          :wall => <Wall/>
         }
       </tabs.Panel>
     </main>

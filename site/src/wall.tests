@@ -1,0 +1,43 @@
+// Looking back at finished posters.
+import test_tabs { BrowserTab, becomes_true, css, open_tab }
+import ./playing { expect_stripes, mesmo, plan, snails }
+
+with test_tabs
+
+fn print_and_visit_wall(tab: BrowserTab) {
+  plan(tab, [mesmo, snails], ["Yellow", "Blue"])
+  for button in ["Run the press", "Print anyway", "Skip", "Open for day 2", "Wall"] {
+    tab.click(button)
+  }
+}
+
+test "the wall is bare at first, and then has every poster, with the rejected ones marked" {
+  tab = open_tab("/")
+  tab.click("Wall")
+  expect tab.has_text(css("main"), "The wall is bare.")
+  tab.click("Press room")
+  print_and_visit_wall(tab)
+  expect tab.count(css(".wall canvas")) == 2
+  expect tab.count(css(".stamp")) == 1 and tab.texts(css(".format-flyer .stamp")) == ["Rejected"]
+  expect_stripes(tab, ".format-banner canvas", 0.9, [(255, 226, 20), (20, 136, 51), (20, 150, 224)])
+}
+
+test "a poster can be compared with its order, stopped and saved" {
+  tab = open_tab("/")
+  print_and_visit_wall(tab)
+  tab.click("{mesmo}, ordered on day 1")
+  expect tab.count(css(".turning")) == 1
+  tab.click("Spin")
+  expect tab.count(css(".turning")) == 0
+  expect_stripes(tab, "#poster", 0.9, [(255, 226, 20), (20, 136, 51), (20, 150, 224)])
+  tab.click("As ordered")
+  expect_stripes(tab, "#poster", 0.9, [(250, 214, 44), (16, 128, 64), (40, 160, 232)])
+
+  tab.click("Save the print")
+  expect becomes_true(10s, () => tab.downloads().size == 1)
+  file = tab.downloads()[0]
+  expect file.name == "hypnotist-10.png"
+  expect (file.body.be32(16), file.body.be32(20)) == (some(2400), some(1560))
+  tab.press("escape")
+  expect tab.count(css("dialog")) == 0
+}
