@@ -44,7 +44,7 @@ fn Town.tastes(self) -> List<Ink> {
 }
 
 fn Town.invent(self, edit rng: Rng, number: Int, client: Client, inks: [Ink]) -> Job {
-  is_elaborate = rng.below(100) < 10 + min(@stars / 2, 30)
+  is_elaborate = rng.below(100) < 15 + min(@stars / 2, 35)
   recipe = rng.sample(inks, if is_elaborate { 3 } else { 2 })
   format = pick<Format>(edit rng, [:flyer, :flyer, :flyer, :banner, :banner, :broadsheet])
   Job {
@@ -74,7 +74,7 @@ fn fee(client: Client, format: Format, recipe: [Ink]) -> Dollars {
 fn invent_colors(edit rng: Rng, recipe: [Ink], tolerance: Gap) -> Palette {
   choices = overprints(recipe)
   var colors = [pick(edit rng, choices.filter(made => made.inks.size == 2)).color].list()
-  count = rng.between(recipe.size, 4)
+  count = rng.between(3, 4)
   for made in rng.sample(choices, choices.size) {
     is_distinct = colors.all(color => gap_between(color, made.color) >= least_contrast)
     if is_distinct and colors.size < count { colors.push(made.color) }
