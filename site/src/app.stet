@@ -5,6 +5,7 @@ import widgets/toasts
 import widgets/tooltips
 import ./game
 import ./views/delivery { DeliveryDialog }
+import ./views/ledger { Ledger }
 import ./views/masthead { Masthead }
 import ./views/press_room { PressRoom }
 import ./views/supplier { Supplier }
@@ -14,6 +15,7 @@ table Room | label: Str {
   press    | "Press room"
   supplier | "Supplier"
   wall     | "Wall"
+  books    | "Books"
 }
 
 var room = Room.press
@@ -37,6 +39,7 @@ view Page() {
           :press => <PressRoom/>
           :supplier => <Supplier/>
           :wall => <Wall/>
+          :books => <Ledger/>
         }
       </tabs.Panel>
     </main>

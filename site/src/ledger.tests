@@ -1,0 +1,28 @@
+import test_tabs { css, open_tab }
+import ./playing { lolly, mesmo, plan, snails }
+
+with test_tabs
+
+test "the books list each run, newest first, and add up to what's in the till" {
+  set_time_limit(2m)
+  tab = open_tab("/")
+  tab.click("Books")
+  expect tab.is_visible("The press hasn't run yet.")
+  tab.click("Press room")
+  tab.click("Accept {mesmo}")
+  plan(tab, [snails, lolly], ["Blue", "Pink", "Yellow"])
+  tab.click("Run the press")
+  tab.press("escape")
+
+  // Yellow is still on the drum, so the second run has only one wash.
+  tab.click("Put on sheet: {mesmo}")
+  plan(tab, [], ["Yellow", "Blue"])
+  tab.click("Run the press")
+  tab.press("escape")
+  for button in ["Supplier", "Buy Aqua for $90", "Books"] { tab.click(button) }
+  expect tab.texts(css("tbody tr:nth-child(1) td"))
+    == ["2", "1", "−$15", "−$20", "−$18", "$75", "$22"]
+  expect tab.texts(css("tbody tr:nth-child(2) td"))
+    == ["1", "2", "−$15", "−$30", "−$54", "$131", "$32"]
+  expect tab.texts(css(".stats dd")) == ["$60", "$54", "−$90", "$24"]
+}
