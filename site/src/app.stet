@@ -11,6 +11,9 @@ import ./views/press_room { PressRoom }
 import ./views/supplier { Supplier }
 import ./views/wall { Wall }
 
+// A shop is never thrown away unless the player has said yes.
+claim before game.start_over() { dialog.confirm returned true }
+
 table Room | label: Str {
   press    | "Press room"
   supplier | "Supplier"

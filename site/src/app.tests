@@ -1,5 +1,7 @@
+import json
 import test_tabs { css, open_tab }
-import ./playing { mesmo, standing }
+import ./playing { mesmo, open_saved, open_with_windfall, plan, standing }
+import ./rules/career { played_until }
 
 with test_tabs
 
@@ -21,4 +23,31 @@ test "an accepted job is on the docket after a reload, and can be handed back th
   expect tab.texts(css("#docket .fee")) == ["$60"] and tab.count(css("#counter .job")) == 3
   tab.click("Hand back {mesmo}")
   expect tab.count(css("#docket .job")) == 0 and tab.count(css("#counter .job")) == 4
+}
+
+test "a new shop is begun only after a yes" {
+  tab = open_with_windfall(500)
+  for button in ["How to play", "Start a new shop", "Cancel"] { tab.click(button) }
+  expect standing(tab)[1] == "$560"
+  for button in ["Start a new shop", "Start over"] { tab.click(button) }
+  expect standing(tab) == ["1", "$60", "★ 0"] and tab.is_visible("Open for business")
+}
+
+test "a save whose books don't add up gives way to a new shop" {
+  text = json.encode(played_until(2, 3))
+  expect standing(open_saved(text))[0] == "3"
+  expect standing(open_saved(text.replace(`"cash":`, `"cash":1`))) == ["1", "$60", "★ 0"]
+}
+
+test "printing the museum's mural wins the game, and the shop stays open" {
+  set_time_limit(2m)
+  last_day = played_until(2, 60).won_on else panic("this game is won")
+  tab = open_saved(json.encode(played_until(2, last_day)))
+  expect tab.is_visible("The museum is waiting")
+  plan(tab, ["Museum of Seeing"], ["Lilac", "Aqua", "Gold", "Scarlet", "Midnight"])
+  tab.click("Run the press")
+  tab.click("Skip")
+  expect tab.has_text(css("#news"), "You've won, in {last_day} days!")
+  tab.press("escape")
+  expect tab.is_visible("You're in the museum") and not tab.is_visible("Accept Museum of Seeing")
 }

@@ -57,3 +57,5 @@ pub fn close_early(day: Int) {
 
 pub fn buy_ink(ink: Ink) { @saved.change(it => _ = it.buy_ink(ink)) }
 pub fn buy_twin_press() { @saved.change(it => _ = it.buy_twin_press()) }
+
+pub fn start_over() { @saved.set(Shop(new_seed())) }

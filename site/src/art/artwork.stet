@@ -1,6 +1,7 @@
 // Separates a picture into plates, each of which is one color printed on some of its areas.
 import ../rules/color { Color, rgb }
-import ../rules/job { Job }
+import ../rules/job { Design, Job, Palette }
+import ../rules/offers { opening_offers }
 import ../rules/poster { Poster }
 import ./pattern { Point }
 
@@ -31,6 +32,11 @@ pub fn as_printed(poster: Poster) -> Artwork {
 // A pale sketch, which holds a job's place on the sheet until there are inks.
 pub fn as_sketched(job: Job) -> Artwork {
   Artwork { job, plates: [Plate { color: rgb(218, 222, 232), areas: [darkest_area(job)] }] }
+}
+
+// A spiral that shows off some colors. It's drawn as a disc, so the rest of its job never shows.
+pub fn specimen(design: Design, colors: Palette) -> Artwork {
+  as_ordered(Job { ..opening_offers()[0], design, colors })
 }
 
 pub fn Artwork.after_inks(self, count: Size) -> Artwork {

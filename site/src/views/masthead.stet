@@ -1,5 +1,6 @@
 // The bar along the top, with the day, the till and the shop's standing.
 import ../game
+import ./help { Help }
 import ./wording { dollars }
 
 pub view Masthead(children: view()) {
@@ -11,6 +12,7 @@ pub view Masthead(children: view()) {
       <div><dt>"Till"</dt><dd id="cash">{dollars(game.shop.books.cash)}</dd></div>
       <Standing/>
     </dl>
+    <Help/>
   </header>
 }
 

@@ -5,6 +5,7 @@ import ../game
 import ../rules/overprint { overprints }
 import ../rules/poster { Poster }
 import ../rules/sheet
+import ./notice { Notice }
 import ./swatches { Swatch }
 import ./wording { describe }
 
@@ -27,6 +28,7 @@ pub view PressBed() {
           role="img"
           aria-label="A preview of the sheet, with {@posters.size.with_noun("poster", "posters")}"
         />
+        if @posters.is_empty() { <Notice/> }
       </div>
       <Overprints/>
     </div>

@@ -1,10 +1,9 @@
 // Where profits are spent, on new inks and on the twin press.
-import ../art/artwork
+import ../art/artwork { Artwork }
 import ../art/picture { Picture }
 import ../game
 import ../rules/ink { Ink, paper, starting_inks }
-import ../rules/job { Design, Job, Pattern }
-import ../rules/offers { opening_offers }
+import ../rules/job { Design, Pattern }
 import ../rules/press { pass_price }
 import ../rules/recipe { recipe_for }
 import ../rules/shop { twin_press_price }
@@ -35,7 +34,7 @@ view InkForSale(ink: Ink, wanted_by: Int) {
 
   <li id={ink.name} class="slip ware">
     <div class="sample">
-      <Picture scene={:disc(artwork.as_ordered(sample_of(ink)))} pixels={360} aria-hidden="true"/>
+      <Picture scene={:disc(sample_of(ink))} pixels={360} aria-hidden="true"/>
       <Can ink={ink}/>
     </div>
     <div class="about">
@@ -65,12 +64,9 @@ view InkForSale(ink: Ink, wanted_by: Int) {
 }
 
 // A spiral in the ink and two of its overprints, which stands on the shelf as an advertisement.
-fn sample_of(ink: Ink) -> Job {
-  Job {
-    ..opening_offers()[0],
-    design: Design { pattern: Pattern.all[Int(ink) % Pattern.all.size], variation: Int(ink) },
-    colors: [ink.color, paper, ink.over(Ink.pink.color), ink.over(Ink.yellow.color)],
-  }
+fn sample_of(ink: Ink) -> Artwork {
+  design = Design { pattern: Pattern.all[Int(ink) % Pattern.all.size], variation: Int(ink) }
+  artwork.specimen(design, [ink.color, paper, ink.over(Ink.pink.color), ink.over(Ink.yellow.color)])
 }
 
 view TwinPress() {

@@ -1,0 +1,89 @@
+// The rules, and the way to begin again.
+import icons { Icon }
+import widgets/dialog
+import ../game
+import ../rules/ink { names }
+import ../rules/offers { commission_inks }
+import ../rules/poster { Verdict }
+import ../rules/press { paper_price, pass_price, wash_price }
+import ../rules/rank { Rank }
+import ../rules/shop { stars_lost_when_late }
+
+pub view Help() {
+  var is_open = false
+
+  action ask_to_start_over() {
+    skip if running
+
+    is_sure = await dialog.confirm(
+      "Start a new shop?",
+      detail: "Your money, inks and posters will be gone for good.",
+      accept: "Start over",
+      is_destructive: true,
+    )
+    if is_sure {
+      game.start_over()
+      @is_open = false
+    }
+  }
+
+  <button
+    class="ghost icon"
+    aria-label="How to play"
+    data-tip="How to play"
+    on.click={@is_open = true}
+  >
+    <Icon name={icons.circle_question_mark}/>
+  </button>
+  if @is_open {
+    <dialog.Dialog class="help" aria-label="The rules" on.close={@is_open = false}>
+      <h2 tabindex="-1" autofocus>"How to play"</h2>
+      <Rules/>
+      <footer>
+        <button class="ghost" on.click={ask_to_start_over()}>"Start a new shop"</button>
+        <button class="primary" on.click={@is_open = false}>"Back to work"</button>
+      </footer>
+    </dialog.Dialog>
+  }
+}
+
+view Rules() {
+  <div class="rules">
+    <section>
+      <h3>"Colors"</h3>
+      <p>
+        "Each color is printed with the closest overprint of the run's inks. A pair of swatches shows what was asked for and what you'd print, and the number under it says how far apart they are. Black and white are 100 apart."
+      </p>
+    </section>
+    <section>
+      <h3>"Clients"</h3>
+      <p>
+        "If any color is further off than the ticket allows, the client pays nothing and you lose {-Verdict.rejected.stars} stars. Otherwise you get the fee and {Verdict.satisfied.stars} star. Keep every color within half the allowance for a 25% tip and {Verdict.delighted.stars} stars."
+      </p>
+    </section>
+    <section>
+      <h3>"Costs"</h3>
+      <p>
+        "The sheet costs ${paper_price}, however many posters share it. Each pass costs ${pass_price}, and a drum needs a wash at ${wash_price} whenever its ink changes. The bill is paid out of the till and that run's fees."
+      </p>
+    </section>
+    <section>
+      <h3>"Order"</h3>
+      <p>
+        "The ink on top shows a little more, so yellow over blue is a brighter green than blue over yellow. The last ink stays on the drum, and needs no wash if it goes first next time."
+      </p>
+    </section>
+    <section>
+      <h3>"Days"</h3>
+      <p>
+        "A run takes a day. An accepted job can wait on your docket for better company, but you lose {stars_lost_when_late} star if you miss its day. Closing early costs no money."
+      </p>
+    </section>
+    <section>
+      <h3>"Winning"</h3>
+      <p>
+        "Stars bring fussier clients who pay more. At {Rank.master.stars}, the museum orders a mural in {names(commission_inks)}. See how few days you need to print it."
+      </p>
+    </section>
+  </div>
+}
