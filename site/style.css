@@ -30,6 +30,10 @@ canvas { display: block; width: 100% }
 
 .game > main { max-width: 1500px; margin: 0 auto; padding: 12px 20px 20px }
 
+@media (max-width: 1000px) {
+  .game > main { padding: 8px 12px 20px }
+}
+
 /* A section's title, with a remark or a button beside it. */
 .heading { display: flex; flex-wrap: wrap; align-items: center; gap: 2px 10px; min-height: 28px; margin-bottom: 4px; font-size: 13px }
 .heading h2 { font-size: 13px; letter-spacing: 0.09em; text-transform: uppercase }

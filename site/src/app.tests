@@ -51,3 +51,15 @@ test "printing the museum's mural wins the game, and the shop stays open" {
   tab.press("escape")
   expect tab.is_visible("You're in the museum") and not tab.is_visible("Accept Museum of Seeing")
 }
+
+test "every room fits a phone and a tablet" {
+  set_time_limit(2m)
+  tab = open_saved(json.encode(played_until(2, 3)))
+  for room in ["Press room", "Supplier", "Wall", "Books"] {
+    tab.click(room)
+    for width in [360, 820] {
+      tab.resize(width, 800)
+      expect not tab.overflows_horizontally(css("html"))
+    }
+  }
+}

@@ -35,7 +35,11 @@ view Promise(order: Order) {
       <Palette colors={@job.colors}/>
     } else {
       <Matches poster={@poster}/>
-      <Stamp class="forecast" verdict={@poster.verdict()}/>
+      <Stamp
+        class="forecast"
+        data-tip="What the client would say of the inks that you've picked"
+        verdict={@poster.verdict()}
+      />
     }
     <SheetButton order={order}/>
   </JobCard>

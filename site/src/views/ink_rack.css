@@ -7,12 +7,13 @@
   padding: 5px 0 2px;
   border-radius: var(--radius);
   font-size: 10.5px;
+  letter-spacing: -0.03em;
   --can-width: 30px;
 }
 
 .cans button:hover:enabled { background: white }
 .cans button:disabled { opacity: 0.4 }
-.cans button[aria-pressed="true"], .cans button[aria-pressed="true"]:hover { background: var(--ink); color: white }
+.cans button[aria-pressed="true"], .cans button[aria-pressed="true"]:hover { background: white; box-shadow: inset 0 0 0 2px var(--ink), 2px 2px 0 var(--yellow); font-weight: 700 }
 
 .placeholder { padding: 12px }
 .layer { display: flex; flex: 1; align-items: center; gap: 8px }

@@ -1,1 +1,1 @@
-.books { display: grid; grid-template-columns: minmax(0, 1fr); gap: 16px; padding: 18px }
+.books { display: grid; grid-template-columns: minmax(0, 1fr); gap: 16px; padding: 18px; --background: white }

@@ -21,3 +21,15 @@ dd { margin: 0; font-size: 19px; line-height: 1.15; font-weight: 800; font-varia
 
 nav :global([role="tablist"]) { margin: 0; border: 0; box-shadow: none }
 nav :global([role="tab"]) { font-weight: 700 }
+
+@media (max-width: 1000px) {
+  header { gap: 4px 12px; padding: 8px 12px 0 }
+  nav { order: 1; width: 100% }
+}
+
+@media (max-width: 720px) {
+  h1 { flex: 1 }
+  dl { order: 1; width: 100%; margin: 0 }
+  .standing { margin-left: auto }
+  nav { order: 2 }
+}
