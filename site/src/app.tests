@@ -47,7 +47,7 @@ test "printing the museum's mural wins the game, and the shop stays open" {
   plan(tab, ["Museum of Seeing"], ["Lilac", "Aqua", "Gold", "Scarlet", "Midnight"])
   tab.click("Run the press")
   tab.click("Skip")
-  expect tab.has_text(css("#news"), "You've won, in {last_day} days!")
+  expect tab.has_text(css("#plaque"), "in {last_day} days")
   tab.press("escape")
   expect tab.is_visible("You're in the museum") and not tab.is_visible("Accept Museum of Seeing")
 }

@@ -24,9 +24,14 @@ h2 { font-size: 22px }
 li { display: grid; gap: 2px; margin-bottom: 6px; padding-bottom: 6px; border-bottom: 1px solid var(--rule); font-size: 12.5px }
 h3 { display: flex; justify-content: space-between; gap: 8px; font-size: 14px }
 .judgment { display: flex; align-items: start; gap: 6px; margin-top: 2px }
+
+.plaque { display: grid; justify-items: center; gap: 6px; margin-top: 10px; padding: 20px; border: 6px double #c49c3e; background: var(--ink); color: white; text-align: center }
+.plaque img { width: 72px; padding: 8px; border-radius: 50%; background: white }
+.plaque strong { font: 800 28px var(--font-heading); color: var(--yellow) }
+
 footer { display: flex; flex-wrap: wrap; align-items: center; justify-content: end; gap: 8px 16px; margin: 0 }
 footer p { flex: 1 1 240px; font-size: 15px }
-footer b { background: var(--yellow) }
+footer b { padding: 2px 6px; background: var(--yellow) }
 
 @media (max-width: 800px) {
   .delivery { padding: 12px }

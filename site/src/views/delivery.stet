@@ -63,6 +63,7 @@ pub view DeliveryDialog(delivery: Delivery) {
           for poster in @run.posters key poster.job.id { <Reaction poster={poster}/> }
         </ul>
         <Receipt run={@run}/>
+        if @run.posters.any(wins_the_game) { <Plaque day={delivery.day}/> }
       </div>
     </div>
     <footer>
@@ -125,17 +126,25 @@ view News(delivery: Delivery) {
   live rank = Rank.with_stars(delivery.stars_after)
 
   <p id="news">
-    if delivery.run.posters.any(wins_the_game) {
-      <b>"Your mural hangs in the museum. You've won, in {delivery.day} days! "</b>
-    } else if @gained > 0 and @rank != Rank.with_stars(delivery.stars_before) {
-      <b>"New rank: {@rank.label}. "</b>
+    if @gained > 0 and @rank != Rank.with_stars(delivery.stars_before) {
+      <b>"New rank: {@rank.label}"</b>
       if @rank == :master {
-        "The museum is asking for you. "
+        " The museum is asking for you. "
       } else {
-        "Fussier clients will come, and pay more. "
+        " Fussier clients will come, and pay more. "
       }
     }
     if @gained < 0 { "You lost " } else { "You earned " }
     "{@gained.abs().with_noun("star", "stars")}."
   </p>
+}
+
+view Plaque(day: Int) {
+  <div id="plaque" class="plaque">
+    <img src="/icon.svg" alt=""/>
+    <strong>"You've won!"</strong>
+    <p>
+      "From a cellar to the Museum of Seeing in {day} days. Three visitors have already fallen over."
+    </p>
+  </div>
 }

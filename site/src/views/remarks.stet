@@ -1,5 +1,6 @@
 // What clients say when they see their posters.
 import ../rules/poster { Match, Poster }
+import ../rules/shop { wins_the_game }
 
 const raptures: List<Text> = [
   "I had to sit down. Keep the change.",
@@ -14,6 +15,7 @@ const shrugs: List<Text> = ["but it'll do.", "but it's growing on me.", "but nob
 pub fn remark(poster: Poster) -> Text {
   worst = poster.matches.max_by(pair => pair.gap()) else panic("a poster has colors")
   turn = poster.job.design.variation
+  if wins_the_game(poster) { return "It will hang in the great hall, with a handrail." }
   match poster.verdict() {
     :delighted => raptures[turn % raptures.size]
     :satisfied => "One color is a little {fault(worst)}, {shrugs[turn % shrugs.size]}"
