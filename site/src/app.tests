@@ -63,3 +63,10 @@ test "every room fits a phone and a tablet" {
     }
   }
 }
+
+test "clicking about at random never breaks the page" {
+  set_time_limit(3m)
+  tab = open_with_windfall(1000)
+  tab.run_random_steps(60)
+  expect standing(tab).size == 3
+}

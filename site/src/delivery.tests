@@ -1,6 +1,8 @@
 // What the player sees once the press has started.
+import json
 import test_tabs { css, open_tab, wait }
-import ./playing { expect_stripes, mesmo, plan, snails, standing }
+import ./playing { expect_stripes, mesmo, open_saved, plan, snails, standing }
+import ./rules/shop { Shop }
 
 with test_tabs
 
@@ -29,4 +31,15 @@ test "each client says what they paid and why, and skipping the passes changes n
   expect tab.texts(css("dialog dd")) == ["−$15", "−$20", "−$36", "$75", "$4"]
   tab.click("Open for day 2")
   expect tab.count(css("dialog")) == 0 and standing(tab) == ["2", "$64", "★ 0"]
+}
+
+test "the tenth star brings a new rank" {
+  tab = open_saved(json.encode(Shop(1)).replace(`"stars":0`, `"stars":8`))
+  plan(tab, [mesmo], ["Yellow", "Blue"])
+  expect tab.texts(css("#rank")) == ["Cellar press"]
+  tab.click("Run the press")
+  tab.click("Skip")
+  expect tab.texts(css("#news b")) == ["New rank: Back-street shop"]
+  tab.press("escape")
+  expect tab.has_text(css("#notice"), "Earn 18 more stars to reach the rank of High-street studio.")
 }

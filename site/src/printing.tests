@@ -88,3 +88,27 @@ test "closing early is free, but a job that's missed costs a star" {
   tab.click("Close the shop")
   expect standing(tab) == ["4", "$64", "★ 1"] and tab.count(css("#docket .job")) == 0
 }
+
+test "a run that leaves today's job behind asks first" {
+  set_time_limit(2m)
+  tab = open_tab("/")
+  tab.click("Accept {suds}")
+  plan(tab, [mesmo], ["Yellow", "Blue"])
+  for _ in 0..2 { close_early(tab) }
+  tab.click("Run the press")
+  expect tab.has_text(css("dialog"), "The job for {suds} is due today")
+  expect not tab.has_text(css("dialog"), mesmo)
+  tab.click("Print anyway")
+  expect standing(tab) == ["4", "$64", "★ 1"]
+}
+
+test "a full sheet and a full docket both say so" {
+  set_time_limit(2m)
+  tab = open_tab("/")
+  plan(tab, [mesmo, snails, lolly, suds], [])
+  close_early(tab)
+  for place in 1..=2 { tab.click(css(".offers li:nth-child({place}) button")) }
+  expect tab.is_visible("Your docket is full, so print something first.")
+  expect tab.count(css(".offers button:disabled")) == 2
+  expect tab.texts(css("#docket button:disabled")) == ["No room", "No room"]
+}

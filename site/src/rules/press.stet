@@ -65,6 +65,9 @@ pub fn Press.bill(self, inks: [Ink]) -> Bill {
   claim result.washes == range_list(0, inks.size)
     .count(at => if at < drums { @drums[at] != inks[at] } else { inks[at - drums] != inks[at] })
 
+  // However the inks are ordered, none of them is charged for twice.
+  claim result.washes <= inks.size and result.passes <= inks.size
+
   layers = @layers(inks)
   Bill {
     sheets: 1,

@@ -46,7 +46,13 @@ pub fn Shop.toggle_ink(edit self, ink: Ink) { @shelf.toggle(ink) }
 pub fn Shop.reorder_ink(edit self, ink: Ink, to: Size) { @shelf.reorder(ink, to) }
 
 // What would happen if the press ran now.
-pub fn Shop.preview(self) -> Run { Run(@orders.jobs_at(:on_sheet), @shelf.chosen, @press) }
+pub fn Shop.preview(self) -> Run {
+  spec jobs = @orders.all.filter(order => order.stage == :on_sheet).map(order => order.job)
+  claim result.inks == @shelf.chosen and result.posters.size == jobs.size
+  claim every at, job in jobs { result.posters[at] == Poster(job, @shelf.chosen) }
+
+  Run(@orders.jobs_at(:on_sheet), @shelf.chosen, @press)
+}
 
 pub type Obstacle = no_posters | no_inks | no_money
 
@@ -72,6 +78,11 @@ pub fn Shop.print(edit self, previewed: Run) -> Bool {
 
   // The bill is charged once, however many posters share the sheet.
   claim if result { @books.cash == old @books.cash + takings - bill.total() }
+
+  // The posters that go on the wall are the ones that were previewed.
+  claim if result {
+    @wall == (old @wall + previewed.posters).last_items(wall_size)
+  }
 
   // Nothing is left on the sheet to be charged for or paid for again.
   claim if result {
@@ -106,7 +117,7 @@ pub fn wins_the_game(poster: Poster) -> Bool {
 
 pub fn Shop.end_day(edit self) {
   // Waiting is free.
-  claim identical(@books, old @books)
+  claim identical(@books, old @books) and identical(@wall, old @wall)
   claim every order in @orders.all { order.stage == :offered or (old @orders.all).has(order) }
 
   @stars = max(@stars - stars_lost_when_late * @orders.due_by(@day).size, 0)
