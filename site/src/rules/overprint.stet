@@ -19,6 +19,14 @@ pub spec fn stacked(inks: [Ink]) -> Color {
   top.over(stacked(inks[..inks.size - 1]))
 }
 
+// Whether `some_inks` is `inks` with some left out, and the rest still in order.
+pub spec fn is_drawn_from(some_inks: [Ink], inks: [Ink]) -> Bool {
+  top = inks.last() else return some_inks.is_empty()
+  unders = inks[..inks.size - 1]
+  is_drawn_from(some_inks, unders)
+    or (some_inks.last() == top and is_drawn_from(some_inks[..some_inks.size - 1], unders))
+}
+
 // Every way to print some of these inks in this order, beginning with bare paper.
 pub fn overprints(inks: [Ink]) -> List<Overprint> {
   claim not result.is_empty()
@@ -27,6 +35,7 @@ pub fn overprints(inks: [Ink]) -> List<Overprint> {
     every ink in made.inks { inks.has(ink) }
   }
 
+  claim every made in result { is_drawn_from(made.inks, inks) }
   claim every prints: List<Bool> {
     any made in result { made.color == spot_color(inks, prints) }
   }

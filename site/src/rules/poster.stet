@@ -3,7 +3,7 @@ import json { Json }
 import ./color { Color, Gap, gap_between }
 import ./ink { Ink }
 import ./job { Dollars, Job }
-import ./overprint { Overprint, closest, overprints, spot_color, stacked }
+import ./overprint { Overprint, closest, is_drawn_from, overprints, spot_color, stacked }
 
 // A color that was asked for, and the overprint that stands in for it.
 pub data Match is Json { wanted: Color, printed: Overprint }
@@ -23,11 +23,13 @@ pub Poster is Json
 pub fn Poster.new(job: Job, inks: [Ink]) -> Poster {
   claim result.job == job and result.inks == inks
 
-  // Each color is really made by inks of this run.
+  // Each color is really made by inks of this run, in the order of its passes.
   claim every pair in result.matches {
     pair.printed.color == stacked(pair.printed.inks)
       and every ink in pair.printed.inks { inks.has(ink) }
   }
+
+  claim every pair in result.matches { is_drawn_from(pair.printed.inks, inks) }
 
   // No other choice of which inks to print there would have come closer.
   claim every pair in result.matches {

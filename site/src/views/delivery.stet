@@ -128,7 +128,7 @@ view News(delivery: Delivery) {
   <p id="news">
     if @gained > 0 and @rank != Rank.with_stars(delivery.stars_before) {
       <b>"New rank: {@rank.label}"</b>
-      if @rank == :master {
+      if @rank == :master and game.shop.won_on is none {
         " The museum is asking for you. "
       } else {
         " Fussier clients will come, and pay more. "
