@@ -10,6 +10,8 @@ test "the supplier says what's out of reach, and which ink a client is waiting f
   expect tab.is_disabled("Buy Aqua for $90") and tab.is_disabled("Buy the twin press for $320")
   expect tab.texts(css("#aqua .badge, #aqua .muted")) == ["Wanted for 1 job", "$30 short"]
   expect tab.count(css(".badge")) == 1
+  aqua_over_yellow = tab.attribute(css("#aqua .mix:first-child"), "style") else ""
+  expect aqua_over_yellow.contains("120, 206, 51")
 }
 
 test "a new can is paid for once, and brings a job within reach" {

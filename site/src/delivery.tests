@@ -13,9 +13,9 @@ test "the inks go down one pass at a time, and end as they were previewed" {
   expect tab.is_visible("Pass 1 of 2: Yellow") and not tab.is_visible(css(".paid"))
   wait(1200ms)
   expect tab.is_visible("Pass 2 of 2: Blue")
-  expect_stripes(tab, "#printed", 0.45, [(255, 226, 20), (255, 255, 255)])
+  expect_stripes(tab, "#printed", (0.1, 0.45), [(255, 226, 20), (255, 255, 255)])
   wait(1200ms)
-  expect_stripes(tab, "#printed", 0.45, [(255, 226, 20), (20, 136, 51), (20, 150, 224)])
+  expect_stripes(tab, "#printed", (0.1, 0.45), [(255, 226, 20), (20, 136, 51), (20, 150, 224)])
   expect tab.texts(css(".paid")) == ["$60 + $15 tip"]
   expect tab.texts(css("#news")) == ["You earned 2 stars."]
 }

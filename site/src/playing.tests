@@ -20,14 +20,14 @@ pub fn plan(tab: BrowserTab, clients: [Str], inks: [Str]) {
   for ink in inks { tab.click(css(".cans button", text: ink)) }
 }
 
-// Reads a line across a canvas, from a tenth of its width to `until`. Each of the colors has to be
+// Reads a line across a canvas, between two shares of its width. Each of the colors has to be
 // on it, and nearly nothing else, since only the edge of a stripe is blended.
-pub fn expect_stripes(tab: BrowserTab, selector: Str, until: F64, colors: [(Int, Int, Int)]) {
+pub fn expect_stripes(tab: BrowserTab, selector: Str, span: (F64, F64), colors: [(Int, Int, Int)]) {
   box = tab.bounding_box(css(selector))
   pixels = List.filled_by(40, at => {
     tab.color_at(
       css(selector),
-      box.width * (0.1 + (until - 0.1) * F64(at) / 40.0),
+      box.width * (span.0 + (span.1 - span.0) * F64(at) / 40.0),
       box.height * 0.2,
     )
   })

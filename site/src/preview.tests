@@ -23,11 +23,20 @@ test "each color shows its gap, and the order of the inks changes the verdicts" 
 test "the sheet is drawn in the overprints, and not in the colors that were asked for" {
   tab = open_tab("/")
   plan(tab, [mesmo], ["Yellow", "Blue"])
-  expect_stripes(tab, "#sheet", 0.45, [(255, 226, 20), (20, 136, 51), (20, 150, 224)])
+  expect_stripes(tab, "#sheet", (0.1, 0.45), [(255, 226, 20), (20, 136, 51), (20, 150, 224)])
   tab.click("Print Blue earlier")
-  expect_stripes(tab, "#sheet", 0.45, [(255, 226, 20), (58, 148, 18), (20, 150, 224)])
+  expect_stripes(tab, "#sheet", (0.1, 0.45), [(255, 226, 20), (58, 148, 18), (20, 150, 224)])
   tab.click("Take off: {mesmo}")
-  expect_stripes(tab, "#sheet", 0.45, [(255, 255, 255)])
+  expect_stripes(tab, "#sheet", (0.1, 0.45), [(255, 255, 255)])
+}
+
+test "posters that share a sheet each get their own place and their own colors" {
+  tab = open_tab("/")
+  plan(tab, [mesmo, lolly], ["Yellow", "Pink", "Blue"])
+  expect_stripes(tab, "#sheet", (0.05, 0.48), [
+    (255, 84, 168), (255, 226, 20), (255, 76, 38), (255, 255, 255),
+  ])
+  expect_stripes(tab, "#sheet", (0.53, 0.95), [(255, 226, 20), (20, 136, 51), (20, 150, 224)])
 }
 
 test "a pair of swatches has the color asked for, and then the one that's printed" {

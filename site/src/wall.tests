@@ -19,7 +19,9 @@ test "the wall is bare at first, and then has every poster, with the rejected on
   print_and_visit_wall(tab)
   expect tab.count(css(".wall canvas")) == 2
   expect tab.count(css(".stamp")) == 1 and tab.texts(css(".format-flyer .stamp")) == ["Rejected"]
-  expect_stripes(tab, ".format-banner canvas", 0.9, [(255, 226, 20), (20, 136, 51), (20, 150, 224)])
+  expect_stripes(tab, ".format-banner canvas", (0.1, 0.9), [
+    (255, 226, 20), (20, 136, 51), (20, 150, 224),
+  ])
 }
 
 test "a poster can be compared with its order, stopped and saved" {
@@ -29,9 +31,9 @@ test "a poster can be compared with its order, stopped and saved" {
   expect tab.count(css(".turning")) == 1
   tab.click("Spin")
   expect tab.count(css(".turning")) == 0
-  expect_stripes(tab, "#poster", 0.9, [(255, 226, 20), (20, 136, 51), (20, 150, 224)])
+  expect_stripes(tab, "#poster", (0.1, 0.9), [(255, 226, 20), (20, 136, 51), (20, 150, 224)])
   tab.click("As ordered")
-  expect_stripes(tab, "#poster", 0.9, [(250, 214, 44), (16, 128, 64), (40, 160, 232)])
+  expect_stripes(tab, "#poster", (0.1, 0.9), [(250, 214, 44), (16, 128, 64), (40, 160, 232)])
 
   tab.click("Save the print")
   expect becomes_true(10s, () => tab.downloads().size == 1)
@@ -40,4 +42,16 @@ test "a poster can be compared with its order, stopped and saved" {
   expect (file.body.be32(16), file.body.be32(20)) == (some(2400), some(1560))
   tab.press("escape")
   expect tab.count(css("dialog")) == 0
+}
+
+test "for someone who wants less motion, the spiral starts still, and in the printed colors" {
+  tab = open_tab("/")
+  tab.set_reduced_motion(true)
+  plan(tab, [mesmo], ["Yellow", "Blue"])
+  for button in ["Run the press", "Open for day 2", "Wall", "{mesmo}, ordered on day 1"] {
+    tab.click(button)
+  }
+
+  expect tab.count(css(".turning")) == 0
+  expect_stripes(tab, "#disc", (0.15, 0.85), [(255, 226, 20), (20, 136, 51), (20, 150, 224)])
 }
