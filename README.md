@@ -63,7 +63,7 @@ The brief left these open, and I decided them:
 
 - Everything on the screen. Page tests read back the tickets, gaps, bills and books, and the
   canvases' pixels, and try double clicks, reloads and a second tab. The canvas really lays one
-  plate over another, slightly out of register, so a pixel can be 2 in 255 from the rules' color.
+  plate over another, slightly out of register, and rounds each one. The tests allow it 2 in 255.
 - Posters never overlap, on every possible sheet.
 - Stars, ranks, deadlines, the docket's limit and the size of a tip.
 - Every offer can be printed with some inks, and a simple player wins six sample games in 14 to 59

@@ -70,3 +70,11 @@ test "clicking about at random never breaks the page" {
   tab.run_random_steps(60)
   expect standing(tab).size == 3
 }
+
+test "the game goes on when the browser has no room to save it" {
+  tab = open_tab("/")
+  tab.set_storage_full(true)
+  plan(tab, [mesmo], ["Yellow", "Blue"])
+  tab.click("Run the press")
+  expect standing(tab) == ["2", "$64", "★ 2"]
+}
