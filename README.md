@@ -21,15 +21,52 @@ It's written in Stet, whose pages are experimental. It has been tried only in Ch
 ## The rules
 
 - **Overprinting.** Paper is white. For each of red, green and blue, an ink over a color gives
-  `ink × (0.84 × under + 0.16 × 255) / 255`. So order matters a little.
+  `ink × (0.84 × under + 0.16 × 255) / 255`, to the nearest whole number, with a half rounded up. So
+  order matters a little.
 - **Matching.** Each color is printed with the closest overprint of the run's inks, counting bare
   paper. A gap is the distance in Oklab times 100, rounded to a tenth, which is the figure shown.
 - **Verdicts.** If any gap is over the tolerance, the client pays nothing, and you lose 2 stars.
   Otherwise you get the fee and a star, or 2 stars and a 25% tip if every gap is within half of it.
+  The tip is rounded down to a dollar.
 - **Costs.** A run is one sheet at $15, $10 for each pass and $18 for each wash. It takes up to five
   inks and eight cells of posters. The twin press prints two inks in a pass.
-- **Days.** An offer lasts a day. The docket holds six jobs, and missing one costs a star. Stars
-  stop at 0.
+- **Days.** A run takes the day, and so does closing early. Four offers come each day, and last that
+  day. Each is due one to three days later, and can still be printed on the day that it's due.
+- **The docket** holds six jobs, and each one that's missed costs a star. A day's stars are added
+  up, and then stop at 0.
+- **Handing back.** On the day of its offer, and no later, a job can be handed back for free, even
+  from the sheet. It's then on offer again.
+- **Buying.** A shop starts with $60, the first three inks below and a press with one drum. A can
+  never runs out. The twin press costs $320, and adds a second drum. The first keeps its ink.
+- **Ranks** follow the stars, down as well as up. Each of the first four brings its own clients, and
+  the fashion reaches further down the list of inks.
+- **The mural.** On each day that begins at 90 stars or more, the museum makes the fourth offer,
+  unless its mural is on the docket or the game is won. The mural fills a sheet, pays $900, allows a
+  gap of 3.5 and is due in three days. It wins the game unless the museum rejects it, and the shop
+  stays open afterward.
+
+| Ink | Red, green, blue | Price |
+|-|-|-:|
+| Yellow | 255, 226, 20 | owned |
+| Pink | 255, 84, 168 | owned |
+| Blue | 20, 150, 224 | owned |
+| Aqua | 120, 228, 226 | $90 |
+| Orange | 255, 140, 36 | $120 |
+| Violet | 150, 96, 232 | $160 |
+| Emerald | 0, 186, 130 | $190 |
+| Midnight | 34, 36, 92 | $230 |
+| Peach | 255, 190, 164 | $260 |
+| Scarlet | 232, 28, 56 | $300 |
+| Lilac | 204, 176, 255 | $340 |
+| Gold | 196, 156, 62 | $400 |
+
+| Rank | From | The fashion reaches |
+|-|-:|-|
+| Cellar press | 0 stars | Orange |
+| Back-street shop | 10 stars | Emerald |
+| High-street studio | 28 stars | Peach |
+| Gallery printer | 55 stars | Gold |
+| Master printer | 90 stars | Gold |
 
 The brief left these open, and I decided them:
 

@@ -27,7 +27,17 @@ pub const paper = rgb(255, 255, 255)
 // blue isn't the same green as blue over yellow.
 pub const cover_percent = 16
 
+// Whether `made` is ink × (0.84 × under + 0.16 × 255) / 255, to the nearest whole number.
+spec fn follows_formula(made: Int, ink: Int, under: Int) -> Bool {
+  error = 100 * 255 * made - ink * (84 * under + 16 * 255)
+  -100 * 255 < 2 * error <= 100 * 255
+}
+
 pub fn Ink.over(self, under: Color) -> Color {
+  claim follows_formula(result.red, @color.red, under.red)
+    and follows_formula(result.green, @color.green, under.green)
+    and follows_formula(result.blue, @color.blue, under.blue)
+
   // On bare paper an ink looks as it does in the can, and an overprint is never lighter than that.
   claim if under == paper { result == @color }
   claim result.red <= @color.red and result.green <= @color.green and result.blue <= @color.blue

@@ -4,3 +4,20 @@ test "yellow and blue make green, and a lighter one with yellow on top" {
 }
 
 expect names([:yellow, :blue]) == "Yellow + Blue"
+
+test "the inks have the colors and prices that README.md gives" {
+  expect Ink.all.map(ink => "{ink.label} {ink.color.css()} ${ink.price}") == [
+    "Yellow rgb(255 226 20) $0",
+    "Pink rgb(255 84 168) $0",
+    "Blue rgb(20 150 224) $0",
+    "Aqua rgb(120 228 226) $90",
+    "Orange rgb(255 140 36) $120",
+    "Violet rgb(150 96 232) $160",
+    "Emerald rgb(0 186 130) $190",
+    "Midnight rgb(34 36 92) $230",
+    "Peach rgb(255 190 164) $260",
+    "Scarlet rgb(232 28 56) $300",
+    "Lilac rgb(204 176 255) $340",
+    "Gold rgb(196 156 62) $400",
+  ]
+}

@@ -72,6 +72,14 @@ pub fn Poster.payment(self) -> Dollars {
     @job.fee <= result <= @job.fee + @job.fee / 4
   }
 
+  // There's a tip only if every color is within half of the tolerance, and it's short of a quarter
+  // by less than a dollar.
+  claim if every pair in @matches { 2 * pair.gap() <= @job.tolerance } {
+    0 <= @job.fee - 4 * (result - @job.fee) < 4
+  } else {
+    result <= @job.fee
+  }
+
   match @verdict() {
     :rejected => 0
     :satisfied => @job.fee

@@ -10,6 +10,12 @@ pub table Rank | label: Str           | stars: Int | inks_in_demand: Size {
 }
 
 pub fn Rank.with_stars(stars: Int) -> Rank {
+  claim (result == :cellar) == (stars < 10)
+  claim (result == :back_street) == (10 <= stars < 28)
+  claim (result == :high_street) == (28 <= stars < 55)
+  claim (result == :gallery) == (55 <= stars < 90)
+  claim (result == :master) == (90 <= stars)
+
   Rank.all.last_where(rank => rank.stars <= stars) else :cellar
 }
 

@@ -148,10 +148,8 @@ pub fn Shop.buy_ink(edit self, ink: Ink) -> ignorable Bool {
 }
 
 pub fn Shop.buy_twin_press(edit self) -> ignorable Bool {
-  claim result == (not (old @press).is_twin() and twin_press_price <= old @books.cash)
-  claim if result {
-    @press.is_twin() and @books.cash == old @books.cash - twin_press_price
-  }
+  claim result == (not (old @press).is_twin() and 320 <= old @books.cash)
+  claim if result { @press.is_twin() and @books.cash == old @books.cash - 320 }
 
   claim if not result { identical(self, old self) }
 
