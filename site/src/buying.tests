@@ -42,6 +42,18 @@ test "the twin press prints two inks in a pass, and keeps both overnight" {
   expect tab.texts(css(".wash")) == ["no wash", "no wash"]
 }
 
+test "the ink that's on the drum still saves a wash after the twin press is bought" {
+  tab = open_with_windfall(400)
+  plan(tab, [mesmo], ["Yellow", "Blue"])
+  tab.click("Run the press")
+  tab.press("escape")
+  for button in ["Supplier", "Buy the twin press for $320", "Press room"] { tab.click(button) }
+  expect tab.is_visible("Drum A holds Blue, B nothing")
+  plan(tab, [], ["Blue", "Pink"])
+  expect tab.texts(css(".wash")) == ["no wash", "wash first"]
+  expect tab.texts(css("#bill dd")) == ["−$15", "−$10", "−$18", "$0", "−$43"]
+}
+
 test "with five inks in a run, the other cans wait" {
   tab = open_with_windfall(400)
   tab.click("Supplier")

@@ -32,6 +32,10 @@ pub fn Press.is_twin(self) -> Bool { @drums.size == 2 }
 
 pub fn Press.add_drum(edit self) {
   require not @is_twin()
+  claim @drums == [old @drums[0], none]
+
+  // The new drum never makes a run of one ink cost more.
+  claim every ink: Ink { @bill([ink]) == (old self).bill([ink]) }
 
   @drums.push(none)
 }
@@ -41,6 +45,13 @@ pub data Layer { ink: Ink, pass: Int, drum: Int, needs_wash: Bool }
 
 // The inks go onto the drums in turn, and the sheet goes through once the drums are full.
 pub fn Press.layers(self, inks: [Ink]) -> List<Layer> {
+  claim result.size == inks.size
+  claim every at, layer in result {
+    layer.ink == inks[at]
+      and 0 <= layer.drum < @drums.size
+      and layer.pass * @drums.size + layer.drum == at
+  }
+
   List.filled_by(inks.size, at => Layer {
     ink: inks[at],
     pass: at / @drums.size,
@@ -76,9 +87,24 @@ pub fn Press.bill(self, inks: [Ink]) -> Bill {
   }
 }
 
-// Each drum keeps the last ink that it printed.
+// What a drum holds after a run. That's the last ink that it printed, or what it held if it was
+// idle.
+pub spec fn left_on(drums: [Ink?], drum: Int, inks: [Ink]) -> Ink? {
+  require 0 <= drum < drums.size <= 2
+
+  if inks.size <= drum { return drums[drum] }
+  is_last = drums.size == 1 or (inks.size - 1) % 2 == drum
+  inks[if is_last { inks.size - 1 } else { inks.size - 2 }]
+}
+
 pub fn Press.run(edit self, inks: [Ink]) {
   claim @drums.size == old @drums.size
+  claim every drum, held in @drums { held == left_on(old @drums, drum, inks) }
 
-  for layer in @layers(inks) { @drums[layer.drum] = layer.ink }
+  for at, layer in @layers(inks) {
+    invariant @drums.size == old @drums.size
+    invariant every drum, held in @drums { held == left_on(old @drums, drum, inks[..at]) }
+
+    @drums[layer.drum] = layer.ink
+  }
 }

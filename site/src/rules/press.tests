@@ -20,6 +20,14 @@ test "a twin press prints three inks in two passes, and an idle drum keeps its i
   expect press.bill([:blue, :pink]) == Bill { sheets: 1, passes: 1, washes: 0 }
 }
 
+test "the first drum keeps its ink when a second is added" {
+  var press = Press()
+  press.run([:yellow, :blue])
+  press.add_drum()
+  expect press.drums == [some(:blue), none]
+  expect press.bill([:blue, :pink]) == Bill { sheets: 1, passes: 1, washes: 1 }
+}
+
 // Works the press by hand, and keeps a tally.
 fn tally(edit drums: List<Ink?>, inks: [Ink]) -> Bill {
   var bill = Bill { sheets: 1, passes: 0, washes: 0 }

@@ -6,7 +6,7 @@ import ./job { Job }
 import ./offers { Town, commission, opening_offers }
 import ./orders { Orders }
 import ./poster { Poster }
-import ./press { Press }
+import ./press { Press, left_on }
 import ./rank { Rank }
 import ./run { Run }
 import ./shelf { Shelf }
@@ -51,6 +51,10 @@ pub fn Shop.preview(self) -> Run {
   claim result.inks == @shelf.chosen and result.posters.size == jobs.size
   claim every at, job in jobs { result.posters[at] == Poster(job, @shelf.chosen) }
 
+  // The bill is this press's, and has a wash for each layer that's shown as needing one.
+  claim result.bill == @press.bill(@shelf.chosen) and result.layers == @press.layers(@shelf.chosen)
+  claim result.bill.washes == result.layers.count(layer => layer.needs_wash)
+
   Run(@orders.jobs_at(:on_sheet), @shelf.chosen, @press)
 }
 
@@ -78,6 +82,17 @@ pub fn Shop.print(edit self, previewed: Run) -> Bool {
 
   // The bill is charged once, however many posters share the sheet.
   claim if result { @books.cash == old @books.cash + takings - bill.total() }
+
+  // The drums keep the run's last inks, and the next run starts with none chosen.
+  claim if result {
+    @press.drums.size == old @press.drums.size and every drum, held in @press.drums {
+      held == left_on(old @press.drums, drum, previewed.inks)
+    }
+  }
+
+  claim if result {
+    @shelf.chosen.is_empty() and @shelf.owned == old @shelf.owned
+  }
 
   // The posters that go on the wall are the ones that were previewed.
   claim if result {
@@ -118,6 +133,7 @@ pub fn wins_the_game(poster: Poster) -> Bool {
 pub fn Shop.end_day(edit self) {
   // Waiting is free.
   claim identical(@books, old @books) and identical(@wall, old @wall)
+  claim identical(@press, old @press) and identical(@shelf, old @shelf)
   claim every order in @orders.all { order.stage == :offered or (old @orders.all).has(order) }
 
   @stars = max(@stars - stars_lost_when_late * @orders.due_by(@day).size, 0)
@@ -140,6 +156,13 @@ pub fn Shop.buy_ink(edit self, ink: Ink) -> ignorable Bool {
     @shelf.owned.has(ink) and @books.cash == old @books.cash - ink.price
   }
 
+  // It buys that can alone, and nothing else in the shop changes.
+  claim if result {
+    @shelf.owned == old @shelf.owned + [ink] and @shelf.chosen == old @shelf.chosen
+  }
+
+  claim identical(self, Shop { ..old self, shelf: @shelf, books: @books })
+
   claim if not result { identical(self, old self) }
 
   if @shelf.owned.has(ink) or not @books.invest(ink.price) { return false }
@@ -150,6 +173,10 @@ pub fn Shop.buy_ink(edit self, ink: Ink) -> ignorable Bool {
 pub fn Shop.buy_twin_press(edit self) -> ignorable Bool {
   claim result == (not (old @press).is_twin() and 320 <= old @books.cash)
   claim if result { @press.is_twin() and @books.cash == old @books.cash - 320 }
+
+  // The first drum keeps its ink, and nothing else in the shop changes.
+  claim if result { @press.drums == [old @press.drums[0], none] }
+  claim identical(self, Shop { ..old self, press: @press, books: @books })
 
   claim if not result { identical(self, old self) }
 
