@@ -1,5 +1,7 @@
 // Separates a picture into plates, each of which is one color printed on some of its areas.
 import ../rules/color { Color, rgb }
+import ../rules/ink { Ink }
+import ../rules/overprint { is_made_by_its_inks, spot_color }
 import ../rules/job { Design, Job, Palette }
 import ../rules/offers { opening_offers }
 import ../rules/poster { Poster }
@@ -18,6 +20,16 @@ pub fn as_ordered(job: Job) -> Artwork {
 
 // A plate for each ink of the run, in order. The painter really does print one over another.
 pub fn as_printed(poster: Poster) -> Artwork {
+  claim result.job == poster.job and result.plates.size == poster.inks.size
+  claim every at, plate in result.plates { plate.color == poster.inks[at].color }
+
+  // An ink lands on just the areas whose overprint has it.
+  claim every at, plate in result.plates {
+    every area, pair in poster.matches {
+      plate.areas.has(area) == pair.printed.inks.has(poster.inks[at])
+    }
+  }
+
   plates = List.filled_by(poster.inks.size, at => Plate {
     color: poster.inks[at].color,
     areas: List
@@ -46,4 +58,17 @@ pub fn Artwork.after_inks(self, count: Size) -> Artwork {
 // The lettering is in this area's color.
 pub fn darkest_area(job: Job) -> Int {
   job.colors.find_min_by(color => color.oklab().lightness) else panic("a job has colors")
+}
+
+// Laying a poster's plates one over another gives each area the very color that was judged.
+pub proof fn plates_make_the_judged_colors(job: Job, inks: [Ink]) {
+  require inks.all_distinct(ink => ink)
+
+  spec poster = Poster(job, inks)
+  spec plates = as_printed(poster).plates
+  claim every area, pair in poster.matches {
+    spot_color(inks, plates.map(plate => plate.areas.has(area))) == pair.printed.color
+  } by {
+    is_made_by_its_inks(pair.printed.inks, inks, plates.map(plate => plate.areas.has(area)))
+  }
 }

@@ -21,10 +21,30 @@ pub spec fn stacked(inks: [Ink]) -> Color {
 
 // Whether `some_inks` is `inks` with some left out, and the rest still in order.
 pub spec fn is_drawn_from(some_inks: [Ink], inks: [Ink]) -> Bool {
+  claim if result {
+    every ink in some_inks { inks.has(ink) }
+  }
+
   top = inks.last() else return some_inks.is_empty()
   unders = inks[..inks.size - 1]
   is_drawn_from(some_inks, unders)
     or (some_inks.last() == top and is_drawn_from(some_inks[..some_inks.size - 1], unders))
+}
+
+// If no ink comes twice, then knowing which inks an overprint has is enough to make its color.
+pub proof fn is_made_by_its_inks(some_inks: [Ink], inks: [Ink], prints: [Bool]) {
+  require inks.all_distinct(ink => ink) and is_drawn_from(some_inks, inks)
+  require inks.size <= prints.size
+  require every at, ink in inks { prints[at] == some_inks.has(ink) }
+  claim spot_color(inks, prints) == stacked(some_inks)
+
+  top = inks.last() else return
+  unders = inks[..inks.size - 1]
+  if is_drawn_from(some_inks, unders) {
+    is_made_by_its_inks(some_inks, unders, prints)
+  } else {
+    is_made_by_its_inks(some_inks[..some_inks.size - 1], unders, prints)
+  }
 }
 
 // Every way to print some of these inks in this order, beginning with bare paper.

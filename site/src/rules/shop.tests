@@ -1,3 +1,5 @@
+import ./press { Bill }
+
 const mesmo = 10
 const snails = 11
 const lolly = 12
@@ -11,6 +13,21 @@ fn ready(ids: [Int], inks: [Ink]) -> Shop {
 
   for ink in inks { shop.toggle_ink(ink) }
   shop
+}
+
+// A shop on its first day that owns every ink and $1,000, and has these jobs on offer.
+pub fn stocked_shop(jobs: [Job], stars: Size = 0) -> Shop {
+  var orders = Orders(), shelf = Shelf(), books = Books()
+  orders.end_day(0, jobs)
+  for ink in Ink.all { shelf.stock(ink) }
+  books.record(Entry {
+    day: 0,
+    posters: 0,
+    takings: 940,
+    bill: Bill { sheets: 0, passes: 0, washes: 0 },
+  })
+
+  Shop { seed: 7, orders, shelf, books, stars }
 }
 
 // The fees are $60, $36 and $95, and Lolly tips $23. Three inks cost $15 + 3 × $10 + 3 × $18.

@@ -78,6 +78,9 @@ view Spinner(artwork: Artwork, is_spinning: Bool) {
 }
 
 fn save(poster: Poster) {
+  // The file shows the real print, even while the order is on the screen.
+  claim before picture.paint(_, scene, _) { identical(scene, :poster(artwork.as_printed(poster))) }
+
   canvas = document.create_element("canvas")
   picture.paint(canvas, :poster(artwork.as_printed(poster)), saved_width)
   blob = await canvas.blob("image/png") else return
