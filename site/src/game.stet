@@ -18,15 +18,10 @@ pub live preview = @shop.preview()
 
 fn new_seed() -> u32 { u32(Random.below(1_000_000_000)) }
 
-pub fn accept(id: Int) { @saved.change(it => _ = it.orders.accept(id)) }
-
-pub fn hand_back(id: Int) {
-  today = @shop.day
-  @saved.change(it => _ = it.orders.hand_back(id, today))
-}
-
-pub fn put_on_sheet(id: Int) { @saved.change(it => _ = it.orders.put_on_sheet(id)) }
-pub fn take_off_sheet(id: Int) { @saved.change(it => _ = it.orders.take_off_sheet(id)) }
+pub fn accept(id: Int) { @saved.change(it => _ = it.accept(id)) }
+pub fn hand_back(id: Int) { @saved.change(it => _ = it.hand_back(id)) }
+pub fn put_on_sheet(id: Int) { @saved.change(it => _ = it.put_on_sheet(id)) }
+pub fn take_off_sheet(id: Int) { @saved.change(it => _ = it.take_off_sheet(id)) }
 
 pub fn toggle_ink(ink: Ink) { @saved.change(it => it.toggle_ink(ink)) }
 pub fn reorder_ink(ink: Ink, to: Size) { @saved.change(it => it.reorder_ink(ink, to)) }

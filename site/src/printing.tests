@@ -72,6 +72,17 @@ test "two tabs that close the same day lose only that day" {
   expect standing(tab)[0] == "2"
 }
 
+test "a tab that hasn't yet heard that the day is over can't hand a job back" {
+  (tab, other) = (open_tab("/"), open_tab("/", browser: "other"))
+  for each_tab in [tab, other] { each_tab.click("Accept {mesmo}") }
+  close_early(other)
+  tab.store(:local, "shop", other.stored(:local, "shop") else "", is_heard: false)
+  expect standing(tab)[0] == "1"
+  tab.click("Hand back {mesmo}")
+  tab.reload()
+  expect standing(tab)[0] == "2" and tab.texts(css("#docket .fee")) == ["$60"]
+}
+
 test "closing early is free, but a job that's missed costs a star" {
   tab = open_tab("/")
   tab.click("Accept {suds}")

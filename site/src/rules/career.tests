@@ -39,7 +39,7 @@ fn work_a_day(edit shop: Shop) {
   if best.profit() <= 0 { return shop.end_day() }
 
   for poster in best.posters {
-    expect shop.orders.accept(poster.job.id) and shop.orders.put_on_sheet(poster.job.id)
+    expect shop.accept(poster.job.id) and shop.put_on_sheet(poster.job.id)
   }
 
   for ink in best.inks { shop.toggle_ink(ink) }

@@ -1,4 +1,4 @@
-// The whole game as one value, and the moves that involve money or time.
+// The whole game as one value, and every move that can change it.
 import json { Json }
 import ./books { Books, Entry }
 import ./ink { Ink }
@@ -15,10 +15,10 @@ pub const twin_press_price = 320
 pub const stars_lost_when_late = 1
 pub const wall_size = 48
 
-// `orders` is open to callers, since its own type keeps its rules. The wall has the newest last.
+// The wall has the newest last.
 pub type Shop {
   seed: u32,
-  pub orders: Orders,
+  pub readonly orders: Orders,
   pub readonly shelf: Shelf = Shelf(),
   pub readonly press: Press = Press(),
   pub readonly books: Books = Books(),
@@ -41,6 +41,11 @@ pub fn Shop.rank(self) -> Rank { Rank.with_stars(@stars) }
 pub fn Shop.town(self) -> Town {
   Town { seed: @seed, day: @day, stars: @stars, shelf: @shelf.owned }
 }
+
+pub fn Shop.accept(edit self, id: Int) -> ignorable Bool { @orders.accept(id) }
+pub fn Shop.hand_back(edit self, id: Int) -> ignorable Bool { @orders.hand_back(id, @day) }
+pub fn Shop.put_on_sheet(edit self, id: Int) -> ignorable Bool { @orders.put_on_sheet(id) }
+pub fn Shop.take_off_sheet(edit self, id: Int) -> ignorable Bool { @orders.take_off_sheet(id) }
 
 pub fn Shop.toggle_ink(edit self, ink: Ink) { @shelf.toggle(ink) }
 pub fn Shop.reorder_ink(edit self, ink: Ink, to: Size) { @shelf.reorder(ink, to) }

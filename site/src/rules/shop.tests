@@ -7,9 +7,7 @@ const suds = 13
 
 fn ready(ids: [Int], inks: [Ink]) -> Shop {
   var shop = Shop(7)
-  for id in ids {
-    expect shop.orders.accept(id) and shop.orders.put_on_sheet(id)
-  }
+  for id in ids { expect shop.accept(id) and shop.put_on_sheet(id) }
 
   for ink in inks { shop.toggle_ink(ink) }
   shop
@@ -72,7 +70,7 @@ test "the press won't run with no posters, no inks or a bill that can't be paid"
 test "a promised job that's missed costs a star, and an offer that's ignored costs none" {
   var shop = after_a_good_day()
   job = shop.orders.jobs_at(:offered)[0]
-  shop.orders.accept(job.id)
+  shop.accept(job.id)
   while shop.day < job.due_on { shop.end_day() }
   expect shop.stars == 4
   shop.end_day()
