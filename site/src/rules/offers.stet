@@ -22,6 +22,13 @@ pub data Town { seed: u32, day: Int, stars: Int, shelf: List<Ink> }
 // Half of the offers can be printed from the shelf. The others follow the fashion, whether or not
 // the shop has those inks. Drawing on only a few inks is what lets jobs share a sheet.
 pub fn Town.offers(self) -> List<Job> {
+  proved require @stars >= 0
+  claim result.size == 4
+  claim every at, job in result { job.id == 10 * @day + at and job.client != :museum }
+  claim every job in result {
+    job.offered_on == @day and @day + 1 <= job.due_on <= @day + 3
+  }
+
   var rng = random.stream(@seed, 2 * @day)
   familiar = @tastes().filter(ink => @shelf.has(ink)).first_items(favorites).list()
   regulars = Client.all.filter(client => client != :museum and client.stars <= @stars)

@@ -17,6 +17,12 @@ fn Order.cells_used(self) -> Size {
 pub type Orders { pub readonly all: List<Order> = [] }
   // The posters never take up more than one sheet.
   claim @all.sum(order => order.cells_used()) <= sheet.cells
+  // No job is here twice.
+  // allow(slow-guard): A shop has at most six promises and four offers.
+  claim every later in 0..@all.size {
+    every earlier in 0..later { @all[earlier].job.id != @all[later].job.id }
+  }
+  claim @all.count(order => order.stage != :offered) <= 6
 
 pub Orders is Json
 
@@ -69,6 +75,8 @@ fn Orders.find(self, id: Int, stage: Stage) -> Int? {
 // The jobs on the sheet have been printed, so they leave the shop.
 pub fn Orders.clear_sheet(edit self) {
   claim @all == (old @all).filter(order => order.stage != :on_sheet)
+  claim @all.count(order => order.job.client == :museum)
+    <= (old @all).count(order => order.job.client == :museum)
 
   @all.retain(order => order.stage != :on_sheet)
 }
@@ -80,6 +88,14 @@ pub fn Orders.due_by(self, today: Int) -> List<Job> {
 
 // Drops the offers that weren't taken and the jobs that were due, and lets the next clients in.
 pub fn Orders.end_day(edit self, today: Int, offers: [Job]) {
+  proved require offers.all_distinct(job => job.id)
+  proved require every job in offers {
+    every order in @all { order.job.id != job.id }
+  }
+
+  claim @all
+    == (old @all).filter(order => order.stage != :offered and order.job.due_on > today)
+      + offers.map(job => Order { job, stage: :offered })
   claim every order in @all { order.stage == :offered or (old @all).has(order) }
 
   // A promised job stays until its day is over.

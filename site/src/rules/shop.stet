@@ -27,6 +27,11 @@ pub type Shop {
   pub readonly wall: List<Poster> = [],
   pub readonly won_on: Int? = none,
 }
+  // Each day has ten ids of its own, so a new job never takes the id of one that's here.
+  claim every order in @orders.all { order.job.id < 10 * (@day + 1) }
+  claim @stars >= 0
+  // The museum never has two murals on order.
+  claim @orders.all.count(order => order.job.client == :museum) <= 1
 
 pub Shop is Json
 
@@ -85,6 +90,8 @@ pub fn Shop.print(edit self, previewed: Run) -> Bool {
       and bill.total() <= old @books.cash + takings)
   claim if not result { identical(self, old self) }
 
+  claim if result { @day == old @day + 1 and @has_new_offers() }
+
   // The bill is charged once, however many posters share the sheet.
   claim if result { @books.cash == old @books.cash + takings - bill.total() }
 
@@ -135,7 +142,23 @@ pub fn wins_the_game(poster: Poster) -> Bool {
   poster.job.client == :museum and poster.verdict() != :rejected
 }
 
+// How every day begins. There are four new offers, and the museum makes one of them just if the
+// shop has 90 stars, hasn't won, and hasn't already promised it a mural.
+pub spec fn Shop.has_new_offers(self) -> Bool {
+  is_promised = any order in @orders.all { order.stage != :offered and order.job.client == :museum }
+  is_offered = any order in @orders.all { order.stage == :offered and order.job.client == :museum }
+  @orders.all.count(order => order.stage == :offered) == 4
+    and is_offered == (@stars >= 90 and @won_on is none and not is_promised)
+    and every order in @orders.all {
+      if order.stage == :offered {
+        order.job.offered_on == @day and @day + 1 <= order.job.due_on <= @day + 3
+      }
+    }
+}
+
 pub fn Shop.end_day(edit self) {
+  claim @day == old @day + 1 and @has_new_offers()
+
   // Waiting is free.
   claim identical(@books, old @books) and identical(@wall, old @wall)
   claim identical(@press, old @press) and identical(@shelf, old @shelf)
@@ -148,6 +171,19 @@ pub fn Shop.end_day(edit self) {
 
 // The museum takes the last place at the counter until it has had its mural.
 fn Shop.arrivals(self) -> List<Job> {
+  spec is_on_docket = any order in @orders.all {
+    order.job.client == :museum and order.stage != :offered and order.job.due_on >= @day
+  }
+
+  claim result.size == 4 and result.all_distinct(job => job.id)
+  claim every job in result { 10 * @day <= job.id < 10 * (@day + 1) }
+  claim every job in result {
+    job.offered_on == @day and @day + 1 <= job.due_on <= @day + 3
+  }
+
+  claim result.count(job => job.client == :museum)
+    == if @stars >= 90 and @won_on is none and not is_on_docket { 1 } else { 0 }
+
   offers = @town().offers()
   is_promised =
     @orders.docket().any(order => order.job.client == :museum and order.job.due_on >= @day)

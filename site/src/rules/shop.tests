@@ -102,3 +102,15 @@ test "a shop reads back as it was saved" {
   shop = after_a_good_day()
   expect json.try_decode<Shop>(json.encode(shop)) == shop
 }
+
+// A save that breaks a claim of its types is thrown away, so a new claim could cost players their
+// shops. Job 31 in this one was handed back a day late, which that release allowed.
+const first_release: [u8] = embed "saves/first_release.json"
+
+test "a shop that the first release saved can still be played" {
+  var shop = json.decode<Shop>(first_release.utf8_lossy())
+  expect (shop.day, shop.stars, shop.books.cash, shop.wall.size) == (4, 8, 149, 7)
+  expect shop.orders.docket().map(order => order.job.id) == [30, 40]
+  shop.end_day()
+  expect shop.orders.jobs_at(:offered).map(job => job.id) == [50, 51, 52, 53]
+}
