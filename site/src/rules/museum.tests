@@ -1,4 +1,5 @@
 // The mural, from its offer to the win.
+import ./ink { Ink }
 import ./job { Job }
 import ./shop { Shop, stocked_shop }
 
@@ -29,4 +30,25 @@ test "the museum offers no second mural until the first has been missed" {
 
   shop.end_day()
   expect shop.stars == 90 and murals_on_offer(shop).size == 1 and shop.orders.docket().is_empty()
+}
+
+fn print_mural(edit shop: Shop, inks: [Ink]) {
+  id = murals_on_offer(shop)[0].id
+  expect shop.accept(id) and shop.put_on_sheet(id)
+  for ink in inks { shop.toggle_ink(ink) }
+  expect shop.print(shop.preview())
+}
+
+test "a mural that's rejected doesn't win, and the next one can" {
+  var shop = second_day(92)
+  print_mural(edit shop, [:lilac, :aqua, :gold, :scarlet])
+  expect shop.won_on is none and shop.stars == 90
+  print_mural(edit shop, [:lilac, :aqua, :gold, :scarlet, :midnight])
+  expect shop.won_on == 3 and shop.stars == 91 and murals_on_offer(shop).is_empty()
+}
+
+test "the museum stays away while the shop is back under 90 stars" {
+  var shop = second_day(91)
+  print_mural(edit shop, [:yellow])
+  expect shop.stars == 89 and shop.rank() == :gallery and murals_on_offer(shop).is_empty()
 }

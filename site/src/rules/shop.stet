@@ -5,7 +5,7 @@ import ./ink { Ink }
 import ./job { Job }
 import ./offers { Town, commission, opening_offers }
 import ./orders { Orders }
-import ./poster { Poster }
+import ./poster { Poster, Verdict }
 import ./press { Press, left_on }
 import ./rank { Rank }
 import ./run { Run }
@@ -32,6 +32,18 @@ pub type Shop {
   claim @stars >= 0
   // The museum never has two murals on order.
   claim @orders.all.count(order => order.job.client == :museum) <= 1
+  // Only a run can win the game, hang a poster or bring in money.
+  claim every pub method except [print] {
+    @won_on == old @won_on and identical(@wall, old @wall) and @books.cash <= old @books.cash
+  }
+  // The day and the stars stay as they are until the day ends.
+  claim every pub method except [print, end_day] { @day == old @day and @stars == old @stars }
+  // Money is only spent on a run or at the supplier.
+  claim every pub method except [print, buy_ink, buy_twin_press] {
+    identical(@books, old @books)
+      and identical(@press, old @press)
+      and @shelf.owned == old @shelf.owned
+  }
 
 pub Shop is Json
 
@@ -78,6 +90,14 @@ pub fn obstacle_to(run: Run, cash: Int) -> Obstacle? {
   none
 }
 
+spec fn stars_for(verdict: Verdict) -> Int {
+  match verdict {
+    :rejected => -2
+    :satisfied => 1
+    :delighted => 2
+  }
+}
+
 // Runs the press, which takes the rest of the day. It refuses unless `previewed` is still what
 // would happen, so a second click or a change in another tab can't print something unseen.
 pub fn Shop.print(edit self, previewed: Run) -> Bool {
@@ -94,6 +114,22 @@ pub fn Shop.print(edit self, previewed: Run) -> Bool {
 
   // The bill is charged once, however many posters share the sheet.
   claim if result { @books.cash == old @books.cash + takings - bill.total() }
+
+  // Each verdict counts, and so does each job that was due and left off the sheet.
+  spec earned = previewed.posters.sum(poster => stars_for(poster.verdict()))
+  spec missed =
+    (old @orders.all).count(order => order.stage == :accepted and order.job.due_on <= old @day)
+  claim if result { @stars == max(old @stars + earned - missed, 0) }
+
+  // The game is won by a mural with no color outside the museum's tolerance, and only once.
+  spec has_good_mural = any poster in previewed.posters {
+    poster.job.client == :museum
+      and every pair in poster.matches { pair.gap() <= poster.job.tolerance }
+  }
+
+  claim if result {
+    @won_on == if old @won_on is none and has_good_mural { old @day } else { old @won_on }
+  }
 
   // The drums keep the run's last inks, and the next run starts with none chosen.
   claim if result {
@@ -139,6 +175,10 @@ fn Shop.deliver(edit self, run: Run) {
 }
 
 pub fn wins_the_game(poster: Poster) -> Bool {
+  claim result
+    == (poster.job.client == :museum
+      and every pair in poster.matches { pair.gap() <= poster.job.tolerance })
+
   poster.job.client == :museum and poster.verdict() != :rejected
 }
 
@@ -158,6 +198,11 @@ pub spec fn Shop.has_new_offers(self) -> Bool {
 
 pub fn Shop.end_day(edit self) {
   claim @day == old @day + 1 and @has_new_offers()
+
+  // Each promise that was due costs a star, and an offer that wasn't taken costs none.
+  spec missed =
+    (old @orders.all).count(order => order.stage != :offered and order.job.due_on <= old @day)
+  claim @stars == max(old @stars - missed, 0)
 
   // Waiting is free.
   claim identical(@books, old @books) and identical(@wall, old @wall)

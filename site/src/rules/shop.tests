@@ -77,6 +77,15 @@ test "a promised job that's missed costs a star, and an offer that's ignored cos
   expect shop.stars == 3 and shop.orders.docket().is_empty()
 }
 
+test "three jobs that are missed on one day cost three stars, or as many as there are" {
+  stars = each(0, 2, 5)
+  var shop = stocked_shop(opening_offers(), stars: stars)
+  for id in [mesmo, snails, lolly] { expect shop.accept(id) }
+  expect shop.put_on_sheet(lolly)
+  for _ in 0..3 { shop.end_day() }
+  expect shop.stars == if stars == 5 { 2 } else { 0 }
+}
+
 test "an ink can be used once it's bought, and is only sold once" {
   var shop = after_a_good_day()
   shop.toggle_ink(:aqua)
