@@ -39,6 +39,22 @@ pub fn Orders.is_docket_full(self) -> Bool { @docket().size >= docket_size }
 
 pub fn Orders.free_cells(self) -> Int { sheet.cells - @all.sum(order => order.cells_used()) }
 
+pub spec fn Orders.has_at(self, id: Int, stage: Stage) -> Bool {
+  any order in @all { order.job.id == id and order.stage == stage }
+}
+
+// Whether these are the orders of `before`, with no change but to the stage of one job.
+pub spec fn Orders.has_moved(self, before: Orders, id: Int, stage: Stage) -> Bool {
+  @all.size == before.all.size and every at, order in before.all {
+    @all[at].job == order.job
+      and @all[at].stage == if order.job.id == id { stage } else { order.stage }
+  }
+}
+
+pub spec fn Orders.is_promised(self, job: Job) -> Bool {
+  any order in @all { order.job == job and order.stage != :offered }
+}
+
 // Each move returns false, and changes nothing, if the job can't make it from where it is.
 pub fn Orders.accept(edit self, id: Int) -> ignorable Bool {
   at = @find(id, :offered) else return false

@@ -38,6 +38,13 @@ pub type Shop {
   }
   // The day and the stars stay as they are until the day ends.
   claim every pub method except [print, end_day] { @day == old @day and @stars == old @stars }
+  // A job leaves the docket only by being printed, handed back or missed. Those three methods say
+  // just which jobs go.
+  claim every pub method except [print, hand_back, end_day] {
+    every order in old @orders.all {
+      if order.stage != :offered { @orders.is_promised(order.job) }
+    }
+  }
   // Money is only spent on a run or at the supplier.
   claim every pub method except [print, buy_ink, buy_twin_press] {
     identical(@books, old @books)
@@ -59,10 +66,62 @@ pub fn Shop.town(self) -> Town {
   Town { seed: @seed, day: @day, stars: @stars, shelf: @shelf.owned }
 }
 
-pub fn Shop.accept(edit self, id: Int) -> ignorable Bool { @orders.accept(id) }
-pub fn Shop.hand_back(edit self, id: Int) -> ignorable Bool { @orders.hand_back(id, @day) }
-pub fn Shop.put_on_sheet(edit self, id: Int) -> ignorable Bool { @orders.put_on_sheet(id) }
-pub fn Shop.take_off_sheet(edit self, id: Int) -> ignorable Bool { @orders.take_off_sheet(id) }
+pub fn Shop.accept(edit self, id: Int) -> ignorable Bool {
+  spec promises = (old @orders.all).count(order => order.stage != :offered)
+  claim result == ((old @orders).has_at(id, :offered) and promises < 6)
+  claim if result {
+    @orders.has_moved(old @orders, id, :accepted)
+  } else {
+    identical(self, old self)
+  }
+
+  @orders.accept(id)
+}
+
+pub fn Shop.hand_back(edit self, id: Int) -> ignorable Bool {
+  claim result == any order in old @orders.all {
+    order.job.id == id and order.stage != :offered and order.job.offered_on == @day
+  }
+
+  claim if result {
+    @orders.has_moved(old @orders, id, :offered)
+  } else {
+    identical(self, old self)
+  }
+
+  @orders.hand_back(id, @day)
+}
+
+pub fn Shop.put_on_sheet(edit self, id: Int) -> ignorable Bool {
+  spec used = (old @orders.all).sum(order => if order.stage == :on_sheet {
+    order.job.format.cells()
+  } else {
+    0
+  })
+
+  claim result == any order in old @orders.all {
+    order.job.id == id and order.stage == :accepted and used + order.job.format.cells() <= 8
+  }
+
+  claim if result {
+    @orders.has_moved(old @orders, id, :on_sheet)
+  } else {
+    identical(self, old self)
+  }
+
+  @orders.put_on_sheet(id)
+}
+
+pub fn Shop.take_off_sheet(edit self, id: Int) -> ignorable Bool {
+  claim result == (old @orders).has_at(id, :on_sheet)
+  claim if result {
+    @orders.has_moved(old @orders, id, :accepted)
+  } else {
+    identical(self, old self)
+  }
+
+  @orders.take_off_sheet(id)
+}
 
 pub fn Shop.toggle_ink(edit self, ink: Ink) { @shelf.toggle(ink) }
 pub fn Shop.reorder_ink(edit self, ink: Ink, to: Size) { @shelf.reorder(ink, to) }
@@ -147,6 +206,17 @@ pub fn Shop.print(edit self, previewed: Run) -> Bool {
     @wall == (old @wall + previewed.posters).last_items(wall_size)
   }
 
+  // The other promises stay as they were, unless they were due, and no new ones appear.
+  claim if result {
+    every order in old @orders.all {
+      if order.stage != :offered {
+        @orders.all.has(order) == (order.stage == :accepted and order.job.due_on > old @day)
+      }
+    }
+  }
+
+  claim every order in @orders.all { order.stage == :offered or (old @orders.all).has(order) }
+
   // Nothing is left on the sheet to be charged for or paid for again.
   claim if result {
     every order in @orders.all { order.stage != :on_sheet }
@@ -203,6 +273,11 @@ pub fn Shop.end_day(edit self) {
   spec missed =
     (old @orders.all).count(order => order.stage != :offered and order.job.due_on <= old @day)
   claim @stars == max(old @stars - missed, 0)
+
+  // The other promises stay as they were.
+  claim every order in old @orders.all {
+    if order.stage != :offered { @orders.all.has(order) == (order.job.due_on > old @day) }
+  }
 
   // Waiting is free.
   claim identical(@books, old @books) and identical(@wall, old @wall)

@@ -49,6 +49,15 @@ test "a rejected poster earns nothing, and the run is still paid for" {
   expect shop.books.cash == 60 + 75 - 71 and shop.stars == 0
 }
 
+test "a run leaves the other accepted jobs as they were" {
+  var shop = ready([mesmo], [:yellow, :blue])
+  for id in [snails, suds] { expect shop.accept(id) }
+  waiting = shop.orders.jobs_at(:accepted)
+  expect shop.print(shop.preview())
+  expect shop.orders.jobs_at(:accepted) == waiting and shop.orders.docket().size == 2
+  expect not shop.hand_back(snails)
+}
+
 test "a preview can't be printed twice, or after the plan has changed" {
   var shop = ready([mesmo], [:yellow, :blue])
   stale = shop.preview()
