@@ -29,6 +29,9 @@ pub Orders is Json
 pub fn Orders.new() -> Orders { Orders {} }
 
 pub fn Orders.jobs_at(self, stage: Stage) -> List<Job> {
+  claim result.all_distinct(job => job.id)
+  claim every job in result { @has_at(job.id, stage) }
+
   @all.filter(order => order.stage == stage).map(order => order.job)
 }
 

@@ -45,6 +45,12 @@ pub type Shop {
       if order.stage != :offered { @orders.is_promised(order.job) }
     }
   }
+  // A job that has left the shop never comes back.
+  claim every pub method {
+    every id: Int {
+      if (old self).is_done_with(id) { @is_done_with(id) }
+    }
+  }
   // Money is only spent on a run or at the supplier.
   claim every pub method except [print, buy_ink, buy_twin_press] {
     identical(@books, old @books)
@@ -58,6 +64,11 @@ pub fn Shop.new(seed: u32) -> Shop {
   var orders = Orders()
   orders.end_day(0, opening_offers())
   Shop { seed, orders }
+}
+
+// Whether a job's day has come, and it's no longer in the shop.
+pub spec fn Shop.is_done_with(self, id: Int) -> Bool {
+  id < 10 * (@day + 1) and every order in @orders.all { order.job.id != id }
 }
 
 pub fn Shop.rank(self) -> Rank { Rank.with_stars(@stars) }
@@ -132,6 +143,11 @@ pub fn Shop.preview(self) -> Run {
   claim result.inks == @shelf.chosen and result.posters.size == jobs.size
   claim every at, job in jobs { result.posters[at] == Poster(job, @shelf.chosen) }
 
+  // Each poster is for a different job on the sheet, and no ink is in the run twice.
+  claim result.posters.all_distinct(poster => poster.job.id)
+  claim every poster in result.posters { @orders.has_at(poster.job.id, :on_sheet) }
+  claim result.inks.all_distinct(ink => ink)
+
   // The bill is this press's, and has a wash for each layer that's shown as needing one.
   claim result.bill == @press.bill(@shelf.chosen) and result.layers == @press.layers(@shelf.chosen)
   claim result.bill.washes == result.layers.count(layer => layer.needs_wash)
@@ -171,8 +187,16 @@ pub fn Shop.print(edit self, previewed: Run) -> Bool {
 
   claim if result { @day == old @day + 1 and @has_new_offers() }
 
-  // The bill is charged once, however many posters share the sheet.
+  // The bill is charged once, however many posters share the sheet, and the books get one row.
   claim if result { @books.cash == old @books.cash + takings - bill.total() }
+  claim if result {
+    @books.runs.last() is some(row)
+      and @books.runs == old @books.runs + [row]
+      and row.day == old @day
+      and row.posters == previewed.posters.size
+      and row.takings == takings
+      and row.bill == bill
+  }
 
   // Each verdict counts, and so does each job that was due and left off the sheet.
   spec earned = previewed.posters.sum(poster => stars_for(poster.verdict()))
@@ -216,6 +240,15 @@ pub fn Shop.print(edit self, previewed: Run) -> Bool {
   }
 
   claim every order in @orders.all { order.stage == :offered or (old @orders.all).has(order) }
+
+  // No job is paid twice. Each is in this run once, was on the sheet, and is now done with for
+  // good.
+  claim if result { previewed.posters.all_distinct(poster => poster.job.id) }
+  claim if result {
+    every poster in previewed.posters {
+      (old @orders).has_at(poster.job.id, :on_sheet) and @is_done_with(poster.job.id)
+    }
+  }
 
   // Nothing is left on the sheet to be charged for or paid for again.
   claim if result {
