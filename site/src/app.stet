@@ -11,8 +11,10 @@ import ./views/press_room { PressRoom }
 import ./views/supplier { Supplier }
 import ./views/wall { Wall }
 
-// A shop is never thrown away unless the player has said yes.
-claim before game.start_over() { dialog.confirm returned true }
+// A shop is never thrown away unless the player has said yes to that very question. The only other
+// way to save is a move, which carries the same shop on.
+claim before game.start_over() { dialog.confirm(title: "Start a new shop?") returned true }
+claim never uses Storage.set except [game.start_over, game.play]
 
 table Room | label: Str {
   press    | "Press room"

@@ -1,6 +1,6 @@
 // Spending the profits.
 import test_tabs { css, open_tab }
-import ./playing { mesmo, open_with_windfall, plan, standing, suds }
+import ./playing { behind_its_back, mesmo, open_with_windfall, plan, standing, suds }
 
 with test_tabs
 
@@ -24,6 +24,18 @@ test "a new can is paid for once, and brings a job within reach" {
   plan(tab, [suds], ["Pink", "Aqua"])
   expect tab.texts(css(".gap")) == ["3.3", "2.8", "7.4"]
     and tab.texts(css(".stamp")) == ["Satisfied"]
+}
+
+test "two tabs can't spend the same money" {
+  tab = open_with_windfall(100)
+  tab.click("Supplier")
+  behind_its_back(
+    tab,
+    other => for button in ["Supplier", "Buy Orange for $120"] { other.click(button) },
+  )
+  tab.click("Buy Aqua for $90")
+  expect standing(tab)[1] == "$40" and tab.has_text(css("#orange"), "Yours")
+  expect tab.is_disabled("Buy Aqua for $90")
 }
 
 test "the twin press prints two inks in a pass, and keeps both overnight" {

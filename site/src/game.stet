@@ -2,6 +2,7 @@
 import storage
 import widgets/toasts
 import ./rules/ink { Ink }
+import ./rules/move { Move }
 import ./rules/run { Run }
 import ./rules/shop { Shop }
 
@@ -12,19 +13,29 @@ pub var delivery: Delivery? = none
 
 var first_seed = new_seed()
 
-live saved = storage.slot("shop", Shop(@first_seed))
+live saved = storage.slot("shop", stand_in())
 pub live shop = @saved.value
 pub live preview = @shop.preview()
 
+// The shop that's played until one has been saved, or if the save can't be read.
+fn stand_in() -> Shop { Shop(@first_seed) }
+
 fn new_seed() -> u32 { u32(Random.below(1_000_000_000)) }
 
-pub fn accept(id: Int) { @saved.change(it => _ = it.accept(id)) }
-pub fn hand_back(id: Int) { @saved.change(it => _ = it.hand_back(id)) }
-pub fn put_on_sheet(id: Int) { @saved.change(it => _ = it.put_on_sheet(id)) }
-pub fn take_off_sheet(id: Int) { @saved.change(it => _ = it.take_off_sheet(id)) }
+// Every move is saved here, and is made on the newest save, which may be another tab's.
+fn play(move: Move) -> ignorable Bool {
+  claim never uses Shop.new except [stand_in]
 
-pub fn toggle_ink(ink: Ink) { @saved.change(it => it.toggle_ink(ink)) }
-pub fn reorder_ink(ink: Ink, to: Size) { @saved.change(it => it.reorder_ink(ink, to)) }
+  @saved.change(it => move.apply(edit it))
+}
+
+pub fn accept(id: Int) { play(:accept(id)) }
+pub fn hand_back(id: Int) { play(:hand_back(id)) }
+pub fn put_on_sheet(id: Int) { play(:put_on_sheet(id)) }
+pub fn take_off_sheet(id: Int) { play(:take_off_sheet(id)) }
+
+pub fn toggle_ink(ink: Ink) { play(:toggle_ink(ink)) }
+pub fn reorder_ink(ink: Ink, to: Size) { play(:reorder_ink(ink, to)) }
 
 pub fn print_earlier(ink: Ink) {
   at = @shop.shelf.chosen.find(ink) else return
@@ -33,7 +44,7 @@ pub fn print_earlier(ink: Ink) {
 
 pub fn print(run: Run) {
   (day, stars_before) = (@shop.day, @shop.stars)
-  if @saved.change(it => it.print(run)) {
+  if play(:print(run)) {
     @delivery = Delivery { run, day, stars_before, stars_after: @shop.stars }
   } else {
     toasts.show(
@@ -46,11 +57,9 @@ pub fn print(run: Run) {
 pub fn dismiss_delivery() { @delivery = none }
 
 // This names the day, in case another tab has already ended it.
-pub fn close_early(day: Int) {
-  @saved.change(it => if it.day == day { it.end_day() })
-}
+pub fn close_early(day: Int) { play(:close_early(day)) }
 
-pub fn buy_ink(ink: Ink) { @saved.change(it => _ = it.buy_ink(ink)) }
-pub fn buy_twin_press() { @saved.change(it => _ = it.buy_twin_press()) }
+pub fn buy_ink(ink: Ink) { play(:buy_ink(ink)) }
+pub fn buy_twin_press() { play(:buy_twin_press) }
 
 pub fn start_over() { @saved.set(Shop(new_seed())) }

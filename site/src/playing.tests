@@ -46,6 +46,15 @@ pub fn close_early(tab: BrowserTab) {
   tab.click("Close the shop")
 }
 
+// Makes moves in another tab, and saves them before this one has had time to hear of it.
+pub fn behind_its_back(tab: BrowserTab, moves: fn(BrowserTab)) {
+  other = open_blank_tab(browser: "other")
+  other.store(:local, "shop", tab.stored(:local, "shop"))
+  other.visit("/")
+  moves(other)
+  tab.store(:local, "shop", other.stored(:local, "shop"), is_heard: false)
+}
+
 pub fn open_saved(text: Str) -> BrowserTab {
   tab = open_blank_tab()
   tab.store(:local, "shop", text)

@@ -1,6 +1,6 @@
 // Paying for a run, and ending the day.
 import test_tabs { BrowserTab, css, open_tab }
-import ./playing { close_early, lolly, mesmo, plan, snails, standing, suds }
+import ./playing { behind_its_back, close_early, lolly, mesmo, plan, snails, standing, suds }
 
 with test_tabs
 
@@ -64,6 +64,15 @@ test "a run that another tab changes during the question isn't printed" {
   expect standing(tab) == ["1", "$60", "★ 0"]
 }
 
+test "two tabs that run the same sheet are paid and charged once" {
+  tab = open_tab("/")
+  plan(tab, [mesmo], ["Yellow", "Blue"])
+  behind_its_back(tab, other => other.click("Run the press"))
+  tab.click("Run the press")
+  expect tab.is_visible("The run has changed since you previewed it, so nothing was printed.")
+  expect standing(tab) == ["2", "$64", "★ 2"] and tab.count(css("dialog")) == 0
+}
+
 test "two tabs that close the same day lose only that day" {
   (tab, other) = (open_tab("/"), open_tab("/"))
   tab.click("Close early")
@@ -73,10 +82,9 @@ test "two tabs that close the same day lose only that day" {
 }
 
 test "a tab that hasn't yet heard that the day is over can't hand a job back" {
-  (tab, other) = (open_tab("/"), open_tab("/", browser: "other"))
-  for each_tab in [tab, other] { each_tab.click("Accept {mesmo}") }
-  close_early(other)
-  tab.store(:local, "shop", other.stored(:local, "shop") else "", is_heard: false)
+  tab = open_tab("/")
+  tab.click("Accept {mesmo}")
+  behind_its_back(tab, other => close_early(other))
   expect standing(tab)[0] == "1"
   tab.click("Hand back {mesmo}")
   tab.reload()

@@ -71,6 +71,19 @@ pub spec fn Shop.is_done_with(self, id: Int) -> Bool {
   id < 10 * (@day + 1) and every order in @orders.all { order.job.id != id }
 }
 
+// Whether this is still the shop that `before` was, with nothing taken back that it had earned.
+pub spec fn Shop.carries_on_from(self, before: Shop) -> Bool {
+  @seed == before.seed
+    and before.day <= @day <= before.day + 1
+    and @books.runs.starts_with(before.books.runs)
+    and @shelf.owned.starts_with(before.shelf.owned)
+    and @press.drums.size >= before.press.drums.size
+    and (before.won_on is none or @won_on == before.won_on)
+    and every id: Int {
+      if before.is_done_with(id) { @is_done_with(id) }
+    }
+}
+
 pub fn Shop.rank(self) -> Rank { Rank.with_stars(@stars) }
 
 pub fn Shop.town(self) -> Town {
