@@ -31,6 +31,7 @@ pub fn Orders.new() -> Orders { Orders {} }
 pub fn Orders.jobs_at(self, stage: Stage) -> List<Job> {
   claim result.all_distinct(job => job.id)
   claim every job in result { @has_at(job.id, stage) }
+  claim if stage == :on_sheet { result.sum(job => job.format.cells()) <= 8 }
 
   @all.filter(order => order.stage == stage).map(order => order.job)
 }

@@ -39,11 +39,11 @@ pub fn Poster.new(job: Job, inks: [Ink]) -> Poster {
   }
 
   choices = overprints(inks)
-  Poster {
-    job,
-    inks,
-    matches: job.colors.map(wanted => Match { wanted, printed: closest(choices, wanted) }),
-  }
+  matches = job.colors.map(wanted => Match { wanted, printed: closest(choices, wanted) })
+
+  // Without this step, the search for the type's claims is slow and sometimes fails.
+  prove matches.size == job.colors.size
+  Poster { job, inks, matches }
 }
 
 pub table Verdict | label: Str  | stars: Int {

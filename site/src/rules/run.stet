@@ -7,6 +7,9 @@ import ./press { Bill, Layer, Press }
 pub data Run { inks: List<Ink>, layers: List<Layer>, posters: List<Poster>, bill: Bill }
 
 pub fn Run.new(jobs: [Job], inks: [Ink], press: Press) -> Run {
+  claim result.posters.sum(poster => poster.job.format.cells())
+    == jobs.sum(job => job.format.cells())
+
   Run {
     inks,
     layers: press.layers(inks),

@@ -18,6 +18,8 @@ pub type Shelf {
 
 pub Shelf is Json
 
+pub proof fn no_ink_is_chosen_twice(shelf: Shelf) { claim shelf.chosen.all_distinct(ink => ink) }
+
 pub fn Shelf.new() -> Shelf { Shelf {} }
 
 pub fn Shelf.stock(edit self, ink: Ink) { @owned.push_unique(ink) }

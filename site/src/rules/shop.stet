@@ -9,7 +9,7 @@ import ./poster { Poster, Verdict }
 import ./press { Press, left_on }
 import ./rank { Rank }
 import ./run { Run }
-import ./shelf { Shelf }
+import ./shelf { Shelf, no_ink_is_chosen_twice }
 
 pub const twin_press_price = 320
 pub const stars_lost_when_late = 1
@@ -159,7 +159,9 @@ pub fn Shop.preview(self) -> Run {
   // Each poster is for a different job on the sheet, and no ink is in the run twice.
   claim result.posters.all_distinct(poster => poster.job.id)
   claim every poster in result.posters { @orders.has_at(poster.job.id, :on_sheet) }
-  claim result.inks.all_distinct(ink => ink)
+  claim result.inks.all_distinct(ink => ink) by { no_ink_is_chosen_twice(@shelf) }
+  claim result.inks.size <= 5 and every ink in result.inks { @shelf.owned.has(ink) }
+  claim result.posters.sum(poster => poster.job.format.cells()) <= 8
 
   // The bill is this press's, and has a wash for each layer that's shown as needing one.
   claim result.bill == @press.bill(@shelf.chosen) and result.layers == @press.layers(@shelf.chosen)
