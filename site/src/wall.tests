@@ -1,5 +1,5 @@
 // Looking back at finished posters.
-import test_tabs { BrowserTab, becomes_true, css, open_tab }
+import test_tabs { BrowserTab, css, open_tab, wait }
 import ./playing { expect_stripes, mesmo, plan, snails }
 
 with test_tabs
@@ -25,6 +25,7 @@ test "the wall is bare at first, and then has every poster, with the rejected on
 }
 
 test "a poster can be compared with its order, stopped and saved" {
+  set_time_limit(2m)
   tab = open_tab("/")
   print_and_visit_wall(tab)
   tab.click("{mesmo}, ordered on day 1")
@@ -36,7 +37,11 @@ test "a poster can be compared with its order, stopped and saved" {
   expect_stripes(tab, "#poster", (0.1, 0.9), [(250, 214, 44), (16, 128, 64), (40, 160, 232)])
 
   tab.click("Save the print")
-  expect becomes_true(10s, () => tab.downloads().size == 1)
+
+  // Chromium makes the PNG in real time, while the test's clock only pretends to wait. So this
+  // waits for as long as the test's own limit allows.
+  while tab.downloads().is_empty() { wait(100ms) }
+  expect tab.downloads().size == 1
   file = tab.downloads()[0]
   expect file.name == "hypnotist-10.png"
   expect (file.body.be32(16), file.body.be32(20)) == (some(2400), some(1560))
