@@ -38,6 +38,7 @@ It's written in Stet, whose pages are experimental. It has been tried only in Ch
   from the sheet. It's then on offer again.
 - **Buying.** A shop starts with $60, the first three inks below and a press with one drum. A can
   never runs out. The twin press costs $320, and adds a second drum. The first keeps its ink.
+- **The wall** keeps the last 48 posters, rejected or not.
 - **Ranks** follow the stars, down as well as up. Each of the first four brings its own clients, and
   the fashion reaches further down the list of inks.
 - **The mural.** On each day that begins at 90 stars or more, the museum makes the fourth offer,

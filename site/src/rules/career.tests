@@ -6,7 +6,7 @@ import ./recipe { recipe_for }
 import ./run { Run }
 import ./sheet
 import ./shelf { most_inks }
-import ./shop { Shop }
+import ./shop { Shop, penniless_shop }
 
 // The inks of each group of offers that could be printed together.
 fn ink_choices(shop: Shop) -> List<List<Ink>> {
@@ -56,4 +56,15 @@ test "the game can be won in under two months, but not in under two weeks" {
   set_time_limit(2m)
   shop = played_until(each(1, 2, 3, 4, 5, 6), 60)
   expect 14 <= (shop.won_on else 60) < 60
+}
+
+// With nothing in the till, a run has to pay for itself.
+test "a shop with an empty till and its first inks makes a profit within three weeks" (
+  seed: u32,
+  stars: u8,
+) {
+  set_time_limit(2m)
+  var shop = penniless_shop(seed, stars)
+  while shop.books.runs.is_empty() and shop.day <= 21 { work_a_day(edit shop) }
+  expect shop.books.cash > 0
 }

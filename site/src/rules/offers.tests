@@ -23,6 +23,7 @@ test "every offer can be printed, and two of them from the shelf" (
     expect Poster(job, recipe).verdict() != :rejected
     if at < 2 { expect recipe.all(ink => town.shelf.has(ink)) }
     expect job.due_on > town.day and job.client.stars <= town.stars
+    expect job.tolerance == job.client.tolerance
   }
 }
 
@@ -34,6 +35,31 @@ test "any two inks make a color that stands out from the paper, so a job has at 
       }
     }
   }
+}
+
+fn towns_at(stars: Int) -> List<Town> {
+  List.filled_by(40, seed => Town { seed: u32(seed), day: 2, stars, shelf: starting_inks })
+}
+
+test "each rank brings its own clients, and a fashion that reaches its last ink" {
+  (stars, last_ink, newcomers) =
+    each((0, Ink.orange, 6), (10, Ink.emerald, 4), (28, Ink.peach, 3), (55, Ink.gold, 3))
+  clients = Set.of(towns_at(stars).flat_map(town => town.offers().map(job => job.client)))
+  expect Client.all.count(client => clients.has(client) and client.stars == stars) == newcomers
+  expect towns_at(stars).flat_map(town => town.fashion().map(ink => Int(ink))).max()
+    == Int(last_ink)
+}
+
+test "two shops get different offers" {
+  towns = towns_at(0)
+  expect towns[0].offers().map(job => job.design) != towns[1].offers().map(job => job.design)
+}
+
+// The last is $85 × 170% × (100 + 25 + 930 / 14)%, with the division and the total rounded down.
+test fee {
+  :hypnotist, :flyer, [:yellow, :blue]                => 30
+  :launderette, :banner, [:yellow, :pink, :blue]      => 53
+  :gallery, :broadsheet, [:gold, :scarlet, :midnight] => 275
 }
 
 test "a fashion lasts five days" {

@@ -241,9 +241,7 @@ pub fn Shop.print(edit self, previewed: Run) -> Bool {
   }
 
   // The posters that go on the wall are the ones that were previewed.
-  claim if result {
-    @wall == (old @wall + previewed.posters).last_items(wall_size)
-  }
+  claim if result { @wall == (old @wall + previewed.posters).last_items(48) }
 
   // The other promises stay as they were, unless they were due, and no new ones appear.
   claim if result {

@@ -28,6 +28,12 @@ pub fn stocked_shop(jobs: [Job], stars: Size = 0) -> Shop {
   Shop { seed: 7, orders, shelf, books, stars }
 }
 
+pub fn penniless_shop(seed: u32, stars: Size) -> Shop {
+  var books = Books()
+  expect books.invest(books.cash)
+  Shop { seed, orders: Orders(), books, stars }
+}
+
 // The fees are $60, $36 and $95, and Lolly tips $23. Three inks cost $15 + 3 × $10 + 3 × $18.
 fn after_a_good_day() -> Shop {
   var shop = ready([mesmo, snails, lolly], [:blue, :yellow, :pink])
