@@ -33,6 +33,21 @@ test "a new shop is begun only after a yes" {
   expect standing(tab) == ["1", "$60", "★ 0"] and tab.is_visible("Open for business")
 }
 
+test "the help gives the same figures as README.md" {
+  tab = open_tab("/")
+  tab.click("How to play")
+  for words in [
+    "you lose 2 stars. Otherwise you get the fee and 1 star.",
+    "a 25% tip and 2 stars",
+    "The sheet costs $15",
+    "Each pass costs $10, and a drum needs a wash at $18",
+    "you lose 1 star if you miss its day",
+    "At 90, the museum orders a mural",
+  ] {
+    expect tab.has_text(css(".rules"), words)
+  }
+}
+
 test "a save whose books don't add up gives way to a new shop" {
   text = json.encode(played_until(2, 3))
   expect standing(open_saved(text))[0] == "3"

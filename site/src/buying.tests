@@ -26,6 +26,12 @@ test "a new can is paid for once, and brings a job within reach" {
     and tab.texts(css(".stamp")) == ["Satisfied"]
 }
 
+test "a can may take the till's last dollar" {
+  tab = open_with_windfall(30)
+  for button in ["Supplier", "Buy Aqua for $90"] { tab.click(button) }
+  expect standing(tab)[1] == "$0" and tab.has_text(css("#aqua"), "Yours")
+}
+
 test "two tabs can't spend the same money" {
   tab = open_with_windfall(100)
   tab.click("Supplier")

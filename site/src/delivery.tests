@@ -2,7 +2,8 @@
 import json
 import test_tabs { css, open_tab, wait }
 import ./playing { expect_stripes, mesmo, open_saved, plan, snails, standing }
-import ./rules/shop { Shop }
+import ./rules/offers { opening_offers }
+import ./rules/shop { Shop, stocked_shop }
 
 with test_tabs
 
@@ -42,4 +43,18 @@ test "the tenth star brings a new rank" {
   expect tab.texts(css("#news b")) == ["New rank: Back-street shop"]
   tab.press("escape")
   expect tab.has_text(css("#notice"), "Earn 18 more stars to reach the rank of High-street studio.")
+}
+
+test "the ninetieth star brings the museum, and a mural that it rejects wins nothing" {
+  set_time_limit(2m)
+  tab = open_saved(json.encode(stocked_shop(opening_offers(), stars: 88)))
+  plan(tab, [mesmo], ["Yellow", "Blue"])
+  for button in ["Run the press", "Skip"] { tab.click(button) }
+  expect tab.has_text(css("#news"), "New rank: Master printer The museum is asking for you.")
+  tab.press("escape")
+  plan(tab, ["Museum of Seeing"], ["Lilac", "Aqua", "Gold", "Scarlet"])
+  for button in ["Run the press", "Print anyway", "Skip"] { tab.click(button) }
+  expect tab.texts(css(".paid")) == ["$0"] and tab.count(css("#plaque")) == 0
+  tab.press("escape")
+  expect tab.has_text(css("#notice"), "Earn 2 more stars to reach the rank of Master printer.")
 }

@@ -1,6 +1,11 @@
 // Paying for a run, and ending the day.
+import json
 import test_tabs { BrowserTab, css, open_tab }
-import ./playing { behind_its_back, close_early, lolly, mesmo, plan, snails, standing, suds }
+import ./playing {
+  behind_its_back, close_early, lolly, mesmo, open_saved, plan, snails, standing, suds,
+}
+import ./rules/offers { opening_offers }
+import ./rules/shop { stocked_shop }
 
 with test_tabs
 
@@ -119,6 +124,37 @@ test "a run that leaves today's job behind asks first" {
   expect not tab.has_text(css("dialog"), mesmo)
   tab.click("Print anyway")
   expect standing(tab) == ["4", "$64", "★ 1"]
+}
+
+test "every job that would be missed is named, and going back keeps the day" {
+  tab = open_saved(json.encode(stocked_shop(opening_offers(), stars: 5)))
+  for client in [mesmo, suds] { tab.click("Accept {client}") }
+  for _ in 0..2 { close_early(tab) }
+  tab.click("Close early")
+  for client in [mesmo, suds] {
+    expect tab.has_text(css("dialog"), "The job for {client} is due today")
+  }
+
+  tab.click("Go back")
+  expect standing(tab) == ["3", "$1,000", "★ 5"]
+  close_early(tab)
+  expect standing(tab) == ["4", "$1,000", "★ 3"]
+}
+
+test "every client who would reject a run is named, and the loss is shown" {
+  tab = open_saved(json.encode(stocked_shop(opening_offers(), stars: 11)))
+  plan(tab, [mesmo, snails, suds], ["Yellow", "Blue"])
+  expect tab.texts(css("#bill small"))[3] == "1 of 3 paying"
+  expect tab.texts(css("#bill .total dt")) == ["Profit"]
+  plan(tab, [], ["Gold"])
+  expect tab.texts(css("#bill .total dt")) == ["Loss"] and bill(tab)[4] == "−$24"
+  plan(tab, [], ["Gold"])
+  tab.click("Run the press")
+  for client in [snails, suds] { expect tab.has_text(css("dialog"), "{client} will reject") }
+  tab.click("Print anyway")
+  tab.click("Skip")
+  expect tab.texts(css("#news")) == ["You lost 2 stars."]
+  expect tab.texts(css("#rank")) == ["Cellar press"]
 }
 
 test "a full sheet and a full docket both say so" {
