@@ -20,15 +20,15 @@ pub fn plan(tab: BrowserTab, clients: [Str], inks: [Str]) {
   for ink in inks { tab.click(css(".cans button", text: ink)) }
 }
 
-// Reads a line across a canvas, between two shares of its width. Each of the colors has to be
-// on it, and nearly nothing else, since only the edge of a stripe is blended.
-pub fn expect_stripes(tab: BrowserTab, selector: Str, span: (F64, F64), colors: [(Int, Int, Int)]) {
+// Reads a line across a canvas, between two shares of its width and a share of the way down. Each
+// of the colors has to be on it, and nearly nothing else, since only a stripe's edge is blended.
+pub fn expect_stripes(tab: BrowserTab, selector: Str, span: (F64, F64), colors: [(Int, Int, Int)], down: F64 = 0.2) {
   box = tab.bounding_box(css(selector))
   pixels = List.filled_by(40, at => {
     tab.color_at(
       css(selector),
       box.width * (span.0 + (span.1 - span.0) * F64(at) / 40.0),
-      box.height * 0.2,
+      box.height * down,
     )
   })
 

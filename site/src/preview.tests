@@ -1,7 +1,11 @@
 // What the page says of a run before it's printed. The colors and the gaps that are expected here
 // were worked out separately, from the formulas in README.md.
+import json
 import test_tabs { BrowserTab, css, open_tab }
-import ./playing { expect_stripes, lolly, mesmo, plan, snails, suds }
+import ./playing { expect_stripes, lolly, mesmo, open_saved, plan, snails, suds }
+import ./rules/job { Job }
+import ./rules/offers { opening_offers }
+import ./rules/shop { stocked_shop }
 
 with test_tabs
 
@@ -37,6 +41,49 @@ test "posters that share a sheet each get their own place and their own colors" 
     (255, 84, 168), (255, 226, 20), (255, 76, 38), (255, 255, 255),
   ])
   expect_stripes(tab, "#sheet", (0.53, 0.95), [(255, 226, 20), (20, 136, 51), (20, 150, 224)])
+}
+
+test "a full sheet has its flyers in the second row" {
+  tab = open_tab("/")
+  plan(tab, [mesmo, snails, lolly, suds], ["Blue", "Yellow"])
+  expect_stripes(tab, "#sheet", (0.53, 0.72), [(58, 148, 18), (255, 255, 255)], down: 0.6)
+  expect_stripes(tab, "#sheet", (0.53, 0.95), [(255, 226, 20), (58, 148, 18), (20, 150, 224)])
+}
+
+fn expect_swatches(tab: BrowserTab, selector: Str, colors: [Str]) {
+  expect tab.count(css(selector)) == colors.size
+  for color in colors { expect tab.count(css("{selector}[style*='({color})']")) == 1 }
+}
+
+test "a ticket shows the colors that are asked for, and the press bed those that can be made" {
+  tab = open_tab("/")
+  expect_swatches(tab, ".offers li:first-child .dab", [
+    "250, 214, 44", "16, 128, 64", "40, 160, 232",
+  ])
+  expect_stripes(
+    tab,
+    ".offers li:first-child canvas",
+    (0.15, 0.85),
+    [(250, 214, 44), (16, 128, 64), (40, 160, 232)],
+    down: 0.5,
+  )
+  plan(tab, [], ["Yellow", "Blue"])
+  expect_swatches(tab, ".chip", ["255, 255, 255", "255, 226, 20", "20, 150, 224", "20, 136, 51"])
+}
+
+test "a color is marked as missed only once it's past the tolerance" {
+  (tolerance, missed, verdict) = each((34, 0, "Satisfied"), (33, 1, "Rejected"))
+  tab = open_saved(json.encode(stocked_shop([Job { ..opening_offers()[0], tolerance }])))
+  plan(tab, [mesmo], ["Yellow", "Blue"])
+  expect tab.texts(css("#docket .gap")) == ["3.4", "3.2", "3.1"]
+  expect tab.count(css("#docket .missed")) == missed and verdicts(tab) == [verdict]
+}
+
+test "an ink's arrow moves it one place earlier" {
+  tab = open_tab("/")
+  plan(tab, [], ["Yellow", "Pink", "Blue"])
+  tab.click("Print Blue earlier")
+  expect tab.texts(css(".layer .ink-name")) == ["Yellow", "Blue", "Pink"]
 }
 
 test "a pair of swatches has the color asked for, and then the one that's printed" {

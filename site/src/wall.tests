@@ -24,6 +24,20 @@ test "the wall is bare at first, and then has every poster, with the rejected on
   ])
 }
 
+test "the newest poster hangs first, and an older one keeps the inks of its own run" {
+  tab = open_tab("/")
+  tab.set_reduced_motion(true)
+  tab.click("Accept {snails}")
+  plan(tab, [mesmo], ["Yellow", "Blue"])
+  for button in ["Run the press", "Open for day 2", "Put on sheet: {snails}"] { tab.click(button) }
+  plan(tab, [], ["Blue", "Yellow"])
+  for button in ["Run the press", "Open for day 3", "Wall"] { tab.click(button) }
+  expect_stripes(tab, ".wall li:nth-child(1) canvas", (0.1, 0.9), [(58, 148, 18), (255, 255, 255)])
+  expect_stripes(tab, ".wall li:nth-child(2) canvas", (0.1, 0.9), [
+    (255, 226, 20), (20, 136, 51), (20, 150, 224),
+  ])
+}
+
 test "a poster can be compared with its order, stopped and saved" {
   set_time_limit(2m)
   tab = open_tab("/")
