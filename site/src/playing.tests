@@ -22,7 +22,13 @@ pub fn plan(tab: BrowserTab, clients: [Str], inks: [Str]) {
 
 // Reads a line across a canvas, between two shares of its width and a share of the way down. Each
 // of the colors has to be on it, and nearly nothing else, since only a stripe's edge is blended.
-pub fn expect_stripes(tab: BrowserTab, selector: Str, span: (F64, F64), colors: [(Int, Int, Int)], down: F64 = 0.2) {
+pub fn expect_stripes(
+  tab: BrowserTab,
+  selector: Str,
+  span: (F64, F64),
+  colors: [(Int, Int, Int)],
+  down: F64 = 0.2,
+) {
   box = tab.bounding_box(css(selector))
   pixels = List.filled_by(40, at => {
     tab.color_at(

@@ -61,6 +61,10 @@ pub type Shop {
 pub Shop is Json
 
 pub fn Shop.new(seed: u32) -> Shop {
+  claim result.books.cash == 60 and result.stars == 0 and result.won_on is none
+  claim result.shelf.owned == [:yellow, :pink, :blue] and result.press.drums == [none]
+  claim result.day == 1 and result.has_new_offers()
+
   var orders = Orders()
   orders.end_day(0, opening_offers())
   Shop { seed, orders }
