@@ -101,10 +101,5 @@ pub fn Press.run(edit self, inks: [Ink]) {
   claim @drums.size == old @drums.size
   claim every drum, held in @drums { held == left_on(old @drums, drum, inks) }
 
-  for at, layer in @layers(inks) {
-    invariant @drums.size == old @drums.size
-    invariant every drum, held in @drums { held == left_on(old @drums, drum, inks[..at]) }
-
-    @drums[layer.drum] = layer.ink
-  }
+  for layer in @layers(inks) { @drums[layer.drum] = layer.ink }
 }
