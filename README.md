@@ -81,37 +81,84 @@ The brief left these open, and I decided them:
 
 `stet prove` checks these for every input. They're about calls that return, and not about panics.
 
+**Colors**
+
+- An ink over a color follows the formula above, rounding included.
 - Each printed color is made by the run's inks, in the order of its passes, and no other choice
-  among them is closer. The measure of closeness and the formula for two inks are only tested.
+  among them is closer. The measure of closeness is only tested.
+- A poster has a plate for each ink of its run, however many there are, and laying them in order
+  gives each area the color that the client judged. Painting the plates is only tested.
 - A poster is rejected exactly when a color is outside the tolerance. Then it earns nothing, and
-  otherwise it earns its fee and at most a quarter more.
-- A bill has one sheet, just enough passes, and one wash for each change of a drum's ink. Which ink
-  a drum is left with after a run is only tested.
+  otherwise it earns its fee, with the tip exactly when every color is within half of the tolerance.
+
+**Money**
+
+- A bill has one sheet, just enough passes, and one wash for each change of a drum's ink, at the
+  prices above. Each drum keeps the last ink that it printed, even when the twin press is bought.
 - The press runs exactly when the run that it's given is the current preview, has a poster and an
-  ink, and can be paid for. The till then moves by the posters' payments less one bill, those
-  posters go on the wall, and the sheet is empty. A refused run changes nothing.
-- The till always equals the starting cash, plus each run's profit, less purchases. It's never
-  negative. Closing early doesn't touch it.
+  ink, and can be paid for. The till then moves by the posters' payments less one bill, the books
+  get that row, those posters go on the wall, and the sheet is empty. A refused run changes nothing.
+- A job is paid at most once. A run pays only for the jobs on the sheet, each once, and no move
+  brings them back.
+- The till always equals the $60 that it began with, plus each run's profit, less purchases. It's
+  never negative, and only a run or a purchase touches it.
 - An ink or the twin press is sold exactly when it's affordable and not yet owned, at its price.
-- A run's inks are all owned, and none is used twice. Its posters add up to at most eight cells.
-- The page starts a new shop on request only after a yes. This rests on Stet's experimental model of
-  a page. A save that can't be read, or that breaks the claims of its types, also gives way to one.
+- A run has at most five inks, which are all owned, and none is used twice. Its posters add up to at
+  most eight cells.
+
+**Jobs and stars**
+
+- A job can be accepted exactly when it's on offer and the docket has fewer than six. It can go on
+  the sheet exactly when it's accepted and fits, and be handed back only on the day of its offer.
+  None of these moves another job.
+- A job leaves the docket only by being printed, handed back or missed. A run, or closing early,
+  leaves each other job on the docket as it was, unless it was due.
+- Stars change only as a day ends, by each verdict and by one for each job that's missed, and stop
+  at 0. The rank follows them as the table says.
+- Each day begins with four new offers, due in one to three days. The museum makes one exactly when
+  the rules say, and never has two murals on order.
+- The game is won exactly when a run has a poster for the museum that isn't rejected. It stays won.
+
+**The page.** These rest on Stet's experimental model of a page.
+
+- It saves in just two ways. One starts a new shop, and only after a yes to that question. The other
+  is `play` in game.stet, whose moves never take back a day, a run, a purchase or a win. That `play`
+  saves the result of its move, and nothing else, is only tested.
+- It closes early, or prints a poster that will be rejected, only after a yes.
+- A PNG is painted from the print, and not from the order.
+
+## What's checked as it runs
+
+A save is checked as it's read, against the claims on its types: its books have to add up, and it
+has to keep the limits on the docket, the sheet and the inks. One that fails, or can't be read,
+gives way to a new shop without a question. One that was edited by hand and passes is believed.
 
 ## What's only tested
 
-- Everything on the screen. Page tests read back the tickets, gaps, bills and books, and the
-  canvases' pixels, and try double clicks, reloads and a second tab. The canvas really lays one
+- Everything on the screen, including which move a button makes. Page tests read back the tickets,
+  gaps, bills, warnings and books, and the canvases' pixels with up to five inks. They try double
+  clicks, reloads, and a second tab whose save hasn't been heard of yet. The canvas really lays one
   plate over another, slightly out of register, and rounds each one. The tests allow it 2 in 255.
+- The gap between two colors, against values that were worked out separately.
+- The inks' colors and prices, and the mural's terms, against the rules above.
+- Picking inks and putting them in order. Random games compare these, and all the other moves, with
+  a plain model of the rules.
 - Posters never overlap, on every possible sheet.
-- Stars, ranks, deadlines, the docket's limit and the size of a tip.
-- Every offer can be printed with some inks, and a simple player wins six sample games in 14 to 59
-  days. The hint on a ticket tries up to three inks, so four of your own may do where it calls for a
+- What's in an offer: its client, fee and colors, and the fashion. Every offer can be printed with
+  some inks, a shop with an empty till soon makes a profit, and a simple player wins six sample
+  games in 14 to 59 days.
+- The hint on a ticket. It tries up to three inks, so four of your own may do where it calls for a
   new can. The museum's hint is fixed.
+- A save reads back as it was, and one from the first release can still be played.
+
+Nothing reads back a poster's lettering, or the pixels inside a saved PNG. If two tabs save within a
+few milliseconds of each other, the browser may lose one of the two moves.
 
 ## The code
 
 It's all in site/src. rules/ has the game, with no vars or views, and shop.stet ties it together.
-art/ has the spirals' geometry and the canvas. game.stet holds the saved shop, and views/ draws it.
+art/ has the spirals' geometry and the canvas. game.stet holds the saved shop, which it changes by
+the moves in rules/move.stet, and views/ draws it.
 
 It uses Stet's look, icons, tabs, dialogs, toasts and tooltips, extra/sortable for the passes, and
 extra/data_table for the books. It leaves out widgets/shortcuts, since every move is one button that
