@@ -125,7 +125,7 @@ The brief left these open, and I decided them:
   is `play` in game.stet, whose moves never take back a day, a run, a purchase or a win. That `play`
   saves the result of its move, and nothing else, is only tested.
 - It closes early, or prints a poster that will be rejected, only after a yes.
-- A PNG is painted from the print, and not from the order.
+- The viewer paints its PNG from the print, and not from the order.
 
 ## What's checked as it runs
 

@@ -17,13 +17,13 @@ claim before game.start_over() { dialog.confirm(title: "Start a new shop?") retu
 claim never uses Storage.set except [game.start_over, game.play]
 
 // A day isn't given up, and a poster that will be rejected isn't printed, without a yes.
-claim before game.close_early(_) {
-  dialog.confirm(title: "Close without printing?") returned true
-}
-
-claim before game.print(run) {
-  dialog.confirm(title: "Print it anyway?") returned true
-    or every poster in run.posters { poster.verdict() != :rejected }
+claim before game.play(move) {
+  match move {
+    :close_early(_) => dialog.confirm(title: "Close without printing?") returned true
+    :print(run) => dialog.confirm(title: "Print it anyway?") returned true
+      or every poster in run.posters { poster.verdict() != :rejected }
+    else => true
+  }
 }
 
 table Room | label: Str {
