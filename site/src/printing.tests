@@ -69,6 +69,35 @@ test "a run that another tab changes during the question isn't printed" {
   expect standing(tab) == ["1", "$60", "★ 0"]
 }
 
+test "a yes to yesterday's question doesn't miss a job that has since come due" {
+  set_time_limit(2m)
+  tab = open_saved(json.encode(stocked_shop(opening_offers(), stars: 5)))
+  tab.click("Accept {suds}")
+  plan(tab, [mesmo, snails], ["Yellow", "Blue"])
+  close_early(tab)
+  tab.click("Run the press")
+  expect not tab.has_text(css("dialog"), suds)
+  close_early(open_tab("/"))
+  tab.click("Print anyway")
+  expect standing(tab) == ["3", "$1,000", "★ 5"]
+  tab.click("Run the press")
+  expect tab.has_text(css("dialog"), "The job for {suds} is due today")
+}
+
+test "a yes to closing one shop doesn't miss a job in the next" {
+  set_time_limit(2m)
+  (tab, other) = (open_tab("/"), open_tab("/"))
+  for _ in 0..2 { close_early(tab) }
+  tab.click("Close early")
+  for button in ["How to play", "Start a new shop", "Start over", "Accept {suds}"] {
+    other.click(button)
+  }
+
+  for _ in 0..2 { close_early(other) }
+  tab.click("Close the shop")
+  expect standing(tab)[0] == "3" and tab.texts(css("#docket .urgent")) == ["due today"]
+}
+
 test "two tabs that run the same sheet are paid and charged once" {
   tab = open_tab("/")
   plan(tab, [mesmo], ["Yellow", "Blue"])
