@@ -16,12 +16,12 @@ import ./views/wall { Wall }
 claim before game.start_over() { dialog.confirm(title: "Start a new shop?") returned true }
 claim never uses Storage.set except [game.start_over, game.play]
 
-// A day isn't given up, and a poster that will be rejected isn't printed, without a yes.
+// It takes a yes to give up a day, to miss a job, or to print a poster that will be rejected.
 claim before game.play(move) {
   match move {
     :close_early(_) => dialog.confirm(title: "Close without printing?") returned true
-    :print(run) => dialog.confirm(title: "Print it anyway?") returned true
-      or every poster in run.posters { poster.verdict() != :rejected }
+    :print(run, end) => dialog.confirm(title: "Print it anyway?") returned true
+      or (end.missed.is_empty() and every poster in run.posters { poster.verdict() != :rejected })
     else => true
   }
 }

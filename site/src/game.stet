@@ -2,7 +2,7 @@
 import storage
 import widgets/toasts
 import ./rules/ink { Ink }
-import ./rules/move { Move }
+import ./rules/move { DayEnd, Move }
 import ./rules/run { Run }
 import ./rules/shop { Shop }
 
@@ -42,10 +42,10 @@ pub fn print_earlier(ink: Ink) {
   if at > 0 { reorder_ink(ink, at - 1) }
 }
 
-pub fn print(run: Run) {
-  (day, stars_before) = (@shop.day, @shop.stars)
-  if play(:print(run)) {
-    @delivery = Delivery { run, day, stars_before, stars_after: @shop.stars }
+pub fn print(run: Run, end: DayEnd) {
+  stars_before = @shop.stars
+  if play(:print(run, end)) {
+    @delivery = Delivery { run, day: end.day, stars_before, stars_after: @shop.stars }
   } else {
     toasts.show(
       "The run has changed since you previewed it, so nothing was printed.",
@@ -56,8 +56,7 @@ pub fn print(run: Run) {
 
 pub fn dismiss_delivery() { @delivery = none }
 
-// This names the day, in case another tab has already ended it.
-pub fn close_early(day: Int) { play(:close_early(day)) }
+pub fn close_early(end: DayEnd) { play(:close_early(end)) }
 
 pub fn buy_ink(ink: Ink) { play(:buy_ink(ink)) }
 pub fn buy_twin_press() { play(:buy_twin_press) }

@@ -1,5 +1,6 @@
 // What a player can do to a shop. The page changes its saved shop only by these.
 import ./ink { Ink }
+import ./job { Job }
 import ./run { Run }
 import ./shop { Shop }
 
@@ -10,14 +11,49 @@ pub type Move =
   | take_off_sheet(id: Int)
   | toggle_ink(Ink)
   | reorder_ink(ink: Ink, to: Size)
-  | print(Run)
-  | close_early(day: Int)
+  | print(Run, DayEnd)
+  | close_early(DayEnd)
   | buy_ink(Ink)
   | buy_twin_press
+
+// What the player agrees to by ending a day: which day it is, and the jobs that will be missed.
+pub data DayEnd { day: Int, missed: List<Job> }
+
+pub fn DayEnd.by_printing(shop: Shop) -> DayEnd {
+  DayEnd {
+    day: shop.day,
+    missed: shop.orders.jobs_at(:accepted).filter(job => job.due_on <= shop.day),
+  }
+}
+
+pub fn DayEnd.by_closing(shop: Shop) -> DayEnd {
+  DayEnd { day: shop.day, missed: shop.orders.due_by(shop.day) }
+}
+
+// Whether the player knows, in making this move, that the job will leave the docket.
+spec fn Move.lets_go_of(self, job: Job) -> Bool {
+  match self {
+    :hand_back(id) => job.id == id
+    :print(run, end) => end.missed.has(job) or any poster in run.posters { poster.job == job }
+    :close_early(end) => end.missed.has(job)
+    else => false
+  }
+}
 
 // Returns false if the shop refused the move.
 pub fn Move.apply(self, edit shop: Shop) -> Bool {
   claim shop.carries_on_from(old shop)
+
+  // Whatever another tab has done meanwhile, a move ends no day and loses no job that it doesn't
+  // name.
+  claim shop.day == old shop.day or match self {
+    :print(_, end) | :close_early(end) => end.day == old shop.day
+    else => false
+  }
+
+  claim every order in old shop.orders.all {
+    if order.stage != :offered { shop.orders.is_promised(order.job) or @lets_go_of(order.job) }
+  }
 
   match self {
     :accept(id) => return shop.accept(id)
@@ -26,8 +62,8 @@ pub fn Move.apply(self, edit shop: Shop) -> Bool {
     :take_off_sheet(id) => return shop.take_off_sheet(id)
     :toggle_ink(ink) => shop.toggle_ink(ink)
     :reorder_ink(ink, to) => shop.reorder_ink(ink, to)
-    :print(run) => return shop.print(run)
-    :close_early(day) => if shop.day == day { shop.end_day() } else { return false }
+    :print(run, _) => return shop.print(run)
+    :close_early(end) => if shop.day == end.day { shop.end_day() } else { return false }
     :buy_ink(ink) => return shop.buy_ink(ink)
     :buy_twin_press => return shop.buy_twin_press()
   }

@@ -43,8 +43,8 @@ fn Model.apply(edit self, move: Move) {
       @chosen.retain(other => other != ink)
       @chosen.insert(min(to, @chosen.size), ink)
     }
-    :print(_) => @print()
-    :close_early(day) => if day == @day { @end_day(0) }
+    :print(_, end) => if @is_as_told(end, @waiting) { @print() }
+    :close_early(end) => if @is_as_told(end, @waiting + @sheet) { @end_day(0) }
     :buy_ink(ink) => if not @owned.has(ink) and @cash >= ink.price {
       @cash -= ink.price
       @owned.push(ink)
@@ -54,6 +54,10 @@ fn Model.apply(edit self, move: Move) {
       @drums.push(none)
     }
   }
+}
+
+fn Model.is_as_told(self, end: DayEnd, unprinted: [Job]) -> Bool {
+  end.day == @day and end.missed == by_id(unprinted.filter(job => job.due_on == @day))
 }
 
 fn pass_job(id: Int, edit from: List<Job>, edit to: List<Job>) {
@@ -136,6 +140,15 @@ fn play_on_both(edit shop: Shop, edit model: Model, move: Move) {
   expect shop.wall.map(poster => poster.job.id) == model.hung.last_items(48)
 }
 
+// A tab that's behind may have asked about another day, or without naming the jobs that are due.
+fn maybe_stale(edit rng: Rng, end: DayEnd) -> DayEnd {
+  match rng.below(6) {
+    0 => DayEnd { ..end, day: end.day - 1 }
+    1 => DayEnd { ..end, missed: [] }
+    else => end
+  }
+}
+
 // Inks that are picked blindly would please nobody, so some turns follow a ticket's hint.
 fn random_turn(edit rng: Rng, shop: Shop) -> List<Move> {
   job = (rng.choice(shop.orders.all) else panic("there are always offers")).job
@@ -147,9 +160,9 @@ fn random_turn(edit rng: Rng, shop: Shop) -> List<Move> {
     6 => [:take_off_sheet(job.id)]
     7 | 8 => [:toggle_ink(ink)]
     9 => [:reorder_ink(rng.choice(shop.shelf.chosen) else ink, rng.below(7))]
-    10 => [:close_early(shop.day - rng.below(2))]
+    10 => [:close_early(maybe_stale(edit rng, DayEnd.by_closing(shop)))]
     11 => if rng.below(4) == 0 { [:buy_twin_press] } else { [:buy_ink(ink)] }
-    12 | 13 => [:print(shop.preview())]
+    12 | 13 => [:print(shop.preview(), maybe_stale(edit rng, DayEnd.by_printing(shop)))]
     else => {
       hinted = recipe_for(job, shop.shelf.owned) else []
       toggles = (shop.shelf.chosen + hinted).map(each_ink => Move.toggle_ink(each_ink))

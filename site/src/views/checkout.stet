@@ -2,6 +2,7 @@
 import widgets/dialog
 import ../game
 import ../rules/job { Job }
+import ../rules/move { DayEnd }
 import ../rules/run { Run }
 import ../rules/shop { Obstacle, obstacle_to, stars_lost_when_late }
 import ./receipt { Receipt }
@@ -32,8 +33,8 @@ action ask_to_print() {
   skip if running
 
   run = copy game.preview
-  left_behind = due_today().filter(job => not run.posters.any(poster => poster.job.id == job.id))
-  warnings = rejection_warnings(run) + left_behind.map(lateness_warning)
+  end = DayEnd.by_printing(game.shop)
+  warnings = rejection_warnings(run) + end.missed.map(lateness_warning)
   is_sure = warnings.is_empty()
     or await dialog.confirm(
       "Print it anyway?",
@@ -41,26 +42,23 @@ action ask_to_print() {
       accept: "Print anyway",
       decline: "Go back",
     )
-  if is_sure { game.print(run) }
+  if is_sure { game.print(run, end) }
 }
 
 action ask_to_close() {
   skip if running
 
-  today = game.shop.day
-  warnings =
-    due_today().map(lateness_warning) + ["Clients who are still at the counter will leave."]
+  end = DayEnd.by_closing(game.shop)
+  warnings = end.missed.map(lateness_warning) + ["Clients who are still at the counter will leave."]
   if await dialog.confirm(
     "Close without printing?",
     detail: warnings.join(" "),
     accept: "Close the shop",
     decline: "Go back",
   ) {
-    game.close_early(today)
+    game.close_early(end)
   }
 }
-
-fn due_today() -> List<Job> { game.shop.orders.due_by(game.shop.day) }
 
 fn rejection_warnings(run: Run) -> List<Text> {
   run.rejects().map(poster => "{poster.job.client.label} will reject these colors, and won't pay.")
