@@ -48,7 +48,7 @@ pub fn print(run: Run, end: DayEnd) {
     @delivery = Delivery { run, day: end.day, stars_before, stars_after: @shop.stars }
   } else {
     toasts.show(
-      "The run has changed since you previewed it, so nothing was printed.",
+      "The shop has changed since you previewed this run, so nothing was printed.",
       kind: :warning,
     )
   }

@@ -65,7 +65,9 @@ test "a run that another tab changes during the question isn't printed" {
   other = open_tab("/")
   other.click("Take off: {snails}")
   tab.click("Print anyway")
-  expect tab.is_visible("The run has changed since you previewed it, so nothing was printed.")
+  expect tab.is_visible(
+    "The shop has changed since you previewed this run, so nothing was printed."
+  )
   expect standing(tab) == ["1", "$60", "★ 0"]
 }
 
@@ -79,6 +81,9 @@ test "a yes to yesterday's question doesn't miss a job that has since come due" 
   expect not tab.has_text(css("dialog"), suds)
   close_early(open_tab("/"))
   tab.click("Print anyway")
+  expect tab.is_visible(
+    "The shop has changed since you previewed this run, so nothing was printed."
+  )
   expect standing(tab) == ["3", "$1,000", "★ 5"]
   tab.click("Run the press")
   expect tab.has_text(css("dialog"), "The job for {suds} is due today")
@@ -103,7 +108,9 @@ test "two tabs that run the same sheet are paid and charged once" {
   plan(tab, [mesmo], ["Yellow", "Blue"])
   behind_its_back(tab, other => other.click("Run the press"))
   tab.click("Run the press")
-  expect tab.is_visible("The run has changed since you previewed it, so nothing was printed.")
+  expect tab.is_visible(
+    "The shop has changed since you previewed this run, so nothing was printed."
+  )
   expect standing(tab) == ["2", "$64", "★ 2"] and tab.count(css("dialog")) == 0
 }
 

@@ -20,6 +20,10 @@ pub type Move =
 pub data DayEnd { day: Int, missed: List<Job> }
 
 pub fn DayEnd.by_printing(shop: Shop) -> DayEnd {
+  claim every order in shop.orders.all {
+    result.missed.has(order.job) == (order.stage == :accepted and order.job.due_on <= shop.day)
+  }
+
   DayEnd {
     day: shop.day,
     missed: shop.orders.jobs_at(:accepted).filter(job => job.due_on <= shop.day),
@@ -62,8 +66,8 @@ pub fn Move.apply(self, edit shop: Shop) -> Bool {
     :take_off_sheet(id) => return shop.take_off_sheet(id)
     :toggle_ink(ink) => shop.toggle_ink(ink)
     :reorder_ink(ink, to) => shop.reorder_ink(ink, to)
-    :print(run, _) => return shop.print(run)
-    :close_early(end) => if shop.day == end.day { shop.end_day() } else { return false }
+    :print(run, end) => return end == DayEnd.by_printing(shop) and shop.print(run)
+    :close_early(end) => if end == DayEnd.by_closing(shop) { shop.end_day() } else { return false }
     :buy_ink(ink) => return shop.buy_ink(ink)
     :buy_twin_press => return shop.buy_twin_press()
   }

@@ -160,6 +160,13 @@ pub fn Shop.preview(self) -> Run {
   claim result.inks == @shelf.chosen and result.posters.size == jobs.size
   claim every at, job in jobs { result.posters[at] == Poster(job, @shelf.chosen) }
 
+  // No job on the sheet is left out.
+  claim every order in @orders.all {
+    if order.stage == :on_sheet {
+      any poster in result.posters { poster.job == order.job }
+    }
+  }
+
   // Each poster is for a different job on the sheet, and no ink is in the run twice.
   claim result.posters.all_distinct(poster => poster.job.id)
   claim every poster in result.posters { @orders.has_at(poster.job.id, :on_sheet) }
