@@ -1,5 +1,5 @@
 import ./ink { starting_inks }
-import ./offers { commission }
+import ./offers { Town, commission }
 import ./poster { Poster }
 import ./samples { sample_job }
 
@@ -15,6 +15,14 @@ test "a hint calls for the cheapest can that will do" {
     == some([:orange])
   expect recipe_for(sample_job(color: Ink.gold.color, tolerance: 98), starting_inks)
     == some([:gold])
+}
+
+// Blue and a $400 can of gold would do too, in one pass fewer.
+test "a hint takes one more ink before a dearer can" {
+  job = Town { seed: 146, day: 2, stars: 0, shelf: starting_inks }.offers()[3]
+  expect Poster(job, [:yellow, :blue, :violet]).verdict() != :rejected
+  hinted = recipe_for(job, starting_inks) else []
+  expect hinted.filter(ink => not starting_inks.has(ink)) == [:violet]
 }
 
 test "the museum's hint satisfies it" {
