@@ -25,6 +25,33 @@ test "a hint takes one more ink before a dearer can" {
   expect hinted.filter(ink => not starting_inks.has(ink)) == [:violet]
 }
 
+// A shorter run is covered too, since adding a starting ink to it is free and loses no color.
+test "no run of three inks would satisfy a client for less than the hint's cans cost" (
+  seed: u32,
+  stars: u8,
+  bought: (Ink, Ink),
+) {
+  set_time_limit(2m)
+  shelf = Ink.all.filter(ink => starting_inks.has(ink) or ink == bought.0 or ink == bought.1)
+  job = Town { seed, day: 2, stars, shelf }.offers()[2]
+  hinted = recipe_for(job, shelf) else panic("there's no recipe")
+  expect Poster(job, hinted).verdict() != :rejected
+  for first in Ink.all {
+    for second in Ink.all {
+      for third in Ink.all {
+        run = [first, second, third]
+        if Set.of(run).size == 3 and outlay(run, shelf) < outlay(hinted, shelf) {
+          expect Poster(job, run).verdict() == :rejected
+        }
+      }
+    }
+  }
+}
+
+fn outlay(inks: [Ink], shelf: [Ink]) -> Int {
+  inks.sum(ink => if shelf.has(ink) { 0 } else { ink.price })
+}
+
 test "the museum's hint satisfies it" {
   hinted = recipe_for(commission(1), starting_inks) else []
   expect Poster(commission(1), hinted).verdict() != :rejected
