@@ -147,8 +147,8 @@ gives way to a new shop without a question. One that was edited by hand and pass
 - What's in an offer: its client, fee and colors, and the fashion. Every offer can be printed with
   some inks, a shop with an empty till soon makes a profit, and a simple player wins six sample
   games in 14 to 59 days.
-- The hint on a ticket. It tries up to three inks, so four of your own may do where it calls for a
-  new can. The museum's hint is fixed.
+- The hint on a ticket. Of the runs of up to three inks that would do, it gives the one with the
+  least to buy, and after that the fewest inks. The museum's hint is fixed.
 - A save reads back as it was, and one from the first release can still be played.
 
 Nothing reads back a poster's lettering, or the pixels inside a saved PNG. If two tabs save within a

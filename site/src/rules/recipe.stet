@@ -8,22 +8,30 @@ import ./overprint { overprints }
 // Ordinary jobs take no more inks than this, and a longer search would hold up the page.
 const longest_recipe = 3
 
-// The fewest inks that satisfy the client, in an order that works. Inks from the shelf come first,
-// and after that the recipe with the least to buy.
+// Inks that satisfy the client, in an order that works. They have the least to buy, and after that
+// the fewest inks.
 pub fn recipe_for(job: Job, shelf: [Ink]) -> List<Ink>? {
   if job.client == :museum { return commission_inks }
-  cheapest(job, shelf, shelf) else cheapest(job, Ink.all, shelf)
-}
 
-fn cheapest(job: Job, inks: [Ink], shelf: [Ink]) -> List<Ink>? {
-  var recipes: List<List<Ink>> = [[]]
-  for _ in 0..longest_recipe {
-    recipes = recipes.flat_map(recipe => extensions(recipe, inks))
-    working = recipes.filter(recipe => satisfies(job, recipe))
-    if not working.is_empty() { return working.min_by(recipe => price_to_buy(recipe, shelf)) }
+  // Most jobs can be printed from the shelf, which is much quicker to search.
+  if recipes_from(shelf).first_where(recipe => satisfies(job, recipe)) is some(recipe) {
+    return recipe
   }
 
-  none
+  recipes_from(Ink.all)
+    .filter(recipe => satisfies(job, recipe))
+    .min_by(recipe => price_to_buy(recipe, shelf))
+}
+
+// Every short run of these inks, from the shortest up.
+fn recipes_from(inks: [Ink]) -> List<List<Ink>> {
+  var found = List<List<Ink>>(), longest: List<List<Ink>> = [[]]
+  for _ in 0..longest_recipe {
+    longest = longest.flat_map(recipe => extensions(recipe, inks))
+    found += longest
+  }
+
+  found
 }
 
 fn extensions(recipe: [Ink], inks: [Ink]) -> List<List<Ink>> {

@@ -9,12 +9,14 @@ test "a hint takes two inks from the shelf before one new can" {
     == some([:pink, :yellow])
 }
 
-// Gold is 9.9 points from orange, and 14.6 from the nearest that the starting inks can make.
-test "a hint calls for the cheapest can that will do" {
-  expect recipe_for(sample_job(color: Ink.gold.color, tolerance: 99), starting_inks)
-    == some([:orange])
-  expect recipe_for(sample_job(color: Ink.gold.color, tolerance: 98), starting_inks)
-    == some([:gold])
+// Gold is 14.6 points from the nearest that the starting inks can make. $120 of cans gets within
+// 9.9, $210 within 9.5, and $340 within 1.6.
+test "a hint calls for the cheapest cans that will do" {
+  hints = [99, 98, 94, 15].map(tolerance => {
+    recipe_for(sample_job(color: Ink.gold.color, tolerance: tolerance), starting_inks) else []
+  })
+
+  expect hints == [[:orange], [:aqua, :orange, :yellow], [:yellow, :lilac], [:gold]]
 }
 
 // Blue and a $400 can of gold would do too, in one pass fewer.
