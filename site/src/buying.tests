@@ -81,3 +81,16 @@ test "with five inks in a run, the other cans wait" {
   expect tab.texts(css(".cans :disabled")) == ["Violet"]
     and tab.is_visible("This run makes 32 colors")
 }
+
+test "the help doesn't promise to save a wash that the twin press charges for" {
+  set_time_limit(2m)
+  tab = open_with_windfall(400)
+  for button in ["Supplier", "Buy the twin press for $320", "Press room"] { tab.click(button) }
+  plan(tab, [mesmo], ["Yellow", "Blue"])
+  tab.click("Run the press")
+  tab.press("escape")
+  plan(tab, [], ["Blue"])
+  expect tab.texts(css(".wash")) == ["wash first"]
+  tab.click("How to play")
+  expect not tab.has_text(css(".rules"), "needs no wash if it goes first next time")
+}
