@@ -82,15 +82,26 @@ test "with five inks in a run, the other cans wait" {
     and tab.is_visible("This run makes 32 colors")
 }
 
-test "the help doesn't promise to save a wash that the twin press charges for" {
+test "the help's advice saves a wash on every drum of either press" {
   set_time_limit(2m)
+  (is_twin, inks) = (each(false, true), each(2, 3))
   tab = open_with_windfall(400)
-  for button in ["Supplier", "Buy the twin press for $320", "Press room"] { tab.click(button) }
-  plan(tab, [mesmo], ["Yellow", "Blue"])
-  tab.click("Run the press")
-  tab.press("escape")
-  plan(tab, [], ["Blue"])
-  expect tab.texts(css(".wash")) == ["wash first"]
-  tab.click("How to play")
-  expect not tab.has_text(css(".rules"), "needs no wash if it goes first next time")
+  if is_twin {
+    for button in ["Supplier", "Buy the twin press for $320", "Press room"] { tab.click(button) }
+  }
+
+  run = ["Yellow", "Blue", "Pink"][..inks]
+  plan(tab, [mesmo], run)
+  for button in ["Run the press", "Skip", "Open for day 2", "How to play"] { tab.click(button) }
+  expect tab.has_text(
+    css(".rules"),
+    "Each drum keeps its last ink, which needs no wash if it goes first on that same drum next time.",
+  )
+  tab.click("Back to work")
+
+  drums = if is_twin { 2 } else { 1 }
+  var held = List.filled(drums, run[0])
+  for at, ink in run { held[at % drums] = ink }
+  plan(tab, [], held)
+  expect tab.texts(css(".wash")) == List.filled(drums, "no wash")
 }
