@@ -70,7 +70,7 @@ view Rules() {
     <section>
       <h3>"Order"</h3>
       <p>
-        "The ink on top shows a little more, so yellow over blue is a brighter green than blue over yellow. The last ink stays on the drum, and needs no wash if it goes first next time."
+        "The ink on top shows a little more, so yellow over blue is a brighter green than blue over yellow. Each drum keeps its last ink, which needs no wash if it goes first on that same drum next time."
       </p>
     </section>
     <section>
