@@ -54,6 +54,12 @@ test "a save whose books don't add up gives way to a new shop" {
   expect standing(open_saved(text.replace(`"cash":`, `"cash":1`))) == ["1", "$60", "★ 0"]
 }
 
+test "a player whose save can't be read is told so" {
+  text = json.encode(played_until(2, 3))
+  tab = open_saved(text[..text.size - 1])
+  expect tab.has_text(css("main"), "Your saved shop couldn't be read")
+}
+
 test "printing the museum's mural wins the game, and the shop stays open" {
   set_time_limit(2m)
   last_day = played_until(2, 60).won_on else panic("this game is won")
