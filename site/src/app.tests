@@ -54,10 +54,30 @@ test "a save whose books don't add up gives way to a new shop" {
   expect standing(open_saved(text.replace(`"cash":`, `"cash":1`))) == ["1", "$60", "★ 0"]
 }
 
-test "a player whose save can't be read is told so" {
+const lost_save = "Your saved shop couldn't be read"
+
+test "however a save is spoiled, the player is told, and its text is kept" {
+  set_time_limit(2m)
   text = json.encode(played_until(2, 3))
-  tab = open_saved(text[..text.size - 1])
-  expect tab.has_text(css("main"), "Your saved shop couldn't be read")
+  spoiled = each(
+    text[..text.size - 1].text(),
+    text.replace(`"pink"`, `"silver"`),
+    text.replace(`"orders"`, `"jobs"`),
+    text.replace(`"cash":`, `"cash":1`),
+  )
+  tab = open_saved(text)
+  tab.store(:local, "shop", spoiled)
+
+  // A tab that's already open still has the shop, and would save it again at its next move.
+  expect standing(tab)[0] == "3" and not tab.has_text(css("main"), lost_save)
+  tab.reload()
+  expect tab.has_text(css("main"), lost_save) and tab.stored(:local, "shop") == spoiled
+  tab.click("Accept {mesmo}")
+  expect not tab.has_text(css("main"), lost_save) and tab.stored(:local, "shop.unread") == spoiled
+}
+
+test "a first visit isn't told of a lost save" {
+  expect not open_tab("/").has_text(css("main"), lost_save)
 }
 
 test "printing the museum's mural wins the game, and the shop stays open" {
