@@ -131,7 +131,8 @@ The brief left these open, and I decided them:
 
 A save is checked as it's read, against the claims on its types: its books have to add up, and it
 has to keep the limits on the docket, the sheet and the inks. One that fails, or can't be read,
-gives way to a new shop without a question. One that was edited by hand and passes is believed.
+gives way to a new shop, and the page says so. The first move replaces it, and leaves a copy of its
+text in the browser's storage as `shop.unread`. One that was edited by hand and passes is believed.
 
 ## What's only tested
 

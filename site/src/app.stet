@@ -49,6 +49,11 @@ view Page() {
       </tabs.Tabs>
     </Masthead>
     <main>
+      if game.has_lost_save {
+        <p class="alert warning" role="alert">
+          "Your saved shop couldn't be read, so this is a new one. Your first move will replace the old save."
+        </p>
+      }
       <tabs.Panel id="rooms">
         match @room {
           :press => <PressRoom/>

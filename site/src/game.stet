@@ -17,6 +17,9 @@ live saved = storage.slot("shop", stand_in())
 pub live shop = @saved.value
 pub live preview = @shop.preview()
 
+// A tab that read the shop before its save was spoiled still has it, and has lost nothing.
+pub live has_lost_save = @saved.is_unreadable and @saved.found is none
+
 // The shop that's played until one has been saved, or if the save can't be read.
 fn stand_in() -> Shop { Shop(@first_seed) }
 
