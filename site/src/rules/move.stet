@@ -59,6 +59,11 @@ pub fn Move.apply(self, edit shop: Shop) -> Bool {
     if order.stage != :offered { shop.orders.is_promised(order.job) or @lets_go_of(order.job) }
   }
 
+  // The page asks its question about the run in the move, so that's the run that has to be printed.
+  claim if self is :print(run, _) and shop.day != old shop.day {
+    run == (old shop).preview() and shop.wall == (old shop.wall + run.posters).last_items(48)
+  }
+
   match self {
     :accept(id) => return shop.accept(id)
     :hand_back(id) => return shop.hand_back(id)
