@@ -18,6 +18,24 @@ It's written in Stet, whose pages are experimental. It has been tried only in Ch
     stet test           # needs Node 22.15 or later, and Chromium
     stet prove
 
+## Questions for the owner
+
+The brief doesn't settle these. Each says what the game does today.
+
+- **Should the museum's ticket give the cheapest way to win?** It always calls for five cans, which
+  cost $1,360. Yellow, Aqua, Lilac, Scarlet and Blue, in that order, also win, with $730 of cans. So
+  a shop that could win today may be told to buy Gold and Midnight first. The ticket could say so,
+  or the mural could be made harder, or it could stay a secret for players to find.
+- **Should a ticket call for a can when four or five of your own inks would do?** It looks at only
+  three, so this happens on about one in eight of the tickets that call for a can. A longer search
+  would be slower, and would sell fewer cans.
+- **Should the twin press be able to start on its second drum?** A run always starts on the first.
+  So after Yellow and Blue, a run of Blue and Pink costs $61, where the old press charges $53, and
+  Blue alone is washed onto the first drum though the second holds it.
+- **Should the keyboard reach the swatches' tooltips?** Only a pointer or a screen reader finds out
+  which inks make a swatch, and only a pointer does at the supplier. No move depends on it, and each
+  swatch would be another stop for Tab.
+
 ## The rules
 
 - **Overprinting.** Paper is white. For each of red, green and blue, an ink over a color gives
@@ -74,12 +92,16 @@ The brief left these open, and I decided them:
 - A drum is washed whenever its ink changes. So the ink that's left from the last run needs no wash
   if it goes first, or on the twin press, onto the same drum. A new drum always needs one.
 - A run may be printed though a client will reject it, after a warning. That job is then gone.
+- A yes to printing or closing early counts only for the day, the run and the missed jobs that it
+  was asked about. If another tab changes any of those first, nothing is printed and the day goes
+  on.
 - The bill comes out of the till and the run's own fees, and waiting is free. Two offers a day can
   be printed from the shelf, so an empty till doesn't end the game.
 
 ## What's proved
 
 `stet prove` checks these for every input. They're about calls that return, and not about panics.
+They're proved of the shop's rules. That a button reaches the right rule is only tested.
 
 **Colors**
 
@@ -123,8 +145,11 @@ The brief left these open, and I decided them:
 
 - It saves in just two ways. One starts a new shop, and only after a yes to that question. The other
   is `play` in game.stet, whose moves never take back a day, a run, a purchase or a win. That `play`
-  saves the result of its move, and nothing else, is only tested.
-- It closes early, or prints a poster that will be rejected, only after a yes.
+  saves the result of its move, and nothing else, is only tested. A save that can't be read is the
+  exception (below).
+- It closes early, misses a job or prints a poster that will be rejected only after a yes.
+- Whatever another tab has done, a move ends only the day that it names, prints only its own run,
+  and misses only the jobs that it names. That the question lists those jobs is only tested.
 - The viewer paints its PNG from the print, and not from the order.
 
 ## What's checked as it runs
@@ -136,10 +161,10 @@ text in the browser's storage as `shop.unread`. One that was edited by hand and 
 
 ## What's only tested
 
-- Everything on the screen, including which move a button makes. Page tests read back the tickets,
-  gaps, bills, warnings and books, and the canvases' pixels with up to five inks. They try double
-  clicks, reloads, and a second tab whose save hasn't been heard of yet. The canvas really lays one
-  plate over another, slightly out of register, and rounds each one. The tests allow it 2 in 255.
+- Everything on the screen. Page tests read back the tickets, gaps, bills, warnings and books, and
+  the canvases' pixels with up to five inks. They try double clicks, reloads, and a second tab whose
+  save hasn't been heard of yet. The canvas really lays one plate over another, slightly out of
+  register, and rounds each one. The tests allow it 2 in 255.
 - The gap between two colors, against values that were worked out separately.
 - The inks' colors and prices, and the mural's terms, against the rules above.
 - Picking inks and putting them in order. Random games compare these, and all the other moves, with
