@@ -1,5 +1,5 @@
 // Jobs for the tests of several files.
-import ./color { Color, Gap }
+import ./color { Color, Gap, rgb }
 import ./ink { Ink, paper }
 import ./job { Design, Format, Job }
 
@@ -20,5 +20,14 @@ pub fn sample_job(
     fee: 50,
     offered_on: 1,
     due_on: 2,
+  }
+}
+
+// Aqua and Midnight print it. Without Midnight, its dark blue takes several inks.
+pub fn ballet_job() -> Job {
+  Job {
+    ..sample_job(tolerance: 50),
+    client: :ballet,
+    colors: [rgb(32, 29, 92), rgb(129, 216, 229), paper],
   }
 }

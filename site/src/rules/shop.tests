@@ -13,11 +13,12 @@ fn ready(ids: [Int], inks: [Ink]) -> Shop {
   shop
 }
 
-// A shop on its first day that owns every ink and $1,000, and has these jobs on offer.
-pub fn stocked_shop(jobs: [Job], stars: Size = 0) -> Shop {
+// A shop on its first day that has $1,000, and these jobs on offer. It owns every ink, unless it's
+// told which it has bought.
+pub fn stocked_shop(jobs: [Job], stars: Size = 0, bought: [Ink] = Ink.all) -> Shop {
   var orders = Orders(), shelf = Shelf(), books = Books()
   orders.end_day(0, jobs)
-  for ink in Ink.all { shelf.stock(ink) }
+  for ink in bought { shelf.stock(ink) }
   books.record(Entry {
     day: 0,
     posters: 0,

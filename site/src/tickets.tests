@@ -1,0 +1,58 @@
+// What a ticket tells the player to print with, or to buy.
+import json
+import test_tabs { BrowserTab, css }
+import ./playing { open_saved, plan }
+import ./rules/ink { Ink }
+import ./rules/job { Job }
+import ./rules/samples { ballet_job }
+import ./rules/shop { stocked_shop }
+
+with test_tabs
+
+fn open_with(job: Job, bought: [Ink]) -> BrowserTab {
+  open_saved(json.encode(stocked_shop([job], bought: bought)))
+}
+
+fn hinted_inks(tab: BrowserTab) -> List<Text> { tab.texts(css(".recipe .ink-name")) }
+
+// The ticket has to name just these inks, and its own order of them has to satisfy the client.
+fn follow_ticket(tab: BrowserTab, client: Str, inks: [Text]) {
+  hinted = hinted_inks(tab)
+  expect tab.has_text(css(".recipe"), "Try") and hinted.sorted() == inks.sorted()
+  plan(tab, [client], hinted.map(ink => ink[..]))
+  expect tab.texts(css("#docket .stamp")) is ["Satisfied"] | ["Delighted"]
+}
+
+// The cans that the supplier marks as wanted.
+fn wanted_cans(tab: BrowserTab) -> List<Text> {
+  tab.click("Supplier")
+  Ink.all.filter(ink => tab.count(css("#{ink.name} .badge")) > 0).map(ink => ink.label.text())
+}
+
+const ballet = "Ballet Pirouette"
+
+test "a ticket says to try four inks from the shelf, and no can is wanted" {
+  tab = open_with(ballet_job(), [:aqua, :orange, :violet])
+  follow_ticket(tab, ballet, ["Aqua", "Orange", "Blue", "Violet"])
+  expect wanted_cans(tab).is_empty()
+}
+
+test "a ticket says to try five inks from the shelf, in the same order after a reload" {
+  tab = open_with(ballet_job(), [:aqua, :violet])
+  hinted = hinted_inks(tab)
+  follow_ticket(tab, ballet, ["Yellow", "Pink", "Blue", "Aqua", "Violet"])
+  tab.reload()
+  expect hinted_inks(tab) == hinted
+}
+
+test "a new can shortens a ticket's run" {
+  tab = open_with(ballet_job(), [:aqua, :violet])
+  for button in ["Supplier", "Buy Midnight for $230", "Press room"] { tab.click(button) }
+  follow_ticket(tab, ballet, ["Aqua", "Midnight"])
+}
+
+test "a ticket calls for cans when the shelf won't do, and those are wanted" {
+  tab = open_with(ballet_job(), [])
+  expect tab.has_text(css(".recipe"), "Calls for a can of")
+  expect hinted_inks(tab) == ["Aqua", "Midnight"] and wanted_cans(tab) == ["Aqua", "Midnight"]
+}
