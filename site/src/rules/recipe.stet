@@ -4,13 +4,31 @@ import ./color { gap_between }
 import ./job { Job }
 import ./offers { commission_inks }
 import ./overprint { overprints }
+import ./poster { Poster }
 
 // Ordinary jobs take no more inks than this, and a longer search would hold up the page.
 const longest_recipe = 3
 
+// Whether a shop with these inks could print this run, and the client would take the poster.
+spec fn would_do(run: [Ink], job: Job, inks: [Ink]) -> Bool {
+  1 <= run.size <= 5
+    and run.all_distinct(ink => ink)
+    and (every ink in run { inks.has(ink) })
+    and Poster(job, run).verdict() != :rejected
+}
+
 // Inks that satisfy the client, in an order that works. They have the least to buy, and after that
 // the fewest inks.
 pub fn recipe_for(job: Job, shelf: [Ink]) -> List<Ink>? {
+  claim if result is some(recipe) { would_do(recipe, job, Ink.all) }
+
+  // Nobody is sent to buy a can, or to pay for a pass, that they could do without.
+  claim every run: List<Ink> {
+    if would_do(run, job, shelf) {
+      result is some(recipe) and would_do(recipe, job, shelf) and recipe.size <= run.size
+    }
+  }
+
   if job.client == :museum { return commission_inks }
 
   // Most jobs can be printed from the shelf, which is much quicker to search.

@@ -1,5 +1,7 @@
+import random
 import ./ink { starting_inks }
 import ./offers { Town, commission }
+import ./overprint { overprints }
 import ./poster { Poster }
 import ./samples { sample_job }
 
@@ -47,6 +49,36 @@ test "no run of three inks would satisfy a client for less than the hint's cans 
         }
       }
     }
+  }
+}
+
+// Every run of up to `size` of these inks, from the shortest up.
+fn all_runs(inks: [Ink], size: Int) -> List<List<Ink>> {
+  var runs: List<List<Ink>> = [[]]
+  for length in 0..size {
+    for run in runs.filter(shorter => shorter.size == length) {
+      for ink in inks.filter(other => not run.has(other)) { runs.push(run + [ink]) }
+    }
+  }
+
+  runs[1..].list()
+}
+
+// The colors are drawn from a run of the shelf's inks, which may have one more that isn't owned.
+test "a hint keeps to the shelf, with the fewest inks, whenever any run from it would do" (
+  seed: u32,
+) {
+  set_time_limit(2m)
+  var rng = random.new(seed)
+  inks = rng.sample(Ink.all, 6)
+  shelf = inks[..5].list()
+  made = overprints(rng.sample(inks, 5)).map(overprint => overprint.color)
+  job = Job { ..sample_job(tolerance: rng.between(0, 60)), colors: rng.sample(made, 3) }
+  shortest = all_runs(shelf, 5).first_where(run => Poster(job, run).verdict() != :rejected)
+  hinted = recipe_for(job, shelf)
+  if hinted is some(recipe) { expect Poster(job, recipe).verdict() != :rejected }
+  if shortest is some(run) {
+    expect hinted is some(recipe) and recipe.all(ink => shelf.has(ink)) and recipe.size == run.size
   }
 }
 
