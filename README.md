@@ -26,9 +26,6 @@ The brief doesn't settle these. Each says what the game does today.
   cost $1,360. Yellow, Aqua, Lilac, Scarlet and Blue, in that order, also win, with $730 of cans. So
   a shop that could win today may be told to buy Gold and Midnight first. The ticket could say so,
   or the mural could be made harder, or it could stay a secret for players to find.
-- **Should a ticket call for a can when four or five of your own inks would do?** It looks at only
-  three, so this happens on about one in eight of the tickets that call for a can. A longer search
-  would be slower, and would sell fewer cans.
 - **Should the twin press be able to start on its second drum?** A run always starts on the first.
   So after Yellow and Blue, a run of Blue and Pink costs $61, where the old press charges $53, and
   Blue alone is washed onto the first drum though the second holds it.
@@ -50,6 +47,9 @@ The brief doesn't settle these. Each says what the game does today.
   inks and eight cells of posters. The twin press prints two inks in a pass.
 - **Days.** A run takes the day, and so does closing early. Four offers come each day, and last that
   day. Each is due one to three days later, and can still be printed on the day that it's due.
+- **Tickets.** If any run of up to five owned inks would satisfy the client, the ticket says "Try",
+  and gives one with the fewest inks, in an order that works. Otherwise it calls for the cheapest
+  cans, which are chosen among runs of up to three inks. The supplier marks those cans as "Wanted".
 - **The docket** holds six jobs, and each one that's missed costs a star. A day's stars are added
   up, and then stop at 0.
 - **Handing back.** On the day of its offer, and no later, a job can be handed back for free, even

@@ -13,10 +13,11 @@ pub fn rgb(red: Channel, green: Channel, blue: Channel) -> Color { Color { red, 
 pub fn Color.css(self) -> Text { "rgb({@red} {@green} {@blue})" }
 
 // The distance in Oklab, a space in which equal steps look about equally large.
-pub fn gap_between(one: Color, other: Color) -> Gap {
-  (a, b) = (one.oklab(), other.oklab())
+pub fn gap_between(one: Color, other: Color) -> Gap { one.oklab().gap_to(other.oklab()) }
+
+pub fn Oklab.gap_to(self, other: Oklab) -> Gap {
   (light, red, yellow) =
-    (a.lightness - b.lightness, a.redness - b.redness, a.yellowness - b.yellowness)
+    (@lightness - other.lightness, @redness - other.redness, @yellowness - other.yellowness)
   ((light * light + red * red + yellow * yellow).sqrt() * 1000.0).round().to_int_clamped(0, 2000)
 }
 

@@ -1,13 +1,13 @@
 // Hints at which inks would print a job. They only advise, and nothing is charged by them.
 import ./ink { Ink }
-import ./color { gap_between }
 import ./job { Job }
 import ./offers { commission_inks }
-import ./overprint { overprints }
 import ./poster { Poster }
+import ./search { runs_for, stacks_of }
+import ./shelf { most_inks }
 
-// Ordinary jobs take no more inks than this, and a longer search would hold up the page.
-const longest_recipe = 3
+// Cans are chosen among runs of up to this many inks, which is enough for any ordinary job.
+const longest_to_buy_for = 3
 
 // Whether a shop with these inks could print this run, and the client would take the poster.
 spec fn would_do(run: [Ink], job: Job, inks: [Ink]) -> Bool {
@@ -31,34 +31,19 @@ pub fn recipe_for(job: Job, shelf: [Ink]) -> List<Ink>? {
 
   if job.client == :museum { return commission_inks }
 
-  // Most jobs can be printed from the shelf, which is much quicker to search.
-  if recipes_from(shelf).first_where(recipe => satisfies(job, recipe)) is some(recipe) {
-    return recipe
+  // Most jobs take only two or three inks, which are much quicker to search.
+  for most in 1..=most_inks {
+    runs = runs_for(job, stacks_of(shelf, most), shelf, most)
+    if best_of(runs, shelf) is some(recipe) { return recipe }
   }
 
-  recipes_from(Ink.all)
-    .filter(recipe => satisfies(job, recipe))
-    .min_by(recipe => price_to_buy(recipe, shelf))
+  stacks = stacks_of(Ink.all, longest_to_buy_for)
+  best_of(runs_for(job, stacks, Ink.all, longest_to_buy_for), shelf)
 }
 
-// Every short run of these inks, from the shortest up.
-fn recipes_from(inks: [Ink]) -> List<List<Ink>> {
-  var found = List<List<Ink>>(), longest: List<List<Ink>> = [[]]
-  for _ in 0..longest_recipe {
-    longest = longest.flat_map(recipe => extensions(recipe, inks))
-    found += longest
-  }
-
-  found
-}
-
-fn extensions(recipe: [Ink], inks: [Ink]) -> List<List<Ink>> {
-  inks.filter(ink => not recipe.has(ink)).map(ink => recipe.list() + [ink])
-}
-
-fn satisfies(job: Job, recipe: [Ink]) -> Bool {
-  choices = overprints(recipe)
-  job.colors.all(wanted => choices.any(made => gap_between(wanted, made.color) <= job.tolerance))
+// Ties go to the commoner inks, from the first pass on.
+fn best_of(runs: [List<Ink>], shelf: [Ink]) -> List<Ink>? {
+  runs.min_by(run => (price_to_buy(run, shelf), run.size, run.map(ink => Int(ink))))
 }
 
 fn price_to_buy(recipe: [Ink], shelf: [Ink]) -> Int {

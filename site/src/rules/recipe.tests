@@ -79,6 +79,9 @@ test "a hint keeps to the shelf, with the fewest inks, whenever any run from it 
   if hinted is some(recipe) { expect Poster(job, recipe).verdict() != :rejected }
   if shortest is some(run) {
     expect hinted is some(recipe) and recipe.all(ink => shelf.has(ink)) and recipe.size == run.size
+  } else {
+    short_runs = all_runs(Ink.all, 3).filter(run => Poster(job, run).verdict() != :rejected)
+    expect hinted == short_runs.min_by(run => outlay(run, shelf))
   }
 }
 
