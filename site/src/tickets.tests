@@ -4,6 +4,7 @@ import test_tabs { BrowserTab, css }
 import ./playing { open_saved, plan }
 import ./rules/ink { Ink }
 import ./rules/job { Job }
+import ./rules/offers { commission }
 import ./rules/samples { ballet_job }
 import ./rules/shop { stocked_shop }
 
@@ -55,4 +56,26 @@ test "a ticket calls for cans when the shelf won't do, and those are wanted" {
   tab = open_with(ballet_job(), [])
   expect tab.has_text(css(".recipe"), "Calls for a can of")
   expect hinted_inks(tab) == ["Aqua", "Midnight"] and wanted_cans(tab) == ["Aqua", "Midnight"]
+}
+
+test "the museum's ticket calls for the cheapest cans, and those are wanted" {
+  tab = open_with(commission(1), [])
+  cans: List<Text> = ["Aqua", "Lilac", "Scarlet"]
+  expect tab.has_text(css(".recipe"), "Calls for a can of") and hinted_inks(tab) == cans
+  expect wanted_cans(tab).sorted() == cans
+}
+
+test "with every ink but Lilac and Gold, the museum calls for Lilac alone" {
+  tab = open_with(commission(1), Ink.all.filter(ink => ink != :lilac and ink != :gold))
+  expect tab.has_text(css(".recipe"), "Calls for a can of")
+  expect hinted_inks(tab) == ["Lilac"] and wanted_cans(tab) == ["Lilac"]
+}
+
+test "with Aqua, Lilac and Scarlet, the museum's ticket gives a run that wins" {
+  tab = open_with(commission(1), [:aqua, :lilac, :scarlet])
+  expect wanted_cans(tab).is_empty()
+  tab.click("Press room")
+  follow_ticket(tab, "Museum of Seeing", ["Yellow", "Blue", "Aqua", "Lilac", "Scarlet"])
+  for button in ["Run the press", "Skip"] { tab.click(button) }
+  expect tab.has_text(css("#plaque"), "You've won!")
 }
