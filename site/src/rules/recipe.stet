@@ -29,6 +29,13 @@ pub fn recipe_for(job: Job, shelf: [Ink]) -> List<Ink>? {
     }
   }
 
+  // No other cans would do for less, in a run of up to three inks or in any run for the museum.
+  claim every run: List<Ink> {
+    if would_do(run, job, Ink.all) and (run.size <= 3 or job.client == :museum) {
+      result is some(recipe) and price_to_buy(recipe, shelf) <= price_to_buy(run, shelf)
+    }
+  }
+
   if job.client == :museum { return commission_inks }
 
   // Most jobs take only two or three inks, which are much quicker to search.

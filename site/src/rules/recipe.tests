@@ -89,7 +89,19 @@ fn outlay(inks: [Ink], shelf: [Ink]) -> Int {
   inks.sum(ink => if shelf.has(ink) { 0 } else { ink.price })
 }
 
-test "the museum's hint satisfies it" {
-  hinted = recipe_for(commission(1), starting_inks) else []
-  expect Poster(commission(1), hinted).verdict() != :rejected
+test "on every shelf, the museum's hint wins for as little as any run could" {
+  set_time_limit(5m)
+  mural = commission(1)
+  winners = all_runs(Ink.all, 5).filter(run => Poster(mural, run).verdict() != :rejected)
+  var shelves = [starting_inks].list()
+  for ink in Ink.all.filter(can => not starting_inks.has(can)) {
+    shelves += shelves.map(shelf => shelf + [ink])
+  }
+
+  for shelf in shelves {
+    hinted = recipe_for(mural, shelf) else panic("there's no recipe")
+    expect winners.has(hinted)
+    expect (outlay(hinted, shelf), hinted.size)
+      == winners.map(run => (outlay(run, shelf), run.size)).min()
+  }
 }
