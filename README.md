@@ -22,10 +22,6 @@ It's written in Stet, whose pages are experimental. It has been tried only in Ch
 
 The brief doesn't settle these. Each says what the game does today.
 
-- **Should the museum's ticket give the cheapest way to win?** It always calls for five cans, which
-  cost $1,360. Yellow, Aqua, Lilac, Scarlet and Blue, in that order, also win, with $730 of cans. So
-  a shop that could win today may be told to buy Gold and Midnight first. The ticket could say so,
-  or the mural could be made harder, or it could stay a secret for players to find.
 - **Should the twin press be able to start on its second drum?** A run always starts on the first.
   So after Yellow and Blue, a run of Blue and Pink costs $61, where the old press charges $53, and
   Blue alone is washed onto the first drum though the second holds it.
@@ -49,7 +45,8 @@ The brief doesn't settle these. Each says what the game does today.
   day. Each is due one to three days later, and can still be printed on the day that it's due.
 - **Tickets.** If any run of up to five owned inks would satisfy the client, the ticket says "Try",
   and gives one with the fewest inks, in an order that works. Otherwise it calls for the cheapest
-  cans, which are chosen among runs of up to three inks. The supplier marks those cans as "Wanted".
+  cans, which are chosen among runs of up to three inks, or up to five for the museum. The supplier
+  marks those cans as "Wanted".
 - **The docket** holds six jobs, and each one that's missed costs a star. A day's stars are added
   up, and then stop at 0.
 - **Handing back.** On the day of its offer, and no later, a job can be handed back for free, even

@@ -43,6 +43,7 @@ test "the help gives the same figures as README.md" {
     "Each pass costs $10, and a drum needs a wash at $18",
     "you lose 1 star if you miss its day",
     "At 90, the museum orders a mural",
+    "its ticket calls for the cheapest",
   ] {
     expect tab.has_text(css(".rules"), words)
   }

@@ -61,7 +61,7 @@ test "a ticket calls for cans when the shelf won't do, and those are wanted" {
 test "the museum's ticket calls for the cheapest cans, and those are wanted" {
   tab = open_with(commission(1), [])
   cans: List<Text> = ["Aqua", "Lilac", "Scarlet"]
-  expect tab.has_text(css(".recipe"), "Calls for a can of") and hinted_inks(tab) == cans
+  expect tab.has_text(css(".recipe"), "Calls for a can of") and hinted_inks(tab).sorted() == cans
   expect wanted_cans(tab).sorted() == cans
 }
 

@@ -1,6 +1,9 @@
 // The mural, from its offer to the win.
-import ./ink { Ink }
+import ./ink { Ink, starting_inks }
 import ./job { Job }
+import ./offers { commission }
+import ./poster { Poster }
+import ./recipe { all_runs, outlay, recipe_for }
 import ./shop { Shop, stocked_shop }
 
 fn second_day(stars: Size) -> Shop {
@@ -51,4 +54,21 @@ test "the museum stays away while the shop is back under 90 stars" {
   var shop = second_day(91)
   print_mural(edit shop, [:yellow])
   expect shop.stars == 89 and shop.rank() == :gallery and murals_on_offer(shop).is_empty()
+}
+
+test "on every shelf, the museum's hint wins for as little as any run could" {
+  set_time_limit(5m)
+  mural = commission(1)
+  winners = all_runs(Ink.all, 5).filter(run => Poster(mural, run).verdict() != :rejected)
+  var shelves = [starting_inks].list()
+  for ink in Ink.all.filter(can => not starting_inks.has(can)) {
+    shelves += shelves.map(shelf => shelf + [ink])
+  }
+
+  for shelf in shelves {
+    hinted = recipe_for(mural, shelf) else panic("there's no recipe")
+    expect winners.has(hinted)
+    expect (outlay(hinted, shelf), hinted.size)
+      == winners.map(run => (outlay(run, shelf), run.size)).min()
+  }
 }

@@ -1,12 +1,11 @@
 // Hints at which inks would print a job. They only advise, and nothing is charged by them.
 import ./ink { Ink }
 import ./job { Job }
-import ./offers { commission_inks }
 import ./poster { Poster }
 import ./search { runs_for, stacks_of }
 import ./shelf { most_inks }
 
-// Cans are chosen among runs of up to this many inks, which is enough for any ordinary job.
+// An ordinary job's cans are chosen among runs of up to this many inks. It never needs more.
 const longest_to_buy_for = 3
 
 // Whether a shop with these inks could print this run, and the client would take the poster.
@@ -36,16 +35,14 @@ pub fn recipe_for(job: Job, shelf: [Ink]) -> List<Ink>? {
     }
   }
 
-  if job.client == :museum { return commission_inks }
-
   // Most jobs take only two or three inks, which are much quicker to search.
   for most in 1..=most_inks {
     runs = runs_for(job, stacks_of(shelf, most), shelf, most)
     if best_of(runs, shelf) is some(recipe) { return recipe }
   }
 
-  stacks = stacks_of(Ink.all, longest_to_buy_for)
-  best_of(runs_for(job, stacks, Ink.all, longest_to_buy_for), shelf)
+  most = if job.client == :museum { most_inks } else { longest_to_buy_for }
+  best_of(runs_for(job, stacks_of(Ink.all, most), Ink.all, most), shelf)
 }
 
 // Ties go to the commoner inks, from the first pass on.

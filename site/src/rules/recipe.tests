@@ -1,6 +1,6 @@
 import random
 import ./ink { starting_inks }
-import ./offers { Town, commission }
+import ./offers { Town }
 import ./overprint { overprints }
 import ./poster { Poster }
 import ./samples { sample_job }
@@ -53,7 +53,7 @@ test "no run of three inks would satisfy a client for less than the hint's cans 
 }
 
 // Every run of up to `size` of these inks, from the shortest up.
-fn all_runs(inks: [Ink], size: Int) -> List<List<Ink>> {
+pub fn all_runs(inks: [Ink], size: Int) -> List<List<Ink>> {
   var runs: List<List<Ink>> = [[]]
   for length in 0..size {
     for run in runs.filter(shorter => shorter.size == length) {
@@ -85,23 +85,6 @@ test "a hint keeps to the shelf, with the fewest inks, whenever any run from it 
   }
 }
 
-fn outlay(inks: [Ink], shelf: [Ink]) -> Int {
+pub fn outlay(inks: [Ink], shelf: [Ink]) -> Int {
   inks.sum(ink => if shelf.has(ink) { 0 } else { ink.price })
-}
-
-test "on every shelf, the museum's hint wins for as little as any run could" {
-  set_time_limit(5m)
-  mural = commission(1)
-  winners = all_runs(Ink.all, 5).filter(run => Poster(mural, run).verdict() != :rejected)
-  var shelves = [starting_inks].list()
-  for ink in Ink.all.filter(can => not starting_inks.has(can)) {
-    shelves += shelves.map(shelf => shelf + [ink])
-  }
-
-  for shelf in shelves {
-    hinted = recipe_for(mural, shelf) else panic("there's no recipe")
-    expect winners.has(hinted)
-    expect (outlay(hinted, shelf), hinted.size)
-      == winners.map(run => (outlay(run, shelf), run.size)).min()
-  }
 }

@@ -17,7 +17,7 @@ pub fn stacks_of(inks: [Ink], most: Size) -> List<Stack> {
   bare + stacks_of(inks, most - 1).flat_map(under => {
     inks
       .filter(top => not under.inks.has(top))
-      .map(top => Stack(under.inks + [top], top.over(under.color)))
+      .map(top => Stack(copy under.inks + [top], top.over(under.color)))
   })
 }
 

@@ -82,7 +82,7 @@ view Rules() {
     <section>
       <h3>"Winning"</h3>
       <p>
-        "Stars bring fussier clients who pay more. At {Rank.master.stars}, the museum orders a mural in {names(commission_inks)}. See how few days you need to print it."
+        "Stars bring fussier clients who pay more. At {Rank.master.stars}, the museum orders a mural in {names(commission_inks)}. Other inks can match those, and its ticket calls for the cheapest. See how few days you need to print it."
       </p>
     </section>
   </div>
