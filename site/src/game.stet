@@ -2,7 +2,9 @@
 import storage
 import widgets/toasts
 import ./rules/ink { Ink }
+import ./rules/job { Job }
 import ./rules/move { DayEnd, Move }
+import ./rules/recipe { recipes_for }
 import ./rules/run { Run }
 import ./rules/shop { Shop }
 
@@ -17,8 +19,24 @@ live saved = storage.slot("shop", stand_in())
 pub live shop = @saved.value
 pub live preview = @shop.preview()
 
+// The search for hints is slow enough that it should run only when the jobs or the shelf change.
+live jobs = @shop.orders.all.map(order => order.job)
+live owned = @shop.shelf.owned
+
+// Each job's hint, by its id. The tickets and the supplier both read these.
+pub live recipes = by_id(@jobs, recipes_for(@jobs, @owned))
+
 // A tab that read the shop before its save was spoiled still has it, and has lost nothing.
 pub live has_lost_save = @saved.is_unreadable and @saved.found is none
+
+fn by_id(jobs: [Job], recipes: [List<Ink>?]) -> Map<Int, List<Ink>> {
+  var found = Map<Int, List<Ink>>()
+  for at, job in jobs {
+    if recipes[at] is some(recipe) { found[job.id] = recipe }
+  }
+
+  found
+}
 
 // The shop that's played until one has been saved, or if the save can't be read.
 fn stand_in() -> Shop { Shop(@first_seed) }

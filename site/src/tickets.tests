@@ -1,8 +1,9 @@
 // What a ticket tells the player to print with, or to buy.
 import json
 import test_tabs { BrowserTab, css }
-import ./playing { open_saved, plan }
-import ./rules/ink { Ink }
+import ./playing { close_early, open_saved, plan }
+import ./rules/color { rgb }
+import ./rules/ink { Ink, paper }
 import ./rules/job { Job }
 import ./rules/offers { commission }
 import ./rules/samples { ballet_job }
@@ -78,4 +79,21 @@ test "with Aqua, Lilac and Scarlet, the museum's ticket gives a run that wins" {
   follow_ticket(tab, "Museum of Seeing", ["Yellow", "Blue", "Aqua", "Lilac", "Scarlet"])
   for button in ["Run the press", "Skip"] { tab.click(button) }
   expect tab.has_text(css("#plaque"), "You've won!")
+}
+
+// This is the longest search there can be. To time it, pass this test to `stet profile`.
+test "ten jobs that eleven inks can't print each call for the twelfth" {
+  set_time_limit(2m)
+  colors = [paper, rgb(40, 30, 40), Ink.yellow.color, Ink.aqua.color].list()
+  jobs = List.filled_by(9, id => Job { ..ballet_job(), id, colors }) + [commission(1)]
+  var shop = stocked_shop(jobs, bought: Ink.all.filter(ink => ink != :aqua))
+  for job in jobs.last_items(6) { expect shop.accept(job.id) }
+  tab = open_saved(json.encode(shop))
+  expect hinted_inks(tab) == List.filled(10, "Aqua")
+  tab.click("Supplier")
+  expect tab.texts(css(".badge")) == ["Wanted for 10 jobs"]
+  tab.click("Press room")
+  expect tab.count(css(".recipe.bad")) == 10
+  close_early(tab)
+  expect tab.count(css("#docket .recipe.bad")) == 6
 }

@@ -16,31 +16,51 @@ spec fn would_do(run: [Ink], job: Job, inks: [Ink]) -> Bool {
     and Poster(job, run).verdict() != :rejected
 }
 
-// Inks that satisfy the client, in an order that works. They have the least to buy, and after that
-// the fewest inks.
-pub fn recipe_for(job: Job, shelf: [Ink]) -> List<Ink>? {
-  claim if result is some(recipe) { would_do(recipe, job, Ink.all) }
+// All that a ticket promises of the inks that it names.
+spec fn is_best(recipe: List<Ink>?, job: Job, shelf: [Ink]) -> Bool {
+  works = if recipe is some(inks) { would_do(inks, job, Ink.all) }
 
   // Nobody is sent to buy a can, or to pay for a pass, that they could do without.
-  claim every run: List<Ink> {
+  keeps_to_shelf = every run: List<Ink> {
     if would_do(run, job, shelf) {
-      result is some(recipe) and would_do(recipe, job, shelf) and recipe.size <= run.size
+      recipe is some(inks) and would_do(inks, job, shelf) and inks.size <= run.size
     }
   }
 
   // No other cans would do for less, in a run of up to three inks or in any run for the museum.
-  claim every run: List<Ink> {
+  is_cheapest = every run: List<Ink> {
     if would_do(run, job, Ink.all) and (run.size <= 3 or job.client == :museum) {
-      result is some(recipe) and price_to_buy(recipe, shelf) <= price_to_buy(run, shelf)
+      recipe is some(inks) and price_to_buy(inks, shelf) <= price_to_buy(run, shelf)
     }
   }
 
-  // Most jobs take only two or three inks, which are much quicker to search.
-  for most in 1..=most_inks {
-    runs = runs_for(job, stacks_of(shelf, most), shelf, most)
-    if best_of(runs, shelf) is some(recipe) { return recipe }
-  }
+  works and keeps_to_shelf and is_cheapest
+}
 
+// For each job, inks that satisfy the client, in an order that works. They have the least to buy,
+// and after that the fewest inks. The jobs come together so that they can share the shelf's stacks,
+// which take most of the time.
+pub fn recipes_for(jobs: [Job], shelf: [Ink]) -> List<List<Ink>?> {
+  claim result.size == jobs.size
+  claim every at, job in jobs { is_best(result[at], job, shelf) }
+
+  owned = from_shelf(jobs, shelf, most_inks)
+  List.filled_by(jobs.size, at => owned[at] else with_cans(jobs[at], shelf))
+}
+
+// Most jobs take only two or three inks, so longer runs are searched only for those that are left.
+fn from_shelf(jobs: [Job], shelf: [Ink], most: Size) -> List<List<Ink>?> {
+  if most == 0 { return List.filled(jobs.size, none) }
+  shorter = from_shelf(jobs, shelf, most - 1)
+  if not shorter.has(none) { return shorter }
+  stacks = stacks_of(shelf, most)
+  List.filled_by(
+    jobs.size,
+    at => shorter[at] else best_of(runs_for(jobs[at], stacks, shelf, most), shelf),
+  )
+}
+
+fn with_cans(job: Job, shelf: [Ink]) -> List<Ink>? {
   most = if job.client == :museum { most_inks } else { longest_to_buy_for }
   best_of(runs_for(job, stacks_of(Ink.all, most), Ink.all, most), shelf)
 }

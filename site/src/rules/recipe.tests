@@ -3,7 +3,9 @@ import ./ink { starting_inks }
 import ./offers { Town }
 import ./overprint { overprints }
 import ./poster { Poster }
-import ./samples { sample_job }
+import ./samples { ballet_job, sample_job }
+
+pub fn recipe_for(job: Job, shelf: [Ink]) -> List<Ink>? { recipes_for([job], shelf)[0] }
 
 // Orange is 8.1 points from yellow over pink.
 test "a hint takes two inks from the shelf before one new can" {
@@ -50,6 +52,12 @@ test "no run of three inks would satisfy a client for less than the hint's cans 
       }
     }
   }
+}
+
+test "jobs that are searched together get the hints that they'd get alone" (seed: u32, stars: u8) {
+  shelf = starting_inks + [:aqua, :violet]
+  jobs = [ballet_job()].list() + Town { seed, day: 2, stars, shelf }.offers()
+  expect recipes_for(jobs, shelf) == jobs.map(job => recipe_for(job, shelf))
 }
 
 // Every run of up to `size` of these inks, from the shortest up.

@@ -34,20 +34,27 @@ pub fn runs_for(job: Job, stacks: [Stack], inks: [Ink], most: Size) -> List<List
 // The stacks that would do for one color. A run has to print one of them.
 type Need = List<List<Ink>>
 
-// Chooses a run from its top ink down, and gives up on it once any need is out of reach.
-fn runs_meeting(needs: [Need], inks: [Ink], room: Size) -> List<List<Ink>> {
-  if needs.any(need => need.is_empty()) { return [] }
-  finished: List<List<Ink>> = if needs.all(need => need.has([])) { [[]] } else { [] }
-  if room == 0 { return finished }
-  finished + inks.flat_map(top => {
-    left = needs.map(need => left_under(top, need, room - 1))
-    runs_meeting(left, inks.filter(ink => ink != top), room - 1).map(unders => unders + [top])
+// Chooses a run from its top ink down, and tries only the inks that leave every need within reach.
+fn runs_meeting(needs: [Need], inks: [Ink], most: Size) -> List<List<Ink>> {
+  unmet = needs.filter(need => not need.has([]))
+  finished: List<List<Ink>> = if unmet.is_empty() { [[]] } else { [] }
+  if most == 0 { return finished }
+  tops =
+    inks.filter(top => unmet.all(need => need.any(stack => part_under(top, stack).size < most)))
+  finished + tops.flat_map(top => {
+    left = unmet.map(need => left_under(top, need, most))
+    runs_meeting(left, inks.filter(ink => ink != top), most - 1).map(unders => unders + [top])
   })
 }
 
-// What's still needed of the inks under `top`, if there's room for only so many.
-fn left_under(top: Ink, need: Need, room: Size) -> Need {
+// What's still needed of the inks under the top one, in a run of up to `most`.
+fn left_under(top: Ink, need: Need, most: Size) -> Need {
   need
-    .map(stack => if stack.last() == top { stack[..stack.size - 1].list() } else { stack })
-    .filter(stack => stack.size <= room)
+    .filter(stack => part_under(top, stack).size < most)
+    .map(stack => part_under(top, stack).list())
+}
+
+// The part of a stack that has to be printed before a run's top ink.
+fn part_under(top: Ink, stack: [Ink]) -> [Ink] {
+  if stack.last() == top { stack[..stack.size - 1] } else { stack }
 }

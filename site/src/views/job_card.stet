@@ -4,7 +4,6 @@ import ../art/picture { Picture }
 import ../game
 import ../rules/color { in_points }
 import ../rules/job { Format, Job }
-import ../rules/recipe { recipe_for }
 import ./swatches { InkName }
 import ./wording { deadline, dollars }
 
@@ -43,10 +42,8 @@ view Footprint(format: Format) {
 }
 
 view Recipe(job: Job) {
-  // The search is slow enough that it should run only when the shelf has changed.
-  live owned = game.shop.shelf.owned
-  live recipe = recipe_for(job, @owned) else []
-  live missing = @recipe.filter(ink => not @owned.has(ink))
+  live recipe = game.recipes.get(job.id) else []
+  live missing = @recipe.filter(ink => not game.shop.shelf.owned.has(ink))
 
   <p class="recipe" class.bad={not @missing.is_empty()}>
     if @missing.is_empty() {

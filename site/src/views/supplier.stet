@@ -5,16 +5,11 @@ import ../game
 import ../rules/ink { Ink, paper, starting_inks }
 import ../rules/job { Design, Pattern }
 import ../rules/press { pass_price }
-import ../rules/recipe { recipe_for }
 import ../rules/shop { twin_press_price }
 import ./swatches { Can, Swatch }
 import ./wording { dollars }
 
 pub view Supplier() {
-  live owned = game.shop.shelf.owned
-  live jobs = game.shop.orders.all.map(order => order.job)
-  live recipes = @jobs.map(job => recipe_for(job, @owned) else [])
-
   <div class="heading">
     <h2>"The supplier"</h2>
     <p class="muted">
@@ -23,7 +18,7 @@ pub view Supplier() {
   </div>
   <ul class="bare wares">
     for ink in Ink.all.filter(ink => not starting_inks.has(ink)) {
-      <InkForSale ink={ink} wanted_by={@recipes.count(recipe => recipe.has(ink))}/>
+      <InkForSale ink={ink} wanted_by={game.recipes.count((_, recipe) => recipe.has(ink))}/>
     }
     <TwinPress/>
   </ul>
