@@ -81,6 +81,13 @@ test "with Aqua, Lilac and Scarlet, the museum's ticket gives a run that wins" {
   expect tab.has_text(css("#plaque"), "You've won!")
 }
 
+// No client asks for this green, but a save that was edited could.
+test "a ticket doesn't say to try anything when nothing would do" {
+  tab = open_with(Job { ..ballet_job(), colors: [paper, rgb(0, 255, 0)] }, [])
+  expect tab.texts(css(".recipe")) == ["No run of your inks will do"]
+  expect wanted_cans(tab).is_empty()
+}
+
 // This is the longest search there can be. To time it, pass this test to `stet profile`.
 test "ten jobs that eleven inks can't print each call for the twelfth" {
   set_time_limit(2m)
