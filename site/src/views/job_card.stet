@@ -3,6 +3,7 @@ import ../art/artwork
 import ../art/picture { Picture }
 import ../game
 import ../rules/color { in_points }
+import ../rules/ink { Ink }
 import ../rules/job { Format, Job }
 import ./swatches { InkName }
 import ./wording { deadline, dollars }
@@ -27,7 +28,11 @@ pub view JobCard(job: Job, children: view(), ...li) {
         </span>
       </p>
       <p class="tolerance">"Each color within " <b>{in_points(job.tolerance)}</b></p>
-      <Recipe job={job}/>
+      if game.recipes.get(job.id) is some(recipe) {
+        <Recipe recipe={recipe}/>
+      } else {
+        <p class="recipe bad">"No run of your inks will do"</p>
+      }
     </div>
     <footer>children()</footer>
   </li>
@@ -41,14 +46,13 @@ view Footprint(format: Format) {
   </svg>
 }
 
-view Recipe(job: Job) {
-  live recipe = game.recipes.get(job.id) else []
-  live missing = @recipe.filter(ink => not game.shop.shelf.owned.has(ink))
+view Recipe(recipe: [Ink]) {
+  live missing = recipe.filter(ink => not game.shop.shelf.owned.has(ink))
 
   <p class="recipe" class.bad={not @missing.is_empty()}>
     if @missing.is_empty() {
       "Try "
-      for at, ink in @recipe key ink {
+      for at, ink in recipe key ink {
         if at > 0 { "›" }
         <InkName ink={ink}/>
       }
