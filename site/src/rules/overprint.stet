@@ -25,6 +25,10 @@ pub spec fn is_drawn_from(some_inks: [Ink], inks: [Ink]) -> Bool {
     every ink in some_inks { inks.has(ink) }
   }
 
+  claim if result { some_inks.size <= inks.size }
+  claim if result and inks.all_distinct(ink => ink) { some_inks.all_distinct(ink => ink) }
+  claim if some_inks.is_empty() { result }
+
   top = inks.last() else return some_inks.is_empty()
   unders = inks[..inks.size - 1]
   is_drawn_from(some_inks, unders)
