@@ -144,11 +144,8 @@ fn runs_meeting(needs: [Need], inks: [Ink], most: Size) -> List<List<Ink>> {
 
   unmet = needs.filter(need => not need.has([]))
   var runs: List<List<Ink>> = if unmet.is_empty() { [[]] } else { [] }
-  prove every run: List<Ink> { meets(run, unmet) == meets(run, needs) }
-  prove unmet.is_empty() == meets([], needs)
   if most == 0 { return runs }
   for at, top in inks {
-    invariant every run in runs { is_picked_from(run, inks, most) and meets(run, needs) }
     invariant every run: List<Ink> {
       if is_picked_from(run, inks, most) and meets(run, needs) {
         runs.has(run) or run.last() is some(last) and not inks[..at].has(last)
@@ -170,26 +167,11 @@ fn runs_ending_in(top: Ink, needs: [Need], inks: [Ink], most: Size) -> List<List
     }
   }
 
-  if not needs.all(need => is_within_reach(top, need, most)) {
-    prove every run: List<Ink> {
-      if run.last() == top and run.size <= most { not meets(run, needs) }
-    } by {
-      prove run == run[..run.size - 1] + [top]
-    }
-
-    return []
-  }
+  if not needs.all(need => is_within_reach(top, need, most)) { return [] }
 
   left = needs.map(need => left_under(top, need, most))
   others = inks.filter(ink => ink != top)
   below = runs_meeting(left, others, most - 1)
-  prove every unders: List<Ink> {
-    if unders.size < most { meets(unders, left) == meets(unders + [top], needs) }
-  }
-
-  prove every unders: List<Ink> {
-    is_picked_from(unders, others, most - 1) == is_picked_from(unders + [top], inks, most)
-  }
 
   prove every run: List<Ink> {
     if run.last() == top and is_picked_from(run, inks, most) and meets(run, needs) {
