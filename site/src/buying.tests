@@ -1,6 +1,8 @@
 // Spending the profits.
 import test_tabs { css, open_tab }
-import ./playing { behind_its_back, mesmo, open_with_windfall, plan, standing, suds }
+import ./playing {
+  behind_its_back, expect_stripes, mesmo, open_with_windfall, plan, snails, standing, suds,
+}
 
 with test_tabs
 
@@ -58,6 +60,33 @@ test "the twin press prints two inks in a pass, and keeps both overnight" {
   expect tab.is_visible("Drum A holds Pink, B Blue")
   plan(tab, [], ["Pink", "Blue"])
   expect tab.texts(css(".wash")) == ["no wash", "no wash"]
+}
+
+test "the twin press prints from the drums that hold the inks, in the order that was chosen" {
+  set_time_limit(2m)
+  tab = open_with_windfall(400)
+  for button in ["Supplier", "Buy the twin press for $320", "Press room", "Accept {snails}"] {
+    tab.click(button)
+  }
+
+  plan(tab, [mesmo], ["Yellow", "Blue"])
+  for button in ["Run the press", "Skip", "Open for day 2", "Put on sheet: {snails}"] {
+    tab.click(button)
+  }
+
+  plan(tab, [], ["Blue"])
+  expect tab.texts(css(".turn, .wash")) == ["1B", "no wash"]
+  expect tab.texts(css("#bill dd")) == ["−$15", "−$10", "$0", "$0", "−$25"]
+  plan(tab, [], ["Yellow"])
+  expect tab.texts(css(".turn, .wash")) == ["1B", "no wash", "1A", "no wash"]
+  expect tab.texts(css("#bill dd")) == ["−$15", "−$10", "$0", "$36", "$11"]
+  expect standing(tab)[1] == "$154"
+  tab.click("Run the press")
+  expect tab.is_visible("Pass 1 of 1: Blue + Yellow") and standing(tab)[1] == "$165"
+  tab.click("Skip")
+  expect_stripes(tab, "#printed", (0.05, 0.24), [(58, 148, 18), (255, 255, 255)])
+  tab.click("Open for day 3")
+  expect tab.is_visible("Drum A holds Yellow, B Blue")
 }
 
 test "the ink that's on the drum still saves a wash after the twin press is bought" {

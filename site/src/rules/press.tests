@@ -28,6 +28,36 @@ test "the first drum keeps its ink when a second is added" {
   expect press.bill([:blue, :pink]) == Bill { sheets: 1, passes: 1, washes: 1 }
 }
 
+fn twin_holding(a: Ink, b: Ink) -> Press { Press { drums: [a, b] } }
+
+// The run's price, its washes, each ink's drum, and what the drums then hold.
+fn outcome(take press: Press, inks: [Ink]) -> (Int, Int, List<Int>, List<Ink?>) {
+  bill = press.bill(inks)
+  drums = press.layers(inks).map(layer => layer.drum)
+  press.run(inks)
+  (bill.total(), bill.washes, drums, press.drums)
+}
+
+test "an ink that's on either drum when its pass begins stays there, with no wash" {
+  press = twin_holding(:yellow, :blue)
+  expect outcome(press, [:blue]) == (25, 0, [1], [:yellow, :blue])
+  expect outcome(press, [:blue, :yellow]) == (25, 0, [1, 0], [:yellow, :blue])
+  expect outcome(press, [:blue, :pink]) == (43, 1, [1, 0], [:pink, :blue])
+  expect outcome(press, [:pink, :yellow]) == (43, 1, [1, 0], [:yellow, :pink])
+}
+
+test "a later pass takes drum A first, and an ink that was washed off is washed on again" {
+  press = twin_holding(:yellow, :blue)
+  expect outcome(press, [:blue, :pink, :aqua]) == (71, 2, [1, 0, 0], [:aqua, :blue])
+  expect outcome(press, [:pink, :aqua, :blue]) == (89, 3, [0, 1, 0], [:blue, :aqua])
+}
+
+test "an ink that's on both drums uses A" {
+  press = twin_holding(:blue, :blue)
+  expect outcome(press, [:blue]) == (25, 0, [0], [:blue, :blue])
+  expect outcome(press, [:pink, :blue]) == (43, 1, [1, 0], [:blue, :pink])
+}
+
 // Works the press by hand, and keeps a tally.
 fn tally(edit drums: List<Ink?>, inks: [Ink]) -> Bill {
   var bill = Bill { sheets: 1, passes: 0, washes: 0 }
