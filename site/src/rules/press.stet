@@ -36,6 +36,7 @@ pub fn Press.add_drum(edit self) {
 
   // The new drum never makes a run of one ink cost more.
   claim every ink: Ink { @bill([ink]) == (old self).bill([ink]) }
+  claim keeps_up_with(@drums, old @drums)
 
   @drums.push(none)
 }
@@ -87,19 +88,32 @@ pub fn Press.bill(self, inks: [Ink]) -> Bill {
   }
 }
 
-// What a drum holds after a run. That's the last ink that it printed, or what it held if it was
-// idle.
-pub spec fn left_on(drums: [Ink?], drum: Int, inks: [Ink]) -> Ink? {
-  require 0 <= drum < drums.size <= 2
-
-  if inks.size <= drum { return drums[drum] }
-  is_last = drums.size == 1 or (inks.size - 1) % 2 == drum
-  inks[if is_last { inks.size - 1 } else { inks.size - 2 }]
+// What a drum holds after these layers. That's the last ink that it printed, or what it held if it
+// was idle.
+pub spec fn left_on(drums: [Ink?], drum: Int, layers: [Layer]) -> Ink? {
+  top = layers.last() else return drums.get(drum) else none
+  if top.drum == drum { top.ink } else { left_on(drums, drum, layers[..layers.size - 1]) }
 }
 
 pub fn Press.run(edit self, inks: [Ink]) {
   claim @drums.size == old @drums.size
-  claim every drum, held in @drums { held == left_on(old @drums, drum, inks) }
+  claim every drum, held in @drums { held == left_on(old @drums, drum, (old self).layers(inks)) }
 
   for layer in @layers(inks) { @drums[layer.drum] = layer.ink }
+}
+
+// Whether a twin press holds the ink, if any, that the old press would hold in its place.
+spec fn keeps_up_with(twin: [Ink?], single: [Ink?]) -> Bool {
+  twin.size == 2 and single.size == 1 and (single[0] is none or twin.has(single[0]))
+}
+
+// A new twin press keeps up with the old one, and still does after each run. So however many runs
+// follow, it never charges more for any of them.
+pub proof fn twin_press_is_never_dearer(twin: Press, single: Press, inks: [Ink]) {
+  require keeps_up_with(twin.drums, single.drums) and inks.all_distinct(ink => ink)
+  claim twin.bill(inks).total() <= single.bill(inks).total()
+  claim keeps_up_with(
+    [left_on(twin.drums, 0, twin.layers(inks)), left_on(twin.drums, 1, twin.layers(inks))],
+    [left_on(single.drums, 0, single.layers(inks))],
+  )
 }

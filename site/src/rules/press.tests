@@ -1,3 +1,5 @@
+import random
+
 test "three inks on a new press take a sheet, three passes and three washes" {
   bill = Press().bill([:yellow, :pink, :blue])
   expect bill == Bill { sheets: 1, passes: 3, washes: 3 }
@@ -81,5 +83,20 @@ test "run after run, the bill matches a printer's tally" (runs: List<List<Ink>>,
     expect press.bill(inks) == tally(edit drums, inks)
     press.run(inks)
     expect press.drums == drums
+  }
+}
+
+// There are only five inks here, so that one run often has an ink of the run before.
+test "run after run, the twin press never charges more than the old one would" (
+  seed: u32,
+  bought_on: u8,
+) {
+  var rng = random.new(seed), press = Press(), old_press = Press()
+  for day in 0..20 {
+    if day == bought_on % 4 { press.add_drum() }
+    inks = rng.sample(Ink.all[..5], rng.between(1, 5))
+    expect press.bill(inks).total() <= old_press.bill(inks).total()
+    press.run(inks)
+    old_press.run(inks)
   }
 }

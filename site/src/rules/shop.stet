@@ -243,7 +243,7 @@ pub fn Shop.print(edit self, previewed: Run) -> Bool {
   // The drums keep the run's last inks, and the next run starts with none chosen.
   claim if result {
     @press.drums.size == old @press.drums.size and every drum, held in @press.drums {
-      held == left_on(old @press.drums, drum, previewed.inks)
+      held == left_on(old @press.drums, drum, previewed.layers)
     }
   }
 
