@@ -18,17 +18,6 @@ It's written in Stet, whose pages are experimental. It has been tried only in Ch
     stet test           # needs Node 22.15 or later, and Chromium
     stet prove
 
-## Questions for the owner
-
-The brief doesn't settle these. Each says what the game does today.
-
-- **Should the twin press be able to start on its second drum?** A run always starts on the first.
-  So after Yellow and Blue, a run of Blue and Pink costs $61, where the old press charges $53, and
-  Blue alone is washed onto the first drum though the second holds it.
-- **Should the keyboard reach the swatches' tooltips?** Only a pointer or a screen reader finds out
-  which inks make a swatch, and only a pointer does at the supplier. No move depends on it, and each
-  swatch would be another stop for Tab.
-
 ## The rules
 
 - **Overprinting.** Paper is white. For each of red, green and blue, an ink over a color gives
@@ -41,6 +30,10 @@ The brief doesn't settle these. Each says what the game does today.
   The tip is rounded down to a dollar.
 - **Costs.** A run is one sheet at $15, $10 for each pass and $18 for each wash. It takes up to five
   inks and eight cells of posters. The twin press prints two inks in a pass.
+- **Drums.** Each pass takes the next ink, or the next two, and lays them in the order that was
+  chosen, whichever drums they're on. An ink that's on a drum when its pass begins stays there, and
+  needs no wash. If it's on both, it uses A. The pass's other inks take the drums that remain, A
+  first, and are washed on, even onto a new drum. An idle drum keeps its ink.
 - **Days.** A run takes the day, and so does closing early. Four offers come each day, and last that
   day. Each is due one to three days later, and can still be printed on the day that it's due.
 - **Tickets.** If any run of up to five owned inks would satisfy the client, the ticket says "Try",
@@ -86,14 +79,16 @@ The brief doesn't settle these. Each says what the game does today.
 
 The brief left these open, and I decided them:
 
-- A drum is washed whenever its ink changes. So the ink that's left from the last run needs no wash
-  if it goes first, or on the twin press, onto the same drum. A new drum always needs one.
 - A run may be printed though a client will reject it, after a warning. That job is then gone.
 - A yes to printing or closing early counts only for the day, the run and the missed jobs that it
   was asked about. If another tab changes any of those first, nothing is printed and the day goes
   on.
 - The bill comes out of the till and the run's own fees, and waiting is free. Two offers a day can
   be printed from the shelf, so an empty till doesn't end the game.
+
+**A known limit.** The keyboard doesn't reach the swatches' tooltips. Only a pointer or a screen
+reader finds out which inks make a swatch, and only a pointer does at the supplier. No move depends
+on it.
 
 ## What's proved
 

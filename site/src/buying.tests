@@ -124,7 +124,7 @@ test "the help's advice saves a wash on every drum of either press" {
   for button in ["Run the press", "Skip", "Open for day 2", "How to play"] { tab.click(button) }
   expect tab.has_text(
     css(".rules"),
-    "Each drum keeps its last ink, which needs no wash if it goes first on that same drum next time.",
+    "Each drum keeps its last ink. An ink that's on a drum when its pass begins stays there, and needs no wash. On the twin press, the pass's other inks take the drums that remain, A first.",
   )
   tab.click("Back to work")
 
@@ -133,4 +133,8 @@ test "the help's advice saves a wash on every drum of either press" {
   for at, ink in run { held[at % drums] = ink }
   plan(tab, [], held)
   expect tab.texts(css(".wash")) == List.filled(drums, "no wash")
+  if is_twin {
+    tab.click("Print {held[1]} earlier")
+    expect tab.texts(css(".turn, .wash")) == ["1B", "no wash", "1A", "no wash"]
+  }
 }

@@ -67,10 +67,12 @@ fn pass_job(id: Int, edit from: List<Job>, edit to: List<Job>) {
 
 fn Model.print(edit self) {
   var cash = @cash - 15, drums = copy @drums, earned = 0, has_won = false
-  for at, ink in @chosen {
-    if at % drums.size == 0 { cash -= 10 }
-    if drums[at % drums.size] != ink { cash -= 18 }
-    drums[at % drums.size] = ink
+  for load in @chosen.chunks(drums.size) {
+    kept = load.filter_map(ink => drums.find(ink))
+    remaining = [0, 1].filter(drum => not kept.has(drum))
+    washed_on = load.filter(ink => not drums.has(ink))
+    for at, ink in washed_on { drums[remaining[at]] = ink }
+    cash -= 10 + 18 * washed_on.size
   }
 
   colors = colors_of(@chosen)

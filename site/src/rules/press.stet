@@ -44,26 +44,72 @@ pub fn Press.add_drum(edit self) {
 // One ink's turn on the press. Passes and drums are counted from 0.
 pub data Layer { ink: Ink, pass: Int, drum: Int, needs_wash: Bool }
 
-// The inks go onto the drums in turn, and the sheet goes through once the drums are full.
+// Each pass takes as many of the next inks as there are drums, and lays them in that order.
 pub fn Press.layers(self, inks: [Ink]) -> List<Layer> {
   claim result.size == inks.size
   claim every at, layer in result {
-    layer.ink == inks[at]
-      and 0 <= layer.drum < @drums.size
-      and layer.pass * @drums.size + layer.drum == at
+    layer.ink == inks[at] and layer.pass == at / @drums.size and 0 <= layer.drum < @drums.size
   }
 
-  List.filled_by(inks.size, at => Layer {
-    ink: inks[at],
-    pass: at / @drums.size,
-    drum: at % @drums.size,
-    needs_wash: @ink_before(inks, at) != inks[at],
-  })
+  // No drum prints two inks in a pass.
+  claim every at in 1..result.size {
+    result[at].pass != result[at - 1].pass or result[at].drum != result[at - 1].drum
+  }
+
+  // There's one wash for each change of a drum's ink.
+  claim every at, layer in result {
+    layer.needs_wash == (left_on(@drums, layer.drum, result[..at]) != layer.ink)
+  }
+
+  claim if @is_twin() and inks.all_distinct(ink => ink) {
+    every at, layer in result {
+      is_on_its_drum(layer, result[..at], inks.get(at + 1), @drums)
+    }
+  }
+
+  var drums = copy @drums, layers = List<Layer>()
+  for at, ink in inks {
+    invariant layers.size == at and drums.size == @drums.size
+    invariant every drum, held in drums { held == left_on(@drums, drum, layers) }
+    invariant every done, layer in layers {
+      layer.needs_wash == (left_on(@drums, layer.drum, layers[..done]) != layer.ink)
+    }
+
+    invariant if @is_twin() and inks.all_distinct(one => one) {
+      every done, layer in layers {
+        is_on_its_drum(layer, layers[..done], inks.get(done + 1), @drums)
+      }
+    }
+
+    drum = if at % drums.size == 0 {
+      first_drum(drums, ink, inks.get(at + 1))
+    } else {
+      1 - layers[at - 1].drum
+    }
+
+    layers.push(Layer { ink, pass: at / drums.size, drum, needs_wash: drums[drum] != ink })
+    drums[drum] = ink
+  }
+
+  layers
 }
 
-// What's on the drum when the ink at this position is due to go on it.
-fn Press.ink_before(self, inks: [Ink], at: Int) -> Ink? {
-  if at < @drums.size { @drums[at] } else { inks[at - @drums.size] }
+// The drum for a pass's first ink. Its partner in the pass, if it has one, gets the other.
+fn first_drum(drums: [Ink?], ink: Ink, partner: Ink?) -> Int {
+  if drums.find(ink) is some(drum) { return drum }
+  if drums.size == 2 and partner is not none and drums[0] == partner { 1 } else { 0 }
+}
+
+// An ink that's on a twin press when its pass begins stays there, on A if it's on both, and needs
+// no wash. Any other is washed onto A, unless the pass's other ink is first or is staying there.
+spec fn is_on_its_drum(layer: Layer, earlier: [Layer], next: Ink?, drums: [Ink?]) -> Bool {
+  is_first = earlier.size % 2 == 0
+  before_pass = if is_first { earlier } else { earlier[..earlier.size - 1] }
+  (a, b) = (left_on(drums, 0, before_pass), left_on(drums, 1, before_pass))
+  is_a_taken = if is_first { a is not none and a == next } else { earlier.last()?.drum == 0 }
+  if a == layer.ink { return layer.drum == 0 and not layer.needs_wash }
+  if b == layer.ink { return layer.drum == 1 and not layer.needs_wash }
+  layer.needs_wash and layer.drum == if is_a_taken { 1 } else { 0 }
 }
 
 pub fn Press.bill(self, inks: [Ink]) -> Bill {
@@ -73,9 +119,12 @@ pub fn Press.bill(self, inks: [Ink]) -> Bill {
   // There are enough passes to print every ink, and none to spare.
   claim (result.passes - 1) * drums < inks.size <= result.passes * drums
 
-  // There's one wash for each time that a drum is given an ink that it doesn't hold.
-  claim result.washes == range_list(0, inks.size)
-    .count(at => if at < drums { @drums[at] != inks[at] } else { inks[at - drums] != inks[at] })
+  // The washes are those of the layers, and with one drum they're just the changes of ink.
+  claim result.washes == @layers(inks).count(layer => layer.needs_wash)
+  claim if drums == 1 {
+    result.washes == range_list(0, inks.size)
+      .count(at => if at == 0 { @drums[0] != inks[0] } else { inks[at - 1] != inks[at] })
+  }
 
   // However the inks are ordered, none of them is charged for twice.
   claim result.washes <= inks.size and result.passes <= inks.size
@@ -116,4 +165,8 @@ pub proof fn twin_press_is_never_dearer(twin: Press, single: Press, inks: [Ink])
     [left_on(twin.drums, 0, twin.layers(inks)), left_on(twin.drums, 1, twin.layers(inks))],
     [left_on(single.drums, 0, single.layers(inks))],
   )
+
+  // The old press can save only the first ink's wash, and the twin saves that one too.
+  (ours, theirs) = (twin.layers(inks), single.layers(inks))
+  prove every at, layer in ours { theirs[at].needs_wash or not layer.needs_wash }
 }

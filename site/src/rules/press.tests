@@ -64,9 +64,18 @@ test "an ink that's on both drums uses A" {
 fn tally(edit drums: List<Ink?>, inks: [Ink]) -> Bill {
   var bill = Bill { sheets: 1, passes: 0, washes: 0 }
   for load in inks.chunks(drums.size) {
-    for drum, ink in load {
-      if drums[drum] != ink { bill.washes += 1 }
-      drums[drum] = ink
+    var free = List.filled_by(drums.size, drum => drum), others = List<Ink>()
+    for ink in load {
+      if drums.find(ink) is some(drum) and free.has(drum) {
+        free.retain(other => other != drum)
+      } else {
+        others.push(ink)
+      }
+    }
+
+    for at, ink in others {
+      if drums[free[at]] != ink { bill.washes += 1 }
+      drums[free[at]] = ink
     }
 
     bill.passes += 1

@@ -70,7 +70,7 @@ view Rules() {
     <section>
       <h3>"Order"</h3>
       <p>
-        "The ink on top shows a little more, so yellow over blue is a brighter green than blue over yellow. Each drum keeps its last ink, which needs no wash if it goes first on that same drum next time."
+        "The ink on top shows a little more, so yellow over blue is a brighter green than blue over yellow. Each drum keeps its last ink. An ink that's on a drum when its pass begins stays there, and needs no wash. On the twin press, the pass's other inks take the drums that remain, A first."
       </p>
     </section>
     <section>
