@@ -1,6 +1,7 @@
 // Steps that the page tests share.
 import json
 import test_tabs { BrowserTab, TestColor, css, open_blank_tab }
+import ./png { Png }
 import ./rules/shop { Shop }
 
 pub const mesmo = "The Great Mesmo"
@@ -38,6 +39,17 @@ pub fn expect_stripes(
     )
   })
 
+  expect_only(pixels, colors)
+}
+
+// The same, for a line across a saved picture.
+pub fn expect_saved_stripes(png: Png, colors: [(Int, Int, Int)]) {
+  pixels = List.filled_by(40, at => png.color_at(png.width * (5 + at) / 50, png.height / 5))
+  expect pixels.all(pixel => pixel.a == 255)
+  expect_only(pixels, colors)
+}
+
+fn expect_only(pixels: [TestColor], colors: [(Int, Int, Int)]) {
   for color in colors { expect pixels.count(pixel => is_near(pixel, color)) >= 3 }
   expect pixels.count(pixel => colors.any(color => is_near(pixel, color))) >= 30
 }

@@ -1,6 +1,7 @@
 // Looking back at finished posters.
 import test_tabs { BrowserTab, css, open_tab, wait }
-import ./playing { expect_stripes, mesmo, plan, snails }
+import ./playing { expect_saved_stripes, expect_stripes, mesmo, plan, snails }
+import ./png { Png }
 
 with test_tabs
 
@@ -59,6 +60,7 @@ test "a poster can be compared with its order, stopped and saved" {
   file = tab.downloads()[0]
   expect file.name == "hypnotist-10.png"
   expect (file.body.be32(16), file.body.be32(20)) == (some(2400), some(1560))
+  expect_saved_stripes(Png(file.body), [(255, 226, 20), (20, 136, 51), (20, 150, 224)])
   tab.press("escape")
   expect tab.count(css("dialog")) == 0
 }
