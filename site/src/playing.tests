@@ -55,7 +55,7 @@ fn expect_only(pixels: [TestColor], colors: [(Int, Int, Int)]) {
 }
 
 // A canvas rounds each of its two steps for an ink, where the rules round once.
-fn is_near(pixel: TestColor, color: (Int, Int, Int)) -> Bool {
+pub fn is_near(pixel: TestColor, color: (Int, Int, Int)) -> Bool {
   [pixel.r - color.0, pixel.g - color.1, pixel.b - color.2].all(error => error.abs() <= 2)
 }
 

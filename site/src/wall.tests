@@ -1,6 +1,6 @@
 // Looking back at finished posters.
-import test_tabs { BrowserTab, css, open_tab, wait }
-import ./playing { expect_saved_stripes, expect_stripes, mesmo, plan, snails }
+import test_tabs { BrowserTab, TestFile, css, open_tab, wait }
+import ./playing { expect_saved_stripes, expect_stripes, is_near, lolly, mesmo, plan, snails }
 import ./png { Png }
 
 with test_tabs
@@ -10,6 +10,16 @@ fn print_and_visit_wall(tab: BrowserTab) {
   for button in ["Run the press", "Print anyway", "Skip", "Open for day 2", "Wall"] {
     tab.click(button)
   }
+}
+
+fn save_print(tab: BrowserTab) -> TestFile {
+  tab.click("Save the print")
+
+  // Chromium makes the PNG in real time, while the test's clock only pretends to wait. So this
+  // waits for as long as the test's own limit allows.
+  while tab.downloads().is_empty() { wait(100ms) }
+  expect tab.downloads().size == 1
+  tab.downloads()[0]
 }
 
 test "the wall is bare at first, and then has every poster, with the rejected ones marked" {
@@ -51,18 +61,39 @@ test "a poster can be compared with its order, stopped and saved" {
   tab.click("As ordered")
   expect_stripes(tab, "#poster", (0.1, 0.9), [(250, 214, 44), (16, 128, 64), (40, 160, 232)])
 
-  tab.click("Save the print")
-
-  // Chromium makes the PNG in real time, while the test's clock only pretends to wait. So this
-  // waits for as long as the test's own limit allows.
-  while tab.downloads().is_empty() { wait(100ms) }
-  expect tab.downloads().size == 1
-  file = tab.downloads()[0]
+  file = save_print(tab)
   expect file.name == "hypnotist-10.png"
   expect (file.body.be32(16), file.body.be32(20)) == (some(2400), some(1560))
   expect_saved_stripes(Png(file.body), [(255, 226, 20), (20, 136, 51), (20, 150, 224)])
   tab.press("escape")
   expect tab.count(css("dialog")) == 0
+}
+
+// Mesmo's darkest color is its second, and Lolly's is its third.
+test "a poster's lettering is in the overprint of its darkest area" {
+  set_time_limit(2m)
+  (client, second_ink, darkest) =
+    each((mesmo, "Blue", (20, 136, 51)), (lolly, "Pink", (255, 76, 38)))
+  tab = open_tab("/")
+  tab.set_reduced_motion(true)
+  plan(tab, [client], ["Yellow", second_ink])
+  for button in ["Run the press", "Open for day 2", "Wall", "{client}, ordered on day 1"] {
+    tab.click(button)
+  }
+
+  // The bottom eighth has only the lettering, in whatever font this machine has. One ink shows
+  // alone at a stroke's edges, since the plates are out of register, but most of it has both.
+  png = Png(save_print(tab).body)
+  var inked = 0, overprinted = 0
+  for y in png.height * 7 / 8..png.height {
+    for x in 0..png.width {
+      pixel = png.color_at(x, y)
+      if not is_near(pixel, (255, 255, 255)) { inked += 1 }
+      if is_near(pixel, darkest) { overprinted += 1 }
+    }
+  }
+
+  expect inked > 10_000 and overprinted > inked / 3
 }
 
 test "for someone who wants less motion, the spiral starts still, and in the printed colors" {
