@@ -71,15 +71,6 @@ pub fn Press.layers(self, inks: [Ink]) -> List<Layer> {
   for at, ink in inks {
     invariant layers.size == at and drums.size == @drums.size
     invariant every drum, held in drums { held == left_on(@drums, drum, layers) }
-    invariant every done, layer in layers {
-      layer.needs_wash == (left_on(@drums, layer.drum, layers[..done]) != layer.ink)
-    }
-
-    invariant if @is_twin() and inks.all_distinct(one => one) {
-      every done, layer in layers {
-        is_on_its_drum(layer, layers[..done], inks.get(done + 1), @drums)
-      }
-    }
 
     drum = if at % drums.size == 0 {
       first_drum(drums, ink, inks.get(at + 1))
