@@ -30,7 +30,7 @@ spec fn is_best(recipe: List<Ink>?, job: Job, shelf: [Ink]) -> Bool {
 
 // For each job, inks that satisfy the client, in an order that works. They have the least to buy,
 // and after that the fewest inks. The jobs come together so that they can share the shelf's chart,
-// which take most of the time.
+// which takes most of the time.
 pub fn recipes_for(jobs: [Job], shelf: [Ink]) -> List<List<Ink>?> {
   claim result.size == jobs.size
   claim every at, job in jobs { is_best(result[at], job, shelf) }
@@ -81,7 +81,7 @@ fn best_of(runs: [List<Ink>], shelf: [Ink]) -> List<Ink>? {
 }
 
 fn price_to_buy(recipe: [Ink], shelf: [Ink]) -> Int {
-  claim result >= 0
+  claim result >= 0 and result == recipe.sum(ink => if shelf.has(ink) { 0 } else { ink.price })
   claim if every ink in recipe { shelf.has(ink) } { result == 0 }
 
   recipe.filter(ink => not shelf.has(ink)).sum(ink => ink.price)
