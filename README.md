@@ -39,7 +39,8 @@ It's written in Stet, whose pages are experimental. It has been tried only in Ch
 - **Tickets.** If any run of up to five owned inks would satisfy the client, the ticket says "Try",
   and gives one with the fewest inks, in an order that works. Otherwise it calls for the cheapest
   cans, which are chosen among runs of up to three inks, or up to five for the museum. The supplier
-  marks those cans as "Wanted".
+  marks those cans as "Wanted". If none of those runs would do, which takes an edited save, the
+  ticket says so.
 - **The docket** holds six jobs, and each one that's missed costs a star. A day's stars are added
   up, and then stop at 0.
 - **Handing back.** On the day of its offer, and no later, a job can be handed back for free, even
@@ -109,6 +110,8 @@ They're proved of the shop's rules. That a button reaches the right rule is only
 
 - A bill has one sheet, just enough passes, and one wash for each change of a drum's ink, at the
   prices above. Each drum keeps the last ink that it printed, even when the twin press is bought.
+- On the twin press, each ink goes on the drum that the rules give it. For the same runs, one after
+  another, it never charges more for any of them than the old press would.
 - The press runs exactly when the run that it's given is the current preview, has a poster and an
   ink, and can be paid for. The till then moves by the posters' payments less one bill, the books
   get that row, those posters go on the wall, and the sheet is empty. A refused run changes nothing.
@@ -132,6 +135,14 @@ They're proved of the shop's rules. That a button reaches the right rule is only
 - Each day begins with four new offers, due in one to three days. The museum makes one exactly when
   the rules say, and never has two murals on order.
 - The game is won exactly when a run has a poster for the museum that isn't rejected. It stays won.
+
+**Hints**
+
+- A hint is a run of up to five different inks that satisfies its client.
+- If any run of owned inks would satisfy the client, the hint is one of those, with the fewest inks.
+- Otherwise no run of up to three inks, or five for the museum, would do with cheaper cans, and
+  there's a hint whenever such a run exists. That each ticket shows its own job's hint, and that the
+  supplier's badges follow, are only tested.
 
 **The page.** These rest on Stet's experimental model of a page.
 
@@ -165,12 +176,16 @@ text in the browser's storage as `shop.unread`. One that was edited by hand and 
 - What's in an offer: its client, fee and colors, and the fashion. Every offer can be printed with
   some inks, a shop with an empty till soon makes a profit, and a simple player wins six sample
   games in 14 to 59 days.
-- The hint on a ticket. Of the runs of up to three inks that would do, it gives the one with the
-  least to buy, and after that the fewest inks. The museum's hint is fixed.
+- A saved PNG's stripes, and the color of the lettering in it.
+- Which hint is given when several tie.
 - A save reads back as it was, and one from the first release can still be played.
 
-Nothing reads back a poster's lettering, or the pixels inside a saved PNG. If two tabs save within a
-few milliseconds of each other, the browser may lose one of the two moves.
+Opening a day, or the supplier, has to take under half a second on any shelf. No test times that,
+but `stet profile site/src/tickets.tests --only "ten jobs"` does, for the hardest shop that we know
+of. There a day opens in about 0.25 s, and the supplier in 0.07 s.
+
+Nothing reads back the words of a poster's lettering. If two tabs save within a few milliseconds of
+each other, the browser may lose one of the two moves.
 
 ## The code
 

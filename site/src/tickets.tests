@@ -88,7 +88,8 @@ test "a ticket doesn't say to try anything when nothing would do" {
   expect wanted_cans(tab).is_empty()
 }
 
-// This is the longest search there can be. To time it, pass this test to `stet profile`.
+// A full docket and counter, and every job takes the longest search. To time it, pass this test to
+// `stet profile`.
 test "ten jobs that eleven inks can't print each call for the twelfth" {
   set_time_limit(2m)
   colors = [paper, rgb(40, 30, 40), Ink.yellow.color, Ink.aqua.color].list()
