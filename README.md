@@ -18,6 +18,13 @@ It's written in Stet, whose pages are experimental. It has been tried only in Ch
     stet test           # needs Node 22.15 or later, and Chromium
     stet prove
 
+## A question for the owner
+
+Should a reprint be printable on credit? The ticket says that its first poster's run is "always mine
+to print". The shop always has that run's inks, but the till is never negative, and I kept that
+rule. So the run is refused, like any other, if the till, its fees, tips and bonuses together won't
+cover its bill. That can happen to a cheap reprint just after the till was spent at the supplier.
+
 ## The rules
 
 - **Overprinting.** Paper is white. For each of red, green and blue, an ink over a color gives
@@ -41,10 +48,29 @@ It's written in Stet, whose pages are experimental. It has been tried only in Ch
   cans, which are chosen among runs of up to three inks, or up to five for the museum. The supplier
   marks those cans as "Wanted". If none of those runs would do, which takes an edited save, the
   ticket says so.
-- **The docket** holds six jobs, and each one that's missed costs a star. A day's stars are added
+- **The docket** has six places, and each job that's missed costs a star. A day's stars are added
   up, and then stop at 0.
 - **Handing back.** On the day of its offer, and no later, a job can be handed back for free, even
   from the sheet. It's then on offer again.
+- **Proposals.** On the day after a poster delights its client, they propose a standing order for
+  it, besides the four offers. Reprints and the mural bring none, and nor does a client whose
+  standing order is still running that morning. A client who was delighted more than once proposes
+  the poster with the highest fee, or on a tie the one offered first. A proposal lasts that day, and
+  ignoring it is free.
+- **Signing** is free and final. A shop can hold two standing orders. Each takes one of the docket's
+  places from signing until it ends, and its reprints use that place.
+- **Reprints** join the docket two, four and six days after signing, are due that day, and can't be
+  handed back. Each has the first poster's format, design and fee, and asks for the colors that were
+  really printed on it, within half of its tolerance, rounded down to a tenth. Otherwise it's an
+  ordinary job.
+- **A standing order ends** with its third reprint, which also pays a bonus of twice the fee unless
+  it's rejected. There's no tip on the bonus, and it can help to pay that run's bill. A reprint
+  that's rejected or missed ends the order with no bonus, and costs 2 stars more than usual.
+- **The diary** shows each standing order's remaining days, colors, hint and bonus. It and the
+  proposals mark each day on which two reprints would fall.
+- **The preview.** Once an ink is picked, every ticket shows its gaps and its verdict, and the bill
+  shows how the till and the stars will really change. An ink that no poster on the sheet uses is
+  marked, unless the sheet is empty, and is still charged.
 - **Buying.** A shop starts with $60, the first three inks below and a press with one drum. A can
   never runs out. The twin press costs $320, and adds a second drum. The first keeps its ink.
 - **The wall** keeps the last 48 posters, rejected or not.
@@ -78,7 +104,7 @@ It's written in Stet, whose pages are experimental. It has been tried only in Ch
 | Gallery printer | 55 stars | Gold |
 | Master printer | 90 stars | Gold |
 
-The brief left these open, and I decided them:
+The brief and the tickets left these open, and I decided them:
 
 - A run may be printed though a client will reject it, after a warning. That job is then gone.
 - A yes to printing or closing early counts only for the day, the run and the missed jobs that it
@@ -86,6 +112,8 @@ The brief left these open, and I decided them:
   on.
 - The bill comes out of the till and the run's own fees, and waiting is free. Two offers a day can
   be printed from the shelf, so an empty till doesn't end the game.
+- A proposal's day is marked as shared if a signed order has a reprint then. Other proposals don't
+  count until they're signed. The diary's remaining days include today.
 
 **A known limit.** The keyboard doesn't reach the swatches' tooltips. Only a pointer or a screen
 reader finds out which inks make a swatch, and only a pointer does at the supplier. No move depends
