@@ -24,8 +24,8 @@ test "a new can is paid for once, and brings a job within reach" {
   tab.click("Press room")
   expect tab.count(css(".recipe.bad")) == 0
   plan(tab, [suds], ["Pink", "Aqua"])
-  expect tab.texts(css(".gap")) == ["3.3", "2.8", "7.4"]
-    and tab.texts(css(".stamp")) == ["Satisfied"]
+  expect tab.texts(css("#docket .gap")) == ["3.3", "2.8", "7.4"]
+    and tab.texts(css("#docket .stamp")) == ["Satisfied"]
 }
 
 test "a can may take the till's last dollar" {

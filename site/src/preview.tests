@@ -89,9 +89,9 @@ test "an ink's arrow moves it one place earlier" {
 test "a pair of swatches has the color asked for, and then the one that's printed" {
   tab = open_tab("/")
   plan(tab, [snails], ["Blue", "Yellow"])
-  style = tab.attribute(css(".matches li:first-child .wanted"), "style") else ""
+  style = tab.attribute(css("#docket .matches li:first-child .wanted"), "style") else ""
   expect style.contains("92, 168, 24")
-  printed = tab.attribute(css(".matches li:first-child .printed"), "style") else ""
+  printed = tab.attribute(css("#docket .matches li:first-child .printed"), "style") else ""
   expect printed.contains("58, 148, 18")
 }
 
@@ -111,4 +111,25 @@ test "handing a job back takes it off the sheet" {
   expect tab.is_visible("8 of 8 cells used")
   tab.click("Hand back {lolly}")
   expect tab.is_visible("4 of 8 cells used")
+}
+
+test "once an ink is picked, an offer shows its gaps and its verdict" {
+  tab = open_tab("/")
+  expect tab.count(css("#counter .gap, #counter .stamp")) == 0
+  plan(tab, [], ["Blue", "Yellow"])
+  expect tab.texts(css("#counter .job:first-child .gap")) == ["3.4", "8.2", "3.1"]
+  expect tab.texts(css("#counter .stamp")) == ["Satisfied", "Satisfied", "Rejected", "Rejected"]
+}
+
+test "a verdict's stamp covers nothing else on its ticket" {
+  tab = open_tab("/")
+  plan(tab, [mesmo, lolly], ["Yellow", "Blue"])
+  for width in [390, 1366] {
+    tab.resize(width, 800)
+    stamps = tab.bounding_boxes(css(".job .stamp"))
+    expect stamps.size == 4
+    for part in tab.bounding_boxes(css(".thumbnail, .details, .job footer")) {
+      expect not stamps.any(stamp => stamp.overlaps(part))
+    }
+  }
 }

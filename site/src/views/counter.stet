@@ -2,7 +2,7 @@
 import ../game
 import ../rules/job { Job }
 import ./job_card { JobCard }
-import ./swatches { InkName, Palette }
+import ./swatches { InkName }
 
 pub view Counter() {
   // An accepted job leaves a gap, so that the next ticket doesn't slide under the pointer.
@@ -29,7 +29,6 @@ pub view Counter() {
 
 view Offer(job: Job) {
   <JobCard job={job}>
-    <Palette colors={job.colors}/>
     <button
       class="small"
       aria-label="Accept {job.client.label}"

@@ -1,10 +1,7 @@
 // The jobs that the shop has promised to print.
 import ../game
 import ../rules/orders { Order, docket_size }
-import ../rules/poster { Poster }
 import ./job_card { JobCard }
-import ./matches { Matches, Stamp }
-import ./swatches { Palette }
 
 pub view Docket() {
   live orders = game.shop.orders.docket()
@@ -25,22 +22,8 @@ pub view Docket() {
   </section>
 }
 
-// Every job shows how it would come out with the chosen inks, so it's plain which can share a run.
 view Promise(order: Order) {
-  live job = order.job
-  live poster = Poster(@job, game.preview.inks)
-
-  <JobCard job={@job} class.on-sheet={order.stage == :on_sheet}>
-    if @poster.inks.is_empty() {
-      <Palette colors={@job.colors}/>
-    } else {
-      <Matches poster={@poster}/>
-      <Stamp
-        class="forecast"
-        data-tip="What the client would say of the inks that you've picked"
-        verdict={@poster.verdict()}
-      />
-    }
+  <JobCard job={order.job} class.on-sheet={order.stage == :on_sheet}>
     <SheetButton order={order}/>
   </JobCard>
 }

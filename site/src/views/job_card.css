@@ -1,13 +1,15 @@
-.job { position: relative; display: grid; grid-template-columns: auto 1fr; grid-template-rows: 1fr auto; gap: 6px 10px; padding: 8px 10px 8px 8px }
-.details { min-width: 0; font-size: 12.5px; line-height: 1.4 }
+/* There's always room for the stamp and the gaps, so that nothing moves as the first ink is picked. */
+.job { display: grid; grid-template-columns: 68px 1fr; grid-template-rows: auto minmax(18px, 1fr) minmax(35px, auto); gap: 4px 8px; padding: 8px 8px 6px }
+.details { grid-area: 1 / 2 / span 2; min-width: 0; font-size: 12.5px; line-height: 1.4 }
+.job > .forecast { grid-area: 2 / 1; place-self: start center; padding: 0 3px; font-size: 10px; letter-spacing: 0.02em; rotate: -3deg }
 h3 { display: flex; justify-content: space-between; gap: 8px; font-size: 14px; line-height: 1.3 }
 .terms, .tolerance { color: var(--faded-ink) }
 .terms svg { display: inline; margin-right: 5px; vertical-align: -2px }
 .urgent { color: var(--bad); font-weight: 700 }
 .recipe { display: flex; flex-wrap: wrap; gap: 0 4px }
-footer { grid-column: 1 / -1; display: flex; align-items: center; gap: 6px; margin: 0 }
+footer { grid-area: 3 / 1 / auto / -1; display: flex; align-items: center; gap: 6px; margin: 0 }
 
-.thumbnail { width: 72px; height: 72px; border-radius: 50%; overflow: hidden; outline: 1px solid var(--rule) }
+.thumbnail { width: 68px; height: 68px; border-radius: 50%; overflow: hidden; outline: 1px solid var(--rule) }
 .thumbnail :global(canvas) { animation: spin 6s linear infinite paused }
 
 @media (prefers-reduced-motion: no-preference) {

@@ -5,10 +5,15 @@ import ../game
 import ../rules/color { in_points }
 import ../rules/ink { Ink }
 import ../rules/job { Format, Job }
-import ./swatches { InkName }
+import ../rules/poster { Poster }
+import ./matches { Matches, Stamp }
+import ./swatches { InkName, Palette }
 import ./wording { deadline, dollars }
 
+// Every job shows how it would come out with the chosen inks, so it's plain which can share a run.
 pub view JobCard(job: Job, children: view(), ...li) {
+  live poster = Poster(job, game.preview.inks)
+
   <li class="slip job" ...>
     <div class="thumbnail">
       <Picture
@@ -34,7 +39,17 @@ pub view JobCard(job: Job, children: view(), ...li) {
         <p class="recipe bad">"No run of your inks will do"</p>
       }
     </div>
-    <footer>children()</footer>
+    if not @poster.inks.is_empty() {
+      <Stamp
+        class="forecast"
+        data-tip="What the client would say of the inks that you've picked"
+        verdict={@poster.verdict()}
+      />
+    }
+    <footer>
+      if @poster.inks.is_empty() { <Palette colors={job.colors}/> } else { <Matches poster={@poster}/> }
+      children()
+    </footer>
   </li>
 }
 
