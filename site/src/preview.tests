@@ -133,3 +133,18 @@ test "a verdict's stamp covers nothing else on its ticket" {
     }
   }
 }
+
+test "an ink that no poster on the sheet uses is marked, and is still charged" {
+  tab = open_tab("/")
+  plan(tab, [], ["Blue", "Yellow"])
+  expect tab.count(css(".unused")) == 0
+  plan(tab, [mesmo], ["Pink"])
+  expect tab.texts(css(".layer .ink-name, .unused")) == ["Blue", "Yellow", "Pink", "unused"]
+  expect tab.texts(css("#bill dd")) == ["−$15", "−$30", "−$54", "$60", "−$39"]
+
+  // Lolly's has pink in it, but that counts only once it's on the sheet.
+  tab.click("Accept {lolly}")
+  expect tab.count(css(".unused")) == 1
+  tab.click("Put on sheet: {lolly}")
+  expect tab.count(css(".unused")) == 0
+}

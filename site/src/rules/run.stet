@@ -25,3 +25,9 @@ pub fn Run.stars(self) -> Int { @posters.sum(poster => poster.verdict().stars) }
 pub fn Run.rejects(self) -> List<Poster> {
   @posters.filter(poster => poster.verdict() == :rejected)
 }
+
+// An ink that lands on no poster is charged for all the same.
+pub fn Run.wastes(self, ink: Ink) -> Bool {
+  not @posters.is_empty()
+    and not @posters.any(poster => poster.matches.any(pair => pair.printed.inks.has(ink)))
+}

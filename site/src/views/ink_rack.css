@@ -18,6 +18,7 @@
 .placeholder { padding: 12px }
 .layer { display: flex; flex: 1; align-items: center; gap: 8px }
 .turn { font-variant-numeric: tabular-nums }
+.unused { font-size: 12px; font-weight: 700 }
 .wash { margin-left: auto; font-size: 12px; color: var(--faded-ink) }
 .wash.good { color: var(--good); font-weight: 700 }
 .order { gap: 3px }

@@ -68,6 +68,11 @@ view LayerRow(layer: Layer) {
       "{layer.pass + 1}" if game.shop.press.is_twin() { {["A", "B"][layer.drum]} }
     </b>
     <InkName ink={layer.ink}/>
+    if game.preview.wastes(layer.ink) {
+      <span class="unused bad" data-tip="No poster on the sheet uses this ink, but it's still charged">
+        "unused"
+      </span>
+    }
     <span class="wash" class.good={not layer.needs_wash}>
       if layer.needs_wash { "wash first" } else { "no wash" }
     </span>
