@@ -18,6 +18,7 @@ var first_seed = new_seed()
 live saved = storage.slot("shop", stand_in())
 pub live shop = @saved.value
 pub live preview = @shop.preview()
+pub live previewed_end = DayEnd.by_printing(@shop)
 
 // The search for hints is slow enough that it should run only when the jobs or the shelf change.
 live jobs = @shop.orders.all.map(order => order.job)

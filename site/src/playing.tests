@@ -12,6 +12,8 @@ pub const suds = "Suds Launderette"
 // The day, the till and the stars.
 pub fn standing(tab: BrowserTab) -> List<Text> { tab.texts(css("#day, #cash, #stars")) }
 
+pub fn star_change(tab: BrowserTab) -> Text { tab.texts(css("#star-change"))[0] }
+
 pub fn plan(tab: BrowserTab, clients: [Str], inks: [Str]) {
   for client in clients {
     tab.click("Accept {client}")

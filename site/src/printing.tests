@@ -2,7 +2,7 @@
 import json
 import test_tabs { BrowserTab, css, open_tab }
 import ./playing {
-  behind_its_back, close_early, lolly, mesmo, open_saved, plan, snails, standing, suds,
+  behind_its_back, close_early, lolly, mesmo, open_saved, plan, snails, standing, star_change, suds,
 }
 import ./rules/offers { opening_offers }
 import ./rules/shop { stocked_shop }
@@ -202,4 +202,25 @@ test "a full sheet and a full docket both say so" {
   expect tab.is_visible("Your docket is full, so print something first.")
   expect tab.count(css(".offers button:disabled")) == 2
   expect tab.texts(css("#docket button:disabled")) == ["No room", "No room"]
+}
+
+test "the preview's stars follow the verdicts" {
+  tab = open_tab("/")
+  plan(tab, [mesmo, lolly], ["Yellow", "Pink", "Blue"])
+  expect star_change(tab) == "+4 ★" and tab.count(css("#missing")) == 0
+  for _ in 0..2 { tab.click("Print Blue earlier") }
+  expect star_change(tab) == "+3 ★"
+}
+
+// Mesmo gives 2 stars and the snails take 2, and the two jobs that are missed cost 1 each.
+test "the preview counts missed jobs, and loses no more stars than the shop has" {
+  set_time_limit(2m)
+  (stars, shown, left) = each((5, "−2 ★", 3), (1, "−1 ★", 0), (0, "0 ★", 0))
+  tab = open_saved(json.encode(stocked_shop(opening_offers(), stars: stars)))
+  for client in [lolly, suds] { tab.click("Accept {client}") }
+  plan(tab, [mesmo, snails], ["Yellow", "Blue"])
+  for _ in 0..2 { close_early(tab) }
+  expect star_change(tab) == shown and tab.texts(css("#missing")) == ["with 2 jobs missed"]
+  for button in ["Run the press", "Print anyway"] { tab.click(button) }
+  expect standing(tab) == ["4", "$1,004", "★ {left}"]
 }

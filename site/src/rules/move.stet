@@ -16,22 +16,22 @@ pub type Move =
   | buy_ink(Ink)
   | buy_twin_press
 
-// What the player agrees to by ending a day: which day it is, and the jobs that will be missed.
-pub data DayEnd { day: Int, missed: List<Job> }
+// What the player agrees to by ending a day: which day it is, the jobs that will be missed, and how
+// the stars will change.
+pub data DayEnd { day: Int, missed: List<Job>, star_change: Int }
 
 pub fn DayEnd.by_printing(shop: Shop) -> DayEnd {
   claim every order in shop.orders.all {
     result.missed.has(order.job) == (order.stage == :accepted and order.job.due_on <= shop.day)
   }
 
-  DayEnd {
-    day: shop.day,
-    missed: shop.orders.jobs_at(:accepted).filter(job => job.due_on <= shop.day),
-  }
+  missed = shop.orders.jobs_at(:accepted).filter(job => job.due_on <= shop.day)
+  DayEnd { day: shop.day, missed, star_change: shop.star_change(shop.preview().posters, missed) }
 }
 
 pub fn DayEnd.by_closing(shop: Shop) -> DayEnd {
-  DayEnd { day: shop.day, missed: shop.orders.due_by(shop.day) }
+  missed = shop.orders.due_by(shop.day)
+  DayEnd { day: shop.day, missed, star_change: shop.star_change([], missed) }
 }
 
 // Whether the player knows, in making this move, that the job will leave the docket.
@@ -63,6 +63,14 @@ pub fn Move.apply(self, edit shop: Shop) -> Bool {
   claim if self is :print(run, _) and shop.day != old shop.day {
     run == (old shop).preview() and shop.wall == (old shop.wall + run.posters).last_items(48)
   }
+
+  // The money and the stars that were previewed are what the player gets.
+  claim if self is :print(run, end) and result {
+    shop.books.cash == old shop.books.cash + run.profit()
+      and shop.stars == old shop.stars + end.star_change
+  }
+
+  claim if self is :close_early(end) and result { shop.stars == old shop.stars + end.star_change }
 
   match self {
     :accept(id) => return shop.accept(id)

@@ -20,7 +20,6 @@ pub fn Run.new(jobs: [Job], inks: [Ink], press: Press) -> Run {
 
 pub fn Run.takings(self) -> Int { @posters.sum(poster => poster.payment()) }
 pub fn Run.profit(self) -> Int { @takings() - @bill.total() }
-pub fn Run.stars(self) -> Int { @posters.sum(poster => poster.verdict().stars) }
 
 pub fn Run.rejects(self) -> List<Poster> {
   @posters.filter(poster => poster.verdict() == :rejected)

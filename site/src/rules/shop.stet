@@ -181,6 +181,11 @@ pub fn Shop.preview(self) -> Run {
   Run(@orders.jobs_at(:on_sheet), @shelf.chosen, @press)
 }
 
+// A day's stars are added up, and the shop can't lose more than it has.
+pub fn Shop.star_change(self, printed: [Poster], missed: [Job]) -> Int {
+  max(printed.sum(poster => poster.verdict().stars) - stars_lost_when_late * missed.size, -@stars)
+}
+
 pub type Obstacle = no_posters | no_inks | no_money
 
 // The bill is paid out of the takings, so even a shop with an empty till can run a good sheet.
@@ -291,12 +296,11 @@ pub fn Shop.print(edit self, previewed: Run) -> Bool {
   @shelf.put_away()
   @orders.clear_sheet()
   @deliver(previewed)
-  @end_day()
+  @turn_day(previewed.posters)
   true
 }
 
 fn Shop.deliver(edit self, run: Run) {
-  @stars = max(@stars + run.stars(), 0)
   @wall = (@wall + run.posters).last_items(wall_size).list()
   if @won_on is none and run.posters.any(wins_the_game) { @won_on = @day }
 }
@@ -341,7 +345,12 @@ pub fn Shop.end_day(edit self) {
   claim identical(@press, old @press) and identical(@shelf, old @shelf)
   claim every order in @orders.all { order.stage == :offered or (old @orders.all).has(order) }
 
-  @stars = max(@stars - stars_lost_when_late * @orders.due_by(@day).size, 0)
+  @turn_day([])
+}
+
+// Ends a day on which these posters were printed, and have left the docket.
+fn Shop.turn_day(edit self, printed: [Poster]) {
+  @stars += @star_change(printed, @orders.due_by(@day))
   @day += 1
   @orders.end_day(@day - 1, @arrivals())
 }

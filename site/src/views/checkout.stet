@@ -6,12 +6,18 @@ import ../rules/move { DayEnd }
 import ../rules/run { Run }
 import ../rules/shop { Obstacle, obstacle_to, stars_lost_when_late }
 import ./receipt { Receipt }
+import ./wording { with_sign }
 
 pub view Checkout() {
   live obstacle = obstacle_to(game.preview, game.shop.books.cash)
 
   <section id="bill" class="slip" aria-label="The bill">
-    if not game.preview.inks.is_empty() { <Receipt run={game.preview}/> }
+    if not game.preview.inks.is_empty() {
+      <div>
+        <Receipt run={game.preview}/>
+        <StarChange end={game.previewed_end}/>
+      </div>
+    }
     if @obstacle is some(obstacle) { <p class="muted">{advice_on(obstacle)}</p> }
     <div class="buttons">
       <button class="primary" disabled={@obstacle is not none} on.click={ask_to_print()}>
@@ -20,6 +26,20 @@ pub view Checkout() {
       <button class="ghost" on.click={ask_to_close()}>"Close early"</button>
     </div>
   </section>
+}
+
+view StarChange(end: DayEnd) {
+  <p class="star-change">
+    <span>
+      "Stars "
+      if not end.missed.is_empty() {
+        <span id="missing" class="bad">"with {end.missed.size.with_noun("job", "jobs")} missed"</span>
+      }
+    </span>
+    <b id="star-change" class.bad={end.star_change < 0} class.good={end.star_change > 0}>
+      "{with_sign(end.star_change)} ★"
+    </b>
+  </p>
 }
 
 table advice_on(obstacle: Obstacle) -> Str {
@@ -33,7 +53,7 @@ action ask_to_print() {
   skip if running
 
   run = copy game.preview
-  end = DayEnd.by_printing(game.shop)
+  end = copy game.previewed_end
   warnings = rejection_warnings(run) + end.missed.map(lateness_warning)
   is_sure = warnings.is_empty()
     or await dialog.confirm(

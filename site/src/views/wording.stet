@@ -6,6 +6,10 @@ pub fn dollars(amount: Int) -> Text {
   if amount < 0 { "−${(-amount).with_commas()}" } else { "${amount.with_commas()}" }
 }
 
+pub fn with_sign(change: Int) -> Text {
+  if change > 0 { "+{change}" } else if change < 0 { "−{-change}" } else { "0" }
+}
+
 pub fn deadline(due_on: Int, today: Int) -> Text {
   match due_on - today {
     0 => "due today"
