@@ -3,10 +3,12 @@ import ./ink { Ink }
 import ./job { Job }
 import ./run { Run }
 import ./shop { Shop }
+import ./standing_order { StandingOrder }
 
 pub type Move =
   | accept(id: Int)
   | hand_back(id: Int)
+  | sign(StandingOrder)
   | put_on_sheet(id: Int)
   | take_off_sheet(id: Int)
   | toggle_ink(Ink)
@@ -75,6 +77,7 @@ pub fn Move.apply(self, edit shop: Shop) -> Bool {
   match self {
     :accept(id) => return shop.accept(id)
     :hand_back(id) => return shop.hand_back(id)
+    :sign(order) => return shop.sign(order)
     :put_on_sheet(id) => return shop.put_on_sheet(id)
     :take_off_sheet(id) => return shop.take_off_sheet(id)
     :toggle_ink(ink) => shop.toggle_ink(ink)

@@ -28,6 +28,7 @@ fn Model.apply(edit self, move: Move) {
       pass_job(id, edit @waiting, edit @counter)
       pass_job(id, edit @sheet, edit @counter)
     }
+    :sign(_) => panic("these games sign nothing yet")
     :put_on_sheet(id) => {
       jobs = @sheet + @waiting.filter(job => job.id == id)
       cells = jobs.sum(job => job.format.columns * job.format.rows)

@@ -39,8 +39,6 @@ pub fn Orders.jobs_at(self, stage: Stage) -> List<Job> {
 // The jobs that the shop has promised, whether or not they're on the sheet.
 pub fn Orders.docket(self) -> List<Order> { @all.filter(order => order.stage != :offered) }
 
-pub fn Orders.is_docket_full(self) -> Bool { @docket().size >= docket_size }
-
 pub fn Orders.free_cells(self) -> Int { sheet.cells - @all.sum(order => order.cells_used()) }
 
 pub spec fn Orders.has_at(self, id: Int, stage: Stage) -> Bool {
@@ -62,7 +60,7 @@ pub spec fn Orders.is_promised(self, job: Job) -> Bool {
 // Each move returns false, and changes nothing, if the job can't make it from where it is.
 pub fn Orders.accept(edit self, id: Int) -> ignorable Bool {
   at = @find(id, :offered) else return false
-  if @is_docket_full() { return false }
+  if @docket().size >= docket_size { return false }
   @all[at].stage = :accepted
   true
 }

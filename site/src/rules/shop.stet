@@ -1,15 +1,17 @@
 // The whole game as one value, and every move that can change it.
 import json { Json }
 import ./books { Books, Entry }
+import ./diary { Diary }
 import ./ink { Ink }
 import ./job { Job }
 import ./offers { Town, commission, opening_offers }
-import ./orders { Orders }
+import ./orders { Orders, docket_size }
 import ./poster { Poster, Verdict }
 import ./press { Press, left_on }
 import ./rank { Rank }
 import ./run { Run }
 import ./shelf { Shelf, no_ink_is_chosen_twice }
+import ./standing_order { StandingOrder }
 
 pub const twin_press_price = 320
 pub const stars_lost_when_late = 1
@@ -26,6 +28,7 @@ pub type Shop {
   pub readonly stars: Int = 0,
   pub readonly wall: List<Poster> = [],
   pub readonly won_on: Int? = none,
+  pub readonly diary: Diary = Diary(),
 }
   // Each day has ten ids of its own, so a new job never takes the id of one that's here.
   claim every order in @orders.all { order.job.id < 10 * (@day + 1) }
@@ -94,16 +97,25 @@ pub fn Shop.town(self) -> Town {
   Town { seed: @seed, day: @day, stars: @stars, shelf: @shelf.owned }
 }
 
+// A standing order holds a place on the docket from signing until it ends.
+pub fn Shop.places_used(self) -> Int { @orders.docket().size + @diary.running.size }
+
+pub fn Shop.is_docket_full(self) -> Bool { @places_used() >= docket_size }
+
+pub fn Shop.sign(edit self, order: StandingOrder) -> ignorable Bool {
+  not @is_docket_full() and @diary.sign(order)
+}
+
 pub fn Shop.accept(edit self, id: Int) -> ignorable Bool {
   spec promises = (old @orders.all).count(order => order.stage != :offered)
-  claim result == ((old @orders).has_at(id, :offered) and promises < 6)
+  claim result == ((old @orders).has_at(id, :offered) and promises + @diary.running.size < 6)
   claim if result {
     @orders.has_moved(old @orders, id, :accepted)
   } else {
     identical(self, old self)
   }
 
-  @orders.accept(id)
+  not @is_docket_full() and @orders.accept(id)
 }
 
 pub fn Shop.hand_back(edit self, id: Int) -> ignorable Bool {
@@ -351,6 +363,7 @@ pub fn Shop.end_day(edit self) {
 // Ends a day on which these posters were printed, and have left the docket.
 fn Shop.turn_day(edit self, printed: [Poster]) {
   @stars += @star_change(printed, @orders.due_by(@day))
+  @diary.end_day(@day, printed)
   @day += 1
   @orders.end_day(@day - 1, @arrivals())
 }

@@ -136,6 +136,7 @@ test "a shop that the first release saved can still be played" {
   var shop = json.decode<Shop>(first_release.utf8_lossy())
   expect (shop.day, shop.stars, shop.books.cash, shop.wall.size) == (4, 8, 149, 7)
   expect shop.orders.docket().map(order => order.job.id) == [30, 40]
+  expect shop.diary.running.is_empty() and shop.diary.proposals.is_empty()
   shop.end_day()
   expect shop.orders.jobs_at(:offered).map(job => job.id) == [50, 51, 52, 53]
 }

@@ -11,7 +11,7 @@ pub view Counter() {
   <section id="counter" tabindex="-1" aria-label="At the counter">
     <div class="heading">
       <h2>"At the counter"</h2>
-      if game.shop.orders.is_docket_full() {
+      if game.shop.is_docket_full() {
         <p class="bad">"Your docket is full, so print something first."</p>
       } else if game.shop.day > 1 {
         <p class="fashion muted">
@@ -32,7 +32,7 @@ view Offer(job: Job) {
     <button
       class="small"
       aria-label="Accept {job.client.label}"
-      disabled={game.shop.orders.is_docket_full()}
+      disabled={game.shop.is_docket_full()}
       on.click={game.accept(job.id)}
     >
       "Accept"
