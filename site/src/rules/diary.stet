@@ -1,5 +1,7 @@
 // The standing orders that are running, and those that are proposed today.
 import json { Json }
+import ./job { Job }
+import ./offers { job_id }
 import ./poster { Poster }
 import ./standing_order { StandingOrder }
 
@@ -24,8 +26,16 @@ pub fn Diary.sign(edit self, order: StandingOrder) -> Bool {
   true
 }
 
-// Today's proposals lapse, and the posters that were printed today bring tomorrow's.
+// Their ids come after those of the day's four offers.
+pub fn Diary.reprints_on(self, day: Int) -> List<Job> {
+  due = @running.filter(order => order.is_due_on(day))
+  List.filled_by(due.size, at => due[at].reprint(job_id(day, 4 + at), day))
+}
+
+// Drops the orders that were finished or broken. Today's proposals lapse, and the posters that were
+// printed today bring tomorrow's.
 pub fn Diary.end_day(edit self, today: Int, printed: [Poster]) {
+  @running.retain(order => order.outlasts(today, printed))
   @proposals = favorites(printed)
     .filter(poster => not @running.any(order => order.client() == poster.job.client))
     .map(first => StandingOrder { first, proposed_on: today + 1 })
@@ -38,7 +48,7 @@ fn favorites(printed: [Poster]) -> List<Poster> {
 }
 
 fn is_worth_repeating(poster: Poster) -> Bool {
-  poster.verdict() == :delighted and poster.job.client != :museum
+  poster.verdict() == :delighted and poster.job.client != :museum and not poster.job.is_reprint()
 }
 
 // Ids go up in the order that jobs are offered.

@@ -42,6 +42,18 @@ pub fn flyers(count: Size) -> List<Job> {
   List.filled_by(count, id => Job { ..sample_job(id: id), client: Client.all[id] })
 }
 
+pub fn reprints(shop: Shop) -> List<Job> {
+  shop.orders.docket().map(order => order.job).filter(job => job.is_reprint())
+}
+
+pub fn sign_all(edit shop: Shop) {
+  for order in copy shop.diary.proposals { expect shop.sign(order) }
+}
+
+pub fn close_until(edit shop: Shop, day: Int) {
+  while shop.day < day { shop.end_day() }
+}
+
 fn proposed_ids(shop: Shop) -> List<Int> { shop.diary.proposals.map(order => order.first.job.id) }
 
 test "a proposal asks for the colors that were printed, within half of the tolerance" {
@@ -82,4 +94,70 @@ test "a shop holds two standing orders, and each takes a place on the docket" {
   for job in shop.orders.jobs_at(:offered) { expect shop.accept(job.id) }
   shop.end_day()
   for job in shop.orders.jobs_at(:offered) { expect not shop.accept(job.id) }
+}
+
+test "a reprint joins the docket on its day, can't be handed back, and changes no offer" {
+  var shop = courted_shop(), unsigned = courted_shop()
+  sign_all(edit shop)
+  close_until(edit shop, 3)
+  expect reprints(shop).is_empty()
+  close_until(edit shop, 4)
+  close_until(edit unsigned, 4)
+  expect shop.orders.jobs_at(:offered) == unsigned.orders.jobs_at(:offered)
+  expect reprints(shop).size == 2 and shop.places_used() == 2
+  for at, job in reprints(shop) {
+    first = copy shop.wall[at].job
+    expect (job.format, job.design, job.fee) == (first.format, first.design, first.fee)
+    expect job.due_on == 4 and not shop.hand_back(job.id)
+  }
+}
+
+test "both reprints find room on a docket that's full" {
+  waiting = List.filled_by(4, at => Job { ..sample_job(id: 5 + at), due_on: 4 })
+  var shop = stocked_shop(flyers(2) + waiting)
+  for job in waiting { expect shop.accept(job.id) }
+  print_jobs(edit shop, flyers(2), [:yellow])
+  sign_all(edit shop)
+  expect shop.is_docket_full()
+  close_until(edit shop, 4)
+  expect reprints(shop).size == 2 and shop.places_used() == 6
+}
+
+// Mesmo has signed for days 4, 6 and 8, and has another job waiting, which is returned too.
+fn with_a_second_job() -> (Shop, Job) {
+  second = Job { ..sample_job(id: 2), due_on: 9 }
+  var shop = stocked_shop([sample_job(), second], stars: 5)
+  expect shop.accept(second.id)
+  print_jobs(edit shop, [sample_job()], [:yellow])
+  sign_all(edit shop)
+  (shop, second)
+}
+
+test "a client proposes again only once their standing order has ended" {
+  (day, proposals) = each((3, 0), (4, 0), (8, 1))
+  (signed, second) = with_a_second_job()
+  var shop = signed
+  while shop.day <= day {
+    jobs = reprints(shop) + [second].filter(_ => shop.day == day)
+    if jobs.is_empty() { shop.end_day() } else { print_jobs(edit shop, jobs, [:yellow]) }
+  }
+
+  expect proposed_ids(shop) == List.filled(proposals, second.id)
+}
+
+test "another job for the same client doesn't stand in for a reprint" {
+  (signed, second) = with_a_second_job()
+  var shop = signed
+  close_until(edit shop, 4)
+  print_jobs(edit shop, [second], [:yellow])
+  expect shop.stars == 7 + 2 - 3 and shop.diary.running.is_empty()
+  expect proposed_ids(shop) == [second.id]
+}
+
+test "a rejected reprint costs four stars, and no more come" {
+  var shop = with_a_second_job().0
+  close_until(edit shop, 4)
+  print_jobs(edit shop, reprints(shop), [:blue])
+  close_until(edit shop, 6)
+  expect shop.stars == 7 - 4 and reprints(shop).is_empty() and shop.places_used() == 1
 }

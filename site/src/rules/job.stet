@@ -24,6 +24,9 @@ pub data Design is Json { pattern: Pattern, variation: Size }
 pub type Dollars = Int where 0 <= it
 pub type Palette = List<Color> where 2 <= it.size
 
+// Which of a standing order's reprints a job is.
+pub type Reprint = Int where 1 <= it <= 3
+
 pub data Job is Json {
   key id: Int,
   client: Client,
@@ -34,4 +37,7 @@ pub data Job is Json {
   fee: Dollars,
   offered_on: Int,
   due_on: Int,
+  reprint: Reprint? = none,
 }
+
+pub fn Job.is_reprint(self) -> Bool { @reprint is not none }

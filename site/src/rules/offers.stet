@@ -67,7 +67,7 @@ fn Town.invent(self, edit rng: Rng, number: Int, client: Client, inks: [Ink]) ->
   }
 }
 
-fn job_id(day: Int, number: Int) -> Int { day * 10 + number }
+pub fn job_id(day: Int, number: Int) -> Int { day * 10 + number }
 
 fn pick<T: Copy>(edit rng: Rng, choices: [T]) -> T { choices[rng.below(choices.size)] }
 

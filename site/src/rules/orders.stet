@@ -124,3 +124,16 @@ pub fn Orders.end_day(edit self, today: Int, offers: [Job]) {
   @all.retain(order => order.stage != :offered and order.job.due_on > today)
   for job in offers { @all.push(Order { job, stage: :offered }) }
 }
+
+// Puts jobs straight on the docket.
+pub fn Orders.promise(edit self, jobs: [Job]) {
+  proved require @all.count(order => order.stage != :offered) + jobs.size <= 6
+  proved require jobs.all_distinct(job => job.id)
+  proved require every job in jobs {
+    every order in @all { order.job.id != job.id }
+  }
+
+  claim @all == old @all + jobs.map(job => Order { job, stage: :accepted })
+
+  @all += jobs.map(job => Order { job, stage: :accepted })
+}

@@ -11,7 +11,7 @@ import ./press { Press, left_on }
 import ./rank { Rank }
 import ./run { Run }
 import ./shelf { Shelf, no_ink_is_chosen_twice }
-import ./standing_order { StandingOrder }
+import ./standing_order { StandingOrder, stars_lost_when_broken }
 
 pub const twin_press_price = 320
 pub const stars_lost_when_late = 1
@@ -97,8 +97,10 @@ pub fn Shop.town(self) -> Town {
   Town { seed: @seed, day: @day, stars: @stars, shelf: @shelf.owned }
 }
 
-// A standing order holds a place on the docket from signing until it ends.
-pub fn Shop.places_used(self) -> Int { @orders.docket().size + @diary.running.size }
+// A standing order holds a place on the docket from signing until it ends, and its reprints use it.
+pub fn Shop.places_used(self) -> Int {
+  @orders.docket().count(order => not order.job.is_reprint()) + @diary.running.size
+}
 
 pub fn Shop.is_docket_full(self) -> Bool { @places_used() >= docket_size }
 
@@ -195,7 +197,16 @@ pub fn Shop.preview(self) -> Run {
 
 // A day's stars are added up, and the shop can't lose more than it has.
 pub fn Shop.star_change(self, printed: [Poster], missed: [Job]) -> Int {
-  max(printed.sum(poster => poster.verdict().stars) - stars_lost_when_late * missed.size, -@stars)
+  max(printed.sum(stars_earned_by) - missed.sum(stars_lost_by_missing), -@stars)
+}
+
+pub fn stars_earned_by(poster: Poster) -> Int {
+  is_broken = poster.job.is_reprint() and poster.verdict() == :rejected
+  poster.verdict().stars - if is_broken { stars_lost_when_broken } else { 0 }
+}
+
+pub fn stars_lost_by_missing(job: Job) -> Int {
+  stars_lost_when_late + if job.is_reprint() { stars_lost_when_broken } else { 0 }
 }
 
 pub type Obstacle = no_posters | no_inks | no_money
@@ -366,6 +377,7 @@ fn Shop.turn_day(edit self, printed: [Poster]) {
   @diary.end_day(@day, printed)
   @day += 1
   @orders.end_day(@day - 1, @arrivals())
+  @orders.promise(@diary.reprints_on(@day))
 }
 
 // The museum takes the last place at the counter until it has had its mural.

@@ -4,6 +4,9 @@ import ./client { Client }
 import ./job { Job }
 import ./poster { Poster }
 
+// What a missed or rejected reprint costs, on top of what any other job would.
+pub const stars_lost_when_broken = 2
+
 // It can be signed only on the day that it's proposed.
 pub data StandingOrder is Json { first: Poster, proposed_on: Int }
 
@@ -22,4 +25,23 @@ pub fn StandingOrder.terms(self) -> Job {
     offered_on: @proposed_on,
     due_on: @last_day(),
   }
+}
+
+pub fn StandingOrder.is_due_on(self, day: Int) -> Bool { @days().has(day) }
+
+// A reprint counts as offered on the day of signing, so it's always too late to hand it back.
+pub fn StandingOrder.reprint(self, id: Int, day: Int) -> Job {
+  require @is_due_on(day)
+
+  Job { ..@terms(), id, due_on: day, reprint: (day - @proposed_on) / 2 }
+}
+
+// Whether it's still running after a day on which these posters were printed.
+pub fn StandingOrder.outlasts(self, today: Int, printed: [Poster]) -> Bool {
+  today < @last_day() and (not @is_due_on(today) or printed.any(poster => @is_kept_by(poster)))
+}
+
+// A client has only one standing order, so any reprint of theirs is this one's.
+fn StandingOrder.is_kept_by(self, poster: Poster) -> Bool {
+  poster.job.is_reprint() and poster.job.client == @client() and poster.verdict() != :rejected
 }
