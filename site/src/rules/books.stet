@@ -5,9 +5,10 @@ import ./press { Bill }
 
 pub const starting_cash = 60
 
-pub data Entry is Json { day: Int, posters: Size, takings: Dollars, bill: Bill }
+// The takings are the fees and tips.
+pub data Entry is Json { day: Int, posters: Size, takings: Dollars, bonuses: Dollars = 0, bill: Bill }
 
-pub fn Entry.profit(self) -> Int { @takings - @bill.total() }
+pub fn Entry.profit(self) -> Int { @takings + @bonuses - @bill.total() }
 
 pub type Books {
   pub readonly cash: Int = starting_cash,

@@ -5,7 +5,7 @@ import ./ink { Ink, paper }
 import ./job { Job }
 import ./offers { commission }
 import ./samples { sample_job }
-import ./shop { Shop, stocked_shop }
+import ./shop { Shop, empty_the_till, stocked_shop }
 
 // Puts these jobs on the sheet, from the counter or the docket, and picks the inks.
 pub fn lay_out(edit shop: Shop, jobs: [Job], inks: [Ink]) {
@@ -160,4 +160,32 @@ test "a rejected reprint costs four stars, and no more come" {
   print_jobs(edit shop, reprints(shop), [:blue])
   close_until(edit shop, 6)
   expect shop.stars == 7 - 4 and reprints(shop).is_empty() and shop.places_used() == 1
+}
+
+test "only the third reprint pays the bonus, with no tip on it, and not if it's rejected" {
+  (last_ink, last_row) = each((Ink.yellow, (62, 100)), (Ink.blue, (0, 0)))
+  var shop = after_printing(flyers(1))
+  sign_all(edit shop)
+  for day in [4, 6, 8] {
+    close_until(edit shop, day)
+    print_jobs(edit shop, reprints(shop), [if day == 8 { last_ink } else { :yellow }])
+  }
+
+  rows = shop.books.runs.last_items(3).map(row => (Int(row.takings), Int(row.bonuses)))
+  expect rows == [(62, 0), (62, 0), last_row] and shop.diary.running.is_empty()
+}
+
+// The three inks cost $99, and the fee and the tip come to $62.
+test "with an empty till, a dear run is refused until the bonus helps to pay for it" {
+  var shop = after_printing(flyers(1))
+  sign_all(edit shop)
+  for day in [4, 6, 8] {
+    close_until(edit shop, day)
+    var broke = copy shop
+    empty_the_till(edit broke)
+    lay_out(edit broke, reprints(shop), [:pink, :blue, :yellow])
+    expect broke.print(broke.preview()) == (day == 8)
+    expect broke.books.cash == if day == 8 { 63 } else { 0 }
+    print_jobs(edit shop, reprints(shop), [:yellow])
+  }
 }

@@ -24,8 +24,10 @@ pub data Design is Json { pattern: Pattern, variation: Size }
 pub type Dollars = Int where 0 <= it
 pub type Palette = List<Color> where 2 <= it.size
 
+pub const last_reprint = 3
+
 // Which of a standing order's reprints a job is.
-pub type Reprint = Int where 1 <= it <= 3
+pub type Reprint = Int where 1 <= it <= last_reprint
 
 pub data Job is Json {
   key id: Int,
@@ -41,3 +43,6 @@ pub data Job is Json {
 }
 
 pub fn Job.is_reprint(self) -> Bool { @reprint is not none }
+
+// What a standing order for this job pays with its last reprint, besides that one's fee and tip.
+pub fn Job.bonus(self) -> Dollars { 2 * @fee }

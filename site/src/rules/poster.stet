@@ -2,7 +2,7 @@
 import json { Json }
 import ./color { Color, Gap, gap_between }
 import ./ink { Ink }
-import ./job { Dollars, Job }
+import ./job { Dollars, Job, last_reprint }
 import ./overprint { Overprint, closest, is_drawn_from, overprints, spot_color, stacked }
 
 // A color that was asked for, and the overprint that stands in for it.
@@ -85,4 +85,11 @@ pub fn Poster.payment(self) -> Dollars {
     :satisfied => @job.fee
     :delighted => @job.fee + @job.fee / 4
   }
+}
+
+pub fn Poster.bonus(self) -> Dollars {
+  spec is_taken = every pair in @matches { pair.gap() <= @job.tolerance }
+  claim result == if @job.reprint == 3 and is_taken { 2 * @job.fee } else { 0 }
+
+  if @job.reprint == last_reprint and @verdict() != :rejected { @job.bonus() } else { 0 }
 }

@@ -19,7 +19,8 @@ pub fn Run.new(jobs: [Job], inks: [Ink], press: Press) -> Run {
 }
 
 pub fn Run.takings(self) -> Int { @posters.sum(poster => poster.payment()) }
-pub fn Run.profit(self) -> Int { @takings() - @bill.total() }
+pub fn Run.bonuses(self) -> Int { @posters.sum(poster => poster.bonus()) }
+pub fn Run.profit(self) -> Int { @takings() + @bonuses() - @bill.total() }
 
 pub fn Run.rejects(self) -> List<Poster> {
   @posters.filter(poster => poster.verdict() == :rejected)

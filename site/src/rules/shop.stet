@@ -211,7 +211,7 @@ pub fn stars_lost_by_missing(job: Job) -> Int {
 
 pub type Obstacle = no_posters | no_inks | no_money
 
-// The bill is paid out of the takings, so even a shop with an empty till can run a good sheet.
+// The takings and bonuses help to pay the bill, so even an empty till can run a good sheet.
 pub fn obstacle_to(run: Run, cash: Int) -> Obstacle? {
   if run.posters.is_empty() { return :no_posters }
   if run.inks.is_empty() { return :no_inks }
@@ -312,6 +312,7 @@ pub fn Shop.print(edit self, previewed: Run) -> Bool {
     day: @day,
     posters: previewed.posters.size,
     takings: previewed.takings(),
+    bonuses: previewed.bonuses(),
     bill: previewed.bill,
   })
 

@@ -29,6 +29,8 @@ pub fn stocked_shop(jobs: [Job], stars: Size = 0, bought: [Ink] = Ink.all) -> Sh
   Shop { seed: 7, orders, shelf, books, stars }
 }
 
+pub fn empty_the_till(edit shop: Shop) { expect shop.books.invest(shop.books.cash) }
+
 pub fn penniless_shop(seed: u32, stars: Size) -> Shop {
   var books = Books()
   expect books.invest(books.cash)
