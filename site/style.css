@@ -41,6 +41,15 @@ canvas { display: block; width: 100% }
 .slip { background: white; border: 1px solid var(--rule); border-radius: var(--radius); padding: 10px }
 .placeholder { border: 1.5px dashed #c4baa2; border-radius: var(--radius); padding: 18px; color: var(--faded-ink); text-align: center }
 
+/* Tickets that are on offer lie in a row, and those that the shop has taken on are stacked. */
+.ticket-row { display: grid; grid-template-columns: repeat(4, minmax(270px, 1fr)); gap: 12px; overflow-x: auto }
+.ticket-stack { display: grid; grid-template-columns: repeat(auto-fill, minmax(280px, 1fr)); gap: 8px }
+.ticket-stack > .placeholder { grid-column: 1 / -1 }
+
+@media (min-width: 721px) and (max-width: 1160px) {
+  .ticket-row { grid-template-columns: 1fr 1fr; grid-auto-rows: 1fr }
+}
+
 @keyframes spin { to { rotate: 1turn } }
 
 main button.small:not(.ghost) { background: var(--ink); color: white; font-weight: 600 }

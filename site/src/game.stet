@@ -7,6 +7,7 @@ import ./rules/move { DayEnd, Move }
 import ./rules/recipe { recipes_for }
 import ./rules/run { Run }
 import ./rules/shop { Shop }
+import ./rules/standing_order { StandingOrder }
 
 pub data Delivery { run: Run, day: Int, stars_before: Int, stars_after: Int }
 
@@ -21,7 +22,12 @@ pub live preview = @shop.preview()
 pub live previewed_end = DayEnd.by_printing(@shop)
 
 // The search for hints is slow enough that it should run only when the jobs or the shelf change.
+// The standing orders are sorted so that signing one is no such change.
+live standing_orders = @shop.diary.running + @shop.diary.proposals
+
 live jobs = @shop.orders.all.map(order => order.job)
+  + @standing_orders.map(order => order.terms()).sorted_by(job => job.id)
+
 live owned = @shop.shelf.owned
 
 // Each job's hint, by its id. The tickets and the supplier both read these.
@@ -53,6 +59,7 @@ fn play(move: Move) -> ignorable Bool {
 
 pub fn accept(id: Int) { play(:accept(id)) }
 pub fn hand_back(id: Int) { play(:hand_back(id)) }
+pub fn sign(order: StandingOrder) { play(:sign(order)) }
 pub fn put_on_sheet(id: Int) { play(:put_on_sheet(id)) }
 pub fn take_off_sheet(id: Int) { play(:take_off_sheet(id)) }
 

@@ -61,6 +61,11 @@ pub fn is_near(pixel: TestColor, color: (Int, Int, Int)) -> Bool {
   [pixel.r - color.0, pixel.g - color.1, pixel.b - color.2].all(error => error.abs() <= 2)
 }
 
+pub fn expect_swatches(tab: BrowserTab, selector: Str, colors: [Str]) {
+  expect tab.count(css(selector)) == colors.size
+  for color in colors { expect tab.count(css("{selector}[style*='({color})']")) == 1 }
+}
+
 pub fn close_early(tab: BrowserTab) {
   tab.click("Close early")
   tab.click("Close the shop")

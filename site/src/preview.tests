@@ -2,7 +2,7 @@
 // were worked out separately, from the formulas in README.md.
 import json
 import test_tabs { BrowserTab, css, open_tab }
-import ./playing { expect_stripes, lolly, mesmo, open_saved, plan, snails, suds }
+import ./playing { expect_stripes, expect_swatches, lolly, mesmo, open_saved, plan, snails, suds }
 import ./rules/job { Job }
 import ./rules/offers { opening_offers }
 import ./rules/shop { stocked_shop }
@@ -48,11 +48,6 @@ test "a full sheet has its flyers in the second row" {
   plan(tab, [mesmo, snails, lolly, suds], ["Blue", "Yellow"])
   expect_stripes(tab, "#sheet", (0.53, 0.72), [(58, 148, 18), (255, 255, 255)], down: 0.6)
   expect_stripes(tab, "#sheet", (0.53, 0.95), [(255, 226, 20), (58, 148, 18), (20, 150, 224)])
-}
-
-fn expect_swatches(tab: BrowserTab, selector: Str, colors: [Str]) {
-  expect tab.count(css(selector)) == colors.size
-  for color in colors { expect tab.count(css("{selector}[style*='({color})']")) == 1 }
 }
 
 test "a ticket shows the colors that are asked for, and the press bed those that can be made" {

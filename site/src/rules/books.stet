@@ -6,7 +6,13 @@ import ./press { Bill }
 pub const starting_cash = 60
 
 // The takings are the fees and tips.
-pub data Entry is Json { day: Int, posters: Size, takings: Dollars, bonuses: Dollars = 0, bill: Bill }
+pub data Entry is Json {
+  day: Int,
+  posters: Size,
+  takings: Dollars,
+  bonuses: Dollars = 0,
+  bill: Bill,
+}
 
 pub fn Entry.profit(self) -> Int { @takings + @bonuses - @bill.total() }
 

@@ -26,6 +26,11 @@ pub fn Diary.sign(edit self, order: StandingOrder) -> Bool {
   true
 }
 
+// Whether another client's standing order has a reprint on this day.
+pub fn Diary.is_shared(self, order: StandingOrder, day: Int) -> Bool {
+  @running.any(other => other.client() != order.client() and other.is_due_on(day))
+}
+
 // Their ids come after those of the day's four offers.
 pub fn Diary.reprints_on(self, day: Int) -> List<Job> {
   due = @running.filter(order => order.is_due_on(day))

@@ -33,7 +33,9 @@ view StarChange(end: DayEnd) {
     <span>
       "Stars "
       if not end.missed.is_empty() {
-        <span id="missing" class="bad">"with {end.missed.size.with_noun("job", "jobs")} missed"</span>
+        <span id="missing" class="bad">
+          "with {end.missed.size.with_noun("job", "jobs")} missed"
+        </span>
       }
     </span>
     <b id="star-change" class.bad={end.star_change < 0} class.good={end.star_change > 0}>

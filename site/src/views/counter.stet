@@ -19,7 +19,7 @@ pub view Counter() {
         </p>
       }
     </div>
-    <ul class="bare offers" key={game.shop.day}>
+    <ul class="bare offers ticket-row" key={game.shop.day}>
       for order in @todays key order.job.id {
         if order.stage == :offered { <Offer job={order.job}/> } else { <Taken job={order.job}/> }
       }

@@ -5,13 +5,15 @@ import ./job_card { JobCard }
 
 pub view Docket() {
   live orders = game.shop.orders.docket()
+  live held = game.shop.diary.running.size
 
   <section id="docket" tabindex="-1" aria-label="Your docket">
     <div class="heading">
       <h2>"Your docket"</h2>
-      <p class="muted">"{@orders.size} of {docket_size}"</p>
+      <p id="places" class="muted">"{game.shop.places_used()} of {docket_size}"</p>
+      if @held > 0 { <p id="held" class="muted">"({@held} for the diary)"</p> }
     </div>
-    <ul class="bare">
+    <ul class="bare ticket-stack">
       for order in @orders key order.job.id { <Promise order={order}/> }
       if @orders.is_empty() {
         <li class="placeholder">

@@ -69,7 +69,10 @@ view LayerRow(layer: Layer) {
     </b>
     <InkName ink={layer.ink}/>
     if game.preview.wastes(layer.ink) {
-      <span class="unused bad" data-tip="No poster on the sheet uses this ink, but it's still charged">
+      <span
+        class="unused bad"
+        data-tip="No poster on the sheet uses this ink, but it's still charged"
+      >
         "unused"
       </span>
     }

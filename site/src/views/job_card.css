@@ -6,8 +6,11 @@ h3 { display: flex; justify-content: space-between; gap: 8px; font-size: 14px; l
 .terms, .tolerance { color: var(--faded-ink) }
 .terms svg { display: inline; margin-right: 5px; vertical-align: -2px }
 .urgent { color: var(--bad); font-weight: 700 }
-.recipe { display: flex; flex-wrap: wrap; gap: 0 4px }
-footer { grid-area: 3 / 1 / auto / -1; display: flex; align-items: center; gap: 6px; margin: 0 }
+.recipe, .days { display: flex; flex-wrap: wrap; gap: 0 4px }
+footer { grid-area: 3 / 1 / auto / -1; display: flex; flex-wrap: wrap; align-items: center; gap: 2px 6px; margin: 0 }
+
+.day, .legend { padding: 0 5px; border-radius: 3px; background: var(--newsprint) }
+.shared, .legend { background: var(--yellow); text-decoration: underline double }
 
 .thumbnail { width: 68px; height: 68px; border-radius: 50%; overflow: hidden; outline: 1px solid var(--rule) }
 .thumbnail :global(canvas) { animation: spin 6s linear infinite paused }

@@ -1,17 +1,42 @@
-// A job's ticket, as it looks at the counter and on the docket.
+// The ticket for a job or a standing order.
 import ../art/artwork
 import ../art/picture { Picture }
 import ../game
 import ../rules/color { in_points }
 import ../rules/ink { Ink }
-import ../rules/job { Format, Job }
+import ../rules/job { Format, Job, last_reprint }
 import ../rules/poster { Poster }
+import ../rules/standing_order { StandingOrder }
 import ./matches { Matches, Stamp }
 import ./swatches { InkName, Palette }
 import ./wording { deadline, dollars }
 
-// Every job shows how it would come out with the chosen inks, so it's plain which can share a run.
 pub view JobCard(job: Job, children: view(), ...li) {
+  <Ticket job={job} ...>
+    view timing() {
+      <span class.urgent={job.due_on == game.shop.day}>{deadline(job.due_on, game.shop.day)}</span>
+    }
+    view notes() {
+      if job.reprint is some(number) {
+        <p class="reprint"><b>"Reprint {number} of {last_reprint}"</b></p>
+      }
+    }
+    children()
+  </Ticket>
+}
+
+pub view StandingOrderCard(order: StandingOrder, children: view()) {
+  live terms = order.terms()
+
+  <Ticket job={@terms}>
+    view timing() { <b class="bonus">"{dollars(@terms.bonus())} bonus"</b> }
+    view notes() { <Days order={order}/> }
+    children()
+  </Ticket>
+}
+
+// Every job shows how it would come out with the chosen inks, so it's plain which can share a run.
+view Ticket(job: Job, timing: view(), notes: view(), children: view(), ...li) {
   live poster = Poster(job, game.preview.inks)
 
   <li class="slip job" ...>
@@ -28,9 +53,7 @@ pub view JobCard(job: Job, children: view(), ...li) {
       <p class="terms">
         <Footprint format={job.format}/>
         "{job.format.label}, "
-        <span class.urgent={job.due_on == game.shop.day}>
-          {deadline(job.due_on, game.shop.day)}
-        </span>
+        timing()
       </p>
       <p class="tolerance">"Each color within " <b>{in_points(job.tolerance)}</b></p>
       if game.recipes.get(job.id) is some(recipe) {
@@ -38,6 +61,7 @@ pub view JobCard(job: Job, children: view(), ...li) {
       } else {
         <p class="recipe bad">"No run of your inks will do"</p>
       }
+      notes()
     </div>
     if not @poster.inks.is_empty() {
       <Stamp
@@ -47,10 +71,38 @@ pub view JobCard(job: Job, children: view(), ...li) {
       />
     }
     <footer>
-      if @poster.inks.is_empty() { <Palette colors={job.colors}/> } else { <Matches poster={@poster}/> }
+      if @poster.inks.is_empty() {
+        <Palette colors={job.colors}/>
+      } else {
+        <Matches poster={@poster}/>
+      }
       children()
     </footer>
   </li>
+}
+
+view Days(order: StandingOrder) {
+  live days = order.days().filter(day => day >= game.shop.day)
+  live shared = @days.filter(day => game.shop.diary.is_shared(order, day))
+
+  <p class="days">
+    if @days.size == 1 { "Day " } else { "Days " }
+    for day in @days {
+      if @shared.has(day) {
+        <b
+          class="day shared"
+          role="img"
+          aria-label="{day}, shared"
+          data-tip="Two reprints on day {day}"
+        >
+          "{day}"
+        </b>
+      } else {
+        <b class="day">"{day}"</b>
+      }
+    }
+    if not @shared.is_empty() { <span class="legend">"shared"</span> }
+  </p>
 }
 
 // A tiny sheet, with the job's share of it filled in.

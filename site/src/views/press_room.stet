@@ -1,14 +1,17 @@
 // The main screen, where jobs are taken, grouped and printed.
 import ./checkout { Checkout }
 import ./counter { Counter }
+import ./diary { Diary }
 import ./docket { Docket }
 import ./ink_rack { InkRack, Passes }
 import ./press_bed { PressBed }
+import ./proposals { Proposals }
 
 pub view PressRoom() {
   <Counter/>
+  <Proposals/>
   <div class="room">
-    <Docket/>
+    <div class="promises"><Docket/><Diary/></div>
     <PressBed/>
     <div class="controls"><InkRack/><Passes/><Checkout/></div>
   </div>

@@ -1,0 +1,50 @@
+// The standing orders that can be signed today.
+import ../game
+import ../rules/diary { most_standing_orders }
+import ../rules/shop { Shop }
+import ../rules/standing_order { StandingOrder, stars_lost_when_broken }
+import ./job_card { StandingOrderCard }
+
+pub view Proposals() {
+  if not game.shop.diary.proposals.is_empty() {
+    <section id="proposals" tabindex="-1" aria-label="Proposals">
+      <div class="heading">
+        <h2>"Proposals"</h2>
+        <p class="muted">
+          "A standing order pays its fee for each of three reprints. Signing is free, and final."
+        </p>
+      </div>
+      <ul class="bare ticket-row" key={game.shop.day}>
+        for order in game.shop.diary.proposals key order.first.job.id { <Proposal order={order}/> }
+      </ul>
+    </section>
+  }
+}
+
+view Proposal(order: StandingOrder) {
+  live refusal = why_not_sign(game.shop)
+
+  <StandingOrderCard order={order}>
+    <button
+      class="small"
+      aria-label="Sign with {order.client().label}"
+      disabled={@refusal is not none}
+      on.click={game.sign(order)}
+    >
+      "Sign"
+    </button>
+    <p class="penalty muted">
+      "A missed or rejected reprint ends it, with no bonus, and costs {stars_lost_when_broken} extra stars."
+    </p>
+    if @refusal is some(refusal) { <p class="refusal bad">{refusal}</p> }
+  </StandingOrderCard>
+}
+
+fn why_not_sign(shop: Shop) -> Text? {
+  if shop.diary.is_full() {
+    return "You already hold {most_standing_orders} standing orders."
+  }
+
+  if shop.is_docket_full() { return "Your docket is full." }
+  none
+}
