@@ -93,3 +93,5 @@ pub fn Poster.bonus(self) -> Dollars {
 
   if @job.reprint == last_reprint and @verdict() != :rejected { @job.bonus() } else { 0 }
 }
+
+pub fn Poster.breaks_its_order(self) -> Bool { @job.is_reprint() and @verdict() == :rejected }

@@ -201,8 +201,7 @@ pub fn Shop.star_change(self, printed: [Poster], missed: [Job]) -> Int {
 }
 
 pub fn stars_earned_by(poster: Poster) -> Int {
-  is_broken = poster.job.is_reprint() and poster.verdict() == :rejected
-  poster.verdict().stars - if is_broken { stars_lost_when_broken } else { 0 }
+  poster.verdict().stars - if poster.breaks_its_order() { stars_lost_when_broken } else { 0 }
 }
 
 pub fn stars_lost_by_missing(job: Job) -> Int {

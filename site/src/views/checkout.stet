@@ -3,10 +3,12 @@ import widgets/dialog
 import ../game
 import ../rules/job { Job }
 import ../rules/move { DayEnd }
-import ../rules/run { Run }
-import ../rules/shop { Obstacle, obstacle_to, stars_lost_when_late }
+import ../rules/poster { Poster }
+import ../rules/shop { Obstacle, obstacle_to, stars_earned_by, stars_lost_by_missing }
 import ./receipt { Receipt }
 import ./wording { with_sign }
+
+const ending_warning = "Their standing order will end, with no bonus."
 
 pub view Checkout() {
   live obstacle = obstacle_to(game.preview, game.shop.books.cash)
@@ -56,7 +58,7 @@ action ask_to_print() {
 
   run = copy game.preview
   end = copy game.previewed_end
-  warnings = rejection_warnings(run) + end.missed.map(lateness_warning)
+  warnings = run.rejects().map(rejection_warning) + end.missed.map(lateness_warning)
   is_sure = warnings.is_empty()
     or await dialog.confirm(
       "Print it anyway?",
@@ -82,10 +84,14 @@ action ask_to_close() {
   }
 }
 
-fn rejection_warnings(run: Run) -> List<Text> {
-  run.rejects().map(poster => "{poster.job.client.label} will reject these colors, and won't pay.")
+fn rejection_warning(poster: Poster) -> Text {
+  warning = "{poster.job.client.label} will reject these colors, and won't pay."
+  if not poster.breaks_its_order() { return warning }
+  "{warning} That costs {-stars_earned_by(poster)} stars. {ending_warning}"
 }
 
 fn lateness_warning(job: Job) -> Text {
-  "The job for {job.client.label} is due today, and missing it costs {stars_lost_when_late.with_noun("star", "stars")}."
+  cost = stars_lost_by_missing(job).with_noun("star", "stars")
+  warning = "for {job.client.label} is due today, and missing it costs {cost}."
+  if job.is_reprint() { "The reprint {warning} {ending_warning}" } else { "The job {warning}" }
 }

@@ -117,6 +117,13 @@ view Reaction(poster: Poster) {
       </span>
     </h3>
     <p class="muted">"“{remark(poster)}”"</p>
+    if poster.bonus() > 0 {
+      <p class="ending good">
+        "The standing order is complete, with a {dollars(poster.bonus())} bonus."
+      </p>
+    } else if poster.breaks_its_order() {
+      <p class="ending bad">"The standing order has ended, with no bonus."</p>
+    }
     <div class="judgment"><Matches poster={poster}/><Stamp verdict={poster.verdict()}/></div>
   </li>
 }

@@ -6,7 +6,17 @@ import ../rules/books { Entry, starting_cash }
 import ./wording { dollars }
 
 // Costs are negative, so that a row adds up to its profit.
-data Row { day: Int, posters: Int, paper: Int, passes: Int, washes: Int, takings: Int, profit: Int }
+data Row {
+  day: Int,
+  posters: Int,
+  paper: Int,
+  passes: Int,
+  washes: Int,
+  takings: Int,
+  bonuses: Int,
+  profit: Int,
+}
+
 Row is Fields
 
 fn row_of(entry: Entry) -> Row {
@@ -17,6 +27,7 @@ fn row_of(entry: Entry) -> Row {
     passes: -entry.bill.pass_cost(),
     washes: -entry.bill.wash_cost(),
     takings: entry.takings,
+    bonuses: entry.bonuses,
     profit: entry.profit(),
   }
 }
@@ -30,6 +41,7 @@ pub view Ledger() {
     data_table.column("passes", "Passes", numeric: true),
     data_table.column("washes", "Washes", numeric: true),
     data_table.column("takings", "Fees and tips", numeric: true),
+    data_table.column("bonuses", "Bonuses", numeric: true),
     data_table.column("profit", "Profit", numeric: true),
   ]
   live table =
@@ -61,6 +73,7 @@ fn amount_in(row: Row, field: Str) -> Int {
     "passes" => row.passes
     "washes" => row.washes
     "takings" => row.takings
+    "bonuses" => row.bonuses
     else => row.profit
   }
 }

@@ -6,6 +6,7 @@ import ./wording { dollars }
 pub view Receipt(run: Run) {
   live bill = run.bill
   live paying = run.posters.size - run.rejects().size
+  live finished = run.posters.count(poster => poster.bonus() > 0)
 
   <dl class="receipt">
     <Line label="Paper" detail="{@bill.sheets} × ${paper_price}" amount={-@bill.paper_cost()}/>
@@ -16,6 +17,13 @@ pub view Receipt(run: Run) {
       detail="{@paying} of {run.posters.size} paying"
       amount={run.takings()}
     />
+    if @finished > 0 {
+      <Line
+        label="Bonuses"
+        detail={@finished.with_noun("standing order", "standing orders")}
+        amount={run.bonuses()}
+      />
+    }
     <div class="total" class.bad={run.profit() < 0} class.good={run.profit() > 0}>
       <dt>
         if run.profit() < 0 { "Loss" } else { "Profit" }

@@ -2,6 +2,7 @@
 import ../art/artwork
 import ../art/picture { Picture }
 import ../game
+import ../rules/job { Job }
 import ../rules/poster { Poster }
 import ../rules/shop { wall_size }
 import ./matches { Stamp }
@@ -22,11 +23,7 @@ pub view Wall() {
     <ul class="bare wall">
       for poster in game.shop.wall.reversed() key poster.job.id {
         <li class="format-{poster.job.format.name}">
-          <button
-            class="plain"
-            aria-label="{poster.job.client.label}, ordered on day {poster.job.offered_on}"
-            on.click={@opened = poster}
-          >
+          <button class="plain" aria-label={label_of(poster.job)} on.click={@opened = poster}>
             <Picture
               scene={:poster(artwork.as_printed(poster))}
               pixels={300 * poster.job.format.columns}
@@ -39,4 +36,10 @@ pub view Wall() {
     </ul>
   }
   if @opened is some(poster) { <Viewer poster={poster} on.close={@opened = none}/> }
+}
+
+// A standing order's reprints were all ordered on one day, so that wouldn't tell them apart.
+fn label_of(job: Job) -> Text {
+  if job.is_reprint() { return "{job.client.label}, reprinted on day {job.due_on}" }
+  "{job.client.label}, ordered on day {job.offered_on}"
 }
