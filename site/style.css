@@ -42,12 +42,12 @@ canvas { display: block; width: 100% }
 .placeholder { border: 1.5px dashed #c4baa2; border-radius: var(--radius); padding: 18px; color: var(--faded-ink); text-align: center }
 
 /* Tickets that are on offer lie in a row, and those that the shop has taken on are stacked. */
-.ticket-row { display: grid; grid-template-columns: repeat(4, minmax(270px, 1fr)); gap: 12px; overflow-x: auto }
+.ticket-row { display: grid; grid-template-columns: repeat(auto-fill, minmax(240px, 1fr)); gap: 8px }
 .ticket-stack { display: grid; grid-template-columns: repeat(auto-fill, minmax(280px, 1fr)); gap: 8px }
 .ticket-stack > .placeholder { grid-column: 1 / -1 }
 
-@media (min-width: 721px) and (max-width: 1160px) {
-  .ticket-row { grid-template-columns: 1fr 1fr; grid-auto-rows: 1fr }
+@media (max-width: 720px) {
+  .ticket-row { grid: auto / auto-flow 270px; overflow-x: auto }
 }
 
 @keyframes spin { to { rotate: 1turn } }

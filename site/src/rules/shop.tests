@@ -29,6 +29,12 @@ pub fn stocked_shop(jobs: [Job], stars: Size = 0, bought: [Ink] = Ink.all) -> Sh
   Shop { seed: 7, orders, shelf, books, stars }
 }
 
+// Turns today's clients away, and lets these in instead.
+pub fn replace_offers(edit shop: Shop, jobs: [Job]) {
+  shop.orders.end_day(shop.day - 1, [])
+  shop.orders.end_day(shop.day - 1, jobs)
+}
+
 pub fn empty_the_till(edit shop: Shop) { expect shop.books.invest(shop.books.cash) }
 
 pub fn penniless_shop(seed: u32, stars: Size) -> Shop {

@@ -5,12 +5,14 @@ import ./job_card { JobCard }
 import ./swatches { InkName }
 
 pub view Counter() {
-  // An accepted job leaves a gap, so that the next ticket doesn't slide under the pointer.
-  live todays = game.shop.orders.all.filter(order => order.job.offered_on == game.shop.day)
+  live offers = game.shop.orders.jobs_at(:offered)
 
   <section id="counter" tabindex="-1" aria-label="At the counter">
     <div class="heading">
       <h2>"At the counter"</h2>
+      if @offers.is_empty() {
+        <p class="muted">"You've accepted all of today's offers."</p>
+      }
       if game.shop.is_docket_full() {
         <p class="bad">"Your docket is full, so print something first."</p>
       } else if game.shop.day > 1 {
@@ -20,9 +22,7 @@ pub view Counter() {
       }
     </div>
     <ul class="bare offers ticket-row" key={game.shop.day}>
-      for order in @todays key order.job.id {
-        if order.stage == :offered { <Offer job={order.job}/> } else { <Taken job={order.job}/> }
-      }
+      for job in @offers { <Offer job={job}/> }
     </ul>
   </section>
 }
@@ -38,17 +38,4 @@ view Offer(job: Job) {
       "Accept"
     </button>
   </JobCard>
-}
-
-view Taken(job: Job) {
-  <li class="placeholder">
-    <p>"You've accepted the job for " <b>{job.client.label}</b></p>
-    <button
-      class="link"
-      aria-label="Hand back {job.client.label}"
-      on.click={game.hand_back(job.id)}
-    >
-      "Hand back"
-    </button>
-  </li>
 }

@@ -25,7 +25,7 @@ pub view Docket() {
 }
 
 view Promise(order: Order) {
-  <JobCard job={order.job} class.on-sheet={order.stage == :on_sheet}>
+  <JobCard job={order.job} is_promised class.on-sheet={order.stage == :on_sheet}>
     <SheetButton order={order}/>
   </JobCard>
 }

@@ -16,9 +16,9 @@
 .cans button[aria-pressed="true"], .cans button[aria-pressed="true"]:hover { background: white; box-shadow: inset 0 0 0 2px var(--ink), 2px 2px 0 var(--yellow); font-weight: 700 }
 
 .placeholder { padding: 12px }
-.layer { display: flex; flex: 1; align-items: center; gap: 8px }
+.layer { display: flex; flex: 1; align-items: center; gap: 5px }
 .turn { font-variant-numeric: tabular-nums }
-.unused { font-size: 12px; font-weight: 700 }
+.unused { font-size: 11px; font-weight: 700 }
 .wash { margin-left: auto; font-size: 12px; color: var(--faded-ink) }
 .wash.good { color: var(--good); font-weight: 700 }
 .order { gap: 3px }

@@ -1,9 +1,15 @@
-.room { display: grid; grid-template-columns: minmax(290px, 1fr) minmax(0, 2.1fr) minmax(280px, 1fr); align-items: start; gap: 12px 16px; margin-top: 10px }
-.promises, .controls { display: grid; gap: 8px }
+/* The controls have a column to themselves, so no number of tickets can push them down. */
+.room { display: grid; grid-template-columns: minmax(0, 1fr) 284px; align-items: start; gap: 12px 16px }
+.floor { display: grid; grid-template-columns: minmax(290px, 1fr) minmax(0, 2.1fr); align-items: start; gap: 8px 16px }
+.front, .promises, .controls { display: flex; flex-direction: column; gap: 8px; min-width: 0 }
+.front { grid-column: 1 / -1 }
+
+@media (min-width: 721px) and (min-height: 660px) {
+  .controls { position: sticky; top: 8px }
+}
 
 @media (max-width: 1100px) {
-  .room { grid-template-columns: minmax(0, 1fr) 290px }
-  .promises { grid-column: 1 / -1 }
+  .floor { grid-template-columns: minmax(0, 1fr) }
 }
 
 @media (max-width: 720px) {

@@ -8,11 +8,12 @@ import ./press_bed { PressBed }
 import ./proposals { Proposals }
 
 pub view PressRoom() {
-  <Counter/>
-  <Proposals/>
   <div class="room">
-    <div class="promises"><Docket/><Diary/></div>
-    <PressBed/>
+    <div class="floor">
+      <div class="front"><Counter/><Proposals/></div>
+      <div class="promises"><Docket/><Diary/></div>
+      <PressBed/>
+    </div>
     <div class="controls"><InkRack/><Passes/><Checkout/></div>
   </div>
 }
