@@ -1,7 +1,7 @@
 // What's in view on a laptop and on a phone, in the busiest shop.
 import json
 import test_tabs { BrowserTab, css, open_tab }
-import ./playing { lolly, mesmo, open_saved, snails, suds }
+import ./playing { lolly, mesmo, open_saved, plan, snails, suds }
 import ./rules/client { Client }
 import ./rules/diary {
   after_printing, close_until, flyers, lay_out, print_jobs, reprints, sign_all,
@@ -70,4 +70,37 @@ test "accepted offers leave no boxes at the counter, and a double click accepts 
   for client in [snails, lolly, suds] { tab.click("Accept {client}") }
   expect tab.bounding_box(css("#counter")).height < 40.0
   expect tab.is_visible("You've accepted all of today's offers.")
+}
+
+fn expect_verdicts_in_view(tab: BrowserTab, verdict: Text) {
+  expect tab.texts(css("#verdicts .stamp")) == List.filled(6, verdict)
+  expect_in_view(tab, css("#verdicts .stamp"), 390.0, 800.0)
+}
+
+test "on a phone, all six verdicts are in view while a can is tapped or a pass is moved" {
+  set_time_limit(2m)
+  tab = open_busiest(390, 800)
+  plan(tab, [], ["Yellow"])
+  expect_verdicts_in_view(tab, "Rejected")
+  plan(tab, [], ["Yellow"])
+  for _ in 0..4 {
+    tab.click("Print Yellow earlier")
+    expect_verdicts_in_view(tab, "Delighted")
+  }
+
+  // One screen holds them with every can and every pass, and they stay as the page scrolls on.
+  tab.scroll_by(css("html"), 0.0, tab.bounding_box(css("#verdicts")).y - 1.0)
+  expect_in_view(tab, css("#verdicts, .cans button, .layer"), 390.0, 800.0)
+  expect not tab.bounding_box(css("#verdicts")).overlaps(tab.bounding_box(css(".cans")))
+  tab.scroll_by(css("html"), 0.0, 1000.0)
+  expect_verdicts_in_view(tab, "Delighted")
+}
+
+test "a phone's verdicts are those of the posters on the sheet, each with its worst gap" {
+  tab = open_tab("/")
+  tab.resize(390, 800)
+  tab.click("Accept {lolly}")
+  plan(tab, [mesmo, snails], ["Yellow", "Blue"])
+  expect tab.texts(css("#verdicts span"))
+    == ["{mesmo} $60", "3.4 of 9.0", "Delighted", "{snails} $36", "11.7 of 10.0", "Rejected"]
 }

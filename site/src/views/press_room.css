@@ -14,4 +14,7 @@
 
 @media (max-width: 720px) {
   .room { grid-template-columns: minmax(0, 1fr) }
+
+  /* A button that gets the focus stops short of the verdicts, of which there may be six. */
+  .controls :global(button) { scroll-margin-top: 150px }
 }

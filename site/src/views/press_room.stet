@@ -6,6 +6,7 @@ import ./docket { Docket }
 import ./ink_rack { InkRack, Passes }
 import ./press_bed { PressBed }
 import ./proposals { Proposals }
+import ./verdicts { Verdicts }
 
 pub view PressRoom() {
   <div class="room">
@@ -14,6 +15,6 @@ pub view PressRoom() {
       <div class="promises"><Docket/><Diary/></div>
       <PressBed/>
     </div>
-    <div class="controls"><InkRack/><Passes/><Checkout/></div>
+    <div class="controls"><Verdicts/><InkRack/><Passes/><Checkout/></div>
   </div>
 }
