@@ -44,6 +44,10 @@ test "the help gives the same figures as README.md" {
     "you lose 1 star if you miss its day",
     "At 90, the museum orders a mural",
     "its ticket calls for the cheapest",
+    "You can hold 2 standing orders, and each takes one of the docket's 6 places",
+    "two, four and six days after you sign",
+    "a bonus of twice the fee",
+    "costs 2 stars more than usual",
   ] {
     expect tab.has_text(css(".rules"), words)
   }

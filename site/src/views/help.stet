@@ -2,12 +2,15 @@
 import icons { Icon }
 import widgets/dialog
 import ../game
+import ../rules/diary { most_standing_orders }
 import ../rules/ink { names }
 import ../rules/offers { commission_inks }
+import ../rules/orders { docket_size }
 import ../rules/poster { Verdict }
 import ../rules/press { paper_price, pass_price, wash_price }
 import ../rules/rank { Rank }
 import ../rules/shop { stars_lost_when_late }
+import ../rules/standing_order { stars_lost_when_broken }
 
 pub view Help() {
   var is_open = false
@@ -77,6 +80,30 @@ view Rules() {
       <h3>"Days"</h3>
       <p>
         "A run takes a day. An accepted job can wait on your docket for better company, but you lose {stars_lost_when_late} star if you miss its day. Closing early costs no money."
+      </p>
+    </section>
+    <section>
+      <h3>"Standing orders"</h3>
+      <p>
+        "The day after a poster delights its client, they propose three reprints of it, unless it was a reprint or the mural, or they still have a standing order. Of several posters, they choose the dearest. A proposal lasts that day. Signing is free and final. You can hold {most_standing_orders} standing orders, and each takes one of the docket's {docket_size} places until it ends."
+      </p>
+    </section>
+    <section>
+      <h3>"Reprints"</h3>
+      <p>
+        "They join your docket two, four and six days after you sign, are due that day, and can't be handed back. Each pays the first fee for the colors that you really printed, within half the allowance, so the first run's inks in the same order always match. The diary marks in yellow the days that two reprints share."
+      </p>
+    </section>
+    <section>
+      <h3>"Bonus and penalty"</h3>
+      <p>
+        "The third reprint also pays a bonus of twice the fee, which earns no tip but can help to pay the bill. A reprint that's missed or rejected ends its standing order, with no bonus, and costs {stars_lost_when_broken} stars more than usual."
+      </p>
+    </section>
+    <section>
+      <h3>"Planning"</h3>
+      <p>
+        "Pick an ink, and every ticket shows how it would come out, so you can save a job for a day when it can share a sheet. The bill shows how your stars will change. An ink that's marked as unused lands on no poster, and is still charged."
       </p>
     </section>
     <section>
