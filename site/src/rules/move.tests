@@ -4,8 +4,12 @@ import json
 import random { Rng }
 import ./color { Color, gap_between, rgb }
 import ./job { Job }
+import ./poster { Poster }
 import ./recipe { recipe_for }
 import ./shop { stocked_shop }
+
+// `next` is the reprint that's to come, with the first poster's id until its day.
+data Contract { first_id: Int, next: Job }
 
 data Model {
   day: Int = 1,
@@ -19,16 +23,28 @@ data Model {
   chosen: List<Ink> = [],
   drums: List<Ink?> = [none],
   hung: List<Int> = [],
+  proposed: List<Contract> = [],
+  signed: List<Contract> = [],
+  bonuses: Int = 0,
+}
+
+fn Model.places(self) -> Int {
+  (@waiting + @sheet).count(job => job.reprint is none) + @signed.size
 }
 
 fn Model.apply(edit self, move: Move) {
   match move {
-    :accept(id) => if @waiting.size + @sheet.size < 6 { pass_job(id, edit @counter, edit @waiting) }
-    :hand_back(id) => if (@waiting + @sheet).any(job => job.id == id and job.offered_on == @day) {
+    :accept(id) => if @places() < 6 { pass_job(id, edit @counter, edit @waiting) }
+    :hand_back(id) => if (@waiting + @sheet).any(
+      job => job.id == id and job.offered_on == @day and job.reprint is none
+    ) {
       pass_job(id, edit @waiting, edit @counter)
       pass_job(id, edit @sheet, edit @counter)
     }
-    :sign(_) => panic("these games sign nothing yet")
+    :sign(order) => if @places() < 6 and @signed.size < 2 {
+      @signed += @proposed.filter(contract => contract.first_id == order.first.job.id)
+      @proposed.retain(contract => contract.first_id != order.first.job.id)
+    }
     :put_on_sheet(id) => {
       jobs = @sheet + @waiting.filter(job => job.id == id)
       cells = jobs.sum(job => job.format.columns * job.format.rows)
@@ -77,10 +93,11 @@ fn Model.print(edit self) {
   }
 
   colors = colors_of(@chosen)
+  var bonuses = 0, taken = List<Job>(), delights = List<Job>()
   for job in @sheet {
     gaps = job.colors.map(wanted => colors.map(made => gap_between(wanted, made)).min() else 0)
     if gaps.any(gap => gap > job.tolerance) {
-      earned -= 2
+      earned -= if job.reprint is none { 2 } else { 4 }
       continue
     }
 
@@ -88,16 +105,44 @@ fn Model.print(edit self) {
     cash += if is_close { job.fee * 125 / 100 } else { job.fee }
     earned += if is_close { 2 } else { 1 }
     if job.client == :museum { has_won = true }
+    if job.reprint == 3 { bonuses += 2 * job.fee }
+    if is_close and job.reprint is none and job.format != :mural { delights.push(job) }
+    taken.push(job)
   }
 
+  cash += bonuses
   if @sheet.is_empty() or @chosen.is_empty() or cash < 0 { return }
   @cash = cash
+  @bonuses += bonuses
   @drums = drums
   if has_won { @won_on = @day }
   @hung += @sheet.map(job => job.id).sorted()
   @sheet.clear()
   @chosen.clear()
+  for edit contract in @signed {
+    if taken.has(contract.next) and contract.next.reprint is some(number) and number < 3 {
+      contract.next.reprint = number + 1
+      contract.next.due_on += 2
+    }
+  }
+
   @end_day(earned)
+  for job in delights.sorted_by(job => (-job.fee, job.offered_on, job.id)) { @propose(job, colors) }
+}
+
+fn Model.propose(edit self, job: Job, made: [Color]) {
+  if (@signed + @proposed).any(contract => contract.next.client == job.client) { return }
+  colors = job.colors.map(wanted => made.sorted_by(color => gap_between(wanted, color))[0])
+  next = Job {
+    ..job,
+    colors,
+    tolerance: job.tolerance / 2,
+    offered_on: @day,
+    due_on: @day + 2,
+    reprint: 1,
+  }
+
+  @proposed.push(Contract { first_id: job.id, next })
 }
 
 // Each bit of a number says whether one of the inks is printed.
@@ -120,11 +165,20 @@ fn colors_of(inks: [Ink]) -> List<Color> {
 fn mixed(ink: Int, under: Int) -> Int { (2 * ink * (84 * under + 16 * 255) / (100 * 255) + 1) / 2 }
 
 fn Model.end_day(edit self, earned: Int) {
-  missed = (@waiting + @sheet).count(job => job.due_on == @day)
-  @stars = max(@stars + earned - missed, 0)
+  missed = (@waiting + @sheet).filter(job => job.due_on == @day)
+  @stars = max(@stars + earned - missed.sum(job => if job.reprint is none { 1 } else { 3 }), 0)
   @day += 1
   @waiting.retain(job => job.due_on >= @day)
   @sheet.retain(job => job.due_on >= @day)
+  @signed.retain(contract => contract.next.due_on >= @day)
+  @proposed.clear()
+  var id = 10 * @day + 4
+  for edit contract in @signed {
+    if contract.next.due_on != @day { continue }
+    contract.next.id = id
+    id += 1
+    @waiting.push(contract.next)
+  }
 }
 
 fn by_id(jobs: [Job]) -> List<Job> { jobs.sorted_by(job => job.id) }
@@ -141,6 +195,15 @@ fn play_on_both(edit shop: Shop, edit model: Model, move: Move) {
   expect shop.orders.jobs_at(:accepted) == by_id(model.waiting)
   expect shop.orders.jobs_at(:on_sheet) == by_id(model.sheet)
   expect shop.wall.map(poster => poster.job.id) == model.hung.last_items(48)
+  expect shop.places_used() == model.places()
+  expect shop.books.runs.sum(row => row.bonuses) == model.bonuses
+  expect_same_posters(shop.diary.running, model.signed)
+  expect_same_posters(shop.diary.proposals, model.proposed)
+}
+
+fn expect_same_posters(orders: [StandingOrder], contracts: [Contract]) {
+  expect orders.map(order => order.first.job.id).sorted()
+    == contracts.map(contract => contract.first_id).sorted()
 }
 
 // A tab that's behind may have asked about another day, or without naming the jobs that are due.
@@ -166,11 +229,24 @@ fn random_turn(edit rng: Rng, shop: Shop) -> List<Move> {
     10 => [:close_early(maybe_stale(edit rng, DayEnd.by_closing(shop)))]
     11 => if rng.below(4) == 0 { [:buy_twin_press] } else { [:buy_ink(ink)] }
     12 | 13 => [:print(shop.preview(), maybe_stale(edit rng, DayEnd.by_printing(shop)))]
-    else => {
-      hinted = recipe_for(job, shop.shelf.owned) else []
-      toggles = (shop.shelf.chosen + hinted).map(each_ink => Move.toggle_ink(each_ink))
-      toggles + [:accept(job.id), :put_on_sheet(job.id)]
-    }
+    else => lay_out(shop, job, recipe_for(job, shop.shelf.owned) else [])
+  }
+}
+
+fn lay_out(shop: Shop, job: Job, inks: [Ink]) -> List<Move> {
+  toggles = (shop.shelf.chosen + inks).map(ink => Move.toggle_ink(ink))
+  toggles + [:accept(job.id), :put_on_sheet(job.id)]
+}
+
+fn new_game(seed: u32, is_famous: Bool) -> (Shop, Model) {
+  counter = Shop(seed).orders.jobs_at(:offered)
+  if is_famous {
+    (
+      stocked_shop(counter, stars: 95),
+      Model { cash: 1000, stars: 95, counter, owned: Ink.all.list() },
+    )
+  } else {
+    (Shop(seed), Model { cash: 60, stars: 0, counter, owned: [:yellow, :pink, :blue] })
   }
 }
 
@@ -179,22 +255,67 @@ test "a shop agrees with a plain model, and its save always reads back" (
   is_famous: Bool,
 ) {
   set_time_limit(2m)
-  var shop = if is_famous {
-    stocked_shop(Shop(seed).orders.jobs_at(:offered), stars: 95)
-  } else {
-    Shop(seed)
-  }
-
-  var model = Model {
-    cash: if is_famous { 1000 } else { 60 },
-    stars: if is_famous { 95 } else { 0 },
-    counter: shop.orders.jobs_at(:offered),
-    owned: if is_famous { Ink.all.list() } else { [:yellow, :pink, :blue] },
-  }
-
+  var (shop, model) = new_game(seed, is_famous)
   var rng = random.new(seed)
   for _ in 0..80 {
     for move in random_turn(edit rng, shop) { play_on_both(edit shop, edit model, move) }
     expect json.try_decode<Shop>(json.encode(shop)) == shop
   }
+}
+
+// Lays out today's reprints with one of their first runs, or else an offer with its hint.
+fn diligent_turn(edit rng: Rng, shop: Shop) -> List<Move> {
+  due = shop.orders.due_by(shop.day).filter(job => job.is_reprint())
+  reprint = rng.choice(due) else {
+    offer = shop.orders.jobs_at(:offered)[0]
+    return lay_out(shop, offer, recipe_for(offer, shop.shelf.owned) else [])
+  }
+
+  order = shop.diary.running.first_where(running => running.client() == reprint.client)
+    else panic("a reprint has a standing order")
+  expect Poster(reprint, order.first.inks).worst_gap() == 0
+  lay_out(shop, reprint, order.first.inks) + due.map(job => Move.put_on_sheet(job.id))
+}
+
+// Random turns alone would hardly ever see a standing order through.
+fn play_standing_orders(seed: u32, is_famous: Bool) -> Shop {
+  var (shop, model) = new_game(seed, is_famous)
+  var rng = random.new(seed), seen = List<StandingOrder>()
+  for day in 1..=12 {
+    // Some of these have lapsed, or are signed already.
+    seen += shop.diary.proposals
+    signings = seen.last_items(3).map(order => Move.sign(order))
+    for move in diligent_turn(edit rng, shop) + signings {
+      play_on_both(edit shop, edit model, move)
+    }
+
+    for _ in 0..rng.below(4) {
+      if shop.day > day { break }
+      for move in random_turn(edit rng, shop) { play_on_both(edit shop, edit model, move) }
+    }
+
+    if shop.day == day {
+      play_on_both(edit shop, edit model, :print(shop.preview(), DayEnd.by_printing(shop)))
+    }
+
+    if shop.day == day {
+      play_on_both(edit shop, edit model, :close_early(DayEnd.by_closing(shop)))
+    }
+
+    expect json.try_decode<Shop>(json.encode(shop)) == shop
+  }
+
+  shop
+}
+
+test "a shop with standing orders agrees with the model" (seed: u32, is_famous: Bool) {
+  set_time_limit(2m)
+  _ = play_standing_orders(seed, is_famous)
+}
+
+test "those games earn bonuses, and have reprints rejected" {
+  posters =
+    List.filled_by(20, seed => play_standing_orders(u32(seed), true)).flat_map(shop => shop.wall)
+  expect posters.any(poster => poster.bonus() > 0)
+    and posters.any(poster => poster.breaks_its_order())
 }
