@@ -1,8 +1,9 @@
 // What a ticket tells the player to print with, or to buy.
 import json
 import test_tabs { BrowserTab, css }
-import ./playing { close_early, open_saved, plan }
+import ./playing { close_early, mesmo, open_saved, plan }
 import ./rules/color { rgb }
+import ./rules/diary { flyers, lay_out }
 import ./rules/ink { Ink, paper }
 import ./rules/job { Job }
 import ./rules/offers { commission }
@@ -104,4 +105,22 @@ test "ten jobs that eleven inks can't print each call for the twelfth" {
   expect tab.count(css(".recipe.bad")) == 10
   close_early(tab)
   expect tab.count(css("#docket .recipe.bad")) == 6
+}
+
+// The most proposals that a day can have, and the mural, on the largest shelf. To time it, pass
+// this test to `stet profile`.
+test "six proposals that each take five of twelve inks all get their hints" {
+  set_time_limit(2m)
+  colors =
+    [Ink.aqua.over(Ink.lilac.color), Ink.yellow.color, Ink.peach.color, Ink.pink.color].list()
+  jobs = flyers(6).map(job => Job { ..job, colors, tolerance: 40 })
+  var shop = stocked_shop(jobs, stars: 95)
+  lay_out(edit shop, jobs, [:yellow, :pink, :peach, :lilac, :aqua])
+  tab = open_saved(json.encode(shop))
+  for button in ["Run the press", "Skip", "Open for day 2", "Sign with {mesmo}"] {
+    tab.click(button)
+  }
+
+  expect tab.texts(css(":is(#proposals, #diary) .recipe"))
+    == List.filled(6, "Try Yellow › Pink › Peach › Lilac › Aqua")
 }
