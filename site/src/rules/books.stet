@@ -22,7 +22,10 @@ pub type Books {
   pub readonly invested: Int = 0,
 }
   // Every dollar is accounted for, and the shop is never in debt.
-  claim @cash == starting_cash + @runs.sum(entry => entry.profit()) - @invested
+  claim @cash
+    == starting_cash
+      + @runs.sum(entry => entry.takings + entry.bonuses - entry.bill.total())
+      - @invested
   claim @cash >= 0
 
 pub Books is Json

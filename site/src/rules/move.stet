@@ -2,7 +2,7 @@
 import ./ink { Ink }
 import ./job { Job }
 import ./run { Run }
-import ./shop { Shop }
+import ./shop { Shop, cost_of_missing, stars_for }
 import ./standing_order { StandingOrder }
 
 pub type Move =
@@ -27,7 +27,14 @@ pub fn DayEnd.by_printing(shop: Shop) -> DayEnd {
     result.missed.has(order.job) == (order.stage == :accepted and order.job.due_on <= shop.day)
   }
 
+  spec earned = shop.preview().posters.sum(poster => stars_for(poster))
+  spec lost = shop.orders.all
+    .filter(order => order.stage == :accepted and order.job.due_on <= shop.day)
+    .sum(order => cost_of_missing(order.job))
+  claim shop.stars + result.star_change == max(shop.stars + earned - lost, 0)
+
   missed = shop.orders.jobs_at(:accepted).filter(job => job.due_on <= shop.day)
+  prove missed.sum(job => cost_of_missing(job)) == lost
   DayEnd { day: shop.day, missed, star_change: shop.star_change(shop.preview().posters, missed) }
 }
 

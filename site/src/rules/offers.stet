@@ -25,6 +25,7 @@ pub fn Town.offers(self) -> List<Job> {
   proved require @stars >= 0
   claim result.size == 4
   claim every at, job in result { job.id == 10 * @day + at and job.client != :museum }
+  claim every job in result { not job.is_reprint() }
   claim every job in result {
     job.offered_on == @day and @day + 1 <= job.due_on <= @day + 3
   }

@@ -116,6 +116,24 @@ pub fn Orders.end_day(edit self, today: Int, offers: [Job]) {
       + offers.map(job => Order { job, stage: :offered })
   claim every order in @all { order.stage == :offered or (old @all).has(order) }
 
+  // No reprint is kept overnight, so the docket is left with ordinary jobs alone.
+  claim if every order in old @all { not order.job.is_reprint() or order.job.due_on <= today } {
+    @all.count(order => order.stage != :offered)
+      <= (old @all).count(order => order.stage != :offered and not order.job.is_reprint())
+  }
+
+  spec keeps_mural = any order in old @all {
+    order.job.client == :museum and order.stage != :offered and order.job.due_on > today
+  }
+
+  spec new_murals = offers.count(job => job.client == :museum)
+  claim @all.count(order => order.job.client == :museum)
+    <= new_murals
+      + if keeps_mural { (old @all).count(order => order.job.client == :museum) } else { 0 }
+  claim keeps_mural == any order in @all { order.stage != :offered and order.job.client == :museum }
+  claim (new_murals > 0)
+    == any order in @all { order.stage == :offered and order.job.client == :museum }
+
   // A promised job stays until its day is over.
   claim every order in old @all {
     if order.stage != :offered and order.job.due_on > today { @all.has(order) }
@@ -125,8 +143,10 @@ pub fn Orders.end_day(edit self, today: Int, offers: [Job]) {
   for job in offers { @all.push(Order { job, stage: :offered }) }
 }
 
-// Puts jobs straight on the docket.
-pub fn Orders.promise(edit self, jobs: [Job]) {
+// Reprints go straight on the docket.
+pub fn Orders.add_reprints(edit self, jobs: [Job]) {
+  proved require every job in jobs { job.is_reprint() and job.client != :museum }
+  proved require every order in @all { not order.job.is_reprint() }
   proved require @all.count(order => order.stage != :offered) + jobs.size <= 6
   proved require jobs.all_distinct(job => job.id)
   proved require every job in jobs {
@@ -134,6 +154,12 @@ pub fn Orders.promise(edit self, jobs: [Job]) {
   }
 
   claim @all == old @all + jobs.map(job => Order { job, stage: :accepted })
+  claim @all.filter(order => order.job.is_reprint())
+    == jobs.map(job => Order { job, stage: :accepted })
+  claim @all.count(order => order.stage == :offered)
+    == (old @all).count(order => order.stage == :offered)
+  claim @all.count(order => order.job.client == :museum)
+    == (old @all).count(order => order.job.client == :museum)
 
   @all += jobs.map(job => Order { job, stage: :accepted })
 }

@@ -31,6 +31,11 @@ pub fn Poster.new(job: Job, inks: [Ink]) -> Poster {
 
   claim every pair in result.matches { is_drawn_from(pair.printed.inks, inks) }
 
+  claim every pair in result.matches {
+    overprints(inks).has(pair.printed)
+      and every made in overprints(inks) { pair.gap() <= gap_between(pair.wanted, made.color) }
+  }
+
   // No other choice of which inks to print there would have come closer.
   claim every pair in result.matches {
     every prints: List<Bool> {
@@ -44,6 +49,12 @@ pub fn Poster.new(job: Job, inks: [Ink]) -> Poster {
   // Without this step, the search for the type's claims is slow and sometimes fails.
   prove matches.size == job.colors.size
   Poster { job, inks, matches }
+}
+
+// Whether its inks could be picked for a run.
+pub spec fn Poster.is_from_a_run(self) -> Bool {
+  opaque
+  1 <= @inks.size <= 5 and @inks.all(ink => @inks.count(other => other == ink) == 1)
 }
 
 pub table Verdict | label: Str  | stars: Int {

@@ -5,8 +5,8 @@ import ./diary { Diary }
 import ./ink { Ink }
 import ./job { Job }
 import ./offers { Town, commission, opening_offers }
-import ./orders { Orders, docket_size }
-import ./poster { Poster, Verdict }
+import ./orders { Order, Orders, docket_size }
+import ./poster { Poster }
 import ./press { Press, left_on }
 import ./rank { Rank }
 import ./run { Run }
@@ -35,6 +35,24 @@ pub type Shop {
   claim @stars >= 0
   // The museum never has two murals on order.
   claim @orders.all.count(order => order.job.client == :museum) <= 1
+  // Each standing order has a place on the docket that no other job can take, for its reprints.
+  claim @orders.all.count(order => order.stage != :offered and not order.job.is_reprint())
+      + @diary.running.size
+    <= 6
+  claim @orders.all.count(order => order.job.is_reprint()) <= @diary.running.size
+  // A reprint is never in the shop before its day, and never on offer.
+  claim every order in @orders.all {
+    if order.job.is_reprint() {
+      order.stage != :offered and order.job.offered_on < order.job.due_on <= @day
+    }
+  }
+  // The run that printed a standing order's first poster can always be picked again.
+  // allow(slow-guard): A run has at most five inks.
+  claim every order in @diary.running { order.first.inks.all(ink => @shelf.owned.has(ink)) }
+  // allow(slow-guard): A run has at most five inks.
+  claim every order in @diary.proposals { order.first.inks.all(ink => @shelf.owned.has(ink)) }
+  // Signing is final.
+  claim every pub method except [print, end_day, sign] { identical(@diary, old @diary) }
   // Only a run can win the game, hang a poster or bring in money.
   claim every pub method except [print] {
     @won_on == old @won_on and identical(@wall, old @wall) and @books.cash <= old @books.cash
@@ -99,24 +117,43 @@ pub fn Shop.town(self) -> Town {
 
 // A standing order holds a place on the docket from signing until it ends, and its reprints use it.
 pub fn Shop.places_used(self) -> Int {
+  spec ordinary = @orders.all.count(order => order.stage != :offered and order.job.reprint is none)
+  claim result == ordinary + @diary.running.size and result <= 6
+
   @orders.docket().count(order => not order.job.is_reprint()) + @diary.running.size
 }
 
 pub fn Shop.is_docket_full(self) -> Bool { @places_used() >= docket_size }
 
 pub fn Shop.sign(edit self, order: StandingOrder) -> ignorable Bool {
+  claim result
+    == ((old @diary.proposals).has(order)
+      and old @diary.running.size < 2
+      and (old self).places_used() < 6)
+  claim if result {
+    @diary.running == old @diary.running + [order] and not @diary.proposals.has(order)
+  } else {
+    identical(self, old self)
+  }
+
+  // It's free, and moves no job.
+  claim identical(self, Shop { ..old self, diary: @diary })
+
   not @is_docket_full() and @diary.sign(order)
 }
 
 pub fn Shop.accept(edit self, id: Int) -> ignorable Bool {
-  spec promises = (old @orders.all).count(order => order.stage != :offered)
-  claim result == ((old @orders).has_at(id, :offered) and promises + @diary.running.size < 6)
+  claim result == ((old @orders).has_at(id, :offered) and (old self).places_used() < 6)
   claim if result {
     @orders.has_moved(old @orders, id, :accepted)
   } else {
     identical(self, old self)
   }
 
+  // Reprints use their orders' places, so a free place means that there's room for a job.
+  prove @orders.all.count(order => order.stage != :offered)
+    <= @orders.all.count(order => order.stage != :offered and not order.job.is_reprint())
+      + @orders.all.count(order => order.job.is_reprint())
   not @is_docket_full() and @orders.accept(id)
 }
 
@@ -129,6 +166,10 @@ pub fn Shop.hand_back(edit self, id: Int) -> ignorable Bool {
     @orders.has_moved(old @orders, id, :offered)
   } else {
     identical(self, old self)
+  }
+
+  claim every order in old @orders.all {
+    if order.job.id == id and order.job.is_reprint() { not result }
   }
 
   @orders.hand_back(id, @day)
@@ -188,6 +229,10 @@ pub fn Shop.preview(self) -> Run {
   claim result.inks.size <= 5 and every ink in result.inks { @shelf.owned.has(ink) }
   claim result.posters.sum(poster => poster.job.format.cells()) <= 8
 
+  claim every poster in result.posters {
+    poster.inks == result.inks and (result.inks.is_empty() or poster.is_from_a_run())
+  }
+
   // The bill is this press's, and has a wash for each layer that's shown as needing one.
   claim result.bill == @press.bill(@shelf.chosen) and result.layers == @press.layers(@shelf.chosen)
   claim result.bill.washes == result.layers.count(layer => layer.needs_wash)
@@ -197,10 +242,15 @@ pub fn Shop.preview(self) -> Run {
 
 // A day's stars are added up, and the shop can't lose more than it has.
 pub fn Shop.star_change(self, printed: [Poster], missed: [Job]) -> Int {
+  spec earned = printed.sum(poster => stars_for(poster))
+  claim @stars + result == max(@stars + earned - missed.sum(job => cost_of_missing(job)), 0)
+
   max(printed.sum(stars_earned_by) - missed.sum(stars_lost_by_missing), -@stars)
 }
 
 pub fn stars_earned_by(poster: Poster) -> Int {
+  claim result == stars_for(poster)
+
   poster.verdict().stars - if poster.breaks_its_order() { stars_lost_when_broken } else { 0 }
 }
 
@@ -218,12 +268,16 @@ pub fn obstacle_to(run: Run, cash: Int) -> Obstacle? {
   none
 }
 
-spec fn stars_for(verdict: Verdict) -> Int {
-  match verdict {
-    :rejected => -2
+pub spec fn stars_for(poster: Poster) -> Int {
+  match poster.verdict() {
+    :rejected => if poster.job.reprint is none { -2 } else { -4 }
     :satisfied => 1
     :delighted => 2
   }
+}
+
+pub spec fn cost_of_missing(job: Job) -> Int {
+  if job.reprint is none { 1 } else { 3 }
 }
 
 // Runs the press, which takes the rest of the day. It refuses unless `previewed` is still what
@@ -231,30 +285,38 @@ spec fn stars_for(verdict: Verdict) -> Int {
 pub fn Shop.print(edit self, previewed: Run) -> Bool {
   spec bill = (old @press).bill(old @shelf.chosen)
   spec takings = previewed.posters.sum(poster => poster.payment())
+  spec bonuses = previewed.posters.sum(poster => poster.bonus())
   claim result
     == (previewed == (old self).preview()
       and not previewed.posters.is_empty()
       and not previewed.inks.is_empty()
-      and bill.total() <= old @books.cash + takings)
+      and bill.total() <= old @books.cash + takings + bonuses)
   claim if not result { identical(self, old self) }
 
   claim if result { @day == old @day + 1 and @has_new_offers() }
+  claim if result { @has_todays_reprints() }
+  claim if result { @diary.follows(old @diary, old @day, previewed.posters) }
 
   // The bill is charged once, however many posters share the sheet, and the books get one row.
-  claim if result { @books.cash == old @books.cash + takings - bill.total() }
+  claim if result {
+    @books.cash == old @books.cash + takings + bonuses - bill.total()
+  }
+
   claim if result {
     @books.runs.last() is some(row)
       and @books.runs == old @books.runs + [row]
       and row.day == old @day
       and row.posters == previewed.posters.size
       and row.takings == takings
+      and row.bonuses == bonuses
       and row.bill == bill
   }
 
   // Each verdict counts, and so does each job that was due and left off the sheet.
-  spec earned = previewed.posters.sum(poster => stars_for(poster.verdict()))
-  spec missed =
-    (old @orders.all).count(order => order.stage == :accepted and order.job.due_on <= old @day)
+  spec earned = previewed.posters.sum(poster => stars_for(poster))
+  spec missed = (old @orders.all)
+    .filter(order => order.stage == :accepted and order.job.due_on <= old @day)
+    .sum(order => cost_of_missing(order.job))
   claim if result { @stars == max(old @stars + earned - missed, 0) }
 
   // The game is won by a mural with no color outside the museum's tolerance, and only once.
@@ -281,7 +343,7 @@ pub fn Shop.print(edit self, previewed: Run) -> Bool {
   // The posters that go on the wall are the ones that were previewed.
   claim if result { @wall == (old @wall + previewed.posters).last_items(48) }
 
-  // The other promises stay as they were, unless they were due, and no new ones appear.
+  // The other promises stay as they were, unless they were due, and only reprints join them.
   claim if result {
     every order in old @orders.all {
       if order.stage != :offered {
@@ -290,7 +352,9 @@ pub fn Shop.print(edit self, previewed: Run) -> Bool {
     }
   }
 
-  claim every order in @orders.all { order.stage == :offered or (old @orders.all).has(order) }
+  claim every order in @orders.all {
+    order.stage == :offered or order.job.is_reprint() or (old @orders.all).has(order)
+  }
 
   // No job is paid twice. Each is in this run once, was on the sheet, and is now done with for
   // good.
@@ -307,6 +371,7 @@ pub fn Shop.print(edit self, previewed: Run) -> Bool {
   }
 
   if previewed != @preview() or obstacle_to(previewed, @books.cash) is not none { return false }
+  prove previewed.posters.all_distinct(poster => poster.job.id)
   @books.record(Entry {
     day: @day,
     posters: previewed.posters.size,
@@ -350,12 +415,21 @@ pub spec fn Shop.has_new_offers(self) -> Bool {
     }
 }
 
+// Each day also begins with the reprints that are due on it, and no others, waiting on the docket.
+pub spec fn Shop.has_todays_reprints(self) -> Bool {
+  opaque
+  @orders.all.filter(order => order.job.is_reprint())
+    == @diary.reprints_on(@day).map(job => Order { job, stage: :accepted })
+}
+
 pub fn Shop.end_day(edit self) {
   claim @day == old @day + 1 and @has_new_offers()
+  claim @has_todays_reprints() and @diary.follows(old @diary, old @day, [])
 
-  // Each promise that was due costs a star, and an offer that wasn't taken costs none.
-  spec missed =
-    (old @orders.all).count(order => order.stage != :offered and order.job.due_on <= old @day)
+  // Each promise that was due costs stars, and an offer that wasn't taken costs none.
+  spec missed = (old @orders.all)
+    .filter(order => order.stage != :offered and order.job.due_on <= old @day)
+    .sum(order => cost_of_missing(order.job))
   claim @stars == max(old @stars - missed, 0)
 
   // The other promises stay as they were.
@@ -366,18 +440,75 @@ pub fn Shop.end_day(edit self) {
   // Waiting is free.
   claim identical(@books, old @books) and identical(@wall, old @wall)
   claim identical(@press, old @press) and identical(@shelf, old @shelf)
-  claim every order in @orders.all { order.stage == :offered or (old @orders.all).has(order) }
+  claim every order in @orders.all {
+    order.stage == :offered or order.job.is_reprint() or (old @orders.all).has(order)
+  }
 
   @turn_day([])
 }
 
 // Ends a day on which these posters were printed, and have left the docket.
 fn Shop.turn_day(edit self, printed: [Poster]) {
+  proved require printed.all_distinct(poster => poster.job.id)
+  proved require every poster in printed {
+    poster.is_from_a_run() and poster.inks.all(ink => @shelf.owned.has(ink))
+  }
+
+  claim @day == old @day + 1 and @has_new_offers() and @has_todays_reprints()
+  claim @diary.follows(old @diary, old @day, printed)
+  claim identical(self, Shop {
+    ..old self,
+    day: @day,
+    stars: @stars,
+    orders: @orders,
+    diary: @diary,
+  })
+
+  spec missed = (old @orders.all)
+    .filter(order => order.stage != :offered and order.job.due_on <= old @day)
+    .sum(order => cost_of_missing(order.job))
+  claim @stars == max(old @stars + printed.sum(poster => stars_for(poster)) - missed, 0)
+
+  claim every order in old @orders.all {
+    if order.stage != :offered { @orders.all.has(order) == (order.job.due_on > old @day) }
+  }
+
+  claim every order in @orders.all {
+    (old @orders.all).has(order)
+      or (order.job.id >= 10 * @day
+        and order.stage == if order.job.is_reprint() { :accepted } else { :offered })
+  }
+
+  prove @orders.due_by(@day).sum(job => cost_of_missing(job)) == missed
   @stars += @star_change(printed, @orders.due_by(@day))
-  @diary.end_day(@day, printed)
+  @open_counter()
+  @diary.end_day(@day - 1, printed)
+  @orders.add_reprints(@diary.reprints_on(@day))
+}
+
+// Moves on to the next day and its offers.
+fn Shop.open_counter(edit self) {
+  claim identical(self, Shop { ..old self, day: @day, orders: @orders })
+  claim @day == old @day + 1 and @has_new_offers()
+  claim every order in old @orders.all {
+    if order.stage != :offered { @orders.all.has(order) == (order.job.due_on > old @day) }
+  }
+
+  claim every order in @orders.all {
+    (old @orders.all).has(order) or (order.stage == :offered and order.job.id >= 10 * @day)
+  }
+
+  // Yesterday's reprints have gone, so today's will find their places and their ids free.
+  claim @orders.all.count(order => order.stage != :offered) + @diary.running.size <= 6
+  claim every order in @orders.all {
+    not order.job.is_reprint() and (order.job.id < 10 * @day + 4 or order.job.id == 10 * @day + 9)
+  }
+
   @day += 1
   @orders.end_day(@day - 1, @arrivals())
-  @orders.promise(@diary.reprints_on(@day))
+  prove @orders.all.count(order => order.stage != :offered) + @diary.running.size <= 6
+  prove @orders.all.count(order => order.stage != :offered and not order.job.is_reprint())
+    <= @orders.all.count(order => order.stage != :offered)
 }
 
 // The museum takes the last place at the counter until it has had its mural.
@@ -387,7 +518,11 @@ fn Shop.arrivals(self) -> List<Job> {
   }
 
   claim result.size == 4 and result.all_distinct(job => job.id)
-  claim every job in result { 10 * @day <= job.id < 10 * (@day + 1) }
+  claim every job in result {
+    10 * @day <= job.id < 10 * @day + 4 or job.id == 10 * @day + 9
+  }
+
+  claim every job in result { not job.is_reprint() }
   claim every job in result {
     job.offered_on == @day and @day + 1 <= job.due_on <= @day + 3
   }
