@@ -104,3 +104,10 @@ test "a phone's verdicts are those of the posters on the sheet, each with its wo
   expect tab.texts(css("#verdicts span"))
     == ["{mesmo} $60", "3.4 of 9.0", "Delighted", "{snails} $36", "11.7 of 10.0", "Rejected"]
 }
+
+test "on a laptop, all of the help is in view" {
+  tab = open_tab("/")
+  tab.resize(1366, 768)
+  tab.click("How to play")
+  expect_in_view(tab, css(".rules, .help button"), 1366.0, 768.0)
+}
