@@ -7,7 +7,8 @@ costs a pass and a wash, so the profit is in finding jobs that can share a sheet
 2. **Pick the inks**, and drag them into order. The sheet, each client's verdict and the bill follow
    as you go.
 3. **Run the press**, which takes the day. Spend the profit on rarer inks or a twin press.
-4. At 90 stars the museum orders a mural. Print it to win.
+4. **Sign** the standing orders that delighted clients propose, and save other jobs for their days.
+5. At 90 stars the museum orders a mural. Print it to win.
 
 Finished posters hang on the wall, where you can spin one, compare it with its order, or save it as
 a PNG. The game is saved in the browser after every move.
@@ -107,9 +108,9 @@ cover its bill. That can happen to a cheap reprint just after the till was spent
 The brief and the tickets left these open, and I decided them:
 
 - A run may be printed though a client will reject it, after a warning. That job is then gone.
-- A yes to printing or closing early counts only for the day, the run and the missed jobs that it
-  was asked about. If another tab changes any of those first, nothing is printed and the day goes
-  on.
+- A yes to printing or closing early counts only for the day, the run, the missed jobs and the
+  change in stars that it was asked about. If another tab changes any of those first, nothing is
+  printed and the day goes on.
 - The bill comes out of the till and the run's own fees, and waiting is free. Two offers a day can
   be printed from the shelf, so an empty till doesn't end the game.
 - A proposal's day is marked as shared if a signed order has a reprint then. Other proposals don't
@@ -141,8 +142,10 @@ They're proved of the shop's rules. That a button reaches the right rule is only
 - On the twin press, each ink goes on the drum that the rules give it. For the same runs, one after
   another, it never charges more for any of them than the old press would.
 - The press runs exactly when the run that it's given is the current preview, has a poster and an
-  ink, and can be paid for. The till then moves by the posters' payments less one bill, the books
-  get that row, those posters go on the wall, and the sheet is empty. A refused run changes nothing.
+  ink, and can be paid for. The till then moves by the posters' payments and bonuses less one bill,
+  the books get that row, those posters go on the wall, and the sheet is empty. A refused run
+  changes nothing.
+- A run changes the till and the stars by just what was previewed.
 - A job is paid at most once. A run pays only for the jobs on the sheet, each once, and no move
   brings them back.
 - The till always equals the $60 that it began with, plus each run's profit, less purchases. It's
@@ -153,16 +156,33 @@ They're proved of the shop's rules. That a button reaches the right rule is only
 
 **Jobs and stars**
 
-- A job can be accepted exactly when it's on offer and the docket has fewer than six. It can go on
+- A job can be accepted exactly when it's on offer and the docket has a free place. It can go on
   the sheet exactly when it's accepted and fits, and be handed back only on the day of its offer.
   None of these moves another job.
 - A job leaves the docket only by being printed, handed back or missed. A run, or closing early,
   leaves each other job on the docket as it was, unless it was due.
-- Stars change only as a day ends, by each verdict and by one for each job that's missed, and stop
-  at 0. The rank follows them as the table says.
+- Stars change only as a day ends, by each verdict, by one for each job that's missed, and by two
+  more for a reprint that's missed or rejected. They stop at 0, and the rank follows the table.
 - Each day begins with four new offers, due in one to three days. The museum makes one exactly when
   the rules say, and never has two murals on order.
 - The game is won exactly when a run has a poster for the museum that isn't rejected. It stays won.
+
+**Standing orders**
+
+- Each morning's proposals are just those that the rules give for yesterday's posters, with at most
+  one for a client.
+- A proposal can be signed exactly when it's today's, fewer than two orders are running and the
+  docket has a free place. That costs nothing, and an order can end only as a day does.
+- Ordinary jobs and standing orders never take more than six places, so a reprint always has room.
+- Each morning the docket gets one reprint for each order that's due, on the terms above, and has no
+  others. None can be handed back, and like any job, each is paid at most once.
+- An order goes on past its first or second reprint's day exactly when that's printed and isn't
+  rejected, never goes past its third's, and ends on no other day. A poster pays a bonus exactly
+  when it's a third reprint that isn't rejected. These are proved a day at a time, and the bonuses
+  of a whole game are only tested.
+- A first poster's run always has one to five different inks, which the shop owns. In the same
+  order, they come as close to each of a reprint's colors as that color does to itself. That this
+  gap is 0.0 is only tested, and the run still has to be paid for.
 
 **Hints**
 
@@ -186,9 +206,10 @@ They're proved of the shop's rules. That a button reaches the right rule is only
 ## What's checked as it runs
 
 A save is checked as it's read, against the claims on its types: its books have to add up, and it
-has to keep the limits on the docket, the sheet and the inks. One that fails, or can't be read,
-gives way to a new shop, and the page says so. The first move replaces it, and leaves a copy of its
-text in the browser's storage as `shop.unread`. One that was edited by hand and passes is believed.
+has to keep the limits on the docket, the diary, the sheet and the inks. One that fails, or can't be
+read, gives way to a new shop, and the page says so. The first move replaces it, and leaves a copy
+of its text in the browser's storage as `shop.unread`. One that was edited by hand and passes is
+believed.
 
 ## What's only tested
 
@@ -196,6 +217,9 @@ text in the browser's storage as `shop.unread`. One that was edited by hand and 
   the canvases' pixels with up to five inks. They try double clicks, reloads, and a second tab whose
   save hasn't been heard of yet. The canvas really lays one plate over another, slightly out of
   register, and rounds each one. The tests allow it 2 in 255.
+- Which days are marked as shared, and which inks as unused.
+- In the busiest shop, the profit and "Run the press" are in view at 1366 × 768, and the sheet's
+  verdicts stay in view with the inks at 390 × 800.
 - The gap between two colors, against values that were worked out separately.
 - The inks' colors and prices, and the mural's terms, against the rules above.
 - Picking inks and putting them in order. Random games compare these, and all the other moves, with
@@ -203,14 +227,15 @@ text in the browser's storage as `shop.unread`. One that was edited by hand and 
 - Posters never overlap, on every possible sheet.
 - What's in an offer: its client, fee and colors, and the fashion. Every offer can be printed with
   some inks, a shop with an empty till soon makes a profit, and a simple player wins six sample
-  games in 14 to 59 days.
+  games in 14 to 59 days, without signing anything.
 - A saved PNG's stripes, and the color of the lettering in it.
 - Which hint is given when several tie.
 - A save reads back as it was, and one from the first release can still be played.
 
 Opening a day, or the supplier, has to take under half a second on any shelf. No test times that,
 but `stet profile site/src/tickets.tests --only "ten jobs"` does, for the hardest shop that we know
-of. There a day opens in about 0.25 s, and the supplier in 0.07 s.
+of. There a day opens in about 0.25 s, and the supplier in 0.07 s. `--only "six proposals"`
+times the day with the most proposals, which opens in about 0.35 s.
 
 Nothing reads back the words of a poster's lettering. If two tabs save within a few milliseconds of
 each other, the browser may lose one of the two moves.
@@ -223,4 +248,4 @@ the moves in rules/move.stet, and views/ draws it.
 
 It uses Stet's look, icons, tabs, dialogs, toasts and tooltips, extra/sortable for the passes, and
 extra/data_table for the books. It leaves out widgets/shortcuts, since every move is one button that
-the keyboard can reach. The bill is a plain list and not a data table, since it's a sum of four lines.
+the keyboard can reach. The bill is a plain list and not a data table, since it's a short sum.
