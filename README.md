@@ -21,10 +21,11 @@ It's written in Stet, whose pages are experimental. It has been tried only in Ch
 
 ## A question for the owner
 
-Should a reprint be printable on credit? The ticket says that its first poster's run is "always mine
-to print". The shop always has that run's inks, but the till is never negative, and I kept that
-rule. So the run is refused, like any other, if the till, its fees, tips and bonuses together won't
-cover its bill. That can happen to a cheap reprint just after the till was spent at the supplier.
+Should a can be sellable while a standing order needs it? The ticket on selling gives every bought
+can a button, but an older rule says that a first poster's run is always yours to print. I kept that
+rule, so a can of that run can't be sold until the order ends. A proposal keeps its cans too, for
+its one day, so that it can still be signed. The other way would be to allow that sale and refuse
+the signing.
 
 ## The rules
 
@@ -37,7 +38,8 @@ cover its bill. That can happen to a cheap reprint just after the till was spent
   Otherwise you get the fee and a star, or 2 stars and a 25% tip if every gap is within half of it.
   The tip is rounded down to a dollar.
 - **Costs.** A run is one sheet at $15, $10 for each pass and $18 for each wash. It takes up to five
-  inks and eight cells of posters. The twin press prints two inks in a pass.
+  inks and eight cells of posters. The twin press prints two inks in a pass. Nothing is printed on
+  credit, not even a reprint, so the till is never negative.
 - **Drums.** Each pass takes the next ink, or the next two, and lays them in the order that was
   chosen, whichever drums they're on. An ink that's on a drum when its pass begins stays there, and
   needs no wash. If it's on both, it uses A. The pass's other inks take the drums that remain, A
@@ -68,12 +70,21 @@ cover its bill. That can happen to a cheap reprint just after the till was spent
   it's rejected. There's no tip on the bonus, and it can help to pay that run's bill. A reprint
   that's rejected or missed ends the order with no bonus, and costs 2 stars more than usual.
 - **The diary** shows each standing order's remaining days, colors, hint and bonus. It and the
-  proposals mark each day on which two reprints would fall.
+  proposals mark each day on which two reprints would fall. Only signed orders count toward that.
 - **The preview.** Once an ink is picked, every ticket shows its gaps and its verdict, and the bill
   shows how the till and the stars will really change. An ink that no poster on the sheet uses is
   marked, unless the sheet is empty, and is still charged.
 - **Buying.** A shop starts with $60, the first three inks below and a press with one drum. A can
   never runs out. The twin press costs $320, and adds a second drum. The first keeps its ink.
+- **Selling.** The supplier buys back a can that was bought, for half of its price, after a yes.
+  That costs no stars and doesn't take the day, and the can is for sale again at its full price. The
+  ink leaves today's run, and the others keep their order. The jobs, the drums and the wall stay as
+  they are. The first three inks and the twin press can't be sold.
+- **Cans that are needed.** A can can't be sold while it's in the first poster's run of a standing
+  order or of one of today's proposals, even if none of it landed on that poster. The supplier says
+  who needs it, and for how long.
+- **The books** have a row for each run. "At the supplier" is all that was ever bought, and "Cans
+  sold" is all that sales have brought in. A sale is no part of a run's profit.
 - **The wall** keeps the last 48 posters, rejected or not.
 - **Ranks** follow the stars, down as well as up. Each of the first four brings its own clients, and
   the fashion reaches further down the list of inks.
@@ -113,8 +124,9 @@ The brief and the tickets left these open, and I decided them:
   printed and the day goes on.
 - The bill comes out of the till and the run's own fees, and waiting is free. Two offers a day can
   be printed from the shelf, so an empty till doesn't end the game.
-- A proposal's day is marked as shared if a signed order has a reprint then. Other proposals don't
-  count until they're signed. The diary's remaining days include today.
+- The diary's remaining days include today.
+- A yes to a sale sells nothing if another tab has sold the can meanwhile, or a standing order has
+  come to need it. The page says so.
 
 **A known limit.** The keyboard doesn't reach the swatches' tooltips. Only a pointer or a screen
 reader finds out which inks make a swatch, and only a pointer does at the supplier. No move depends
