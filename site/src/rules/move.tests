@@ -3,6 +3,7 @@
 import json
 import random { Rng }
 import ./color { Color, gap_between, rgb }
+import ./diary { close_until, flyers, print_jobs, sign_all }
 import ./job { Job }
 import ./poster { Poster }
 import ./recipe { recipe_for }
@@ -74,7 +75,7 @@ fn Model.apply(edit self, move: Move) {
 }
 
 fn Model.is_as_told(self, end: DayEnd, unprinted: [Job]) -> Bool {
-  end.day == @day and end.missed == by_id(unprinted.filter(job => job.due_on == @day))
+  end.day == @day and end.missed == by_arrival(unprinted.filter(job => job.due_on == @day))
 }
 
 fn pass_job(id: Int, edit from: List<Job>, edit to: List<Job>) {
@@ -181,7 +182,10 @@ fn Model.end_day(edit self, earned: Int) {
   }
 }
 
-fn by_id(jobs: [Job]) -> List<Job> { jobs.sorted_by(job => job.id) }
+// Each day has ten ids. Its reprints come after its offers, though the mural's id is higher.
+fn by_arrival(jobs: [Job]) -> List<Job> {
+  jobs.sorted_by(job => (job.id / 10, job.reprint is not none, job.id))
+}
 
 fn play_on_both(edit shop: Shop, edit model: Model, move: Move) {
   _ = move.apply(edit shop)
@@ -191,9 +195,9 @@ fn play_on_both(edit shop: Shop, edit model: Model, move: Move) {
   expect (shop.day, shop.books.cash, shop.stars) == (model.day, model.cash, model.stars)
   expect shop.won_on == model.won_on and shop.press.drums == model.drums
   expect shop.shelf.owned == model.owned and shop.shelf.chosen == model.chosen
-  expect shop.orders.jobs_at(:offered) == by_id(model.counter)
-  expect shop.orders.jobs_at(:accepted) == by_id(model.waiting)
-  expect shop.orders.jobs_at(:on_sheet) == by_id(model.sheet)
+  expect shop.orders.jobs_at(:offered) == by_arrival(model.counter)
+  expect shop.orders.jobs_at(:accepted) == by_arrival(model.waiting)
+  expect shop.orders.jobs_at(:on_sheet) == by_arrival(model.sheet)
   expect shop.wall.map(poster => poster.job.id) == model.hung.last_items(48)
   expect shop.places_used() == model.places()
   expect shop.books.runs.sum(row => row.bonuses) == model.bonuses
@@ -318,4 +322,14 @@ test "those games earn bonuses, and have reprints rejected" {
     List.filled_by(20, seed => play_standing_orders(u32(seed), true)).flat_map(shop => shop.wall)
   expect posters.any(poster => poster.bonus() > 0)
     and posters.any(poster => poster.breaks_its_order())
+}
+
+test "the model agrees that a reprint comes after a mural that was offered that day" {
+  var shop = stocked_shop(flyers(1), stars: 95)
+  print_jobs(edit shop, flyers(1), [:yellow])
+  sign_all(edit shop)
+  close_until(edit shop, 4)
+  expect shop.accept(49)
+  docket = shop.orders.jobs_at(:accepted)
+  expect docket.map(job => job.id) == [49, 44] and by_arrival(docket.reversed()) == docket
 }
