@@ -20,12 +20,14 @@ pub type Books {
   pub readonly cash: Int = starting_cash,
   pub readonly runs: List<Entry> = [],
   pub readonly invested: Int = 0,
+  pub readonly cans_sold: Dollars = 0,
 }
   // Every dollar is accounted for, and the shop is never in debt.
   claim @cash
     == starting_cash
       + @runs.sum(entry => entry.takings + entry.bonuses - entry.bill.total())
       - @invested
+      + @cans_sold
   claim @cash >= 0
 
 pub Books is Json
@@ -45,4 +47,9 @@ pub fn Books.invest(edit self, price: Dollars) -> Bool {
   @cash -= price
   @invested += price
   true
+}
+
+pub fn Books.record_sale(edit self, amount: Dollars) {
+  @cash += amount
+  @cans_sold += amount
 }

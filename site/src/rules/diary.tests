@@ -189,3 +189,34 @@ test "with an empty till, a dear run is refused until the bonus helps to pay for
     print_jobs(edit shop, reprints(shop), [:yellow])
   }
 }
+
+// Day 2, when Mesmo proposes a yellow flyer. Aqua was in its run, though none landed on it.
+pub fn shop_that_needs_aqua() -> Shop {
+  var shop = stocked_shop(flyers(1))
+  print_jobs(edit shop, flyers(1), [:yellow, :aqua])
+  shop
+}
+
+test "a proposal keeps the cans of its first run for its day, and no others" {
+  var shop = shop_that_needs_aqua()
+  expect not shop.sell_ink(:aqua) and shop.sell_ink(:gold)
+  shop.end_day()
+  expect shop.sell_ink(:aqua)
+}
+
+test "a standing order keeps the cans of its first run until it's finished or broken" {
+  last_day = each(4, 8)
+  var shop = shop_that_needs_aqua()
+  sign_all(edit shop)
+  expect shop.sell_ink(:gold)
+  while shop.day <= last_day {
+    expect not shop.sell_ink(:aqua)
+    if last_day == 4 or reprints(shop).is_empty() {
+      shop.end_day()
+    } else {
+      print_jobs(edit shop, reprints(shop), [:yellow, :aqua])
+    }
+  }
+
+  expect shop.sell_ink(:aqua)
+}

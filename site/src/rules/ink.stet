@@ -23,6 +23,13 @@ pub Ink is Json
 pub const starting_inks: List<Ink> = [:yellow, :pink, :blue]
 pub const paper = rgb(255, 255, 255)
 
+// What the supplier pays for a can, however much it's been used.
+pub fn Ink.resale_price(self) -> Int {
+  claim 2 * result == @price
+
+  @price / 2
+}
+
 // No ink is perfectly clear. Each one hides this much of what's under it, which is why yellow over
 // blue isn't the same green as blue over yellow.
 pub const cover_percent = 16

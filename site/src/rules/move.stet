@@ -16,6 +16,7 @@ pub type Move =
   | print(Run, DayEnd)
   | close_early(DayEnd)
   | buy_ink(Ink)
+  | sell_ink(Ink)
   | buy_twin_press
 
 // What the player agrees to by ending a day: which day it is, the jobs that will be missed, and how
@@ -68,6 +69,14 @@ pub fn Move.apply(self, edit shop: Shop) -> Bool {
     if order.stage != :offered { shop.orders.is_promised(order.job) or @lets_go_of(order.job) }
   }
 
+  // Only a sale takes a can off the shelf, and only the one that it names.
+  claim match self {
+    :sell_ink(sold) => every ink in old shop.shelf.owned {
+      ink == sold or shop.shelf.owned.has(ink)
+    }
+    else => shop.shelf.owned.starts_with(old shop.shelf.owned)
+  }
+
   // The page asks its question about the run in the move, so that's the run that has to be printed.
   claim if self is :print(run, _) and shop.day != old shop.day {
     run == (old shop).preview() and shop.wall == (old shop.wall + run.posters).last_items(48)
@@ -92,6 +101,7 @@ pub fn Move.apply(self, edit shop: Shop) -> Bool {
     :print(run, end) => return end == DayEnd.by_printing(shop) and shop.print(run)
     :close_early(end) => if end == DayEnd.by_closing(shop) { shop.end_day() } else { return false }
     :buy_ink(ink) => return shop.buy_ink(ink)
+    :sell_ink(ink) => return shop.sell_ink(ink)
     :buy_twin_press => return shop.buy_twin_press()
   }
 

@@ -10,7 +10,7 @@ import ./recipe { recipe_for }
 import ./shop { stocked_shop }
 
 // `next` is the reprint that's to come, with the first poster's id until its day.
-data Contract { first_id: Int, next: Job }
+data Contract { first_id: Int, first_run: List<Ink>, next: Job }
 
 data Model {
   day: Int = 1,
@@ -27,6 +27,8 @@ data Model {
   proposed: List<Contract> = [],
   signed: List<Contract> = [],
   bonuses: Int = 0,
+  spent: Int = 0,
+  sold: Int = 0,
 }
 
 fn Model.places(self) -> Int {
@@ -65,10 +67,21 @@ fn Model.apply(edit self, move: Move) {
     :close_early(end) => if @is_as_told(end, @waiting + @sheet) { @end_day(0) }
     :buy_ink(ink) => if not @owned.has(ink) and @cash >= ink.price {
       @cash -= ink.price
+      @spent += ink.price
       @owned.push(ink)
+    }
+    :sell_ink(ink) => {
+      is_bought = @owned.has(ink) and ink is not :yellow | :pink | :blue
+      is_needed = (@signed + @proposed).any(contract => contract.first_run.has(ink))
+      if not is_bought or is_needed { return }
+      @cash += ink.price / 2
+      @sold += ink.price / 2
+      @owned.retain(other => other != ink)
+      @chosen.retain(other => other != ink)
     }
     :buy_twin_press => if @drums.size == 1 and @cash >= 320 {
       @cash -= 320
+      @spent += 320
       @drums.push(none)
     }
   }
@@ -119,7 +132,7 @@ fn Model.print(edit self) {
   if has_won { @won_on = @day }
   @hung += @sheet.map(job => job.id).sorted()
   @sheet.clear()
-  @chosen.clear()
+  run = replace(edit @chosen, [])
   for edit contract in @signed {
     if taken.has(contract.next) and contract.next.reprint is some(number) and number < 3 {
       contract.next.reprint = number + 1
@@ -128,11 +141,12 @@ fn Model.print(edit self) {
   }
 
   @end_day(earned)
-  for job in delights.sorted_by(job => (-job.fee, job.offered_on, job.id)) { @propose(job, colors) }
+  for job in delights.sorted_by(job => (-job.fee, job.offered_on, job.id)) { @propose(job, run) }
 }
 
-fn Model.propose(edit self, job: Job, made: [Color]) {
+fn Model.propose(edit self, job: Job, run: [Ink]) {
   if (@signed + @proposed).any(contract => contract.next.client == job.client) { return }
+  made = colors_of(run)
   colors = job.colors.map(wanted => made.sorted_by(color => gap_between(wanted, color))[0])
   next = Job {
     ..job,
@@ -143,7 +157,7 @@ fn Model.propose(edit self, job: Job, made: [Color]) {
     reprint: 1,
   }
 
-  @proposed.push(Contract { first_id: job.id, next })
+  @proposed.push(Contract { first_id: job.id, first_run: run, next })
 }
 
 // Each bit of a number says whether one of the inks is printed.
@@ -201,6 +215,7 @@ fn play_on_both(edit shop: Shop, edit model: Model, move: Move) {
   expect shop.wall.map(poster => poster.job.id) == model.hung.last_items(48)
   expect shop.places_used() == model.places()
   expect shop.books.runs.sum(row => row.bonuses) == model.bonuses
+  expect (shop.books.invested, shop.books.cans_sold) == (model.spent, model.sold)
   expect_same_posters(shop.diary.running, model.signed)
   expect_same_posters(shop.diary.proposals, model.proposed)
 }
@@ -223,7 +238,7 @@ fn maybe_stale(edit rng: Rng, end: DayEnd) -> DayEnd {
 fn random_turn(edit rng: Rng, shop: Shop) -> List<Move> {
   job = (rng.choice(shop.orders.all) else panic("there are always offers")).job
   ink = Ink.all[rng.below(Ink.all.size)]
-  match rng.below(16) {
+  match rng.below(17) {
     0..=2 => [:accept(job.id)]
     3 => [:hand_back(job.id)]
     4 | 5 => [:put_on_sheet(job.id)]
@@ -233,6 +248,7 @@ fn random_turn(edit rng: Rng, shop: Shop) -> List<Move> {
     10 => [:close_early(maybe_stale(edit rng, DayEnd.by_closing(shop)))]
     11 => if rng.below(4) == 0 { [:buy_twin_press] } else { [:buy_ink(ink)] }
     12 | 13 => [:print(shop.preview(), maybe_stale(edit rng, DayEnd.by_printing(shop)))]
+    14 => [:sell_ink(rng.choice(shop.shelf.chosen + [ink]) else ink)]
     else => lay_out(shop, job, recipe_for(job, shop.shelf.owned) else [])
   }
 }

@@ -24,6 +24,14 @@ pub fn Shelf.new() -> Shelf { Shelf {} }
 
 pub fn Shelf.stock(edit self, ink: Ink) { @owned.push_unique(ink) }
 
+// The ink leaves the next run too.
+pub fn Shelf.give_up(edit self, ink: Ink) {
+  proved require not starting_inks.has(ink)
+
+  @owned.retain(other => other != ink)
+  @chosen.retain(other => other != ink)
+}
+
 pub fn Shelf.can_choose(self, ink: Ink) -> Bool {
   @owned.has(ink) and not @chosen.has(ink) and @chosen.size < most_inks
 }

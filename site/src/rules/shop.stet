@@ -2,7 +2,7 @@
 import json { Json }
 import ./books { Books, Entry }
 import ./diary { Diary }
-import ./ink { Ink }
+import ./ink { Ink, starting_inks }
 import ./job { Job }
 import ./offers { Town, commission, opening_offers }
 import ./orders { Order, Orders, docket_size }
@@ -53,10 +53,9 @@ pub type Shop {
   claim every order in @diary.proposals { order.first.inks.all(ink => @shelf.owned.has(ink)) }
   // Signing is final.
   claim every pub method except [print, end_day, sign] { identical(@diary, old @diary) }
-  // Only a run can win the game, hang a poster or bring in money.
-  claim every pub method except [print] {
-    @won_on == old @won_on and identical(@wall, old @wall) and @books.cash <= old @books.cash
-  }
+  // Only a run can win the game or hang a poster, and only a run or a sale can bring in money.
+  claim every pub method except [print] { @won_on == old @won_on and identical(@wall, old @wall) }
+  claim every pub method except [print, sell_ink] { @books.cash <= old @books.cash }
   // The day and the stars stay as they are until the day ends.
   claim every pub method except [print, end_day] { @day == old @day and @stars == old @stars }
   // A job leaves the docket only by being printed, handed back or missed. Those three methods say
@@ -72,8 +71,8 @@ pub type Shop {
       if (old self).is_done_with(id) { @is_done_with(id) }
     }
   }
-  // Money is only spent on a run or at the supplier.
-  claim every pub method except [print, buy_ink, buy_twin_press] {
+  // Money only changes hands in a run or at the supplier.
+  claim every pub method except [print, buy_ink, sell_ink, buy_twin_press] {
     identical(@books, old @books)
       and identical(@press, old @press)
       and @shelf.owned == old @shelf.owned
@@ -101,7 +100,8 @@ pub spec fn Shop.carries_on_from(self, before: Shop) -> Bool {
   @seed == before.seed
     and before.day <= @day <= before.day + 1
     and @books.runs.starts_with(before.books.runs)
-    and @shelf.owned.starts_with(before.shelf.owned)
+    and @books.invested >= before.books.invested
+    and @books.cans_sold >= before.books.cans_sold
     and @press.drums.size >= before.press.drums.size
     and (before.won_on is none or @won_on == before.won_on)
     and every id: Int {
@@ -554,6 +554,20 @@ pub fn Shop.buy_ink(edit self, ink: Ink) -> ignorable Bool {
 
   if @shelf.owned.has(ink) or not @books.invest(ink.price) { return false }
   @shelf.stock(ink)
+  true
+}
+
+pub fn Shop.can_sell(self, ink: Ink) -> Bool {
+  @shelf.owned.has(ink)
+    and not starting_inks.has(ink)
+    and not @diary.running.any(order => order.needs(ink))
+    and not @diary.proposals.any(order => order.needs(ink))
+}
+
+pub fn Shop.sell_ink(edit self, ink: Ink) -> ignorable Bool {
+  if not @can_sell(ink) { return false }
+  @books.record_sale(ink.resale_price())
+  @shelf.give_up(ink)
   true
 }
 

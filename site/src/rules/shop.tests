@@ -119,6 +119,14 @@ test "an ink can be used once it's bought, and is only sold once" {
   expect shop.shelf.chosen == [:aqua] and shop.books.cash == 85
 }
 
+test "a can is sold for half of its price, once, and only if it was bought" {
+  (ink, paid) = each((Ink.aqua, 45), (Ink.gold, 200), (Ink.blue, 0), (Ink.violet, 0))
+  var shop = stocked_shop([], bought: [:aqua, :gold])
+  expect shop.sell_ink(ink) == (paid > 0) and not shop.sell_ink(ink)
+  expect shop.books.cash == 1000 + paid and shop.books.cans_sold == paid
+  expect shop.shelf.owned.has(ink) == (ink == :blue)
+}
+
 test "a run takes five inks at most, and they can be put in any order" {
   var shelf = Shelf()
   for ink in Ink.all {
@@ -145,6 +153,7 @@ test "a shop that the first release saved can still be played" {
   expect (shop.day, shop.stars, shop.books.cash, shop.wall.size) == (4, 8, 149, 7)
   expect shop.orders.docket().map(order => order.job.id) == [30, 40]
   expect shop.diary.running.is_empty() and shop.diary.proposals.is_empty()
+  expect shop.books.cans_sold == 0
   shop.end_day()
   expect shop.orders.jobs_at(:offered).map(job => job.id) == [50, 51, 52, 53]
 }

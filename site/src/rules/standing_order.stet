@@ -2,6 +2,7 @@
 import json { Json }
 import ./client { Client }
 import ./color { gap_between }
+import ./ink { Ink }
 import ./job { Job }
 import ./poster { Poster }
 
@@ -16,6 +17,9 @@ pub fn StandingOrder.client(self) -> Client { @first.job.client }
 pub fn StandingOrder.days(self) -> List<Int> { [@proposed_on + 2, @proposed_on + 4, @last_day()] }
 
 pub fn StandingOrder.last_day(self) -> Int { @proposed_on + 6 }
+
+// Whether the ink was in the first poster's run, which the shop must be able to pick again.
+pub fn StandingOrder.needs(self, ink: Ink) -> Bool { @first.inks.has(ink) }
 
 // What each reprint asks for. This keeps the first poster's id, which no job in the shop has.
 pub fn StandingOrder.terms(self) -> Job {
