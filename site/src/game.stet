@@ -90,4 +90,10 @@ pub fn close_early(end: DayEnd) { play(:close_early(end)) }
 pub fn buy_ink(ink: Ink) { play(:buy_ink(ink)) }
 pub fn buy_twin_press() { play(:buy_twin_press) }
 
+pub fn sell_ink(ink: Ink) {
+  if not play(:sell_ink(ink)) {
+    toasts.show("The shop has changed since you were asked, so nothing was sold.", kind: :warning)
+  }
+}
+
 pub fn start_over() { @saved.set(Shop(new_seed())) }

@@ -24,5 +24,5 @@ test "the books list each run, newest first, and add up to what's in the till" {
     == ["2", "1", "−$15", "−$20", "−$18", "$75", "$0", "$22"]
   expect tab.texts(css("tbody tr:nth-child(2) td"))
     == ["1", "2", "−$15", "−$30", "−$54", "$131", "$0", "$32"]
-  expect tab.texts(css(".stats dd")) == ["$60", "$54", "−$90", "$24"]
+  expect tab.texts(css(".stats dd")) == ["$60", "$54", "−$90", "$0", "$24"]
 }

@@ -1,6 +1,6 @@
 // Steps that the page tests share.
 import json
-import test_tabs { BrowserTab, TestColor, css, open_blank_tab }
+import test_tabs { BrowserTab, TestColor, TestFile, css, open_blank_tab, wait }
 import ./png { Png }
 import ./rules/shop { Shop }
 
@@ -64,6 +64,17 @@ pub fn is_near(pixel: TestColor, color: (Int, Int, Int)) -> Bool {
 pub fn expect_swatches(tab: BrowserTab, selector: Str, colors: [Str]) {
   expect tab.count(css(selector)) == colors.size
   for color in colors { expect tab.count(css("{selector}[style*='({color})']")) == 1 }
+}
+
+pub fn save_print(tab: BrowserTab) -> TestFile {
+  earlier = tab.downloads().size
+  tab.click("Save the print")
+
+  // Chromium makes the PNG in real time, while the test's clock only pretends to wait. So this
+  // waits for as long as the test's own limit allows.
+  while tab.downloads().size == earlier { wait(100ms) }
+  expect tab.downloads().size == earlier + 1
+  tab.downloads()[earlier]
 }
 
 pub fn close_early(tab: BrowserTab) {

@@ -1,6 +1,8 @@
 // Looking back at finished posters.
-import test_tabs { BrowserTab, TestFile, css, open_tab, wait }
-import ./playing { expect_saved_stripes, expect_stripes, is_near, lolly, mesmo, plan, snails }
+import test_tabs { BrowserTab, css, open_tab }
+import ./playing {
+  expect_saved_stripes, expect_stripes, is_near, lolly, mesmo, plan, save_print, snails,
+}
 import ./png { Png }
 
 with test_tabs
@@ -10,16 +12,6 @@ fn print_and_visit_wall(tab: BrowserTab) {
   for button in ["Run the press", "Print anyway", "Skip", "Open for day 2", "Wall"] {
     tab.click(button)
   }
-}
-
-fn save_print(tab: BrowserTab) -> TestFile {
-  tab.click("Save the print")
-
-  // Chromium makes the PNG in real time, while the test's clock only pretends to wait. So this
-  // waits for as long as the test's own limit allows.
-  while tab.downloads().is_empty() { wait(100ms) }
-  expect tab.downloads().size == 1
-  tab.downloads()[0]
 }
 
 test "the wall is bare at first, and then has every poster, with the rejected ones marked" {

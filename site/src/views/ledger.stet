@@ -55,6 +55,7 @@ pub view Ledger() {
         <dt>"Profit on runs"</dt><dd>{dollars(@accounts.runs.sum(entry => entry.profit()))}</dd>
       </div>
       <div><dt>"At the supplier"</dt><dd>{dollars(-@accounts.invested)}</dd></div>
+      <div><dt>"Cans sold"</dt><dd>{dollars(@accounts.cans_sold)}</dd></div>
       <div><dt>"In the till"</dt><dd>{dollars(@accounts.cash)}</dd></div>
     </dl>
     <data_table.Table table={@table} label="Press runs" empty="The press hasn't run yet.">

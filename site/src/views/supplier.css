@@ -9,4 +9,6 @@
 h3 { display: flex; flex-wrap: wrap; align-items: center; gap: 2px 8px; font-size: 18px }
 .mixes { display: flex; flex-wrap: wrap; gap: 3px }
 .mix { width: 22px; height: 22px; border-radius: 50% }
-.purchase { display: flex; align-items: center; gap: 10px; min-height: 28px; margin-top: auto; font-size: 13px }
+.purchase { display: flex; flex-wrap: wrap; align-items: center; gap: 4px 10px; min-height: 28px; margin-top: auto; font-size: 13px }
+.purchase .ghost { border: 1px solid currentColor }
+.needed { flex-basis: 100% }

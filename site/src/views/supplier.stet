@@ -1,7 +1,9 @@
-// Where profits are spent, on new inks and on the twin press.
+// Where profits are spent, on new inks and on the twin press, and where cans are sold back.
+import widgets/dialog
 import ../art/artwork { Artwork }
 import ../art/picture { Picture }
 import ../game
+import ../rules/diary { Diary }
 import ../rules/ink { Ink, paper, starting_inks }
 import ../rules/job { Design, Pattern }
 import ../rules/press { pass_price }
@@ -27,7 +29,7 @@ pub view Supplier() {
 view InkForSale(ink: Ink, wanted_by: Int) {
   live owned = game.shop.shelf.owned
 
-  <li id={ink.name} class="slip ware">
+  <li id={ink.name} tabindex="-1" class="slip ware">
     <div class="sample">
       <Picture scene={:disc(sample_of(ink))} pixels={360} aria-hidden="true"/>
       <Can ink={ink}/>
@@ -53,9 +55,48 @@ view InkForSale(ink: Ink, wanted_by: Int) {
         price={ink.price}
         is_owned={@owned.has(ink)}
         on.buy={game.buy_ink(ink)}
-      />
+      >
+        <Sale ink={ink}/>
+      </Purchase>
     </div>
   </li>
+}
+
+view Sale(ink: Ink) {
+  live amount = dollars(ink.resale_price())
+
+  <button
+    class="small ghost"
+    aria-label="Sell {ink.label} for {@amount}"
+    disabled={not game.shop.can_sell(ink)}
+    on.click={ask_to_sell(ink)}
+  >
+    "Sell for {@amount}"
+  </button>
+  if why_needed(game.shop.diary, ink) is some(reason) { <p class="needed muted">{reason}</p> }
+}
+
+// The order that was signed last is the one that ends last.
+fn why_needed(diary: Diary, ink: Ink) -> Text? {
+  if diary.running.last_where(order => order.needs(ink)) is some(order) {
+    return "{order.client().label} has a standing order that needs it through day {order.last_day()}."
+  }
+
+  proposal = try diary.proposals.first_where(order => order.needs(ink))
+  "{proposal.client().label} has a proposal that needs it today."
+}
+
+action ask_to_sell(ink: Ink) {
+  skip if running
+
+  if await dialog.confirm(
+    "Sell {ink.label} for {dollars(ink.resale_price())}?",
+    detail: "The can will leave your shelf. Buying it again costs {dollars(ink.price)}.",
+    accept: "Sell the can",
+    decline: "Go back",
+  ) {
+    game.sell_ink(ink)
+  }
 }
 
 // A spiral in the ink and two of its overprints, which stands on the shelf as an advertisement.
@@ -89,12 +130,14 @@ view TwinPress() {
   </li>
 }
 
-view Purchase(name: Str, price: Int, is_owned: Bool, on.buy) {
+// The children are shown once it's owned.
+view Purchase(name: Str, price: Int, is_owned: Bool, on.buy, children: view() = view() {}) {
   live shortfall = price - game.shop.books.cash
 
   <div class="purchase">
     if is_owned {
       <b class="good">"✓ Yours"</b>
+      children()
     } else {
       <button
         class="small"

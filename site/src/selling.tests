@@ -1,0 +1,204 @@
+// Selling cans back to the supplier.
+import json
+import test_tabs { BrowserTab, css, open_tab }
+import ./playing {
+  behind_its_back, close_early, lolly, mesmo, open_saved, open_with_windfall, plan, save_print,
+  standing, suds,
+}
+import ./rules/diary { flyers, print_jobs, shop_that_needs_aqua, sign_all }
+import ./rules/shop { Shop, stocked_shop }
+
+with test_tabs
+
+const sell_aqua = "Sell Aqua for $45"
+const yes = "Sell the can"
+const nothing_sold = "The shop has changed since you were asked, so nothing was sold."
+
+// At the supplier on day 2, with Suds on the docket.
+fn open_before_buying() -> BrowserTab {
+  tab = open_tab("/")
+  tab.set_reduced_motion(true)
+  tab.click("Accept {suds}")
+  plan(tab, [mesmo, lolly], ["Yellow", "Pink", "Blue"])
+  for button in ["Run the press", "Open for day 2", "Supplier"] { tab.click(button) }
+  tab
+}
+
+fn open_with_aqua() -> BrowserTab {
+  tab = open_before_buying()
+  tab.click("Buy Aqua for $90")
+  expect standing(tab) == ["2", "$64", "★ 4"]
+  tab
+}
+
+fn sell(tab: BrowserTab) {
+  for button in ["Supplier", sell_aqua, yes] { tab.click(button) }
+}
+
+test "a can is sold only after a yes, and is then wanted again" {
+  set_time_limit(2m)
+  tab = open_with_aqua()
+  expect tab.texts(css("#aqua button")) == ["Sell for $45"] and tab.count(css(".badge")) == 0
+  tab.click(sell_aqua)
+  expect tab.is_visible("Sell Aqua for $45?")
+  tab.click("Go back")
+  expect standing(tab) == ["2", "$64", "★ 4"] and tab.has_text(css("#aqua"), "Yours")
+  sell(tab)
+  expect not tab.is_visible(nothing_sold)
+  for _ in 0..2 {
+    tab.click("Supplier")
+    expect standing(tab) == ["2", "$109", "★ 4"]
+    expect tab.texts(css("#aqua button")) == ["Buy for $90"]
+    expect tab.has_text(css("#aqua .badge"), "Wanted")
+    tab.click("Press room")
+    expect tab.texts(css(".cans button")) == ["Yellow", "Pink", "Blue"]
+    expect tab.texts(css("#docket :is(h3 span, .recipe)"))
+      == [suds, "$44", "Calls for a can of Aqua"]
+    tab.reload()
+  }
+}
+
+test "the books keep sales apart from purchases and from runs" {
+  set_time_limit(2m)
+  tab = open_with_aqua()
+  sell(tab)
+  tab.click("Buy Aqua for $90")
+  sell(tab)
+  expect tab.texts(css("#aqua .muted")) == ["$26 short"]
+  tab.click("Books")
+  expect tab.texts(css(".stats :is(dt, dd)")) == [
+    "You began with", "$60", "Profit on runs", "$94", "At the supplier", "−$180",
+    "Cans sold", "$90", "In the till", "$64",
+  ]
+  expect tab.count(css("tbody tr")) == 1
+}
+
+test "an ink that's sold leaves the run, and the others keep their order" {
+  set_time_limit(2m)
+  tab = open_with_aqua()
+  tab.click("Press room")
+  plan(tab, [], ["Blue", "Aqua", "Yellow"])
+  expect tab.texts(css("#bill dd")) == ["−$15", "−$30", "−$36", "$0", "−$81"]
+  sell(tab)
+  tab.click("Press room")
+  expect tab.texts(css(".layer .ink-name")) == ["Blue", "Yellow"]
+  expect tab.texts(css("#bill dd")) == ["−$15", "−$20", "−$18", "$0", "−$53"]
+}
+
+test "the drum and the wall keep an ink that's sold" {
+  set_time_limit(2m)
+  tab = open_with_aqua()
+  for button in ["Press room", "Put on sheet: {suds}"] { tab.click(button) }
+  plan(tab, [], ["Pink", "Aqua"])
+  for button in ["Run the press", "Open for day 3", "Wall", "{suds}, ordered on day 1"] {
+    tab.click(button)
+  }
+
+  expect standing(tab) == ["3", "$37", "★ 5"]
+  before = save_print(tab).body
+  tab.click("Close")
+  sell(tab)
+  tab.reload()
+  expect standing(tab) == ["3", "$82", "★ 5"] and tab.is_visible("The drum holds Aqua")
+  for button in ["Wall", "{suds}, ordered on day 1"] { tab.click(button) }
+  expect tab.texts(css("dialog :is(.stamp, .gap)")) == ["Satisfied", "3.3", "2.8", "7.4"]
+  expect save_print(tab).body == before
+}
+
+test "a yes in each of two tabs sells the can once" {
+  set_time_limit(2m)
+  has_heard = each(false, true)
+  tab = open_with_aqua()
+  tab.click(sell_aqua)
+  if has_heard { sell(open_tab("/")) } else { behind_its_back(tab, other => sell(other)) }
+  tab.click(yes)
+  expect standing(tab)[1] == "$109" and tab.is_visible(nothing_sold)
+  tab.reload()
+  expect standing(tab)[1] == "$109"
+}
+
+test "a double click on Buy, on Sell or on the yes does one thing" {
+  set_time_limit(2m)
+  tab = open_before_buying()
+
+  // Sell appears under the right end of Buy.
+  buy = tab.bounding_box("Buy Aqua for $90")
+  tab.point_at("Buy Aqua for $90", buy.width - 5.0, buy.height / 2.0)
+  tab.double_click("Buy Aqua for $90")
+  expect tab.bounding_box(sell_aqua).x < buy.x + buy.width - 5.0
+  expect standing(tab)[1] == "$64" and tab.count(css("dialog")) == 0
+  tab.double_click(sell_aqua)
+  expect standing(tab)[1] == "$64" and tab.count(css("dialog")) == 1
+  tab.double_click(yes)
+  expect standing(tab)[1] == "$109" and tab.count(css("dialog")) == 0
+}
+
+test "all nine cans can be sold, and nothing else" {
+  set_time_limit(2m)
+  cans = [
+    ("Aqua", 90, 45), ("Orange", 120, 60), ("Violet", 160, 80), ("Emerald", 190, 95),
+    ("Midnight", 230, 115), ("Peach", 260, 130), ("Scarlet", 300, 150), ("Lilac", 340, 170),
+    ("Gold", 400, 200),
+  ]
+  tab = open_with_windfall(2440)
+  for button in ["Supplier", "Buy the twin press for $320"] { tab.click(button) }
+  for can in cans { tab.click("Buy {can.0} for ${can.1}") }
+  expect standing(tab)[1] == "$90" and tab.count(css(".wares button[aria-label^=Sell]")) == 9
+  for can in cans {
+    tab.click("Sell {can.0} for ${can.2}")
+    tab.click(yes)
+  }
+
+  expect tab.count(css(".wares button[aria-label^=Sell]")) == 0
+  expect tab.has_text(css("#twin"), "Yours")
+  tab.click("Books")
+  expect tab.texts(css(".stats dd")) == ["$60", "$2,440", "−$2,410", "$1,045", "$1,135"]
+  tab.click("Press room")
+  expect tab.texts(css(".cans button")) == ["Yellow", "Pink", "Blue"]
+}
+
+fn open_supplier(shop: Shop) -> BrowserTab {
+  tab = open_saved(json.encode(shop))
+  tab.click("Supplier")
+  tab
+}
+
+test "a can that a proposal needs says so, and can be sold once that has lapsed" {
+  set_time_limit(2m)
+  tab = open_supplier(shop_that_needs_aqua())
+  expect tab.texts(css(".needed")) == ["{mesmo} has a proposal that needs it today."]
+  expect tab.texts(css(".wares button:disabled")) == ["Sell for $45"]
+  tab.click("Press room")
+  close_early(tab)
+  tab.click("Supplier")
+  expect tab.count(css(".needed, .wares button:disabled")) == 0
+}
+
+test "a can that two standing orders need names the one that ends last" {
+  set_time_limit(2m)
+  jobs = flyers(2)
+  var shop = stocked_shop(jobs)
+  expect shop.accept(jobs[1].id)
+  for job in jobs {
+    print_jobs(edit shop, [job], [:yellow, :aqua])
+    sign_all(edit shop)
+  }
+
+  tab = open_supplier(shop)
+  expect tab.texts(css(".needed"))
+    == ["Orbit Rink has a standing order that needs it through day 9."]
+  expect tab.is_disabled(sell_aqua)
+}
+
+test "a yes sells nothing if another tab has meanwhile made the can needed" {
+  set_time_limit(2m)
+  tab = open_supplier(stocked_shop(flyers(1)))
+  tab.click(sell_aqua)
+  behind_its_back(tab, other => {
+    plan(other, [mesmo], ["Yellow", "Aqua"])
+    other.click("Run the press")
+  })
+
+  tab.click(yes)
+  expect standing(tab)[1] == "$991" and tab.is_visible(nothing_sold) and tab.is_disabled(sell_aqua)
+}
