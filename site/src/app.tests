@@ -48,6 +48,8 @@ test "the help gives the same figures as README.md" {
     "two, four and six days after you sign",
     "a bonus of twice the fee",
     "costs 2 stars more than usual",
+    "buys back any can that you bought, for half of its price",
+    "you can't sell those until it ends",
   ] {
     expect tab.has_text(css(".rules"), words)
   }

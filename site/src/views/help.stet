@@ -107,6 +107,18 @@ view Rules() {
       </p>
     </section>
     <section>
+      <h3>"Selling"</h3>
+      <p>
+        "The supplier buys back any can that you bought, for half of its price, and will sell it again at the full price. A sale costs no stars and doesn't take the day. The ink leaves today's run. You can't sell Yellow, Pink, Blue or the twin press."
+      </p>
+    </section>
+    <section>
+      <h3>"Cans that are needed"</h3>
+      <p>
+        "A standing order needs every can that was in its first poster's run, so you can't sell those until it ends. A proposal needs them too, for its one day."
+      </p>
+    </section>
+    <section>
       <h3>"Winning"</h3>
       <p>
         "Stars bring fussier clients who pay more. At {Rank.master.stars}, the museum orders a mural in {names(commission_inks)}. Other inks can match those, and its ticket calls for the cheapest. See how few days you need to print it."
