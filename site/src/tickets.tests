@@ -89,15 +89,19 @@ test "a ticket doesn't say to try anything when nothing would do" {
   expect wanted_cans(tab).is_empty()
 }
 
-// A full docket and counter, and every job takes the longest search. To time it, pass this test to
-// `stet profile`.
-test "ten jobs that eleven inks can't print each call for the twelfth" {
-  set_time_limit(2m)
+// A full docket and counter. With every ink but Aqua, each job takes the longest search.
+fn open_with_ten_jobs(bought: [Ink]) -> BrowserTab {
   colors = [paper, rgb(40, 30, 40), Ink.yellow.color, Ink.aqua.color].list()
   jobs = List.filled_by(9, id => Job { ..ballet_job(), id, colors }) + [commission(1)]
-  var shop = stocked_shop(jobs, bought: Ink.all.filter(ink => ink != :aqua))
+  var shop = stocked_shop(jobs, bought: bought)
   for job in jobs.last_items(6) { expect shop.accept(job.id) }
-  tab = open_saved(json.encode(shop))
+  open_saved(json.encode(shop))
+}
+
+// To time it, pass this test to `stet profile`.
+test "ten jobs that eleven inks can't print each call for the twelfth" {
+  set_time_limit(2m)
+  tab = open_with_ten_jobs(Ink.all.filter(ink => ink != :aqua))
   expect hinted_inks(tab) == List.filled(10, "Aqua")
   tab.click("Supplier")
   expect tab.texts(css(".badge")) == ["Wanted for 10 jobs"]
@@ -105,6 +109,17 @@ test "ten jobs that eleven inks can't print each call for the twelfth" {
   expect tab.count(css(".recipe.bad")) == 10
   close_early(tab)
   expect tab.count(css("#docket .recipe.bad")) == 6
+}
+
+// To time it, pass this test to `stet profile`.
+test "selling the can that every job needs changes all ten hints" {
+  set_time_limit(2m)
+  tab = open_with_ten_jobs(Ink.all)
+  expect tab.count(css(".recipe.bad")) == 0
+  for button in ["Supplier", "Sell Aqua for $45", "Sell the can"] { tab.click(button) }
+  expect tab.texts(css(".badge")) == ["Wanted for 10 jobs"]
+  tab.click("Press room")
+  expect hinted_inks(tab) == List.filled(10, "Aqua")
 }
 
 // The most proposals that a day can have, and the mural, on the largest shelf. To time it, pass
