@@ -4,27 +4,33 @@ import widgets/tabs
 import widgets/toasts
 import widgets/tooltips
 import ./game
+import ./rules/ink { Ink }
 import ./views/delivery { DeliveryDialog }
 import ./views/ledger { Ledger }
 import ./views/masthead { Masthead }
 import ./views/press_room { PressRoom }
 import ./views/supplier { Supplier }
 import ./views/wall { Wall }
+import ./views/wording { dollars }
 
 // A shop is never thrown away unless the player has said yes to that very question. The only other
 // way to save is a move, which carries the same shop on.
 claim before game.start_over() { dialog.confirm(title: "Start a new shop?") returned true }
 claim never uses Storage.set except [game.start_over, game.play]
 
-// It takes a yes to give up a day, to miss a job, or to print a poster that will be rejected.
+// It takes a yes to give up a day, to miss a job, to print a poster that will be rejected, or to
+// sell a can.
 claim before game.play(move) {
   match move {
     :close_early(_) => dialog.confirm(title: "Close without printing?") returned true
     :print(run, end) => dialog.confirm(title: "Print it anyway?") returned true
       or (end.missed.is_empty() and every poster in run.posters { poster.verdict() != :rejected })
+    :sell_ink(ink) => dialog.confirm(title: offer_for(ink)) returned true
     else => true
   }
 }
+
+spec fn offer_for(ink: Ink) -> Text { "Sell {ink.label} for {dollars(ink.resale_price())}?" }
 
 table Room | label: Str {
   press    | "Press room"

@@ -22,11 +22,17 @@ pub proof fn no_ink_is_chosen_twice(shelf: Shelf) { claim shelf.chosen.all_disti
 
 pub fn Shelf.new() -> Shelf { Shelf {} }
 
+// What all of the cans would sell for.
+pub spec fn Shelf.worth(self) -> Int { @owned.sum(ink => ink.price / 2) }
+
 pub fn Shelf.stock(edit self, ink: Ink) { @owned.push_unique(ink) }
 
 // The ink leaves the next run too.
 pub fn Shelf.give_up(edit self, ink: Ink) {
   proved require not starting_inks.has(ink)
+  claim @owned == (old @owned).filter(other => other != ink)
+  claim @chosen == (old @chosen).filter(other => other != ink)
+  claim if (old @owned).has(ink) { @worth() + ink.price / 2 <= (old self).worth() }
 
   @owned.retain(other => other != ink)
   @chosen.retain(other => other != ink)

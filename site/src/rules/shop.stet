@@ -56,6 +56,12 @@ pub type Shop {
   // Only a run can win the game or hang a poster, and only a run or a sale can bring in money.
   claim every pub method except [print] { @won_on == old @won_on and identical(@wall, old @wall) }
   claim every pub method except [print, sell_ink] { @books.cash <= old @books.cash }
+  // No amount of buying and selling makes a shop richer.
+  claim every pub method except [print] {
+    @books.cash + @shelf.worth() <= old @books.cash + (old @shelf).worth()
+  }
+  // Only a sale counts toward the cans sold, so the rest of the books can't hide in them.
+  claim every pub method except [sell_ink] { @books.cans_sold == old @books.cans_sold }
   // The day and the stars stay as they are until the day ends.
   claim every pub method except [print, end_day] { @day == old @day and @stars == old @stars }
   // A job leaves the docket only by being printed, handed back or missed. Those three methods say
@@ -543,6 +549,8 @@ pub fn Shop.buy_ink(edit self, ink: Ink) -> ignorable Bool {
     @shelf.owned.has(ink) and @books.cash == old @books.cash - ink.price
   }
 
+  claim if result { @books.invested == old @books.invested + ink.price }
+
   // It buys that can alone, and nothing else in the shop changes.
   claim if result {
     @shelf.owned == old @shelf.owned + [ink] and @shelf.chosen == old @shelf.chosen
@@ -565,6 +573,27 @@ pub fn Shop.can_sell(self, ink: Ink) -> Bool {
 }
 
 pub fn Shop.sell_ink(edit self, ink: Ink) -> ignorable Bool {
+  spec is_bought = (old @shelf.owned).has(ink) and ink is not :yellow | :pink | :blue
+  spec is_needed = any order in old @diary.running + old @diary.proposals {
+    order.first.inks.has(ink)
+  }
+
+  claim result == (is_bought and not is_needed)
+  claim if not result { identical(self, old self) }
+
+  // It pays half of the price, which is neither a run's profit nor a purchase taken back.
+  claim if result { 2 * (@books.cash - old @books.cash) == ink.price }
+  claim if result { 2 * (@books.cans_sold - old @books.cans_sold) == ink.price }
+  claim @books.invested == old @books.invested and identical(@books.runs, old @books.runs)
+
+  // That can alone goes, so it can't be sold again. Nothing else in the shop changes.
+  claim if result {
+    @shelf.owned == (old @shelf.owned).filter(other => other != ink)
+      and @shelf.chosen == (old @shelf.chosen).filter(other => other != ink)
+  }
+
+  claim identical(self, Shop { ..old self, shelf: @shelf, books: @books })
+
   if not @can_sell(ink) { return false }
   @books.record_sale(ink.resale_price())
   @shelf.give_up(ink)
@@ -574,6 +603,7 @@ pub fn Shop.sell_ink(edit self, ink: Ink) -> ignorable Bool {
 pub fn Shop.buy_twin_press(edit self) -> ignorable Bool {
   claim result == (not (old @press).is_twin() and 320 <= old @books.cash)
   claim if result { @press.is_twin() and @books.cash == old @books.cash - 320 }
+  claim if result { @books.invested == old @books.invested + 320 }
 
   // The first drum keeps its ink, and nothing else in the shop changes.
   claim if result { @press.drums == [old @press.drums[0], none] }
