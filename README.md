@@ -160,9 +160,15 @@ They're proved of the shop's rules. That a button reaches the right rule is only
 - A run changes the till and the stars by just what was previewed.
 - A job is paid at most once. A run pays only for the jobs on the sheet, each once, and no move
   brings them back.
-- The till always equals the $60 that it began with, plus each run's profit, less purchases. It's
-  never negative, and only a run or a purchase touches it.
-- An ink or the twin press is sold exactly when it's affordable and not yet owned, at its price.
+- The till always equals the $60 that it began with, plus each run's profit, less purchases, plus the
+  cans sold. It's never negative, and only a run, a purchase or a sale touches it.
+- An ink or the twin press can be bought exactly when it's affordable and not yet owned, at its
+  price.
+- A can can be sold exactly when it's on the shelf, isn't one of the first three, and isn't in the
+  first run of a standing order or a proposal. That pays exactly half of its price, which the books
+  count under cans sold alone. The can leaves the shelf, so it can't be sold twice, and the run,
+  whose other inks keep their order. Nothing else changes, and a refused sale changes nothing.
+- Only a run can add to the till and the shelf's resale value together, so trading cans never pays.
 - A run has at most five inks, which are all owned, and none is used twice. Its posters add up to at
   most eight cells.
 
@@ -207,10 +213,11 @@ They're proved of the shop's rules. That a button reaches the right rule is only
 **The page.** These rest on Stet's experimental model of a page.
 
 - It saves in just two ways. One starts a new shop, and only after a yes to that question. The other
-  is `play` in game.stet, whose moves never take back a day, a run, a purchase or a win. That `play`
-  saves the result of its move, and nothing else, is only tested. A save that can't be read is the
-  exception (below).
+  is `play` in game.stet, whose moves never take back a day, a run, the twin press or a win, or any
+  can but the one that's being sold. That `play` saves the result of its move, and nothing else, is
+  only tested. A save that can't be read is the exception (below).
 - It closes early, misses a job or prints a poster that will be rejected only after a yes.
+- It sells a can only after a yes to a question that names that can and its resale price.
 - Whatever another tab has done, a move ends only the day that it names, prints only its own run,
   and misses only the jobs that it names. That the question lists those jobs is only tested.
 - The viewer paints its PNG from the print, and not from the order.
@@ -229,7 +236,7 @@ believed.
   the canvases' pixels with up to five inks. They try double clicks, reloads, and a second tab whose
   save hasn't been heard of yet. The canvas really lays one plate over another, slightly out of
   register, and rounds each one. The tests allow it 2 in 255.
-- Which days are marked as shared, and which inks as unused.
+- Which days are marked as shared, which inks as unused, and who is said to need a can.
 - In the busiest shop, the profit and "Run the press" are in view at 1366 × 768, and the sheet's
   verdicts stay in view with the inks at 390 × 800.
 - The gap between two colors, against values that were worked out separately.
@@ -247,7 +254,8 @@ believed.
 Opening a day, or the supplier, has to take under half a second on any shelf. No test times that,
 but `stet profile site/src/tickets.tests --only "ten jobs"` does, for the hardest shop that we know
 of. There a day opens in about 0.25 s, and the supplier in 0.07 s. `--only "six proposals"`
-times the day with the most proposals, which opens in about 0.35 s.
+times the day with the most proposals, which opens in about 0.35 s. `--only "selling the can"` times
+the sale that changes the most hints, which takes about 0.2 s.
 
 Nothing reads back the words of a poster's lettering. If two tabs save within a few milliseconds of
 each other, the browser may lose one of the two moves.
