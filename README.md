@@ -134,16 +134,17 @@ on it.
 
 ## What's proved
 
-`stet prove` checks these for every input. They're about calls that return, and not about panics.
-They're proved of the shop's rules. That a button reaches the right rule is only tested.
+`stet prove` checks these for every input, though it doesn't rule out a crash. They rest on three
+things that are only tested: how the gap between two colors is measured, that each button makes the
+right move and saves its result, and that the screen shows what the rules worked out.
 
 **Colors**
 
 - An ink over a color follows the formula above, rounding included.
 - Each printed color is made by the run's inks, in the order of its passes, and no other choice
-  among them is closer. The measure of closeness is only tested.
-- A poster has a plate for each ink of its run, however many there are, and laying them in order
-  gives each area the color that the client judged. Painting the plates is only tested.
+  among them has a smaller gap.
+- A poster's picture has a layer for each ink of its run, and together they give each area the color
+  that the client judged. Painting those layers is only tested.
 - A poster is rejected exactly when a color is outside the tolerance. Then it earns nothing, and
   otherwise it earns its fee, with the tip exactly when every color is within half of the tolerance.
 
@@ -153,10 +154,10 @@ They're proved of the shop's rules. That a button reaches the right rule is only
   prices above. Each drum keeps the last ink that it printed, even when the twin press is bought.
 - On the twin press, each ink goes on the drum that the rules give it. For the same runs, one after
   another, it never charges more for any of them than the old press would.
-- The press runs exactly when the run that it's given is the current preview, has a poster and an
-  ink, and can be paid for. The till then moves by the posters' payments and bonuses less one bill,
-  the books get that row, those posters go on the wall, and the sheet is empty. A refused run
-  changes nothing.
+- The press runs exactly when the run is still the one that was previewed, has a poster and an ink,
+  and can be paid for. A refused run changes nothing.
+- A run adds its posters' payments and bonuses to the till, and takes out one bill. The books get
+  that row, the posters go on the wall, and the sheet is left empty.
 - A run changes the till and the stars by just what was previewed.
 - A job is paid at most once. A run pays only for the jobs on the sheet, each once, and no move
   brings them back.
@@ -165,10 +166,11 @@ They're proved of the shop's rules. That a button reaches the right rule is only
 - An ink or the twin press can be bought exactly when it's affordable and not yet owned, at its
   price.
 - A can can be sold exactly when it's on the shelf, isn't one of the first three, and isn't in the
-  first run of a standing order or a proposal. That pays exactly half of its price, which the books
-  count under cans sold alone. The can leaves the shelf, so it can't be sold twice, and the run,
-  whose other inks keep their order. Nothing else changes, and a refused sale changes nothing.
-- Only a run can add to the till and the shelf's resale value together, so trading cans never pays.
+  first poster's run of a standing order or a proposal. A refused sale changes nothing.
+- A sale pays exactly half of the can's price, which the books count only under "Cans sold". The can
+  leaves the shelf, so it can't be sold twice. It leaves today's run too, where the other inks keep
+  their order. Nothing else changes.
+- Buying and selling cans never makes a shop richer, counting its cans at what they'd sell for.
 - A run has at most five inks, which are all owned, and none is used twice. Its posters add up to at
   most eight cells.
 
@@ -190,37 +192,38 @@ They're proved of the shop's rules. That a button reaches the right rule is only
 - Each morning's proposals are just those that the rules give for yesterday's posters, with at most
   one for a client.
 - A proposal can be signed exactly when it's today's, fewer than two orders are running and the
-  docket has a free place. That costs nothing, and an order can end only as a day does.
+  docket has a free place. Signing is free, and can't be taken back.
 - Ordinary jobs and standing orders never take more than six places, so a reprint always has room.
 - Each morning the docket gets one reprint for each order that's due, on the terms above, and has no
   others. None can be handed back, and like any job, each is paid at most once.
-- An order goes on past its first or second reprint's day exactly when that's printed and isn't
-  rejected, never goes past its third's, and ends on no other day. A poster pays a bonus exactly
-  when it's a third reprint that isn't rejected. These are proved a day at a time, and the bonuses
-  of a whole game are only tested.
-- A first poster's run always has one to five different inks, which the shop owns. In the same
-  order, they come as close to each of a reprint's colors as that color does to itself. That this
-  gap is 0.0 is only tested, and the run still has to be paid for.
+- An order ends after its third reprint's day, or sooner exactly when a reprint is missed or
+  rejected.
+- A poster pays a bonus exactly when it's a third reprint that isn't rejected. That an order pays
+  its bonus only once in a whole game is only tested.
+- The shop always owns the inks that printed a standing order's first poster. In the same order,
+  they match each of a reprint's colors as well as that very color would. That the gap is then 0.0
+  is only tested. The run still has to be paid for, so a shop that's short of money can miss it.
 
 **Hints**
 
 - A hint is a run of up to five different inks that satisfies its client.
 - If any run of owned inks would satisfy the client, the hint is one of those, with the fewest inks.
-- Otherwise no run of up to three inks, or five for the museum, would do with cheaper cans, and
-  there's a hint whenever such a run exists. That each ticket shows its own job's hint, and that the
-  supplier's badges follow, are only tested.
+- Otherwise, if any run of up to three inks would do, or five for the museum, the hint calls for the
+  cheapest cans among those runs. For other clients, a run of four or five may need cheaper cans.
 
-**The page.** These rest on Stet's experimental model of a page.
+**The page.** These rest on Stet's experimental model of a page. They don't cover two tabs that save
+within a few milliseconds of each other, when the browser may lose one of the two moves.
 
-- It saves in just two ways. One starts a new shop, and only after a yes to that question. The other
-  is `play` in game.stet, whose moves never take back a day, a run, the twin press or a win, or any
-  can but the one that's being sold. That `play` saves the result of its move, and nothing else, is
-  only tested. A save that can't be read is the exception (below).
-- It closes early, misses a job or prints a poster that will be rejected only after a yes.
-- It sells a can only after a yes to a question that names that can and its resale price.
-- Whatever another tab has done, a move ends only the day that it names, prints only its own run,
-  and misses only the jobs that it names. That the question lists those jobs is only tested.
-- The viewer paints its PNG from the print, and not from the order.
+- A shop is replaced by a new one only after a yes to that question, unless its save can't be read
+  (below).
+- No move takes back a day, a run, the twin press or a win, and only selling a can takes it away.
+- Closing early, missing a job and printing a poster that will be rejected each take a yes.
+- Selling a can takes a yes to a question that names the ink and the sum. That yes still counts if
+  another tab has meanwhile sold the can and bought it again (see REVIEWS.md).
+- Whatever another tab has done meanwhile, "Run the press" and "Close early" never end a different
+  day, print a different run or miss more jobs than when they were pressed. That the warning lists
+  those jobs is only tested.
+- A saved PNG is painted from the poster as printed, and not as ordered.
 
 ## What's checked as it runs
 
@@ -257,8 +260,7 @@ of. There a day opens in about 0.25 s, and the supplier in 0.07 s. `--only "six 
 times the day with the most proposals, which opens in about 0.35 s. `--only "selling the can"` times
 the sale that changes the most hints, which takes about 0.2 s.
 
-Nothing reads back the words of a poster's lettering. If two tabs save within a few milliseconds of
-each other, the browser may lose one of the two moves.
+Nothing reads back the words of a poster's lettering.
 
 ## The code
 
