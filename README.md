@@ -19,14 +19,6 @@ It's written in Stet, whose pages are experimental. It has been tried only in Ch
     stet test           # needs Node 22.15 or later, and Chromium
     stet prove
 
-## A question for the owner
-
-Should a can be sellable while a standing order needs it? The ticket on selling gives every bought
-can a button, but an older rule says that a first poster's run is always yours to print. I kept that
-rule, so a can of that run can't be sold until the order ends. A proposal keeps its cans too, for
-its one day, so that it can still be signed. The other way would be to allow that sale and refuse
-the signing.
-
 ## The rules
 
 - **Overprinting.** Paper is white. For each of red, green and blue, an ink over a color gives
@@ -81,8 +73,8 @@ the signing.
   ink leaves today's run, and the others keep their order. The jobs, the drums and the wall stay as
   they are. The first three inks and the twin press can't be sold.
 - **Cans that are needed.** A can can't be sold while it's in the first poster's run of a standing
-  order or of one of today's proposals, even if none of it landed on that poster. The supplier says
-  who needs it, and for how long.
+  order or of one of today's proposals, even if none of it landed on that poster, or the proposal
+  can't be signed. The supplier says who needs it, and for how long.
 - **The books** have a row for each run. "At the supplier" is all that was ever bought, and "Cans
   sold" is all that sales have brought in. A sale is no part of a run's profit.
 - **The wall** keeps the last 48 posters, rejected or not.
