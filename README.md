@@ -11,12 +11,13 @@ costs a pass and a wash, so the profit is in finding jobs that can share a sheet
 5. At 90 stars the museum orders a mural. Print it to win.
 
 Finished posters hang on the wall, where you can spin one, compare it with its order, or save it as
-a PNG. The game is saved in the browser after every move.
+a PNG. The game is saved in the browser after every move, and a crash of the browser keeps every
+move that's two seconds old.
 
 It's written in Stet, whose pages are experimental. It has been tried only in Chromium.
 
-    stet run --watch    # serves it at http://127.0.0.1:8080
-    stet test           # needs Node 22.15 or later, and Chromium
+    stet run --watch       # serves it at http://127.0.0.1:8080
+    stet test --scripts    # needs Node 22.15 or later, and Chromium
     stet prove
 
 ## The rules
@@ -124,6 +125,19 @@ The brief and the tickets left these open, and I decided them:
 reader finds out which inks make a swatch, and only a pointer does at the supplier. No move depends
 on it.
 
+## Saving
+
+Each move is saved in the browser's local storage, which a crash can set back by a minute. So the
+shop is also backed up to a file that the browser keeps, and a page that opens with an older shop
+than that puts the backup in its place. These limits remain:
+
+- A crash can lose a move that's under two seconds old, or older if the disk stalls for longer.
+- After a crash, the older shop shows until the backup has been read, which takes about a twentieth
+  of a second. A move that's made on it meanwhile is undone.
+- If the browser refuses to write or read the backup, as on a full disk, a crash can still lose a
+  minute, with no notice. So can moves in a tab that was opened before there were backups.
+- If two tabs save within a few milliseconds of each other, one of the two moves may be lost.
+
 ## What's proved
 
 `stet prove` checks these for every input, though it doesn't rule out a crash. They rest on three
@@ -207,7 +221,8 @@ right move and saves its result, and that the screen shows what the rules worked
 within a few milliseconds of each other, when the browser may lose one of the two moves.
 
 - A shop is replaced by a new one only after a yes to that question, unless its save can't be read
-  (below).
+  (below). The only other thing that replaces it is a backup. That this happens only when the backup
+  is newer is only tested.
 - No move takes back a day, a run, the twin press or a win, and only selling a can takes it away.
 - Closing early, missing a job and printing a poster that will be rejected each take a yes.
 - Selling a can takes a yes to a question that names the ink and the sum. That yes still counts if
@@ -245,6 +260,8 @@ believed.
 - A saved PNG's stripes, and the color of the lettering in it.
 - Which hint is given when several tie.
 - A save reads back as it was, and one from the first release can still be played.
+- What a crash keeps. Page tests set local storage back after each kind of move, and test/crash.mjs
+  kills a real Chromium. A power cut hasn't been tried.
 
 Opening a day, or the supplier, has to take under half a second on any shelf. No test times that,
 but `stet profile site/src/tickets.tests --only "ten jobs"` does, for the hardest shop that we know
@@ -258,7 +275,8 @@ Nothing reads back the words of a poster's lettering.
 
 It's all in site/src. rules/ has the game, with no vars or views, and shop.stet ties it together.
 art/ has the spirals' geometry and the canvas. game.stet holds the saved shop, which it changes by
-the moves in rules/move.stet, and views/ draws it.
+the moves in rules/move.stet, and views/ draws it. backup.stet keeps the copy for after a crash. The
+scripts in test/ drive a real Chromium, for what a page test can't do to a browser.
 
 It uses Stet's look, icons, tabs, dialogs, toasts and tooltips, extra/sortable for the passes, and
 extra/data_table for the books. It leaves out widgets/shortcuts, since every move is one button that

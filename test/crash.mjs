@@ -5,10 +5,10 @@ import { setTimeout as sleep } from "node:timers/promises"
 import { expectSoon, withBrowser } from "./support/chromium.mjs"
 import { layOutFirstSheet, standing } from "./support/playing.mjs"
 
-async function crashAndReopen(browser) {
+async function crashAndReopen(browser, onOpening) {
   await sleep(2000)
   await browser.crash()
-  return browser.openTab()
+  return browser.openTab(onOpening)
 }
 
 await withBrowser(async browser => {
@@ -32,4 +32,23 @@ await withBrowser(async browser => {
   await expectSoon(() => standing(tab), ["1", "$60", "★ 0"])
   await tab.click("Wall")
   await expectSoon(async () => (await tab.texts(".wall li")).length, 0)
+})
+
+// Presses a button on the first screen that's drawn, before the page can have read its backup.
+function acceptAtOnce() {
+  new MutationObserver((_, observer) => {
+    const button = document.querySelector("#counter button")
+    if (!button) return
+    observer.disconnect()
+    button.click()
+  }).observe(document, { childList: true, subtree: true })
+}
+
+await withBrowser(async browser => {
+  let tab = await browser.openTab()
+  await tab.click("Close early", "Close the shop")
+  for (let crashes = 0; crashes < 2; crashes++) {
+    tab = await crashAndReopen(browser, acceptAtOnce)
+    await expectSoon(() => standing(tab), ["2", "$60", "★ 0"])
+  }
 })

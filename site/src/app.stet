@@ -14,9 +14,9 @@ import ./views/wall { Wall }
 import ./views/wording { dollars }
 
 // A shop is never thrown away unless the player has said yes to that very question. The only other
-// way to save is a move, which carries the same shop on.
+// ways to save are a move, which carries the same shop on, and putting back what a crash took.
 claim before game.start_over() { dialog.confirm(title: "Start a new shop?") returned true }
-claim never uses Storage.set except [game.start_over, game.play]
+claim never uses Storage.set except [game.start_over, game.play, game.restore]
 
 // It takes a yes to give up a day, to miss a job, to print a poster that will be rejected, or to
 // sell a can.

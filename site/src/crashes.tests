@@ -1,8 +1,9 @@
 // A browser that's killed goes back to the local storage that it had at some earlier moment.
 // test/crash.mjs kills a real one.
 import json
-import test_tabs { BrowserTab, css, wait }
-import ./playing { close_early, open_with_windfall, plan }
+import test_tabs { BrowserTab, css, open_tab, wait }
+import ./playing { close_early, lolly, mesmo, open_saved, open_with_windfall, plan, standing }
+import ./rules/ink { starting_inks }
 import ./rules/shop { Shop }
 
 with test_tabs
@@ -70,4 +71,63 @@ test "whatever the last move, and however much a crash undoes, the shop reopens 
     crash_back_to(tab, moment)
     expect tab.screen() == shown and saved_shop(tab) == saved
   }
+}
+
+test "a crash keeps the moves of two tabs that took turns" {
+  set_time_limit(2m)
+  tab = open_with_windfall(500)
+  other = open_tab("/")
+  on_disk = local_storage(tab)
+  for player in [other, other, tab, other, tab] { close_early(player) }
+  other.close()
+  crash_back_to(tab, on_disk)
+  expect standing(tab) == ["6", "$560", "★ 0"]
+}
+
+// Earlier releases saved this under "shop", and nothing else.
+fn aqua_shop() -> Shop {
+  var shop = Shop(1)
+  for job in shop.orders.jobs_at(:offered)
+      .filter(job => job.client.label is playing.mesmo | playing.lolly) {
+    expect shop.accept(job.id) and shop.put_on_sheet(job.id)
+  }
+
+  for ink in starting_inks { shop.toggle_ink(ink) }
+  expect shop.print(shop.preview()) and shop.buy_ink(:aqua)
+  shop
+}
+
+test "a shop that has no backup opens as it was, and doesn't come back once it's replaced" {
+  set_time_limit(2m)
+  tab = open_saved(json.encode(aqua_shop()))
+  expect standing(tab) == ["2", "$64", "★ 4"] and tab.count(css("#proposals .job")) == 2
+  expect tab.count(css("main .alert")) == 0
+  for button in ["Supplier", "Sell Aqua for $45", "Sell the can"] { tab.click(button) }
+  tab.reload()
+  expect standing(tab) == ["2", "$109", "★ 4"]
+  expect tab.texts(css(".cans button")) == ["Yellow", "Pink", "Blue"]
+  take_turn(tab, :start_over)
+  tab.reload()
+  expect standing(tab) == ["1", "$60", "★ 0"]
+}
+
+test "a backup doesn't undo a later move in a tab of an earlier release" {
+  set_time_limit(2m)
+  tab = open_saved(json.encode(aqua_shop()))
+  close_early(tab)
+  var shop = saved_shop(tab)
+  shop.end_day()
+  tab.store(:local, "shop", json.encode(shop), is_heard: false)
+  tab.reload()
+  wait(1s)
+  expect standing(tab) == ["4", "$64", "★ 4"]
+}
+
+test "a backup that can't be read leaves the shop as it was saved" {
+  set_time_limit(2m)
+  tab = open_saved(json.encode(aqua_shop()))
+  tab.store_file("shop.backup", `{"number":9,"shop":{`.bytes)
+  tab.reload()
+  close_early(tab)
+  expect standing(tab) == ["3", "$64", "★ 4"]
 }

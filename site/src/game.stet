@@ -1,6 +1,7 @@
 // The shop that's being played, which is saved after every move.
 import storage
 import widgets/toasts
+import ./backup { Backup }
 import ./rules/ink { Ink }
 import ./rules/job { Job }
 import ./rules/move { DayEnd, Move }
@@ -15,6 +16,7 @@ pub data Delivery { run: Run, day: Int, stars_before: Int, stars_after: Int }
 pub var delivery: Delivery? = none
 
 var first_seed = new_seed()
+var is_recovering = true
 
 live saved = storage.slot("shop", stand_in())
 pub live shop = @saved.value
@@ -54,7 +56,9 @@ fn new_seed() -> u32 { u32(Random.below(1_000_000_000)) }
 fn play(move: Move) -> ignorable Bool {
   claim never uses Shop.new except [stand_in]
 
-  @saved.change(it => move.apply(edit it))
+  is_made = @saved.change(it => move.apply(edit it))
+  back_up()
+  is_made
 }
 
 pub fn accept(id: Int) { play(:accept(id)) }
@@ -96,4 +100,31 @@ pub fn sell_ink(ink: Ink) {
   }
 }
 
-pub fn start_over() { @saved.set(Shop(new_seed())) }
+pub fn start_over() {
+  @saved.set(Shop(new_seed()))
+  back_up()
+}
+
+action back_up() {
+  restart if running
+
+  // Until it has been read, the last backup may be all that's left of some moves.
+  await until not @is_recovering
+  newest = Backup(@shop)
+  if not @saved.has_failed { newest.mark_as_reached() }
+  await newest.write()
+}
+
+task open_shop {
+  if await backup.find_newer() is some(newer) { restore(newer) }
+  @is_recovering = false
+}
+
+// This also undoes any move that was made on the older shop while the backup was being read.
+fn restore(newer: Backup) {
+  claim never uses Shop.new except [stand_in]
+
+  @saved.set(newer.shop)
+  if not @saved.has_failed { newer.mark_as_reached() }
+  @delivery = none
+}

@@ -86,11 +86,14 @@ class Browser {
     })
   }
 
-  async openTab() {
+  // `onOpening` runs in the page, before the page's own script.
+  async openTab(onOpening = () => {}) {
     const { targetId } = await this.send("Target.createTarget", { url: "about:blank" })
     const { sessionId } = await this.send("Target.attachToTarget", { targetId, flatten: true })
     const tab = new Tab((method, params) => this.send(method, params, sessionId))
     await tab.resize(1366, 768)
+    await tab.send("Page.enable")
+    await tab.send("Page.addScriptToEvaluateOnNewDocument", { source: `(${onOpening})()` })
     await tab.send("Page.navigate", { url: this.address })
     return tab
   }
