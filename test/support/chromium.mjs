@@ -115,9 +115,20 @@ class Tab {
   }
 
   // Runs a function in the page. Its arguments and its result go as JSON.
-  async run(code, ...args) {
+  run(code, ...args) {
+    return this.#evaluate(`(${code})(...${JSON.stringify(args)})`)
+  }
+
+  // The same, but the function's first argument gives the color that the screen shows at a point.
+  async look(code, ...args) {
+    const { data } = await this.send("Page.captureScreenshot", { optimizeForSpeed: true })
+    const screen = `(${readScreenshot})("${data}")`
+    return this.#evaluate(`${screen}.then(colorAt => (${code})(colorAt, ...${JSON.stringify(args)}))`)
+  }
+
+  async #evaluate(expression) {
     const { result, exceptionDetails } = await this.send("Runtime.evaluate", {
-      expression: `(${code})(...${JSON.stringify(args)})`,
+      expression,
       awaitPromise: true,
       returnByValue: true,
     })
@@ -146,4 +157,18 @@ function press(label) {
     control => (control.ariaLabel ?? control.textContent.trim()) === label)
   button?.click()
   return button ? `pressed ${label}` : "no such button"
+}
+
+async function readScreenshot(base64) {
+  const bytes = Uint8Array.from(atob(base64), byte => byte.charCodeAt(0))
+  const picture = await createImageBitmap(new Blob([bytes]))
+  const { width, height } = picture
+  const pen = new OffscreenCanvas(width, height).getContext("2d", { willReadFrequently: true })
+  pen.drawImage(picture, 0, 0)
+  const { data } = pen.getImageData(0, 0, width, height)
+  return (x, y) => {
+    if (x < 0 || x >= width || y < 0 || y >= height) throw new Error(`${x}, ${y} is off the screen`)
+    const at = 4 * (Math.floor(y) * width + Math.floor(x))
+    return [...data.subarray(at, at + 3)]
+  }
 }
