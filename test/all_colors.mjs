@@ -1,0 +1,87 @@
+#!/usr/bin/env node
+// In every room and dialog, a display mode leaves each color as it is in the ordinary look, and high
+// contrast has its way with the text.
+import { ok } from "node:assert"
+import { expectSoon, withBrowser } from "./support/chromium.mjs"
+import { automaticDark, highContrasts, ordinary, setMode, unreadableWords } from "./support/modes.mjs"
+import { tour } from "./support/tour.mjs"
+
+// A color that comes from the game can only reach the screen by a canvas, a style or a fill.
+const colored = "canvas, [style*=color], [fill^=rgb]"
+
+// Reads a grid of points from the middle of each colored element. A can that can't be picked is
+// faded on purpose.
+function samples(colorAt, selector) {
+  const front = document.querySelector(":modal") ?? document
+  return [...front.querySelectorAll(selector)]
+    .filter(element => element.checkVisibility({ visibilityProperty: true }))
+    .filter(element => !element.closest(":disabled"))
+    .map(element => {
+      // A spinning disc is larger than the window that it shows through.
+      const box = (element.closest(".window") ?? element).getBoundingClientRect()
+      const shares = [0.3, 0.35, 0.4, 0.45, 0.5, 0.55, 0.6, 0.65, 0.7]
+      const colors = shares.flatMap(across => shares.map(down =>
+        colorAt(box.x + across * box.width, box.y + down * box.height)))
+      return { name: element.cloneNode().outerHTML, colors }
+    })
+    // What the notice covers is its ground, and not a color.
+    .filter(({ name }) => !(name.includes(`id="sheet"`) && front.querySelector(".notice")))
+}
+
+// A mode may add a border that moves a picture a little, so this goes by its main colors.
+function missingColors(expected, shown) {
+  const missing = expected.flatMap(({ name, colors }, at) => colors
+    .filter(color => colors.filter(other => isNear(other, color)).length >= colors.length / 10)
+    .filter(color => !shown[at].colors.some(other => isNear(other, color)))
+    .map(color => `${color} in ${name}`))
+  return [...new Set(missing)]
+}
+
+// High contrast takes away the sheet's shadow, which just reaches the colors that are under it.
+function isNear(color, other) {
+  return color.every((channel, at) => Math.abs(channel - other[at]) <= 2)
+}
+
+function wordsInOwnColors() {
+  const probe = document.body.appendChild(document.createElement("p"))
+  probe.style.forcedColorAdjust = "none"
+  const systemColors = ["CanvasText", "ButtonText", "GrayText", "HighlightText", "LinkText"].map(name => {
+    probe.style.color = name
+    return getComputedStyle(probe).color
+  })
+
+  probe.remove()
+  return [...document.querySelectorAll(".game *")]
+    .filter(element => [...element.childNodes].some(node => node instanceof Text && node.data))
+    .filter(element => !systemColors.includes(getComputedStyle(element).color))
+    .map(element => element.textContent)
+}
+
+// The ground of a can that's picked has to differ from that of any can that isn't.
+function picksThatDontShow(colorAt) {
+  const grounds = isPicked => [...document.querySelectorAll(`.cans [aria-pressed=${isPicked}]`)]
+    .map(can => can.getBoundingClientRect())
+    .map(box => colorAt(box.x + 4, box.y + box.height / 2).join(" "))
+  return document.querySelector(":modal") ? [] : grounds(true).filter(one => grounds(false).includes(one))
+}
+
+await withBrowser(async browser => {
+  const tab = await browser.openTab()
+  await setMode(tab, ordinary)
+  await tour(tab, async () => {
+    const expected = await tab.look(samples, colored)
+    ok(expected.length >= 2)
+    for (const mode of [automaticDark, ...highContrasts]) {
+      console.log(`  in ${mode.name}`)
+      await setMode(tab, mode)
+      await expectSoon(async () => missingColors(expected, await tab.look(samples, colored)), [])
+      if (!mode.isForced) continue
+      const words = ":modal *, .game:not(:has(:modal)) :is(.cans button, :not(:disabled))"
+      await expectSoon(() => tab.look(unreadableWords, words), [])
+      await expectSoon(() => tab.run(wordsInOwnColors), [])
+      await expectSoon(() => tab.look(picksThatDontShow), [])
+    }
+
+    await setMode(tab, ordinary)
+  })
+})
