@@ -125,6 +125,12 @@ The brief and the tickets left these open, and I decided them:
 reader finds out which inks make a swatch, and only a pointer does at the supplier. No move depends
 on it.
 
+## The screen
+
+- **Colors are true in every display mode.** The page is always light, and refuses a browser's
+  automatic dark theme. Under high contrast, text follows the browser, while swatches, dots, cans,
+  drums and pictures keep their colors. A can that's picked then has the highlight's color behind it.
+
 ## Saving
 
 Each move is saved in the browser's local storage, which a crash can set back by a minute. So the
@@ -246,6 +252,8 @@ believed.
   the canvases' pixels with up to five inks. They try double clicks, reloads, and a second tab whose
   save hasn't been heard of yet. The canvas really lays one plate over another, slightly out of
   register, and rounds each one. The tests allow it 2 in 255.
+- The screen's colors in every room and dialog, under the automatic dark theme and both kinds of high
+  contrast, as Chromium emulates them.
 - Which days are marked as shared, which inks as unused, and who is said to need a can.
 - In the busiest shop, the profit and "Run the press" are in view at 1366 × 768, and the sheet's
   verdicts stay in view with the inks at 390 × 800.

@@ -17,6 +17,9 @@
   --bad: #bd1630;
 }
 
+/* Without `only`, a browser's automatic dark theme would recolor the swatches. */
+:root, .game { color-scheme: only light }
+
 .game { min-height: 100dvh; background: var(--newsprint); color: var(--ink) }
 :root:has(:modal) { overflow: hidden }
 

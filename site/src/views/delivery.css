@@ -10,6 +10,7 @@ h2 { font-size: 22px }
 .drums { position: absolute; inset: -12px auto; display: flex; flex-direction: row-reverse; gap: 6px; animation: roll 1s ease-in-out both }
 
 .drums div {
+  forced-color-adjust: none;
   width: 44px;
   border-radius: 7px;
   background-image: linear-gradient(90deg, rgb(0 0 0 / 45%), rgb(255 255 255 / 45%) 35%, transparent 55%, rgb(0 0 0 / 55%));

@@ -15,6 +15,11 @@
 .cans button:disabled { opacity: 0.4 }
 .cans button[aria-pressed="true"], .cans button[aria-pressed="true"]:hover { background: white; box-shadow: inset 0 0 0 2px var(--ink), 2px 2px 0 var(--yellow); font-weight: 700 }
 
+@media (forced-colors: active) {
+  .cans button:disabled { opacity: 1 }
+  .cans button[aria-pressed="true"], .cans button[aria-pressed="true"]:hover { background: Highlight; color: HighlightText; box-shadow: none }
+}
+
 .placeholder { padding: 12px }
 .layer { display: flex; flex: 1; align-items: center; gap: 5px }
 .turn { font-variant-numeric: tabular-nums }

@@ -4,3 +4,8 @@
 .can { width: var(--can-width); height: auto }
 .palette { display: flex; flex: 1 }
 .dab { width: 26px; height: 22px }
+
+/* High contrast leaves the color alone, and gives it an edge, since it may match the ground. */
+@media (forced-colors: active) {
+  .swatch { forced-color-adjust: none; outline: 1px solid CanvasText; outline-offset: -1px }
+}

@@ -2,7 +2,7 @@
 .layout { display: grid; grid-template-columns: minmax(0, 1fr) 290px }
 .mount { display: grid; place-items: center; padding: 22px; background: var(--steel) }
 .spinner-frame { position: relative; box-shadow: 0 4px 18px rgb(0 0 0 / 55%) }
-.window { position: absolute; overflow: clip; outline: 3px solid white }
+.window { position: absolute; overflow: clip; outline: 3px solid white; forced-color-adjust: none }
 .disc { position: absolute; top: 50%; left: 50%; translate: -50% -50%; animation: spin 14s linear infinite paused }
 .disc.turning { animation-play-state: running }
 
