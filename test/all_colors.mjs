@@ -2,7 +2,7 @@
 // In every room and dialog, a display mode leaves each color as it is in the ordinary look, and high
 // contrast has its way with the text.
 import { ok } from "node:assert"
-import { expectSoon, withBrowser } from "./support/chromium.mjs"
+import { expectSoon, isNear, withBrowser } from "./support/chromium.mjs"
 import { automaticDark, highContrasts, ordinary, setMode, unreadableWords } from "./support/modes.mjs"
 import { tour } from "./support/tour.mjs"
 
@@ -28,18 +28,14 @@ function samples(colorAt, selector) {
     .filter(({ name }) => !(name.includes(`id="sheet"`) && front.querySelector(".notice")))
 }
 
-// A mode may add a border that moves a picture a little, so this goes by its main colors.
+// A mode may add a border that moves a picture a little, so this goes by its main colors. They only
+// have to be near, since high contrast takes the sheet's faint shadow off the colors under it.
 function missingColors(expected, shown) {
   const missing = expected.flatMap(({ name, colors }, at) => colors
     .filter(color => colors.filter(other => isNear(other, color)).length >= colors.length / 10)
     .filter(color => !shown[at].colors.some(other => isNear(other, color)))
     .map(color => `${color} in ${name}`))
   return [...new Set(missing)]
-}
-
-// High contrast takes away the sheet's shadow, which just reaches the colors that are under it.
-function isNear(color, other) {
-  return color.every((channel, at) => Math.abs(channel - other[at]) <= 2)
 }
 
 function wordsInOwnColors() {

@@ -25,6 +25,10 @@ export async function expectSoon(read, expected) {
   deepStrictEqual(found, expected)
 }
 
+export function isNear(color, other) {
+  return color.every((channel, at) => Math.abs(channel - other[at]) <= 2)
+}
+
 // Runs the steps with a browser that has never seen the site, and then clears it away.
 export async function withBrowser(steps, flags = []) {
   const server = createServer(async (request, response) => {
@@ -100,7 +104,7 @@ class Browser {
 
   // Kills all of the browser's processes at once, so that none of them can write anything more.
   async crash() {
-    if (!this.#process) return
+    if (!this.#process || (this.#process.exitCode ?? this.#process.signalCode) !== null) return
     const closed = once(this.#process, "close")
     for (const pipe of this.#process.stdio.slice(3)) pipe.on("error", () => {})
     process.kill(-this.#process.pid, "SIGKILL")
