@@ -130,6 +130,7 @@ on it.
 - **Colors are true in every display mode.** The page is always light, and refuses a browser's
   automatic dark theme. Under high contrast, text follows the browser, while swatches, dots, cans,
   drums and pictures keep their colors. A can that's picked then has the highlight's color behind it.
+- **Pictures come back by themselves** whenever the browser has reset its graphics.
 
 ## Saving
 
@@ -254,6 +255,7 @@ believed.
   register, and rounds each one. The tests allow it 2 in 255.
 - The screen's colors in every room and dialog, under the automatic dark theme and both kinds of high
   contrast, as Chromium emulates them.
+- That every picture comes back after Chromium's GPU process is ended, again and again.
 - Which days are marked as shared, which inks as unused, and who is said to need a can.
 - In the busiest shop, the profit and "Run the press" are in view at 1366 × 768, and the sheet's
   verdicts stay in view with the inks at 390 × 800.

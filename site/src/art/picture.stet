@@ -35,11 +35,31 @@ pub fn paint(canvas: HTMLCanvasElement, scene: Scene, pixels: Int) {
 pub view Picture(scene: Scene, pixels: Int, ...canvas) {
   var surface: HTMLCanvasElement? = none
 
-  task repaint {
-    restart on scene, @surface
-
+  fn repaint() {
     if @surface is some(surface) { paint(surface, scene, pixels) }
   }
 
-  <canvas on.mount={@surface = element} ...></canvas>
+  task follow_scene {
+    restart on scene, @surface
+
+    repaint()
+  }
+
+  // A browser that has reset its graphics hands the canvas back blank. If they fail again just
+  // then, it drops the painting without a word, so that's done once more when they've had time to
+  // recover.
+  action recover() {
+    restart if running
+
+    repaint()
+    await sleep(1s)
+    repaint()
+  }
+
+  fn attach(canvas: HTMLCanvasElement) {
+    @surface = canvas
+    canvas.on_contextrestored(_ => recover())
+  }
+
+  <canvas on.mount={attach(element)} ...></canvas>
 }
