@@ -1,7 +1,7 @@
 // What's in view on a laptop and on a phone, in the busiest shop.
 import json
-import test_tabs { BrowserTab, css, open_tab }
-import ./playing { lolly, mesmo, open_saved, plan, snails, suds }
+import test_tabs { BrowserTab, css, open_tab, wait }
+import ./playing { close_early, lolly, mesmo, open_saved, plan, snails, suds }
 import ./rules/client { Client }
 import ./rules/diary {
   after_printing, close_until, flyers, lay_out, print_jobs, reprints, sign_all,
@@ -110,4 +110,53 @@ test "on a laptop, all of the help is in view" {
   tab.resize(1366, 768)
   tab.click("How to play")
   expect_in_view(tab, css(".rules, .help button"), 1366.0, 768.0)
+}
+
+// The dialog scrolls, so a thing has to be within it as well as within the window.
+fn is_in_dialog_view(tab: BrowserTab, target: Str, window: (Int, Int)) -> Bool {
+  dialog = tab.bounding_box(css("dialog"))
+  box = tab.bounding_box(target)
+  max(dialog.x, 0.0) <= box.x
+    and box.x + box.width <= min(dialog.x + dialog.width, F64(window.0))
+    and max(dialog.y, 0.0) <= box.y
+    and box.y + box.height <= min(dialog.y + dialog.height, F64(window.1))
+}
+
+fn expect_passes_in_view(tab: BrowserTab, passes: Int, window: (Int, Int)) {
+  for pass in 1..=passes {
+    expect tab.has_text(css("dialog h2"), "Pass {pass} of")
+    expect is_in_dialog_view(tab, css("#printed"), window)
+    expect is_in_dialog_view(tab, "Skip", window)
+    wait(1110ms)
+  }
+}
+
+fn expect_results_below_sheet(tab: BrowserTab, posters: Int, window: (Int, Int)) {
+  expect tab.is_visible("Hot off the press") and is_in_dialog_view(tab, css("#printed"), window)
+  verdicts = List.filled_by(posters, at => ".results > ul > li:nth-child({at + 1}) .stamp")
+  for part in verdicts + [".results .total", "#news", "dialog footer button"] {
+    for _ in 0..10 {
+      if is_in_dialog_view(tab, css(part), window) { break }
+      tab.scroll_by(css("dialog"), 0.0, 150.0)
+    }
+
+    expect is_in_dialog_view(tab, css(part), window)
+  }
+}
+
+test "on a phone held sideways, five posters are printed in view" {
+  set_time_limit(2m)
+  window = each((844, 390), (667, 375), (1366, 600))
+  tab = open_tab("/")
+  tab.resize(window.0, window.1)
+  for client in [mesmo, snails, suds] { tab.click("Accept {client}") }
+  close_early(tab)
+  small = tab.texts(css("#counter .job")).filter(ticket => not ticket.contains("Broadsheet"))
+  for ticket in small.first_items(2) { tab.click("Accept {ticket.cut('$').0.trim()}") }
+  for at in 1..=5 { tab.click(css("#docket .job:nth-child({at}) button.small")) }
+  plan(tab, [], ["Blue", "Yellow", "Pink"])
+  for button in ["Run the press", "Print anyway"] { tab.click(button) }
+  expect_passes_in_view(tab, 3, window)
+  expect_results_below_sheet(tab, 5, window)
+  tab.click("Open for day 3")
 }
