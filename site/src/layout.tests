@@ -1,6 +1,6 @@
 // What's in view on a laptop and on a phone, in the busiest shop.
 import json
-import test_tabs { BrowserTab, css, open_tab, wait }
+import test_tabs { BrowserTab, css, open_blank_tab, open_tab, wait }
 import ./playing { close_early, lolly, mesmo, open_saved, plan, snails, suds }
 import ./rules/client { Client }
 import ./rules/diary {
@@ -8,7 +8,7 @@ import ./rules/diary {
 }
 import ./rules/job { Job }
 import ./rules/samples { sample_job }
-import ./rules/shop { Shop, replace_offers }
+import ./rules/shop { Shop, replace_offers, stocked_shop }
 
 with test_tabs
 
@@ -159,4 +159,51 @@ test "on a phone held sideways, five posters are printed in view" {
   expect_passes_in_view(tab, 3, window)
   expect_results_below_sheet(tab, 5, window)
   tab.click("Open for day 3")
+}
+
+type Watching = to_the_end | skipped | without_motion
+type Side = Int where 320 <= it <= 1400
+type Posters = Int where 1 <= it <= 6
+
+// The first pass has the longest title that there is, and a touch screen has the largest buttons.
+fn expect_run_in_view(window: (Int, Int), posters: Posters, watching: Watching) {
+  jobs = flyers(posters)
+  var shop = stocked_shop(jobs.first_items(4))
+  for job in jobs.first_items(4) { expect shop.accept(job.id) }
+  replace_offers(edit shop, jobs[min(4, posters)..])
+  expect shop.buy_twin_press()
+  lay_out(edit shop, jobs, [:midnight, :emerald, :yellow])
+  tab = open_blank_tab()
+  tab.add_touch_screen()
+  tab.resize(window.0, window.1)
+  tab.set_reduced_motion(watching == :without_motion)
+  tab.store(:local, "shop", json.encode(shop))
+  tab.visit("/")
+  tab.click("Run the press")
+  match watching {
+    :to_the_end => expect_passes_in_view(tab, 2, window)
+    :skipped => {
+      expect_passes_in_view(tab, 1, window)
+      tab.click("Skip")
+    }
+    :without_motion => {}
+  }
+
+  expect_results_below_sheet(tab, posters, window)
+}
+
+test "six flyers are printed in view in the tightest windows, however they're watched" {
+  set_time_limit(2m)
+  window = each((320, 320), (800, 320), (801, 320), (844, 390), (667, 375), (1366, 600))
+  expect_run_in_view(window, 6, each(Watching.all))
+}
+
+test "any run is printed in view in any window" (
+  width: Side,
+  height: Side,
+  posters: Posters,
+  watching: Watching,
+) {
+  set_time_limit(2m)
+  expect_run_in_view((width, height), posters, watching)
 }
