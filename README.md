@@ -131,6 +131,9 @@ on it.
   automatic dark theme. Under high contrast, text follows the browser, while swatches, dots, cans,
   drums and pictures keep their colors. A can that's picked then has the highlight's color behind it.
 - **Pictures come back by themselves** whenever the browser has reset its graphics.
+- **A run is printed in view.** In any window of at least 320 pixels each way, the whole sheet and
+  "Skip" show without scrolling, so a low window has a smaller sheet. The results then begin with the
+  sheet in view, even when reduced motion leaves out the passes.
 
 ## Saving
 
@@ -259,6 +262,8 @@ believed.
 - Which days are marked as shared, which inks as unused, and who is said to need a can.
 - In the busiest shop, the profit and "Run the press" are in view at 1366 × 768, and the sheet's
   verdicts stay in view with the inks at 390 × 800.
+- A run of one to six posters is in view as it's printed, in windows from 320 × 320 up, and all of its
+  results can be scrolled to.
 - The gap between two colors, against values that were worked out separately.
 - The inks' colors and prices, and the mural's terms, against the rules above.
 - Picking inks and putting them in order. Random games compare these, and all the other moves, with

@@ -1,5 +1,6 @@
 // What's in view on a laptop and on a phone, in the busiest shop.
 import json
+import random
 import test_tabs { BrowserTab, css, open_blank_tab, open_tab, wait }
 import ./playing { close_early, lolly, mesmo, open_saved, plan, snails, suds }
 import ./rules/client { Client }
@@ -162,11 +163,9 @@ test "on a phone held sideways, five posters are printed in view" {
 }
 
 type Watching = to_the_end | skipped | without_motion
-type Side = Int where 320 <= it <= 1400
-type Posters = Int where 1 <= it <= 6
 
 // The first pass has the longest title that there is, and a touch screen has the largest buttons.
-fn expect_run_in_view(window: (Int, Int), posters: Posters, watching: Watching) {
+fn start_run(window: (Int, Int), posters: Size, watching: Watching) -> BrowserTab {
   jobs = flyers(posters)
   var shop = stocked_shop(jobs.first_items(4))
   for job in jobs.first_items(4) { expect shop.accept(job.id) }
@@ -180,6 +179,11 @@ fn expect_run_in_view(window: (Int, Int), posters: Posters, watching: Watching) 
   tab.store(:local, "shop", json.encode(shop))
   tab.visit("/")
   tab.click("Run the press")
+  tab
+}
+
+fn expect_run_in_view(window: (Int, Int), posters: Size, watching: Watching) {
+  tab = start_run(window, posters, watching)
   match watching {
     :to_the_end => expect_passes_in_view(tab, 2, window)
     :skipped => {
@@ -198,12 +202,32 @@ test "six flyers are printed in view in the tightest windows, however they're wa
   expect_run_in_view(window, 6, each(Watching.all))
 }
 
-test "any run is printed in view in any window" (
-  width: Side,
-  height: Side,
-  posters: Posters,
-  watching: Watching,
-) {
+// Each run opens a page, so this draws a dozen, and not the hundreds that parameters would.
+test "any run is printed in view in any window" {
   set_time_limit(2m)
-  expect_run_in_view((width, height), posters, watching)
+  round = each(0..12)
+  var rng = random.new(round)
+  window = (320 + rng.below(1100), 320 + rng.below(500))
+  expect_run_in_view(window, 1 + round / 2, Watching.all[round % 3])
+}
+
+test "the sheet and Skip stay in view as the window changes during a pass" {
+  set_time_limit(2m)
+  tab = start_run((1280, 800), each(1, 6), :to_the_end)
+  for width in [320, 400, 480, 481, 640, 800, 801, 1000, 1144, 1920] {
+    for height in [320, 360, 430, 500, 501, 600, 700, 1080] {
+      tab.resize(width, height)
+      expect is_in_dialog_view(tab, css("#printed"), (width, height))
+      expect is_in_dialog_view(tab, "Skip", (width, height))
+    }
+  }
+}
+
+test "a poster on the wall opens in view, though its buttons are below it" {
+  set_time_limit(2m)
+  window = each((844, 390), (667, 375), (320, 320))
+  tab = open_saved(json.encode(after_printing(flyers(1))))
+  tab.resize(window.0, window.1)
+  for button in ["Wall", "{mesmo}, ordered on day 1"] { tab.click(button) }
+  expect is_in_dialog_view(tab, css("#poster"), window)
 }

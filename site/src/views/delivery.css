@@ -1,7 +1,30 @@
-.delivery { width: min(1120px, 100vw - 24px); max-width: none; padding: 18px 20px; color: var(--ink) }
+/* `--room` is the height that the window has left for the sheet's bed, after the title and "Skip". */
+.delivery {
+  --title-lines: 1;
+  --skip-and-margins: 130px;
+  --room: max(130px, 100dvh - var(--skip-and-margins) - var(--title-lines) * 32px);
+  --bed-padding: 18px;
+  width: min(1120px, 100vw - 24px);
+  max-width: none;
+  max-height: calc(100dvh - 24px);
+  padding: 18px 20px;
+  color: var(--ink);
+}
+
 h2 { font-size: 22px }
 .spread { display: grid; grid-template-columns: minmax(0, 1fr) 310px; align-items: start; gap: 18px; margin: 12px 0 }
-.bed { padding: 18px; border-radius: var(--radius); background: var(--steel); overflow: hidden; transition: translate 0.4s }
+
+/* The sheet is one and a half times as wide as it's high. */
+.bed {
+  justify-self: center;
+  width: min(100%, 1.5 * var(--room) - var(--bed-padding));
+  padding: var(--bed-padding);
+  border-radius: var(--radius);
+  background: var(--steel);
+  overflow: hidden;
+  transition: translate 0.4s;
+}
+
 .bed.centered { translate: 164px }
 .sheet { position: relative; box-shadow: 0 3px 12px rgb(0 0 0 / 50%) }
 
@@ -21,7 +44,7 @@ h2 { font-size: 22px }
 @keyframes roll { from { left: -10%; translate: -50% } to { left: 110%; translate: -50% } }
 
 .results { display: grid; gap: 8px; transition: opacity 0.4s 0.3s }
-.results.waiting { visibility: hidden; opacity: 0 }
+.results.waiting { max-height: var(--room); overflow: hidden; visibility: hidden; opacity: 0 }
 li { display: grid; gap: 2px; margin-bottom: 6px; padding-bottom: 6px; border-bottom: 1px solid var(--rule); font-size: 12.5px }
 h3 { display: flex; justify-content: space-between; gap: 8px; font-size: 14px }
 .judgment { display: flex; align-items: start; gap: 6px; margin-top: 2px }
@@ -34,9 +57,16 @@ footer { display: flex; flex-wrap: wrap; align-items: center; justify-content: e
 footer p { flex: 1 1 240px; font-size: 15px }
 footer b { padding: 2px 6px; background: var(--yellow) }
 
+@media (max-width: 800px), (max-height: 500px) {
+  .delivery { --skip-and-margins: 118px; --bed-padding: 8px; padding: 12px }
+}
+
+@media (max-width: 480px) {
+  .delivery { --title-lines: 2 }
+}
+
 @media (max-width: 800px) {
-  .delivery { padding: 12px }
   .spread { grid-template-columns: minmax(0, 1fr) }
-  .bed, .bed.centered { padding: 8px; translate: none }
+  .bed.centered { translate: none }
   .results.waiting { display: none }
 }

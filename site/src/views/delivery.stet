@@ -12,6 +12,7 @@ import ../rules/shop { wins_the_game }
 import ./matches { Matches, Stamp }
 import ./receipt { Receipt }
 import ./remarks { remark }
+import ./scrolling { scroll_back_to_top }
 import ./wording { dollars }
 
 const pass_time = 1100ms
@@ -35,7 +36,10 @@ pub view DeliveryDialog(delivery: Delivery) {
     }
   }
 
+  task show_sheet { await scroll_back_to_top("delivery") }
+
   <dialog.AlertDialog
+    id="delivery"
     class="delivery"
     aria-label="Off the press"
     on.close={game.dismiss_delivery()}

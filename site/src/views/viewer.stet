@@ -9,6 +9,7 @@ import ../rules/ink
 import ../rules/poster { Poster }
 import ./matches { Matches, Stamp }
 import ./remarks { remark }
+import ./scrolling { scroll_back_to_top }
 
 const saved_width = 2400
 
@@ -21,7 +22,10 @@ pub view Viewer(poster: Poster, on.close) {
     artwork.as_printed(poster)
   }
 
+  task show_poster { await scroll_back_to_top("viewer") }
+
   <dialog.Dialog
+    id="viewer"
     class="viewer"
     aria-label="Poster for {poster.job.client.label}"
     on.close={on.close()}
