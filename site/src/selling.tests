@@ -202,3 +202,28 @@ test "a yes sells nothing if another tab has meanwhile made the can needed" {
   tab.click(yes)
   expect standing(tab)[1] == "$991" and tab.is_visible(nothing_sold) and tab.is_disabled(sell_aqua)
 }
+
+test "a yes doesn't sell a can that another tab has sold and bought again" {
+  set_time_limit(2m)
+  tab = open_with_aqua()
+  tab.click(sell_aqua)
+  other = open_tab("/")
+  sell(other)
+  other.click("Buy Aqua for $90")
+  tab.click(yes)
+  expect standing(tab)[1] == "$19" and tab.has_text(css("#aqua"), "Yours")
+  expect tab.is_visible(nothing_sold)
+  tab.click("Books")
+  expect tab.texts(css(".stats dd"))[3] == "$45"
+  sell(tab)
+  expect standing(tab)[1] == "$64" and tab.texts(css("#aqua button")) == ["Buy for $90"]
+}
+
+test "a yes still sells the can after another tab has closed early" {
+  set_time_limit(2m)
+  tab = open_with_aqua()
+  tab.click(sell_aqua)
+  close_early(open_tab("/"))
+  tab.click(yes)
+  expect standing(tab)[..2] == ["3", "$109"] and not tab.is_visible(nothing_sold)
+}
