@@ -227,3 +227,45 @@ test "a yes still sells the can after another tab has closed early" {
   tab.click(yes)
   expect standing(tab)[..2] == ["3", "$109"] and not tab.is_visible(nothing_sold)
 }
+
+type Meanwhile = sell_aqua | buy_aqua | sell_orange | buy_violet | close_early | start_over
+
+// Returns true if a can left the shelf. The new shop has just the same cans and books.
+fn Meanwhile.happen_to(self, edit shop: Shop) -> Bool {
+  match self {
+    :sell_aqua => return shop.sell_ink(:aqua)
+    :sell_orange => return shop.sell_ink(:orange)
+    :buy_aqua => _ = shop.buy_ink(:aqua)
+    :buy_violet => _ = shop.buy_ink(:violet)
+    :close_early => shop.end_day()
+    :start_over => {
+      shop = json.decode<Shop>(json.encode(shop_with_two_cans()).replace(`"seed":7`, `"seed":8`))
+      return true
+    }
+  }
+
+  false
+}
+
+fn shop_with_two_cans() -> Shop { stocked_shop([], bought: [:aqua, :orange]) }
+
+test "whatever happens meanwhile, a yes sells the can exactly when none has left the shelf" {
+  set_time_limit(2m)
+  first = each(Meanwhile.all)
+  tab = open_saved(json.encode(shop_with_two_cans()))
+  for second in Meanwhile.all {
+    var shop = shop_with_two_cans(), has_one_left = false
+    tab.store(:local, "shop", json.encode(shop))
+    tab.reload()
+    for button in ["Supplier", sell_aqua] { tab.click(button) }
+    for event in [first, second] {
+      if event.happen_to(edit shop) { has_one_left = true }
+      tab.store(:local, "shop", json.encode(shop), is_heard: event == first)
+    }
+
+    tab.click(yes)
+    if not has_one_left { expect shop.sell_ink(:aqua) }
+    expect tab.is_visible(nothing_sold) == has_one_left
+    expect json.decode<Shop>(tab.stored(:local, "shop") else "") == shop
+  }
+}
