@@ -118,8 +118,9 @@ The brief and the tickets left these open, and I decided them:
 - The bill comes out of the till and the run's own fees, and waiting is free. Two offers a day can
   be printed from the shelf, so an empty till doesn't end the game.
 - The diary's remaining days include today.
-- A yes to a sale sells nothing if another tab has sold the can meanwhile, or a standing order has
-  come to need it. The page says so.
+- A yes to a sale sells nothing if another tab has meanwhile sold any can, even one that it then
+  bought again, or has started a new shop. Nor does it if a standing order or a proposal has come to
+  need the can. The page says so. No other move voids the yes.
 
 **A known limit.** The keyboard doesn't reach the swatches' tooltips. Only a pointer or a screen
 reader finds out which inks make a swatch, and only a pointer does at the supplier. No move depends
@@ -186,6 +187,10 @@ right move and saves its result, and that the screen shows what the rules worked
 - A sale pays exactly half of the can's price, which the books count only under "Cans sold". The can
   leaves the shelf, so it can't be sold twice. It leaves today's run too, where the other inks keep
   their order. Nothing else changes.
+- A yes to a sale sells only the can that the shop had when it was asked. Once that can has left the
+  shelf, the yes changes nothing, whatever is bought later. It sells a can that's free to sell so
+  long as nothing has been sold meanwhile. Shops are told apart by a random number out of a billion,
+  and that the page notes the shop as it asks is only tested.
 - Buying and selling cans never makes a shop richer, counting its cans at what they'd sell for.
 - A run has at most five inks, which are all owned, and none is used twice. Its posters add up to at
   most eight cells.
@@ -235,8 +240,7 @@ within a few milliseconds of each other, when the browser may lose one of the tw
   is newer is only tested.
 - No move takes back a day, a run, the twin press or a win, and only selling a can takes it away.
 - Closing early, missing a job and printing a poster that will be rejected each take a yes.
-- Selling a can takes a yes to a question that names the ink and the sum. That yes still counts if
-  another tab has meanwhile sold the can and bought it again (see REVIEWS.md).
+- Selling a can takes a yes to a question that names the ink and the sum.
 - Whatever another tab has done meanwhile, "Run the press" and "Close early" never end a different
   day, print a different run or miss more jobs than when they were pressed. That the warning lists
   those jobs is only tested.

@@ -25,7 +25,7 @@ claim before game.play(move) {
     :close_early(_) => dialog.confirm(title: "Close without printing?") returned true
     :print(run, end) => dialog.confirm(title: "Print it anyway?") returned true
       or (end.missed.is_empty() and every poster in run.posters { poster.verdict() != :rejected })
-    :sell_ink(ink) => dialog.confirm(title: offer_for(ink)) returned true
+    :sell_ink(offer) => dialog.confirm(title: offer_for(offer.ink)) returned true
     else => true
   }
 }

@@ -4,7 +4,7 @@ import widgets/toasts
 import ./backup { Backup }
 import ./rules/ink { Ink }
 import ./rules/job { Job }
-import ./rules/move { DayEnd, Move }
+import ./rules/move { DayEnd, Move, SaleOffer }
 import ./rules/recipe { recipes_for }
 import ./rules/run { Run }
 import ./rules/shop { Shop }
@@ -94,8 +94,8 @@ pub fn close_early(end: DayEnd) { play(:close_early(end)) }
 pub fn buy_ink(ink: Ink) { play(:buy_ink(ink)) }
 pub fn buy_twin_press() { play(:buy_twin_press) }
 
-pub fn sell_ink(ink: Ink) {
-  if not play(:sell_ink(ink)) {
+pub fn sell_ink(offer: SaleOffer) {
+  if not play(:sell_ink(offer)) {
     toasts.show("The shop has changed since you were asked, so nothing was sold.", kind: :warning)
   }
 }

@@ -1,6 +1,6 @@
 // What a player can do to a shop. The page changes its saved shop only by these.
 import ./ink { Ink }
-import ./job { Job }
+import ./job { Dollars, Job }
 import ./run { Run }
 import ./shop { Shop, cost_of_missing, stars_for }
 import ./standing_order { StandingOrder }
@@ -16,7 +16,7 @@ pub type Move =
   | print(Run, DayEnd)
   | close_early(DayEnd)
   | buy_ink(Ink)
-  | sell_ink(Ink)
+  | sell_ink(SaleOffer)
   | buy_twin_press
 
 // What the player agrees to by ending a day: which day it is, the jobs that will be missed, and how
@@ -42,6 +42,21 @@ pub fn DayEnd.by_printing(shop: Shop) -> DayEnd {
 pub fn DayEnd.by_closing(shop: Shop) -> DayEnd {
   missed = shop.orders.due_by(shop.day)
   DayEnd { day: shop.day, missed, star_change: shop.star_change([], missed) }
+}
+
+// The can that the player is asked about selling. One can of an ink is like the next, so it's known
+// by its shop's seed, and by what sales had brought in when the question was asked.
+pub data SaleOffer { ink: Ink, seed: u32, cans_sold: Dollars }
+
+pub fn SaleOffer.new(shop: Shop, ink: Ink) -> SaleOffer {
+  claim result.ink == ink and result.seed == shop.seed and result.cans_sold == shop.books.cans_sold
+
+  SaleOffer { ink, seed: shop.seed, cans_sold: shop.books.cans_sold }
+}
+
+// Whether it's for another shop, or this one has sold a can since.
+spec fn SaleOffer.has_lapsed(self, shop: Shop) -> Bool {
+  @seed != shop.seed or @cans_sold < shop.books.cans_sold
 }
 
 // Whether the player knows, in making this move, that the job will leave the docket.
@@ -71,10 +86,29 @@ pub fn Move.apply(self, edit shop: Shop) -> Bool {
 
   // Only a sale takes a can off the shelf, and only the one that it names.
   claim match self {
-    :sell_ink(sold) => every ink in old shop.shelf.owned {
-      ink == sold or shop.shelf.owned.has(ink)
+    :sell_ink(offer) => every ink in old shop.shelf.owned {
+      ink == offer.ink or shop.shelf.owned.has(ink)
     }
     else => shop.shelf.owned.starts_with(old shop.shelf.owned)
+  }
+
+  // A yes sells only the can that was asked about. Every offer that's been made for a can lapses
+  // when that can leaves the shelf, no move brings one back, and one that has lapsed changes
+  // nothing.
+  claim every offer: SaleOffer {
+    has_left = (old shop.shelf.owned).has(offer.ink) and not shop.shelf.owned.has(offer.ink)
+    is_made = offer.cans_sold <= old shop.books.cans_sold
+    if offer.has_lapsed(old shop) or (is_made and has_left) { offer.has_lapsed(shop) }
+  }
+
+  claim if self is :sell_ink(offer) and offer.has_lapsed(old shop) {
+    not result and identical(shop, old shop)
+  }
+
+  // No move but a sale voids a yes, so long as it leaves the can free to sell.
+  claim self is :sell_ink(_) or shop.books.cans_sold == old shop.books.cans_sold
+  claim if self is :sell_ink(offer) and offer == SaleOffer(old shop, offer.ink) {
+    result == (old shop).can_sell(offer.ink)
   }
 
   // The page asks its question about the run in the move, so that's the run that has to be printed.
@@ -101,7 +135,7 @@ pub fn Move.apply(self, edit shop: Shop) -> Bool {
     :print(run, end) => return end == DayEnd.by_printing(shop) and shop.print(run)
     :close_early(end) => if end == DayEnd.by_closing(shop) { shop.end_day() } else { return false }
     :buy_ink(ink) => return shop.buy_ink(ink)
-    :sell_ink(ink) => return shop.sell_ink(ink)
+    :sell_ink(offer) => return offer == SaleOffer(shop, offer.ink) and shop.sell_ink(offer.ink)
     :buy_twin_press => return shop.buy_twin_press()
   }
 

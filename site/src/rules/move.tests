@@ -70,10 +70,11 @@ fn Model.apply(edit self, move: Move) {
       @spent += ink.price
       @owned.push(ink)
     }
-    :sell_ink(ink) => {
+    :sell_ink(offer) => {
+      ink = offer.ink
       is_bought = @owned.has(ink) and ink is not :yellow | :pink | :blue
       is_needed = (@signed + @proposed).any(contract => contract.first_run.has(ink))
-      if not is_bought or is_needed { return }
+      if not is_bought or is_needed or offer.cans_sold != @sold { return }
       @cash += ink.price / 2
       @sold += ink.price / 2
       @owned.retain(other => other != ink)
@@ -248,7 +249,12 @@ fn random_turn(edit rng: Rng, shop: Shop) -> List<Move> {
     10 => [:close_early(maybe_stale(edit rng, DayEnd.by_closing(shop)))]
     11 => if rng.below(4) == 0 { [:buy_twin_press] } else { [:buy_ink(ink)] }
     12 | 13 => [:print(shop.preview(), maybe_stale(edit rng, DayEnd.by_printing(shop)))]
-    14 => [:sell_ink(rng.choice(shop.shelf.chosen + [ink]) else ink)]
+    14 => {
+      // The second yes is to the same question, and comes after the can may have been bought again.
+      offer = SaleOffer(shop, rng.choice(shop.shelf.chosen + [ink]) else ink)
+      moves: List<Move> = [:sell_ink(offer), :buy_ink(offer.ink), :sell_ink(offer)]
+      moves.first_items(1 + rng.below(3))
+    }
     else => lay_out(shop, job, recipe_for(job, shop.shelf.owned) else [])
   }
 }

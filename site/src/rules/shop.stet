@@ -19,7 +19,7 @@ pub const wall_size = 48
 
 // The wall has the newest last.
 pub type Shop {
-  seed: u32,
+  pub readonly seed: u32,
   pub readonly orders: Orders,
   pub readonly shelf: Shelf = Shelf(),
   pub readonly press: Press = Press(),
