@@ -130,11 +130,12 @@ on it.
 
 - **Colors are true in every display mode.** The page is always light, and refuses a browser's
   automatic dark theme. Under high contrast, text follows the browser, while swatches, dots, cans,
-  drums and pictures keep their colors. A can that's picked then has the highlight's color behind it.
+  drums and pictures keep their colors. A can that's picked then has the highlight's color behind
+  it.
 - **Pictures come back by themselves** whenever the browser has reset its graphics.
 - **A run is printed in view.** In any window of at least 320 pixels each way, the whole sheet and
-  "Skip" show without scrolling, so a low window has a smaller sheet. The results then begin with the
-  sheet in view, even when reduced motion leaves out the passes.
+  "Skip" show without scrolling, so a low window has a smaller sheet. The results then begin with
+  the sheet in view, even when reduced motion leaves out the passes.
 
 ## Saving
 
@@ -236,8 +237,8 @@ right move and saves its result, and that the screen shows what the rules worked
 within a few milliseconds of each other, when the browser may lose one of the two moves.
 
 - A shop is replaced by a new one only after a yes to that question, unless its save can't be read
-  (below). The only other thing that replaces it is a backup. That this happens only when the backup
-  is newer is only tested.
+  (below). That leaves out putting a backup back. What's in one, and that it's used only when it's
+  newer, are only tested.
 - No move takes back a day, a run, the twin press or a win, and only selling a can takes it away.
 - Closing early, missing a job and printing a poster that will be rejected each take a yes.
 - Selling a can takes a yes to a question that names the ink and the sum.
@@ -260,14 +261,14 @@ believed.
   the canvases' pixels with up to five inks. They try double clicks, reloads, and a second tab whose
   save hasn't been heard of yet. The canvas really lays one plate over another, slightly out of
   register, and rounds each one. The tests allow it 2 in 255.
-- The screen's colors in every room and dialog, under the automatic dark theme and both kinds of high
-  contrast, as Chromium emulates them.
+- The screen's colors in every room and dialog, under the automatic dark theme and both kinds of
+  high contrast, as Chromium emulates them.
 - That every picture comes back after Chromium's GPU process is ended, again and again.
 - Which days are marked as shared, which inks as unused, and who is said to need a can.
 - In the busiest shop, the profit and "Run the press" are in view at 1366 × 768, and the sheet's
   verdicts stay in view with the inks at 390 × 800.
-- A run of one to six posters is in view as it's printed, in windows from 320 × 320 up, and all of its
-  results can be scrolled to.
+- A run of one to six posters is in view as it's printed, in windows from 320 × 320 up, and all of
+  its results can be scrolled to.
 - The gap between two colors, against values that were worked out separately.
 - The inks' colors and prices, and the mural's terms, against the rules above.
 - Picking inks and putting them in order. Random games compare these, and all the other moves, with
@@ -279,8 +280,8 @@ believed.
 - A saved PNG's stripes, and the color of the lettering in it.
 - Which hint is given when several tie.
 - A save reads back as it was, and one from the first release can still be played.
-- What a crash keeps. Page tests set local storage back after each kind of move, and test/crash.mjs
-  kills a real Chromium. A power cut hasn't been tried.
+- What a crash keeps. Page tests set local storage back after several kinds of move, and
+  test/crash.mjs kills a real Chromium. A power cut hasn't been tried.
 
 Opening a day, or the supplier, has to take under half a second on any shelf. No test times that,
 but `stet profile site/src/tickets.tests --only "ten jobs"` does, for the hardest shop that we know
@@ -300,3 +301,4 @@ scripts in test/ drive a real Chromium, for what a page test can't do to a brows
 It uses Stet's look, icons, tabs, dialogs, toasts and tooltips, extra/sortable for the passes, and
 extra/data_table for the books. It leaves out widgets/shortcuts, since every move is one button that
 the keyboard can reach. The bill is a plain list and not a data table, since it's a short sum.
+The save doesn't use storage's `:unsent` area, since tabs of earlier releases wouldn't share it.

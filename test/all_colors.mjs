@@ -1,9 +1,11 @@
 #!/usr/bin/env node
-// In every room and dialog, a display mode leaves each color as it is in the ordinary look, and high
-// contrast has its way with the text.
+// In every room and dialog, a display mode leaves each color as it is in the ordinary look, and
+// high contrast has its way with the text.
 import { ok } from "node:assert"
 import { expectSoon, isNear, withBrowser } from "./support/chromium.mjs"
-import { automaticDark, highContrasts, ordinary, setMode, unreadableWords } from "./support/modes.mjs"
+import {
+  automaticDark, highContrasts, ordinary, setMode, unreadableWords,
+} from "./support/modes.mjs"
 import { tour } from "./support/tour.mjs"
 
 // A color that comes from the game can only reach the screen by a canvas, a style or a fill.
@@ -41,7 +43,8 @@ function missingColors(expected, shown) {
 function wordsInOwnColors() {
   const probe = document.body.appendChild(document.createElement("p"))
   probe.style.forcedColorAdjust = "none"
-  const systemColors = ["CanvasText", "ButtonText", "GrayText", "HighlightText", "LinkText"].map(name => {
+  const names = ["CanvasText", "ButtonText", "GrayText", "HighlightText", "LinkText"]
+  const systemColors = names.map(name => {
     probe.style.color = name
     return getComputedStyle(probe).color
   })
@@ -58,7 +61,8 @@ function picksThatDontShow(colorAt) {
   const grounds = isPicked => [...document.querySelectorAll(`.cans [aria-pressed=${isPicked}]`)]
     .map(can => can.getBoundingClientRect())
     .map(box => colorAt(box.x + 4, box.y + box.height / 2).join(" "))
-  return document.querySelector(":modal") ? [] : grounds(true).filter(one => grounds(false).includes(one))
+  if (document.querySelector(":modal")) return []
+  return grounds(true).filter(one => grounds(false).includes(one))
 }
 
 await withBrowser(async browser => {

@@ -4,8 +4,8 @@ import { withBrowser } from "./support/chromium.mjs"
 import { expectPicturesToSurviveReset, gpuFlags } from "./support/graphics.mjs"
 import { layOutFirstSheet } from "./support/playing.mjs"
 
-// A second fault, just as the browser recovers, loses what's painted then and brings no more events.
-// A real one is too hard to time.
+// A second fault, just as the browser recovers, loses what's painted then and brings no more
+// events. A real one is too hard to time.
 function dropNextPaintings() {
   for (const canvas of document.querySelectorAll("canvas")) {
     const wipe = () => setTimeout(() => canvas.getContext("2d").reset())

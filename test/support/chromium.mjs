@@ -127,7 +127,8 @@ class Tab {
   async look(code, ...args) {
     const { data } = await this.send("Page.captureScreenshot", { optimizeForSpeed: true })
     const screen = `(${readScreenshot})("${data}")`
-    return this.#evaluate(`${screen}.then(colorAt => (${code})(colorAt, ...${JSON.stringify(args)}))`)
+    const call = `(${code})(colorAt, ...${JSON.stringify(args)})`
+    return this.#evaluate(`${screen}.then(colorAt => ${call})`)
   }
 
   async #evaluate(expression) {

@@ -26,7 +26,9 @@ export async function expectPicturesToSurviveReset(browser, tab) {
 function changedPictures(before, after) {
   const shareKept = (colors, now) =>
     colors.filter((color, point) => isNear(color, now[point])).length / colors.length
-  return before.filter((one, at) => shareKept(one.colors, after[at].colors) < 0.8).map(one => one.name)
+  return before
+    .filter(({ colors }, at) => shareKept(colors, after[at].colors) < 0.8)
+    .map(({ name }) => name)
 }
 
 // A grid of points from each canvas, as the screen shows it.

@@ -6,6 +6,9 @@ export const lolly = "Lolly's Sweets"
 export const standing = tab => tab.texts("#day, #cash, #stars")
 
 export async function layOutFirstSheet(tab) {
-  for (const client of [mesmo, lolly]) await tab.click(`Accept ${client}`, `Put on sheet: ${client}`)
+  for (const client of [mesmo, lolly]) {
+    await tab.click(`Accept ${client}`, `Put on sheet: ${client}`)
+  }
+
   await tab.click("Yellow", "Pink", "Blue")
 }

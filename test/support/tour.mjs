@@ -62,6 +62,7 @@ function fixSeedAndAddWindfall() {
   const shop = JSON.parse(localStorage.shop)
   shop.seed = 1
   shop.books.cash += 1000
-  shop.books.runs.push({ day: 0, posters: 0, takings: 1000, bill: { sheets: 0, passes: 0, washes: 0 } })
+  const bill = { sheets: 0, passes: 0, washes: 0 }
+  shop.books.runs.push({ day: 0, posters: 0, takings: 1000, bill })
   localStorage.shop = JSON.stringify(shop)
 }
