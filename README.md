@@ -14,7 +14,7 @@ Finished posters hang on the wall, where you can spin one, compare it with its o
 a PNG. The game is saved in the browser after every move, and a crash of the browser keeps every
 move that's two seconds old.
 
-It's written in Stet, whose pages are experimental. It has been tried only in Chromium.
+It's written in Stet.
 
     stet run --watch       # serves it at http://127.0.0.1:8080
     stet test --scripts    # needs Node 22.15 or later, and Chromium
@@ -122,16 +122,11 @@ The brief and the tickets left these open, and I decided them:
   bought again, or has started a new shop. Nor does it if a standing order or a proposal has come to
   need the can. The page says so. No other move voids the yes.
 
-**A known limit.** The keyboard doesn't reach the swatches' tooltips. Only a pointer or a screen
-reader finds out which inks make a swatch, and only a pointer does at the supplier. No move depends
-on it.
-
 ## The screen
 
-- **Colors are true in every display mode.** The page is always light, and refuses a browser's
-  automatic dark theme. Under high contrast, text follows the browser, while swatches, dots, cans,
-  drums and pictures keep their colors. A can that's picked then has the highlight's color behind
-  it.
+- **Display modes.** The page is always light, and refuses a browser's automatic dark theme. Under
+  high contrast, text follows the browser, while swatches, dots, cans, drums and pictures keep their
+  colors. A can that's picked then has the highlight's color behind it.
 - **Pictures come back by themselves** whenever the browser has reset its graphics.
 - **A run is printed in view.** In any window of at least 320 pixels each way, the whole sheet and
   "Skip" show without scrolling, so a low window has a smaller sheet. The results then begin with
@@ -141,14 +136,25 @@ on it.
 
 Each move is saved in the browser's local storage, which a crash can set back by a minute. So the
 shop is also backed up to a file that the browser keeps, and a page that opens with an older shop
-than that puts the backup in its place. These limits remain:
+than that puts the backup in its place.
 
+## Known limits
+
+- Stet's pages are experimental, and the game has been tried only in Chromium.
+- Colors aren't true in every display mode. If Chromium's darkening is forced on while the device
+  prefers light, as with `--enable-features=WebContentsForceDark`, Yellow's swatch is (65, 47, 0).
+- The keyboard doesn't reach the swatches' tooltips. Only a pointer or a screen reader finds out
+  which inks make a swatch, and only a pointer does at the supplier. No move depends on it.
+- A double click on "Skip" can close the results.
+- A refused "Close the shop" gets no notice.
+- Except for the museum, a hint may call for dearer cans than a run of four or five inks would need.
+- If two tabs save within a few milliseconds of each other, one of the two moves may be lost.
 - A crash can lose a move that's under two seconds old, or older if the disk stalls for longer.
 - After a crash, the older shop shows until the backup has been read, which takes about a twentieth
   of a second. A move that's made on it meanwhile is undone.
 - If the browser refuses to write or read the backup, as on a full disk, a crash can still lose a
-  minute, with no notice. So can moves in a tab that was opened before there were backups.
-- If two tabs save within a few milliseconds of each other, one of the two moves may be lost.
+  minute of moves, with no notice. The same goes for a tab that was opened before there were
+  backups.
 
 ## What's proved
 
