@@ -2,8 +2,8 @@
 // test/crash.mjs kills a real one.
 import json
 import test_tabs { BrowserTab, css, open_tab, wait }
-import ./playing { close_early, lolly, mesmo, open_saved, open_with_windfall, plan, standing }
-import ./rules/ink { starting_inks }
+import ./playing { close_early, open_saved, open_with_windfall, plan, standing }
+import ./rules/samples { courted_shop }
 import ./rules/shop { Shop }
 
 with test_tabs
@@ -86,14 +86,8 @@ test "a crash keeps the moves of two tabs that took turns" {
 
 // Earlier releases saved this under "shop", and nothing else.
 fn aqua_shop() -> Shop {
-  var shop = Shop(1)
-  for job in shop.orders.jobs_at(:offered)
-      .filter(job => job.client.label is playing.mesmo | playing.lolly) {
-    expect shop.accept(job.id) and shop.put_on_sheet(job.id)
-  }
-
-  for ink in starting_inks { shop.toggle_ink(ink) }
-  expect shop.print(shop.preview()) and shop.buy_ink(:aqua)
+  var shop = courted_shop()
+  expect shop.buy_ink(:aqua)
   shop
 }
 

@@ -3,7 +3,8 @@ import json
 import test_tabs { css, open_tab, wait }
 import ./playing { expect_stripes, mesmo, open_saved, plan, snails, standing }
 import ./rules/offers { opening_offers }
-import ./rules/shop { Shop, stocked_shop }
+import ./rules/samples { edit_save, stocked_shop }
+import ./rules/shop { Shop }
 
 with test_tabs
 
@@ -35,7 +36,9 @@ test "each client says what they paid and why, and skipping the passes changes n
 }
 
 test "the tenth star brings a new rank" {
-  tab = open_saved(json.encode(Shop(1)).replace(`"stars":0`, `"stars":8`))
+  var shop = Shop(1)
+  edit_save(edit shop, save => save.stars = 8)
+  tab = open_saved(json.encode(shop))
   plan(tab, [mesmo], ["Yellow", "Blue"])
   expect tab.texts(css("#rank")) == ["Cellar press"]
   tab.click("Run the press")

@@ -4,12 +4,12 @@ import random
 import test_tabs { BrowserTab, css, open_blank_tab, open_tab, wait }
 import ./playing { close_early, lolly, mesmo, open_saved, plan, snails, suds }
 import ./rules/client { Client }
-import ./rules/diary {
-  after_printing, close_until, flyers, lay_out, print_jobs, reprints, sign_all,
-}
 import ./rules/job { Job }
-import ./rules/samples { sample_job }
-import ./rules/shop { Shop, replace_offers, stocked_shop }
+import ./rules/samples {
+  after_printing, close_until, flyers, lay_out, print_jobs, replace_offers, reprints, sample_job,
+  sign_all, stocked_shop,
+}
+import ./rules/shop { Shop }
 
 with test_tabs
 

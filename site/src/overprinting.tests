@@ -1,12 +1,11 @@
 // A run of five inks, wherever it's drawn. The colors that are expected here were worked out
 // separately, from the formula in README.md.
 import json
-import test_tabs { BrowserTab, css, wait }
+import test_tabs { BrowserTab, wait }
 import ./playing { expect_stripes, mesmo, open_saved, plan }
 import ./rules/color { rgb }
 import ./rules/job { Job }
-import ./rules/offers { opening_offers }
-import ./rules/shop { stocked_shop }
+import ./rules/samples { mesmo_job, stocked_shop }
 
 with test_tabs
 
@@ -18,7 +17,7 @@ const finished: List<(Int, Int, Int)> = [(165, 50, 35), (148, 131, 14), (255, 84
 // The client asks for colors that are a little off, so a picture of the order wouldn't pass.
 fn open_with_five_inks(is_twin: Bool = false) -> BrowserTab {
   colors = [rgb(159, 45, 30), rgb(154, 137, 22), rgb(248, 92, 174)].list()
-  var shop = stocked_shop([Job { ..opening_offers()[0], colors }])
+  var shop = stocked_shop([Job { ..mesmo_job, colors }])
   if is_twin { expect shop.buy_twin_press() }
   tab = open_saved(json.encode(shop))
   plan(tab, [mesmo], five_inks.map(ink => ink[..]))

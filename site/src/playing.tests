@@ -2,6 +2,7 @@
 import json
 import test_tabs { BrowserTab, TestColor, TestFile, css, open_blank_tab, wait }
 import ./png { Png }
+import ./rules/samples { add_windfall }
 import ./rules/shop { Shop }
 
 pub const mesmo = "The Great Mesmo"
@@ -98,13 +99,9 @@ pub fn open_saved(text: Str) -> BrowserTab {
   tab
 }
 
-// The first day, but with `windfall` more in the till, from a run that cost nothing.
+// The first day, but with `windfall` more in the till.
 pub fn open_with_windfall(windfall: Int) -> BrowserTab {
-  run = json.fill(
-    `{"day":0,"posters":0,"takings":?,"bill":{"sheets":0,"passes":0,"washes":0}}`,
-    windfall,
-  )
-  open_saved(
-    json.encode(Shop(1)).replace(`"cash":60,"runs":[]`, "\"cash\":{60 + windfall},\"runs\":[{run}]")
-  )
+  var shop = Shop(1)
+  add_windfall(edit shop, windfall)
+  open_saved(json.encode(shop))
 }

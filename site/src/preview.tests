@@ -4,8 +4,7 @@ import json
 import test_tabs { BrowserTab, css, open_tab }
 import ./playing { expect_stripes, expect_swatches, lolly, mesmo, open_saved, plan, snails, suds }
 import ./rules/job { Job }
-import ./rules/offers { opening_offers }
-import ./rules/shop { stocked_shop }
+import ./rules/samples { mesmo_job, stocked_shop }
 
 with test_tabs
 
@@ -68,7 +67,7 @@ test "a ticket shows the colors that are asked for, and the press bed those that
 
 test "a color is marked as missed only once it's past the tolerance" {
   (tolerance, missed, verdict) = each((34, 0, "Satisfied"), (33, 1, "Rejected"))
-  tab = open_saved(json.encode(stocked_shop([Job { ..opening_offers()[0], tolerance }])))
+  tab = open_saved(json.encode(stocked_shop([Job { ..mesmo_job, tolerance }])))
   plan(tab, [mesmo], ["Yellow", "Blue"])
   expect tab.texts(css("#docket .gap")) == ["3.4", "3.2", "3.1"]
   expect tab.count(css("#docket .missed")) == missed and verdicts(tab) == [verdict]

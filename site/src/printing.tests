@@ -5,7 +5,7 @@ import ./playing {
   behind_its_back, close_early, lolly, mesmo, open_saved, plan, snails, standing, star_change, suds,
 }
 import ./rules/offers { opening_offers }
-import ./rules/shop { stocked_shop }
+import ./rules/samples { stocked_shop }
 
 with test_tabs
 

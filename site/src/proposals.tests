@@ -4,10 +4,10 @@ import test_tabs { BrowserTab, css, open_tab }
 import ./playing {
   behind_its_back, close_early, expect_swatches, lolly, mesmo, open_saved, plan, standing,
 }
-import ./rules/diary { after_printing, courted_shop, flyers, print_jobs }
 import ./rules/job { Job }
-import ./rules/samples { sample_job }
-import ./rules/shop { stocked_shop }
+import ./rules/samples {
+  after_printing, courted_shop, flyers, print_jobs, sample_job, stocked_shop,
+}
 
 with test_tabs
 

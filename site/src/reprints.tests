@@ -4,7 +4,7 @@ import test_tabs { BrowserTab, css }
 import ./playing {
   behind_its_back, close_early, lolly, mesmo, open_saved, plan, standing, star_change,
 }
-import ./rules/diary { close_until, courted_shop, print_jobs, reprints, sign_all }
+import ./rules/samples { close_until, courted_shop, print_jobs, reprints, sign_all }
 
 with test_tabs
 

@@ -2,11 +2,14 @@
 import json
 import test_tabs { BrowserTab, css, open_tab }
 import ./playing {
-  behind_its_back, close_early, lolly, mesmo, open_saved, open_with_windfall, plan, save_print,
-  standing, suds,
+  behind_its_back, close_early, mesmo, open_saved, open_with_windfall, plan, save_print, standing,
+  suds,
 }
-import ./rules/diary { flyers, print_jobs, shop_that_needs_aqua, sign_all }
-import ./rules/shop { Shop, stocked_shop }
+import ./rules/samples {
+  edit_save, flyers, print_first_sheet, print_jobs, shop_that_needs_aqua, sign_all, stocked_shop,
+  suds_job,
+}
+import ./rules/shop { Shop }
 
 with test_tabs
 
@@ -14,13 +17,19 @@ const sell_aqua = "Sell Aqua for $45"
 const yes = "Sell the can"
 const nothing_sold = "The shop has changed since you were asked, so nothing was sold."
 
-// At the supplier on day 2, with Suds on the docket.
+fn open_supplier(shop: Shop) -> BrowserTab {
+  tab = open_saved(json.encode(shop))
+  tab.click("Supplier")
+  tab
+}
+
+// At the supplier on day 2, with Suds on the docket. With this seed, no job wants a can but Aqua.
 fn open_before_buying() -> BrowserTab {
-  tab = open_tab("/")
+  var shop = Shop(2)
+  expect shop.accept(suds_job.id)
+  print_first_sheet(edit shop)
+  tab = open_supplier(shop)
   tab.set_reduced_motion(true)
-  tab.click("Accept {suds}")
-  plan(tab, [mesmo, lolly], ["Yellow", "Pink", "Blue"])
-  for button in ["Run the press", "Open for day 2", "Supplier"] { tab.click(button) }
   tab
 }
 
@@ -157,12 +166,6 @@ test "all nine cans can be sold, and nothing else" {
   expect tab.texts(css(".cans button")) == ["Yellow", "Pink", "Blue"]
 }
 
-fn open_supplier(shop: Shop) -> BrowserTab {
-  tab = open_saved(json.encode(shop))
-  tab.click("Supplier")
-  tab
-}
-
 test "a can that a proposal needs says so, and can be sold once that has lapsed" {
   set_time_limit(2m)
   tab = open_supplier(shop_that_needs_aqua())
@@ -239,7 +242,8 @@ fn Meanwhile.happen_to(self, edit shop: Shop) -> Bool {
     :buy_violet => _ = shop.buy_ink(:violet)
     :close_early => shop.end_day()
     :start_over => {
-      shop = json.decode<Shop>(json.encode(shop_with_two_cans()).replace(`"seed":7`, `"seed":8`))
+      shop = shop_with_two_cans()
+      edit_save(edit shop, save => save.seed += 1)
       return true
     }
   }

@@ -3,12 +3,10 @@ import json
 import test_tabs { BrowserTab, css }
 import ./playing { close_early, mesmo, open_saved, plan }
 import ./rules/color { rgb }
-import ./rules/diary { flyers, lay_out }
 import ./rules/ink { Ink, paper }
 import ./rules/job { Job }
 import ./rules/offers { commission }
-import ./rules/samples { ballet_job }
-import ./rules/shop { stocked_shop }
+import ./rules/samples { ballet_job, flyers, lay_out, stocked_shop }
 
 with test_tabs
 

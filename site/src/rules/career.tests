@@ -2,11 +2,11 @@
 import ./ink { Ink }
 import ./job { Job }
 import ./poster { Poster }
-import ./recipe { recipe_for }
 import ./run { Run }
+import ./samples { edit_save, empty_the_till, recipe_for, replace_offers }
 import ./sheet
 import ./shelf { most_inks }
-import ./shop { Shop, penniless_shop }
+import ./shop { Shop }
 
 // The inks of each group of offers that could be printed together.
 fn ink_choices(shop: Shop) -> List<List<Ink>> {
@@ -64,7 +64,10 @@ test "a shop with an empty till and its first inks makes a profit within three w
   stars: u8,
 ) {
   set_time_limit(2m)
-  var shop = penniless_shop(seed, stars)
+  var shop = Shop(seed)
+  replace_offers(edit shop, [])
+  empty_the_till(edit shop)
+  edit_save(edit shop, save => save.stars = stars)
   while shop.books.runs.is_empty() and shop.day <= 21 { work_a_day(edit shop) }
   expect shop.books.cash > 0
 }

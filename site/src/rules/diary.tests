@@ -1,58 +1,13 @@
 // Standing orders, played on a whole shop.
-import ./client { Client }
 import ./color { rgb }
 import ./ink { Ink, paper }
 import ./job { Job }
 import ./offers { commission }
-import ./samples { sample_job }
-import ./shop { Shop, empty_the_till, stocked_shop }
-
-// Puts these jobs on the sheet, from the counter or the docket, and picks the inks.
-pub fn lay_out(edit shop: Shop, jobs: [Job], inks: [Ink]) {
-  for job in jobs {
-    shop.accept(job.id)
-    expect shop.put_on_sheet(job.id)
-  }
-
-  for ink in inks { shop.toggle_ink(ink) }
+import ./samples {
+  after_printing, close_until, courted_shop, empty_the_till, flyers, lay_out, print_jobs, reprints,
+  sample_job, shop_that_needs_aqua, sign_all, stocked_shop,
 }
-
-pub fn print_jobs(edit shop: Shop, jobs: [Job], inks: [Ink]) {
-  lay_out(edit shop, jobs, inks)
-  expect shop.print(shop.preview())
-}
-
-// Day 2, when Mesmo and Lolly's each propose a standing order.
-pub fn courted_shop() -> Shop {
-  var shop = Shop(7)
-  offers = shop.orders.jobs_at(:offered)
-  print_jobs(edit shop, [offers[0], offers[2]], [:yellow, :pink, :blue])
-  shop
-}
-
-// Day 2, after these jobs were printed in yellow.
-pub fn after_printing(jobs: [Job]) -> Shop {
-  var shop = stocked_shop(jobs)
-  print_jobs(edit shop, jobs, [:yellow])
-  shop
-}
-
-// A yellow flyer for each of the first few clients.
-pub fn flyers(count: Size) -> List<Job> {
-  List.filled_by(count, id => Job { ..sample_job(id: id), client: Client.all[id] })
-}
-
-pub fn reprints(shop: Shop) -> List<Job> {
-  shop.orders.docket().map(order => order.job).filter(job => job.is_reprint())
-}
-
-pub fn sign_all(edit shop: Shop) {
-  for order in copy shop.diary.proposals { expect shop.sign(order) }
-}
-
-pub fn close_until(edit shop: Shop, day: Int) {
-  while shop.day < day { shop.end_day() }
-}
+import ./shop { Shop }
 
 fn proposed_ids(shop: Shop) -> List<Int> { shop.diary.proposals.map(order => order.first.job.id) }
 
@@ -188,13 +143,6 @@ test "with an empty till, a dear run is refused until the bonus helps to pay for
     expect broke.books.cash == if day == 8 { 63 } else { 0 }
     print_jobs(edit shop, reprints(shop), [:yellow])
   }
-}
-
-// Day 2, when Mesmo proposes a yellow flyer. Aqua was in its run, though none landed on it.
-pub fn shop_that_needs_aqua() -> Shop {
-  var shop = stocked_shop(flyers(1))
-  print_jobs(edit shop, flyers(1), [:yellow, :aqua])
-  shop
 }
 
 test "a proposal keeps the cans of its first run for its day, and no others" {

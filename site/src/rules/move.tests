@@ -3,11 +3,9 @@
 import json
 import random { Rng }
 import ./color { Color, gap_between, rgb }
-import ./diary { close_until, flyers, print_jobs, sign_all }
 import ./job { Job }
 import ./poster { Poster }
-import ./recipe { recipe_for }
-import ./shop { stocked_shop }
+import ./samples { close_until, flyers, print_jobs, recipe_for, sign_all, stocked_shop }
 
 // `next` is the reprint that's to come, with the first poster's id until its day.
 data Contract { first_id: Int, first_run: List<Ink>, next: Job }
@@ -255,11 +253,12 @@ fn random_turn(edit rng: Rng, shop: Shop) -> List<Move> {
       moves: List<Move> = [:sell_ink(offer), :buy_ink(offer.ink), :sell_ink(offer)]
       moves.first_items(1 + rng.below(3))
     }
-    else => lay_out(shop, job, recipe_for(job, shop.shelf.owned) else [])
+    else => moves_to_plan(shop, job, recipe_for(job, shop.shelf.owned) else [])
   }
 }
 
-fn lay_out(shop: Shop, job: Job, inks: [Ink]) -> List<Move> {
+// Swaps the inks that are picked for these, and adds the job to the sheet.
+fn moves_to_plan(shop: Shop, job: Job, inks: [Ink]) -> List<Move> {
   toggles = (shop.shelf.chosen + inks).map(ink => Move.toggle_ink(ink))
   toggles + [:accept(job.id), :put_on_sheet(job.id)]
 }
@@ -294,13 +293,13 @@ fn diligent_turn(edit rng: Rng, shop: Shop) -> List<Move> {
   due = shop.orders.due_by(shop.day).filter(job => job.is_reprint())
   reprint = rng.choice(due) else {
     offer = shop.orders.jobs_at(:offered)[0]
-    return lay_out(shop, offer, recipe_for(offer, shop.shelf.owned) else [])
+    return moves_to_plan(shop, offer, recipe_for(offer, shop.shelf.owned) else [])
   }
 
   order = shop.diary.running.first_where(running => running.client() == reprint.client)
     else panic("a reprint has a standing order")
   expect Poster(reprint, order.first.inks).worst_gap() == 0
-  lay_out(shop, reprint, order.first.inks) + due.map(job => Move.put_on_sheet(job.id))
+  moves_to_plan(shop, reprint, order.first.inks) + due.map(job => Move.put_on_sheet(job.id))
 }
 
 // Random turns alone would hardly ever see a standing order through.

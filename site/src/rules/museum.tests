@@ -3,8 +3,8 @@ import ./ink { Ink, starting_inks }
 import ./job { Job }
 import ./offers { commission }
 import ./poster { Poster }
-import ./recipe { all_runs, outlay, recipe_for }
-import ./shop { Shop, stocked_shop }
+import ./samples { all_runs, outlay, print_jobs, recipe_for, stocked_shop }
+import ./shop { Shop }
 
 fn second_day(stars: Size) -> Shop {
   var shop = stocked_shop([], stars: stars)
@@ -35,24 +35,17 @@ test "the museum offers no second mural until the first has been missed" {
   expect shop.stars == 90 and murals_on_offer(shop).size == 1 and shop.orders.docket().is_empty()
 }
 
-fn print_mural(edit shop: Shop, inks: [Ink]) {
-  id = murals_on_offer(shop)[0].id
-  expect shop.accept(id) and shop.put_on_sheet(id)
-  for ink in inks { shop.toggle_ink(ink) }
-  expect shop.print(shop.preview())
-}
-
 test "a mural that's rejected doesn't win, and the next one can" {
   var shop = second_day(92)
-  print_mural(edit shop, [:lilac, :aqua, :gold, :scarlet])
+  print_jobs(edit shop, murals_on_offer(shop), [:lilac, :aqua, :gold, :scarlet])
   expect shop.won_on is none and shop.stars == 90
-  print_mural(edit shop, [:lilac, :aqua, :gold, :scarlet, :midnight])
+  print_jobs(edit shop, murals_on_offer(shop), [:lilac, :aqua, :gold, :scarlet, :midnight])
   expect shop.won_on == 3 and shop.stars == 91 and murals_on_offer(shop).is_empty()
 }
 
 test "the museum stays away while the shop is back under 90 stars" {
   var shop = second_day(91)
-  print_mural(edit shop, [:yellow])
+  print_jobs(edit shop, murals_on_offer(shop), [:yellow])
   expect shop.stars == 89 and shop.rank() == :gallery and murals_on_offer(shop).is_empty()
 }
 

@@ -1,6 +1,6 @@
 import ./ink { starting_inks }
 import ./poster { Poster }
-import ./recipe { recipe_for }
+import ./samples { recipe_for }
 
 fn town_of(seed: u32, day: u8, stars: u8, bought: [Ink]) -> Town {
   var shelf = copy starting_inks

@@ -3,9 +3,7 @@ import ./ink { starting_inks }
 import ./offers { Town }
 import ./overprint { overprints }
 import ./poster { Poster }
-import ./samples { ballet_job, sample_job }
-
-pub fn recipe_for(job: Job, shelf: [Ink]) -> List<Ink>? { recipes_for([job], shelf)[0] }
+import ./samples { all_runs, ballet_job, outlay, recipe_for, sample_job }
 
 // Orange is 8.1 points from yellow over pink.
 test "a hint takes two inks from the shelf before one new can" {
@@ -60,18 +58,6 @@ test "jobs that are searched together get the hints that they'd get alone" (seed
   expect recipes_for(jobs, shelf) == jobs.map(job => recipe_for(job, shelf))
 }
 
-// Every run of up to `size` of these inks, from the shortest up.
-pub fn all_runs(inks: [Ink], size: Int) -> List<List<Ink>> {
-  var runs: List<List<Ink>> = [[]]
-  for length in 0..size {
-    for run in runs.filter(shorter => shorter.size == length) {
-      for ink in inks.filter(other => not run.has(other)) { runs.push(run + [ink]) }
-    }
-  }
-
-  runs[1..].list()
-}
-
 // The colors are drawn from a run of the shelf's inks, which may have one more that isn't owned.
 test "a hint keeps to the shelf, with the fewest inks, whenever any run from it would do" (
   seed: u32,
@@ -91,8 +77,4 @@ test "a hint keeps to the shelf, with the fewest inks, whenever any run from it 
     short_runs = all_runs(Ink.all, 3).filter(run => Poster(job, run).verdict() != :rejected)
     expect hinted == short_runs.min_by(run => outlay(run, shelf))
   }
-}
-
-pub fn outlay(inks: [Ink], shelf: [Ink]) -> Int {
-  inks.sum(ink => if shelf.has(ink) { 0 } else { ink.price })
 }

@@ -1,51 +1,14 @@
-import ./press { Bill }
+import ./samples { lay_out, lolly_job, mesmo_job, snails_job, stocked_shop, suds_job }
 
-const mesmo = 10
-const snails = 11
-const lolly = 12
-const suds = 13
-
-fn ready(ids: [Int], inks: [Ink]) -> Shop {
+fn first_day_with(jobs: [Job], inks: [Ink]) -> Shop {
   var shop = Shop(7)
-  for id in ids { expect shop.accept(id) and shop.put_on_sheet(id) }
-
-  for ink in inks { shop.toggle_ink(ink) }
+  lay_out(edit shop, jobs, inks)
   shop
-}
-
-// A shop on its first day that has $1,000, and these jobs on offer. It owns every ink, unless it's
-// told which it has bought.
-pub fn stocked_shop(jobs: [Job], stars: Size = 0, bought: [Ink] = Ink.all) -> Shop {
-  var orders = Orders(), shelf = Shelf(), books = Books()
-  orders.end_day(0, jobs)
-  for ink in bought { shelf.stock(ink) }
-  books.record(Entry {
-    day: 0,
-    posters: 0,
-    takings: 940,
-    bill: Bill { sheets: 0, passes: 0, washes: 0 },
-  })
-
-  Shop { seed: 7, orders, shelf, books, stars }
-}
-
-// Turns today's clients away, and lets these in instead.
-pub fn replace_offers(edit shop: Shop, jobs: [Job]) {
-  shop.orders.end_day(shop.day - 1, [])
-  shop.orders.end_day(shop.day - 1, jobs)
-}
-
-pub fn empty_the_till(edit shop: Shop) { expect shop.books.invest(shop.books.cash) }
-
-pub fn penniless_shop(seed: u32, stars: Size) -> Shop {
-  var books = Books()
-  expect books.invest(books.cash)
-  Shop { seed, orders: Orders(), books, stars }
 }
 
 // The fees are $60, $36 and $95, and Lolly tips $23. Three inks cost $15 + 3 × $10 + 3 × $18.
 fn after_a_good_day() -> Shop {
-  var shop = ready([mesmo, snails, lolly], [:blue, :yellow, :pink])
+  var shop = first_day_with([mesmo_job, snails_job, lolly_job], [:blue, :yellow, :pink])
   expect shop.print(shop.preview())
   shop
 }
@@ -59,22 +22,22 @@ test "three customers share one bill" {
 }
 
 test "a rejected poster earns nothing, and the run is still paid for" {
-  var shop = ready([mesmo, snails], [:yellow, :blue])
+  var shop = first_day_with([mesmo_job, snails_job], [:yellow, :blue])
   expect shop.print(shop.preview())
   expect shop.books.cash == 60 + 75 - 71 and shop.stars == 0
 }
 
 test "a run leaves the other accepted jobs as they were" {
-  var shop = ready([mesmo], [:yellow, :blue])
-  for id in [snails, suds] { expect shop.accept(id) }
+  var shop = first_day_with([mesmo_job], [:yellow, :blue])
+  for job in [snails_job, suds_job] { expect shop.accept(job.id) }
   waiting = shop.orders.jobs_at(:accepted)
   expect shop.print(shop.preview())
   expect shop.orders.jobs_at(:accepted) == waiting and shop.orders.docket().size == 2
-  expect not shop.hand_back(snails)
+  expect not shop.hand_back(snails_job.id)
 }
 
 test "a preview can't be printed twice, or after the plan has changed" {
-  var shop = ready([mesmo], [:yellow, :blue])
+  var shop = first_day_with([mesmo_job], [:yellow, :blue])
   stale = shop.preview()
   shop.reorder_ink(:blue, 0)
   expect not shop.print(stale)
@@ -85,9 +48,9 @@ test "a preview can't be printed twice, or after the plan has changed" {
 }
 
 test "the press won't run with no posters, no inks or a bill that can't be paid" {
-  expect obstacle_to(ready([], [:blue]).preview(), 60) == :no_posters
-  expect obstacle_to(ready([mesmo], []).preview(), 60) == :no_inks
-  doomed = ready([suds], [:yellow, :blue]).preview()
+  expect obstacle_to(first_day_with([], [:blue]).preview(), 60) == :no_posters
+  expect obstacle_to(first_day_with([mesmo_job], []).preview(), 60) == :no_inks
+  doomed = first_day_with([suds_job], [:yellow, :blue]).preview()
   expect obstacle_to(doomed, 70) == :no_money and obstacle_to(doomed, 71) is none
 }
 
@@ -104,13 +67,13 @@ test "a promised job that's missed costs a star, and an offer that's ignored cos
 test "three jobs that are missed on one day cost three stars, or as many as there are" {
   stars = each(0, 2, 5)
   var shop = stocked_shop(opening_offers(), stars: stars)
-  for id in [mesmo, snails, lolly] { expect shop.accept(id) }
-  expect shop.put_on_sheet(lolly)
+  for job in [mesmo_job, snails_job, lolly_job] { expect shop.accept(job.id) }
+  expect shop.put_on_sheet(lolly_job.id)
   for _ in 0..3 { shop.end_day() }
   expect shop.stars == if stars == 5 { 2 } else { 0 }
 }
 
-test "an ink can be used once it's bought, and is only sold once" {
+test "an ink can be used once it's bought, and can't be bought twice" {
   var shop = after_a_good_day()
   shop.toggle_ink(:aqua)
   expect shop.shelf.chosen.is_empty()
