@@ -1,6 +1,6 @@
 import json
 import test_tabs { css, open_tab }
-import ./playing { mesmo, open_saved, open_with_windfall, plan, standing }
+import ./playing { click_each, mesmo, open_saved, open_shop, open_with_windfall, plan, standing }
 import ./rules/career { played_until }
 
 with test_tabs
@@ -27,9 +27,9 @@ test "an accepted job is on the docket after a reload, and can be handed back th
 
 test "a new shop is begun only after a yes" {
   tab = open_with_windfall(500)
-  for button in ["How to play", "Start a new shop", "Cancel"] { tab.click(button) }
+  click_each(tab, ["How to play", "Start a new shop", "Cancel"])
   expect standing(tab)[1] == "$560"
-  for button in ["Start a new shop", "Start over"] { tab.click(button) }
+  click_each(tab, ["Start a new shop", "Start over"])
   expect standing(tab) == ["1", "$60", "★ 0"] and tab.is_visible("Open for business")
 }
 
@@ -90,7 +90,7 @@ test "a first visit isn't told of a lost save" {
 test "printing the museum's mural wins the game, and the shop stays open" {
   set_time_limit(2m)
   last_day = played_until(2, 60).won_on else panic("this game is won")
-  tab = open_saved(json.encode(played_until(2, last_day)))
+  tab = open_shop(played_until(2, last_day))
   expect tab.is_visible("The museum is waiting")
   plan(tab, ["Museum of Seeing"], ["Lilac", "Aqua", "Gold", "Scarlet", "Midnight"])
   tab.click("Run the press")
@@ -102,7 +102,7 @@ test "printing the museum's mural wins the game, and the shop stays open" {
 
 test "every room fits a phone and a tablet" {
   set_time_limit(2m)
-  tab = open_saved(json.encode(played_until(2, 3)))
+  tab = open_shop(played_until(2, 3))
   for room in ["Press room", "Supplier", "Wall", "Books"] {
     tab.click(room)
     for width in [360, 820] {

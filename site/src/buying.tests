@@ -1,7 +1,8 @@
 // Spending the profits.
-import test_tabs { css, open_tab }
+import test_tabs { BrowserTab, css, open_tab }
+import ./pixels { expect_stripes }
 import ./playing {
-  behind_its_back, expect_stripes, mesmo, open_with_windfall, plan, snails, standing, suds,
+  behind_its_back, bill, click_each, mesmo, open_with_windfall, plan, snails, standing, suds,
 }
 
 with test_tabs
@@ -30,30 +31,29 @@ test "a new can is paid for once, and brings a job within reach" {
 
 test "a can may take the till's last dollar" {
   tab = open_with_windfall(30)
-  for button in ["Supplier", "Buy Aqua for $90"] { tab.click(button) }
+  click_each(tab, ["Supplier", "Buy Aqua for $90"])
   expect standing(tab)[1] == "$0" and tab.has_text(css("#aqua"), "Yours")
 }
 
 test "two tabs can't spend the same money" {
   tab = open_with_windfall(100)
   tab.click("Supplier")
-  behind_its_back(
-    tab,
-    other => for button in ["Supplier", "Buy Orange for $120"] { other.click(button) },
-  )
+  behind_its_back(tab, other => click_each(other, ["Supplier", "Buy Orange for $120"]))
   tab.click("Buy Aqua for $90")
   expect standing(tab)[1] == "$40" and tab.has_text(css("#orange"), "Yours")
   expect tab.is_disabled("Buy Aqua for $90")
 }
 
+fn buy_twin_press(tab: BrowserTab) {
+  click_each(tab, ["Supplier", "Buy the twin press for $320", "Press room"])
+}
+
 test "the twin press prints two inks in a pass, and keeps both overnight" {
   tab = open_with_windfall(400)
-  tab.click("Supplier")
-  tab.click("Buy the twin press for $320")
-  tab.click("Press room")
+  buy_twin_press(tab)
   plan(tab, [mesmo], ["Yellow", "Blue", "Pink"])
   expect tab.texts(css(".turn")) == ["1A", "1B", "2A"]
-  expect tab.texts(css("#bill dd")) == ["−$15", "−$20", "−$54", "$75", "−$14"]
+  expect bill(tab) == ["−$15", "−$20", "−$54", "$75", "−$14"]
   tab.click("Run the press")
   expect tab.is_visible("Pass 1 of 2: Yellow + Blue") and standing(tab)[1] == "$126"
   tab.press("escape")
@@ -65,21 +65,16 @@ test "the twin press prints two inks in a pass, and keeps both overnight" {
 test "the twin press prints from the drums that hold the inks, in the order that was chosen" {
   set_time_limit(2m)
   tab = open_with_windfall(400)
-  for button in ["Supplier", "Buy the twin press for $320", "Press room", "Accept {snails}"] {
-    tab.click(button)
-  }
-
+  buy_twin_press(tab)
+  tab.click("Accept {snails}")
   plan(tab, [mesmo], ["Yellow", "Blue"])
-  for button in ["Run the press", "Skip", "Open for day 2", "Put on sheet: {snails}"] {
-    tab.click(button)
-  }
-
+  click_each(tab, ["Run the press", "Skip", "Open for day 2", "Put on sheet: {snails}"])
   plan(tab, [], ["Blue"])
   expect tab.texts(css(".turn, .wash")) == ["1B", "no wash"]
-  expect tab.texts(css("#bill dd")) == ["−$15", "−$10", "$0", "$0", "−$25"]
+  expect bill(tab) == ["−$15", "−$10", "$0", "$0", "−$25"]
   plan(tab, [], ["Yellow"])
   expect tab.texts(css(".turn, .wash")) == ["1B", "no wash", "1A", "no wash"]
-  expect tab.texts(css("#bill dd")) == ["−$15", "−$10", "$0", "$36", "$11"]
+  expect bill(tab) == ["−$15", "−$10", "$0", "$36", "$11"]
   expect standing(tab)[1] == "$154"
   tab.click("Run the press")
   expect tab.is_visible("Pass 1 of 1: Blue + Yellow") and standing(tab)[1] == "$165"
@@ -94,11 +89,11 @@ test "the ink that's on the drum still saves a wash after the twin press is boug
   plan(tab, [mesmo], ["Yellow", "Blue"])
   tab.click("Run the press")
   tab.press("escape")
-  for button in ["Supplier", "Buy the twin press for $320", "Press room"] { tab.click(button) }
+  buy_twin_press(tab)
   expect tab.is_visible("Drum A holds Blue, B nothing")
   plan(tab, [], ["Blue", "Pink"])
   expect tab.texts(css(".wash")) == ["no wash", "wash first"]
-  expect tab.texts(css("#bill dd")) == ["−$15", "−$10", "−$18", "$0", "−$43"]
+  expect bill(tab) == ["−$15", "−$10", "−$18", "$0", "−$43"]
 }
 
 test "with five inks in a run, the other cans wait" {
@@ -115,13 +110,10 @@ test "the help's advice saves a wash on every drum of either press" {
   set_time_limit(2m)
   (is_twin, inks) = (each(false, true), each(2, 3))
   tab = open_with_windfall(400)
-  if is_twin {
-    for button in ["Supplier", "Buy the twin press for $320", "Press room"] { tab.click(button) }
-  }
-
+  if is_twin { buy_twin_press(tab) }
   run = ["Yellow", "Blue", "Pink"][..inks]
   plan(tab, [mesmo], run)
-  for button in ["Run the press", "Skip", "Open for day 2", "How to play"] { tab.click(button) }
+  click_each(tab, ["Run the press", "Skip", "Open for day 2", "How to play"])
   expect tab.has_text(
     css(".rules"),
     "Each drum keeps its last ink. An ink that's on a drum when its pass begins stays there, and needs no wash. On the twin press, the pass's other inks take the drums that remain, A first.",

@@ -2,7 +2,9 @@
 // test/crash.mjs kills a real one.
 import json
 import test_tabs { BrowserTab, css, open_tab, wait }
-import ./playing { close_early, open_saved, open_with_windfall, plan, standing }
+import ./playing {
+  click_each, close_early, open_shop, open_with_windfall, plan, saved_shop, standing, start_over,
+}
 import ./rules/samples { courted_shop }
 import ./rules/shop { Shop }
 
@@ -22,8 +24,6 @@ fn crash_back_to(tab: BrowserTab, on_disk: LocalStorage) {
   wait(1s)
 }
 
-fn saved_shop(tab: BrowserTab) -> Shop { json.decode<Shop>(tab.stored(:local, "shop") else "") }
-
 type Turn = pick_a_can | close | print | trade | start_over
 
 fn take_turn(tab: BrowserTab, turn: Turn) {
@@ -31,25 +31,17 @@ fn take_turn(tab: BrowserTab, turn: Turn) {
     :pick_a_can => plan(tab, [], ["Pink"])
     :close => close_early(tab)
     :print => {
-      for button in [css("#counter li:first-child button"), css("#docket button.small")] {
-        tab.click(button)
-      }
-
+      click_each(tab, [css("#counter li:first-child button"), css("#docket button.small")])
       plan(tab, [], ["Blue"])
       tab.click("Run the press")
       if tab.is_visible("Print anyway") { tab.click("Print anyway") }
       tab.press("escape")
     }
     :trade => {
-      for button in ["Supplier", "Buy Aqua for $90", "Sell Aqua for $45", "Sell the can"] {
-        tab.click(button)
-      }
-
+      click_each(tab, ["Supplier", "Buy Aqua for $90", "Sell Aqua for $45", "Sell the can"])
       tab.click("Press room")
     }
-    :start_over => for button in ["How to play", "Start a new shop", "Start over"] {
-      tab.click(button)
-    }
+    :start_over => start_over(tab)
   }
 }
 
@@ -93,10 +85,10 @@ fn aqua_shop() -> Shop {
 
 test "a shop that has no backup opens as it was, and doesn't come back once it's replaced" {
   set_time_limit(2m)
-  tab = open_saved(json.encode(aqua_shop()))
+  tab = open_shop(aqua_shop())
   expect standing(tab) == ["2", "$64", "★ 4"] and tab.count(css("#proposals .job")) == 2
   expect tab.count(css("main .alert")) == 0
-  for button in ["Supplier", "Sell Aqua for $45", "Sell the can"] { tab.click(button) }
+  click_each(tab, ["Supplier", "Sell Aqua for $45", "Sell the can"])
   tab.reload()
   expect standing(tab) == ["2", "$109", "★ 4"]
   expect tab.texts(css(".cans button")) == ["Yellow", "Pink", "Blue"]
@@ -107,7 +99,7 @@ test "a shop that has no backup opens as it was, and doesn't come back once it's
 
 test "a backup doesn't undo a later move in a tab of an earlier release" {
   set_time_limit(2m)
-  tab = open_saved(json.encode(aqua_shop()))
+  tab = open_shop(aqua_shop())
   close_early(tab)
   var shop = saved_shop(tab)
   shop.end_day()
@@ -119,7 +111,7 @@ test "a backup doesn't undo a later move in a tab of an earlier release" {
 
 test "a backup that can't be read leaves the shop as it was saved" {
   set_time_limit(2m)
-  tab = open_saved(json.encode(aqua_shop()))
+  tab = open_shop(aqua_shop())
   tab.store_file("shop.backup", `{"number":9,"shop":{`.bytes)
   tab.reload()
   close_early(tab)

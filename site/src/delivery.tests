@@ -1,7 +1,7 @@
 // What the player sees once the press has started.
-import json
 import test_tabs { css, open_tab, wait }
-import ./playing { expect_stripes, mesmo, open_saved, plan, snails, standing }
+import ./pixels { expect_stripes }
+import ./playing { click_each, mesmo, open_shop, plan, snails, standing }
 import ./rules/offers { opening_offers }
 import ./rules/samples { edit_save, stocked_shop }
 import ./rules/shop { Shop }
@@ -38,7 +38,7 @@ test "each client says what they paid and why, and skipping the passes changes n
 test "the tenth star brings a new rank" {
   var shop = Shop(1)
   edit_save(edit shop, save => save.stars = 8)
-  tab = open_saved(json.encode(shop))
+  tab = open_shop(shop)
   plan(tab, [mesmo], ["Yellow", "Blue"])
   expect tab.texts(css("#rank")) == ["Cellar press"]
   tab.click("Run the press")
@@ -50,13 +50,13 @@ test "the tenth star brings a new rank" {
 
 test "the ninetieth star brings the museum, and a mural that it rejects wins nothing" {
   set_time_limit(2m)
-  tab = open_saved(json.encode(stocked_shop(opening_offers(), stars: 88)))
+  tab = open_shop(stocked_shop(opening_offers(), stars: 88))
   plan(tab, [mesmo], ["Yellow", "Blue"])
-  for button in ["Run the press", "Skip"] { tab.click(button) }
+  click_each(tab, ["Run the press", "Skip"])
   expect tab.has_text(css("#news"), "New rank: Master printer The museum is asking for you.")
   tab.press("escape")
   plan(tab, ["Museum of Seeing"], ["Lilac", "Aqua", "Gold", "Scarlet"])
-  for button in ["Run the press", "Print anyway", "Skip"] { tab.click(button) }
+  click_each(tab, ["Run the press", "Print anyway", "Skip"])
   expect tab.texts(css(".paid")) == ["$0"] and tab.count(css("#plaque")) == 0
   tab.press("escape")
   expect tab.has_text(css("#notice"), "Earn 2 more stars to reach the rank of Master printer.")

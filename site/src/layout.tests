@@ -1,8 +1,8 @@
-// What's in view on a laptop and on a phone, in the busiest shop.
+// What's in view, in the press room and in the dialogs, in windows of many sizes.
 import json
 import random
 import test_tabs { BrowserTab, css, open_blank_tab, open_tab, wait }
-import ./playing { close_early, lolly, mesmo, open_saved, plan, snails, suds }
+import ./playing { accept, click_each, close_early, lolly, mesmo, open_shop, plan, snails, suds }
 import ./rules/client { Client }
 import ./rules/job { Job }
 import ./rules/samples {
@@ -12,6 +12,29 @@ import ./rules/samples {
 import ./rules/shop { Shop }
 
 with test_tabs
+
+type WindowSize = (Int, Int)
+
+const laptop = (1366, 768)
+const phone = (390, 800)
+
+// Whether the target is there, and all of it shows. A dialog scrolls, so while one is open, a thing
+// has to be within it as well as within the window.
+fn is_in_view(tab: BrowserTab, target: Str, window: WindowSize) -> Bool {
+  var left = 0.0, top = 0.0, right = F64(window.0), bottom = F64(window.1)
+  if tab.count(css("dialog")) > 0 {
+    dialog = tab.bounding_box(css("dialog"))
+    left = max(left, dialog.x)
+    top = max(top, dialog.y)
+    right = min(right, dialog.x + dialog.width)
+    bottom = min(bottom, dialog.y + dialog.height)
+  }
+
+  boxes = tab.bounding_boxes(target)
+  not boxes.is_empty()
+    and boxes.all(box => left <= box.x < box.x + box.width <= right)
+    and boxes.all(box => top <= box.y < box.y + box.height <= bottom)
+}
 
 fn offer_four_flyers(edit shop: Shop) -> List<Job> {
   jobs = List.filled_by(4, at => Job {
@@ -26,7 +49,7 @@ fn offer_four_flyers(edit shop: Shop) -> List<Job> {
 }
 
 // Twelve cans, five passes, four proposals, and six flyers on the sheet, two of them with bonuses.
-pub fn open_busiest(width: Int, height: Int) -> BrowserTab {
+fn open_busiest(window: WindowSize) -> BrowserTab {
   var shop = after_printing(flyers(2))
   expect shop.buy_twin_press()
   sign_all(edit shop)
@@ -39,48 +62,40 @@ pub fn open_busiest(width: Int, height: Int) -> BrowserTab {
   print_jobs(edit shop, delights, [:yellow, :emerald, :midnight])
   offers = offer_four_flyers(edit shop)
   lay_out(edit shop, offers + reprints(shop), [:yellow, :midnight, :emerald, :scarlet, :gold])
-  tab = open_saved(json.encode(shop))
-  tab.resize(width, height)
+  tab = open_shop(shop)
+  tab.resize(window.0, window.1)
   expect [".cans button", ".layer", "#proposals .job", ".on-sheet", ".reprint"].map(
     part => Int(tab.count(css(part)))
   ) == [12, 5, 4, 6, 2]
   tab
 }
 
-fn expect_in_view(tab: BrowserTab, target: Str, width: F64, height: F64) {
-  boxes = tab.bounding_boxes(target)
-  expect not boxes.is_empty()
-  for box in boxes {
-    expect 0.0 <= box.x < box.x + box.width <= width and 0.0 <= box.y < box.y + box.height <= height
-  }
-}
-
 test "on a laptop, the profit and the button that runs the press need no scrolling" {
   set_time_limit(2m)
-  tab = open_busiest(1366, 768)
+  tab = open_busiest(laptop)
   for target in [css("h1"), css("#bill .total"), css("#star-change"), "Run the press"] {
-    expect_in_view(tab, target, 1366.0, 768.0)
+    expect is_in_view(tab, target, laptop)
   }
 }
 
 test "accepted offers leave no boxes at the counter, and a double click accepts only one" {
   tab = open_tab("/")
-  tab.resize(1366, 768)
+  tab.resize(laptop.0, laptop.1)
   tab.double_click("Accept {mesmo}")
   expect tab.count(css(".offers > li")) == 3
-  for client in [snails, lolly, suds] { tab.click("Accept {client}") }
+  accept(tab, [snails, lolly, suds])
   expect tab.bounding_box(css("#counter")).height < 40.0
   expect tab.is_visible("You've accepted all of today's offers.")
 }
 
 fn expect_verdicts_in_view(tab: BrowserTab, verdict: Text) {
   expect tab.texts(css("#verdicts .stamp")) == List.filled(6, verdict)
-  expect_in_view(tab, css("#verdicts .stamp"), 390.0, 800.0)
+  expect is_in_view(tab, css("#verdicts .stamp"), phone)
 }
 
 test "on a phone, all six verdicts are in view while a can is tapped or a pass is moved" {
   set_time_limit(2m)
-  tab = open_busiest(390, 800)
+  tab = open_busiest(phone)
   plan(tab, [], ["Yellow"])
   expect_verdicts_in_view(tab, "Rejected")
   plan(tab, [], ["Yellow"])
@@ -91,7 +106,7 @@ test "on a phone, all six verdicts are in view while a can is tapped or a pass i
 
   // One screen holds them with every can and every pass, and they stay as the page scrolls on.
   tab.scroll_by(css("html"), 0.0, tab.bounding_box(css("#verdicts")).y - 1.0)
-  expect_in_view(tab, css("#verdicts, .cans button, .layer"), 390.0, 800.0)
+  expect is_in_view(tab, css("#verdicts, .cans button, .layer"), phone)
   expect not tab.bounding_box(css("#verdicts")).overlaps(tab.bounding_box(css(".cans")))
   tab.scroll_by(css("html"), 0.0, 1000.0)
   expect_verdicts_in_view(tab, "Delighted")
@@ -99,7 +114,7 @@ test "on a phone, all six verdicts are in view while a can is tapped or a pass i
 
 test "a phone's verdicts are those of the posters on the sheet, each with its worst gap" {
   tab = open_tab("/")
-  tab.resize(390, 800)
+  tab.resize(phone.0, phone.1)
   tab.click("Accept {lolly}")
   plan(tab, [mesmo, snails], ["Yellow", "Blue"])
   expect tab.texts(css("#verdicts span"))
@@ -108,40 +123,30 @@ test "a phone's verdicts are those of the posters on the sheet, each with its wo
 
 test "on a laptop, all of the help is in view" {
   tab = open_tab("/")
-  tab.resize(1366, 768)
+  tab.resize(laptop.0, laptop.1)
   tab.click("How to play")
-  expect_in_view(tab, css(".rules, .help button"), 1366.0, 768.0)
+  expect is_in_view(tab, css(".rules, .help button"), laptop)
 }
 
-// The dialog scrolls, so a thing has to be within it as well as within the window.
-fn is_in_dialog_view(tab: BrowserTab, target: Str, window: (Int, Int)) -> Bool {
-  dialog = tab.bounding_box(css("dialog"))
-  box = tab.bounding_box(target)
-  max(dialog.x, 0.0) <= box.x
-    and box.x + box.width <= min(dialog.x + dialog.width, F64(window.0))
-    and max(dialog.y, 0.0) <= box.y
-    and box.y + box.height <= min(dialog.y + dialog.height, F64(window.1))
-}
-
-fn expect_passes_in_view(tab: BrowserTab, passes: Int, window: (Int, Int)) {
+fn expect_passes_in_view(tab: BrowserTab, passes: Int, window: WindowSize) {
   for pass in 1..=passes {
     expect tab.has_text(css("dialog h2"), "Pass {pass} of")
-    expect is_in_dialog_view(tab, css("#printed"), window)
-    expect is_in_dialog_view(tab, "Skip", window)
+    expect is_in_view(tab, css("#printed"), window)
+    expect is_in_view(tab, "Skip", window)
     wait(1110ms)
   }
 }
 
-fn expect_results_below_sheet(tab: BrowserTab, posters: Int, window: (Int, Int)) {
-  expect tab.is_visible("Hot off the press") and is_in_dialog_view(tab, css("#printed"), window)
+fn expect_results_below_sheet(tab: BrowserTab, posters: Int, window: WindowSize) {
+  expect tab.is_visible("Hot off the press") and is_in_view(tab, css("#printed"), window)
   verdicts = List.filled_by(posters, at => ".results > ul > li:nth-child({at + 1}) .stamp")
   for part in verdicts + [".results .total", "#news", "dialog footer button"] {
     for _ in 0..10 {
-      if is_in_dialog_view(tab, css(part), window) { break }
+      if is_in_view(tab, css(part), window) { break }
       tab.scroll_by(css("dialog"), 0.0, 150.0)
     }
 
-    expect is_in_dialog_view(tab, css(part), window)
+    expect is_in_view(tab, css(part), window)
   }
 }
 
@@ -150,13 +155,13 @@ test "on a phone held sideways, five posters are printed in view" {
   window = each((844, 390), (667, 375), (1366, 600))
   tab = open_tab("/")
   tab.resize(window.0, window.1)
-  for client in [mesmo, snails, suds] { tab.click("Accept {client}") }
+  accept(tab, [mesmo, snails, suds])
   close_early(tab)
   small = tab.texts(css("#counter .job")).filter(ticket => not ticket.contains("Broadsheet"))
   for ticket in small.first_items(2) { tab.click("Accept {ticket.cut('$').0.trim()}") }
   for at in 1..=5 { tab.click(css("#docket .job:nth-child({at}) button.small")) }
   plan(tab, [], ["Blue", "Yellow", "Pink"])
-  for button in ["Run the press", "Print anyway"] { tab.click(button) }
+  click_each(tab, ["Run the press", "Print anyway"])
   expect_passes_in_view(tab, 3, window)
   expect_results_below_sheet(tab, 5, window)
   tab.click("Open for day 3")
@@ -165,7 +170,7 @@ test "on a phone held sideways, five posters are printed in view" {
 type Watching = to_the_end | skipped | without_motion
 
 // The first pass has the longest title that there is, and a touch screen has the largest buttons.
-fn start_run(window: (Int, Int), posters: Size, watching: Watching) -> BrowserTab {
+fn start_run(window: WindowSize, posters: Size, watching: Watching) -> BrowserTab {
   jobs = flyers(posters)
   var shop = stocked_shop(jobs.first_items(4))
   for job in jobs.first_items(4) { expect shop.accept(job.id) }
@@ -182,7 +187,7 @@ fn start_run(window: (Int, Int), posters: Size, watching: Watching) -> BrowserTa
   tab
 }
 
-fn expect_run_in_view(window: (Int, Int), posters: Size, watching: Watching) {
+fn expect_run_in_view(window: WindowSize, posters: Size, watching: Watching) {
   tab = start_run(window, posters, watching)
   match watching {
     :to_the_end => expect_passes_in_view(tab, 2, window)
@@ -217,8 +222,8 @@ test "the sheet and Skip stay in view as the window changes during a pass" {
   for width in [320, 400, 480, 481, 640, 800, 801, 1000, 1144, 1920] {
     for height in [320, 360, 430, 500, 501, 600, 700, 1080] {
       tab.resize(width, height)
-      expect is_in_dialog_view(tab, css("#printed"), (width, height))
-      expect is_in_dialog_view(tab, "Skip", (width, height))
+      expect is_in_view(tab, css("#printed"), (width, height))
+      expect is_in_view(tab, "Skip", (width, height))
     }
   }
 }
@@ -226,8 +231,8 @@ test "the sheet and Skip stay in view as the window changes during a pass" {
 test "a poster on the wall opens in view, though its buttons are below it" {
   set_time_limit(2m)
   window = each((844, 390), (667, 375), (320, 320))
-  tab = open_saved(json.encode(after_printing(flyers(1))))
+  tab = open_shop(after_printing(flyers(1)))
   tab.resize(window.0, window.1)
-  for button in ["Wall", "{mesmo}, ordered on day 1"] { tab.click(button) }
-  expect is_in_dialog_view(tab, css("#poster"), window)
+  click_each(tab, ["Wall", "{mesmo}, ordered on day 1"])
+  expect is_in_view(tab, css("#poster"), window)
 }

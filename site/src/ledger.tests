@@ -1,5 +1,5 @@
 import test_tabs { css, open_tab }
-import ./playing { lolly, mesmo, plan, snails }
+import ./playing { click_each, lolly, mesmo, plan, snails }
 
 with test_tabs
 
@@ -19,7 +19,7 @@ test "the books list each run, newest first, and add up to what's in the till" {
   plan(tab, [], ["Yellow", "Blue"])
   tab.click("Run the press")
   tab.press("escape")
-  for button in ["Supplier", "Buy Aqua for $90", "Books"] { tab.click(button) }
+  click_each(tab, ["Supplier", "Buy Aqua for $90", "Books"])
   expect tab.texts(css("tbody tr:nth-child(1) td"))
     == ["2", "1", "−$15", "−$20", "−$18", "$75", "$0", "$22"]
   expect tab.texts(css("tbody tr:nth-child(2) td"))

@@ -1,8 +1,8 @@
 // A run of five inks, wherever it's drawn. The colors that are expected here were worked out
 // separately, from the formula in README.md.
-import json
 import test_tabs { BrowserTab, wait }
-import ./playing { expect_stripes, mesmo, open_saved, plan }
+import ./pixels { expect_stripes }
+import ./playing { click_each, mesmo, open_shop, plan }
 import ./rules/color { rgb }
 import ./rules/job { Job }
 import ./rules/samples { mesmo_job, stocked_shop }
@@ -19,7 +19,7 @@ fn open_with_five_inks(is_twin: Bool = false) -> BrowserTab {
   colors = [rgb(159, 45, 30), rgb(154, 137, 22), rgb(248, 92, 174)].list()
   var shop = stocked_shop([Job { ..mesmo_job, colors }])
   if is_twin { expect shop.buy_twin_press() }
-  tab = open_saved(json.encode(shop))
+  tab = open_shop(shop)
   plan(tab, [mesmo], five_inks.map(ink => ink[..]))
   tab
 }
@@ -31,7 +31,7 @@ test "five inks make the same colors on the sheet, off the press and on the wall
   expect_stripes(tab, "#sheet", (0.1, 0.45), finished)
   tab.click("Run the press")
   expect_stripes(tab, "#printed", (0.1, 0.45), finished)
-  for button in ["Open for day 2", "Wall"] { tab.click(button) }
+  click_each(tab, ["Open for day 2", "Wall"])
   expect_stripes(tab, ".wall canvas", (0.1, 0.9), finished)
   tab.click("{mesmo}, ordered on day 1")
   expect_stripes(tab, "#poster", (0.1, 0.9), finished)

@@ -1,8 +1,8 @@
 // What the page says of a run before it's printed. The colors and the gaps that are expected here
 // were worked out separately, from the formulas in README.md.
-import json
 import test_tabs { BrowserTab, css, open_tab }
-import ./playing { expect_stripes, expect_swatches, lolly, mesmo, open_saved, plan, snails, suds }
+import ./pixels { expect_stripes, expect_swatches }
+import ./playing { bill, lolly, mesmo, open_shop, plan, snails, suds }
 import ./rules/job { Job }
 import ./rules/samples { mesmo_job, stocked_shop }
 
@@ -67,7 +67,7 @@ test "a ticket shows the colors that are asked for, and the press bed those that
 
 test "a color is marked as missed only once it's past the tolerance" {
   (tolerance, missed, verdict) = each((34, 0, "Satisfied"), (33, 1, "Rejected"))
-  tab = open_saved(json.encode(stocked_shop([Job { ..mesmo_job, tolerance }])))
+  tab = open_shop(stocked_shop([Job { ..mesmo_job, tolerance }]))
   plan(tab, [mesmo], ["Yellow", "Blue"])
   expect tab.texts(css("#docket .gap")) == ["3.4", "3.2", "3.1"]
   expect tab.count(css("#docket .missed")) == missed and verdicts(tab) == [verdict]
@@ -134,7 +134,7 @@ test "an ink that no poster on the sheet uses is marked, and is still charged" {
   expect tab.count(css(".unused")) == 0
   plan(tab, [mesmo], ["Pink"])
   expect tab.texts(css(".layer .ink-name, .unused")) == ["Blue", "Yellow", "Pink", "unused"]
-  expect tab.texts(css("#bill dd")) == ["−$15", "−$30", "−$54", "$60", "−$39"]
+  expect bill(tab) == ["−$15", "−$30", "−$54", "$60", "−$39"]
 
   // Lolly's has pink in it, but that counts only once it's on the sheet.
   tab.click("Accept {lolly}")

@@ -1,15 +1,13 @@
 // Paying for a run, and ending the day.
-import json
-import test_tabs { BrowserTab, css, open_tab }
+import test_tabs { css, open_tab }
 import ./playing {
-  behind_its_back, close_early, lolly, mesmo, open_saved, plan, snails, standing, star_change, suds,
+  accept, behind_its_back, bill, click_each, close_early, lolly, mesmo, open_shop, plan, snails,
+  standing, star_change, start_over, suds,
 }
 import ./rules/offers { opening_offers }
 import ./rules/samples { stocked_shop }
 
 with test_tabs
-
-fn bill(tab: BrowserTab) -> List<Text> { tab.texts(css("#bill dd")) }
 
 test "three jobs share one bill, and the till moves by the profit that was previewed" {
   tab = open_tab("/")
@@ -73,7 +71,7 @@ test "a run that another tab changes during the question isn't printed" {
 
 test "a yes to yesterday's question doesn't miss a job that has since come due" {
   set_time_limit(2m)
-  tab = open_saved(json.encode(stocked_shop(opening_offers(), stars: 5)))
+  tab = open_shop(stocked_shop(opening_offers(), stars: 5))
   tab.click("Accept {suds}")
   plan(tab, [mesmo, snails], ["Yellow", "Blue"])
   close_early(tab)
@@ -94,10 +92,8 @@ test "a yes to closing one shop doesn't miss a job in the next" {
   (tab, other) = (open_tab("/"), open_tab("/"))
   for _ in 0..2 { close_early(tab) }
   tab.click("Close early")
-  for button in ["How to play", "Start a new shop", "Start over", "Accept {suds}"] {
-    other.click(button)
-  }
-
+  start_over(other)
+  other.click("Accept {suds}")
   for _ in 0..2 { close_early(other) }
   tab.click("Close the shop")
   expect standing(tab)[0] == "3" and tab.texts(css("#docket .urgent")) == ["due today"]
@@ -163,8 +159,8 @@ test "a run that leaves today's job behind asks first" {
 }
 
 test "every job that would be missed is named, and going back keeps the day" {
-  tab = open_saved(json.encode(stocked_shop(opening_offers(), stars: 5)))
-  for client in [mesmo, suds] { tab.click("Accept {client}") }
+  tab = open_shop(stocked_shop(opening_offers(), stars: 5))
+  accept(tab, [mesmo, suds])
   for _ in 0..2 { close_early(tab) }
   tab.click("Close early")
   for client in [mesmo, suds] {
@@ -178,7 +174,7 @@ test "every job that would be missed is named, and going back keeps the day" {
 }
 
 test "every client who would reject a run is named, and the loss is shown" {
-  tab = open_saved(json.encode(stocked_shop(opening_offers(), stars: 11)))
+  tab = open_shop(stocked_shop(opening_offers(), stars: 11))
   plan(tab, [mesmo, snails, suds], ["Yellow", "Blue"])
   expect tab.texts(css("#bill small"))[3] == "1 of 3 paying"
   expect tab.texts(css("#bill .total dt")) == ["Profit"]
@@ -216,11 +212,11 @@ test "the preview's stars follow the verdicts" {
 test "the preview counts missed jobs, and loses no more stars than the shop has" {
   set_time_limit(2m)
   (stars, shown, left) = each((5, "−2 ★", 3), (1, "−1 ★", 0), (0, "0 ★", 0))
-  tab = open_saved(json.encode(stocked_shop(opening_offers(), stars: stars)))
-  for client in [lolly, suds] { tab.click("Accept {client}") }
+  tab = open_shop(stocked_shop(opening_offers(), stars: stars))
+  accept(tab, [lolly, suds])
   plan(tab, [mesmo, snails], ["Yellow", "Blue"])
   for _ in 0..2 { close_early(tab) }
   expect star_change(tab) == shown and tab.texts(css("#missing")) == ["with 2 jobs missed"]
-  for button in ["Run the press", "Print anyway"] { tab.click(button) }
+  click_each(tab, ["Run the press", "Print anyway"])
   expect standing(tab) == ["4", "$1,004", "★ {left}"]
 }

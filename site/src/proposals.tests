@@ -1,9 +1,7 @@
 // Reading and signing the proposals for standing orders.
-import json
 import test_tabs { BrowserTab, css, open_tab }
-import ./playing {
-  behind_its_back, close_early, expect_swatches, lolly, mesmo, open_saved, plan, standing,
-}
+import ./pixels { expect_swatches }
+import ./playing { behind_its_back, close_early, lolly, mesmo, open_shop, plan, standing }
 import ./rules/job { Job }
 import ./rules/samples {
   after_printing, courted_shop, flyers, print_jobs, sample_job, stocked_shop,
@@ -11,7 +9,7 @@ import ./rules/samples {
 
 with test_tabs
 
-fn open_courted() -> BrowserTab { open_saved(json.encode(courted_shop())) }
+fn open_courted() -> BrowserTab { open_shop(courted_shop()) }
 
 test "each delighted client proposes a standing order for a day, and ignoring it is free" {
   set_time_limit(2m)
@@ -78,7 +76,7 @@ test "a proposal says that it can't be signed with six jobs on the docket" {
   var shop = stocked_shop(jobs)
   for job in jobs { expect shop.accept(job.id) }
   print_jobs(edit shop, jobs[..1], [:yellow])
-  tab = open_saved(json.encode(shop))
+  tab = open_shop(shop)
   expect not tab.is_disabled("Sign with {mesmo}") and tab.count(css(".refusal")) == 0
   tab.click(css(".offers li:first-child button"))
   expect tab.is_disabled("Sign with {mesmo}")
@@ -86,7 +84,7 @@ test "a proposal says that it can't be signed with six jobs on the docket" {
 }
 
 test "a proposal says that it can't be signed with two standing orders running" {
-  tab = open_saved(json.encode(after_printing(flyers(3))))
+  tab = open_shop(after_printing(flyers(3)))
   for client in [mesmo, lolly] { tab.click("Sign with {client}") }
   expect tab.is_disabled("Sign with Orbit Rink") and tab.texts(css("#places")) == ["2 of 6"]
   expect tab.texts(css(".refusal")) == ["You already hold 2 standing orders."]
@@ -94,7 +92,7 @@ test "a proposal says that it can't be signed with two standing orders running" 
 
 test "a client who's delighted twice proposes the dearer poster, with the tolerance rounded down" {
   gown = Job { ..sample_job(tolerance: 45), client: :couturier, fee: 80 }
-  tab = open_saved(json.encode(after_printing([gown, Job { ..gown, id: 2, fee: 136 }])))
+  tab = open_shop(after_printing([gown, Job { ..gown, id: 2, fee: 136 }]))
   expect tab.texts(css("#proposals :is(h3 span, .bonus, .tolerance b)"))
     == ["Maison Tourbillon", "$136", "$272 bonus", "2.2"]
 }

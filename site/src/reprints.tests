@@ -1,8 +1,8 @@
 // Keeping and breaking the standing orders of Mesmo and Lolly's, which are for days 4, 6 and 8.
-import json
 import test_tabs { BrowserTab, css }
 import ./playing {
-  behind_its_back, close_early, lolly, mesmo, open_saved, plan, standing, star_change,
+  behind_its_back, bill, click_each, close_early, lolly, mesmo, open_shop, plan, standing,
+  star_change,
 }
 import ./rules/samples { close_until, courted_shop, print_jobs, reprints, sign_all }
 
@@ -22,7 +22,7 @@ fn open_on(day: Int) -> BrowserTab {
   }
 
   close_until(edit shop, day)
-  open_saved(json.encode(shop))
+  open_shop(shop)
 }
 
 fn plan_reprints(tab: BrowserTab, clients: [Str], inks: [Str]) {
@@ -44,9 +44,9 @@ test "reprints join the docket, and are printed as any other job is" {
   plan_reprints(tab, [mesmo, lolly], ["Pink", "Yellow", "Blue"])
   expect tab.texts(css("#docket :is(.stamp, .gap)"))
     == ["Delighted", "0.0", "0.0", "0.0", "Satisfied", "0.0", "0.0", "4.2", "0.0"]
-  expect tab.texts(css("#bill dd")) == ["−$15", "−$30", "−$54", "$170", "$71"]
+  expect bill(tab) == ["−$15", "−$30", "−$54", "$170", "$71"]
   expect star_change(tab) == "+3 ★"
-  for button in ["Run the press", "Skip", "Open for day 5"] { tab.click(button) }
+  click_each(tab, ["Run the press", "Skip", "Open for day 5"])
   expect standing(tab) == ["5", "$225", "★ 7"] and tab.count(css("#proposals")) == 0
   expect tab.texts(css("#diary .day")) == ["6", "8", "6", "8"]
   tab.click("Wall")
@@ -59,7 +59,7 @@ test "the preview, the delivery and the books show the bonuses apart from fees a
   plan_reprints(tab, [mesmo, lolly], ["Yellow", "Pink", "Blue"])
   expect tab.texts(css("#docket .gap")) == List.filled(7, "0.0")
   figures: List<Text> = ["−$15", "−$30", "−$54", "$193", "$310", "$404"]
-  expect tab.texts(css("#bill dd")) == figures
+  expect bill(tab) == figures
   tab.click("Run the press")
   tab.click("Skip")
   expect tab.texts(css("dialog dd")) == figures
@@ -104,7 +104,7 @@ test "a reprint that's left off the sheet ends its order, after a warning" {
   expect tab.is_visible(
     "The reprint for {mesmo} is due today, and missing it costs 3 stars. {will_end}"
   )
-  for button in ["Print anyway", "Skip"] { tab.click(button) }
+  click_each(tab, ["Print anyway", "Skip"])
   expect standing(tab) == ["7", "$272", "★ 6"] and tab.texts(css("#news")) == ["You lost 1 star."]
   expect_only_lolly_comes_back(tab)
 }
@@ -119,7 +119,7 @@ test "a reprint that's rejected ends its order, after a warning" {
   expect tab.is_visible(
     "{mesmo} will reject these colors, and won't pay. That costs 4 stars. {will_end}"
   )
-  for button in ["Print anyway", "Skip"] { tab.click(button) }
+  click_each(tab, ["Print anyway", "Skip"])
   expect standing(tab) == ["7", "$262", "★ 5"]
   expect tab.texts(css(".ending")) == ["The standing order has ended, with no bonus."]
   expect_only_lolly_comes_back(tab)

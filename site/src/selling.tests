@@ -2,8 +2,8 @@
 import json
 import test_tabs { BrowserTab, css, open_tab }
 import ./playing {
-  behind_its_back, close_early, mesmo, open_saved, open_with_windfall, plan, save_print, standing,
-  suds,
+  behind_its_back, bill, click_each, close_early, mesmo, open_shop, open_with_windfall, plan,
+  save_print, saved_shop, standing, suds,
 }
 import ./rules/samples {
   edit_save, flyers, print_first_sheet, print_jobs, shop_that_needs_aqua, sign_all, stocked_shop,
@@ -18,7 +18,7 @@ const yes = "Sell the can"
 const nothing_sold = "The shop has changed since you were asked, so nothing was sold."
 
 fn open_supplier(shop: Shop) -> BrowserTab {
-  tab = open_saved(json.encode(shop))
+  tab = open_shop(shop)
   tab.click("Supplier")
   tab
 }
@@ -40,9 +40,7 @@ fn open_with_aqua() -> BrowserTab {
   tab
 }
 
-fn sell(tab: BrowserTab) {
-  for button in ["Supplier", sell_aqua, yes] { tab.click(button) }
-}
+fn sell(tab: BrowserTab) { click_each(tab, ["Supplier", sell_aqua, yes]) }
 
 test "a can is sold only after a yes, and is then wanted again" {
   set_time_limit(2m)
@@ -87,29 +85,26 @@ test "an ink that's sold leaves the run, and the others keep their order" {
   tab = open_with_aqua()
   tab.click("Press room")
   plan(tab, [], ["Blue", "Aqua", "Yellow"])
-  expect tab.texts(css("#bill dd")) == ["−$15", "−$30", "−$36", "$0", "−$81"]
+  expect bill(tab) == ["−$15", "−$30", "−$36", "$0", "−$81"]
   sell(tab)
   tab.click("Press room")
   expect tab.texts(css(".layer .ink-name")) == ["Blue", "Yellow"]
-  expect tab.texts(css("#bill dd")) == ["−$15", "−$20", "−$18", "$0", "−$53"]
+  expect bill(tab) == ["−$15", "−$20", "−$18", "$0", "−$53"]
 }
 
 test "the drum and the wall keep an ink that's sold" {
   set_time_limit(2m)
   tab = open_with_aqua()
-  for button in ["Press room", "Put on sheet: {suds}"] { tab.click(button) }
+  click_each(tab, ["Press room", "Put on sheet: {suds}"])
   plan(tab, [], ["Pink", "Aqua"])
-  for button in ["Run the press", "Open for day 3", "Wall", "{suds}, ordered on day 1"] {
-    tab.click(button)
-  }
-
+  click_each(tab, ["Run the press", "Open for day 3", "Wall", "{suds}, ordered on day 1"])
   expect standing(tab) == ["3", "$37", "★ 5"]
   before = save_print(tab).body
   tab.click("Close")
   sell(tab)
   tab.reload()
   expect standing(tab) == ["3", "$82", "★ 5"] and tab.is_visible("The drum holds Aqua")
-  for button in ["Wall", "{suds}, ordered on day 1"] { tab.click(button) }
+  click_each(tab, ["Wall", "{suds}, ordered on day 1"])
   expect tab.texts(css("dialog :is(.stamp, .gap)")) == ["Satisfied", "3.3", "2.8", "7.4"]
   expect save_print(tab).body == before
 }
@@ -150,7 +145,7 @@ test "all nine cans can be sold, and nothing else" {
     ("Gold", 400, 200),
   ]
   tab = open_with_windfall(2440)
-  for button in ["Supplier", "Buy the twin press for $320"] { tab.click(button) }
+  click_each(tab, ["Supplier", "Buy the twin press for $320"])
   for can in cans { tab.click("Buy {can.0} for ${can.1}") }
   expect standing(tab)[1] == "$90" and tab.count(css(".wares button[aria-label^=Sell]")) == 9
   for can in cans {
@@ -256,12 +251,12 @@ fn shop_with_two_cans() -> Shop { stocked_shop([], bought: [:aqua, :orange]) }
 test "whatever happens meanwhile, a yes sells the can exactly when none has left the shelf" {
   set_time_limit(2m)
   first = each(Meanwhile.all)
-  tab = open_saved(json.encode(shop_with_two_cans()))
+  tab = open_shop(shop_with_two_cans())
   for second in Meanwhile.all {
     var shop = shop_with_two_cans(), has_one_left = false
     tab.store(:local, "shop", json.encode(shop))
     tab.reload()
-    for button in ["Supplier", sell_aqua] { tab.click(button) }
+    click_each(tab, ["Supplier", sell_aqua])
     for event in [first, second] {
       if event.happen_to(edit shop) { has_one_left = true }
       tab.store(:local, "shop", json.encode(shop), is_heard: event == first)
@@ -270,6 +265,6 @@ test "whatever happens meanwhile, a yes sells the can exactly when none has left
     tab.click(yes)
     if not has_one_left { expect shop.sell_ink(:aqua) }
     expect tab.is_visible(nothing_sold) == has_one_left
-    expect json.decode<Shop>(tab.stored(:local, "shop") else "") == shop
+    expect saved_shop(tab) == shop
   }
 }

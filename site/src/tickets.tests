@@ -1,7 +1,6 @@
 // What a ticket tells the player to print with, or to buy.
-import json
 import test_tabs { BrowserTab, css }
-import ./playing { close_early, mesmo, open_saved, plan }
+import ./playing { click_each, close_early, mesmo, open_shop, plan }
 import ./rules/color { rgb }
 import ./rules/ink { Ink, paper }
 import ./rules/job { Job }
@@ -11,7 +10,7 @@ import ./rules/samples { ballet_job, flyers, lay_out, stocked_shop }
 with test_tabs
 
 fn open_with(job: Job, bought: [Ink]) -> BrowserTab {
-  open_saved(json.encode(stocked_shop([job], bought: bought)))
+  open_shop(stocked_shop([job], bought: bought))
 }
 
 fn hinted_inks(tab: BrowserTab) -> List<Text> { tab.texts(css(".recipe .ink-name")) }
@@ -48,7 +47,7 @@ test "a ticket says to try five inks from the shelf, in the same order after a r
 
 test "a new can shortens a ticket's run" {
   tab = open_with(ballet_job(), [:aqua, :violet])
-  for button in ["Supplier", "Buy Midnight for $230", "Press room"] { tab.click(button) }
+  click_each(tab, ["Supplier", "Buy Midnight for $230", "Press room"])
   follow_ticket(tab, ballet, ["Aqua", "Midnight"])
 }
 
@@ -76,7 +75,7 @@ test "with Aqua, Lilac and Scarlet, the museum's ticket gives a run that wins" {
   expect wanted_cans(tab).is_empty()
   tab.click("Press room")
   follow_ticket(tab, "Museum of Seeing", ["Yellow", "Blue", "Aqua", "Lilac", "Scarlet"])
-  for button in ["Run the press", "Skip"] { tab.click(button) }
+  click_each(tab, ["Run the press", "Skip"])
   expect tab.has_text(css("#plaque"), "You've won!")
 }
 
@@ -93,7 +92,7 @@ fn open_with_ten_jobs(bought: [Ink]) -> BrowserTab {
   jobs = List.filled_by(9, id => Job { ..ballet_job(), id, colors }) + [commission(1)]
   var shop = stocked_shop(jobs, bought: bought)
   for job in jobs.last_items(6) { expect shop.accept(job.id) }
-  open_saved(json.encode(shop))
+  open_shop(shop)
 }
 
 // To time it, pass this test to `stet profile`.
@@ -114,7 +113,7 @@ test "selling the can that every job needs changes all ten hints" {
   set_time_limit(2m)
   tab = open_with_ten_jobs(Ink.all)
   expect tab.count(css(".recipe.bad")) == 0
-  for button in ["Supplier", "Sell Aqua for $45", "Sell the can"] { tab.click(button) }
+  click_each(tab, ["Supplier", "Sell Aqua for $45", "Sell the can"])
   expect tab.texts(css(".badge")) == ["Wanted for 10 jobs"]
   tab.click("Press room")
   expect hinted_inks(tab) == List.filled(10, "Aqua")
@@ -129,11 +128,8 @@ test "six proposals that each take five of twelve inks all get their hints" {
   jobs = flyers(6).map(job => Job { ..job, colors, tolerance: 40 })
   var shop = stocked_shop(jobs, stars: 95)
   lay_out(edit shop, jobs, [:yellow, :pink, :peach, :lilac, :aqua])
-  tab = open_saved(json.encode(shop))
-  for button in ["Run the press", "Skip", "Open for day 2", "Sign with {mesmo}"] {
-    tab.click(button)
-  }
-
+  tab = open_shop(shop)
+  click_each(tab, ["Run the press", "Skip", "Open for day 2", "Sign with {mesmo}"])
   expect tab.texts(css(":is(#proposals, #diary) .recipe"))
     == List.filled(6, "Try Yellow › Pink › Peach › Lilac › Aqua")
 }

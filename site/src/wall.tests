@@ -1,17 +1,14 @@
 // Looking back at finished posters.
 import test_tabs { BrowserTab, css, open_tab }
-import ./playing {
-  expect_saved_stripes, expect_stripes, is_near, lolly, mesmo, plan, save_print, snails,
-}
+import ./pixels { expect_saved_stripes, expect_stripes, is_near }
+import ./playing { click_each, lolly, mesmo, plan, save_print, snails }
 import ./png { Png }
 
 with test_tabs
 
 fn print_and_visit_wall(tab: BrowserTab) {
   plan(tab, [mesmo, snails], ["Yellow", "Blue"])
-  for button in ["Run the press", "Print anyway", "Skip", "Open for day 2", "Wall"] {
-    tab.click(button)
-  }
+  click_each(tab, ["Run the press", "Print anyway", "Skip", "Open for day 2", "Wall"])
 }
 
 test "the wall is bare at first, and then has every poster, with the rejected ones marked" {
@@ -32,9 +29,9 @@ test "the newest poster hangs first, and an older one keeps the inks of its own 
   tab.set_reduced_motion(true)
   tab.click("Accept {snails}")
   plan(tab, [mesmo], ["Yellow", "Blue"])
-  for button in ["Run the press", "Open for day 2", "Put on sheet: {snails}"] { tab.click(button) }
+  click_each(tab, ["Run the press", "Open for day 2", "Put on sheet: {snails}"])
   plan(tab, [], ["Blue", "Yellow"])
-  for button in ["Run the press", "Open for day 3", "Wall"] { tab.click(button) }
+  click_each(tab, ["Run the press", "Open for day 3", "Wall"])
   expect_stripes(tab, ".wall li:nth-child(1) canvas", (0.1, 0.9), [(58, 148, 18), (255, 255, 255)])
   expect_stripes(tab, ".wall li:nth-child(2) canvas", (0.1, 0.9), [
     (255, 226, 20), (20, 136, 51), (20, 150, 224),
@@ -69,9 +66,7 @@ test "a poster's lettering is in the overprint of its darkest area" {
   tab = open_tab("/")
   tab.set_reduced_motion(true)
   plan(tab, [client], ["Yellow", second_ink])
-  for button in ["Run the press", "Open for day 2", "Wall", "{client}, ordered on day 1"] {
-    tab.click(button)
-  }
+  click_each(tab, ["Run the press", "Open for day 2", "Wall", "{client}, ordered on day 1"])
 
   // The bottom eighth has only the lettering, in whatever font this machine has. One ink shows
   // alone at a stroke's edges, since the plates are out of register, but most of it has both.
@@ -92,10 +87,7 @@ test "for someone who wants less motion, the spiral starts still, and in the pri
   tab = open_tab("/")
   tab.set_reduced_motion(true)
   plan(tab, [mesmo], ["Yellow", "Blue"])
-  for button in ["Run the press", "Open for day 2", "Wall", "{mesmo}, ordered on day 1"] {
-    tab.click(button)
-  }
-
+  click_each(tab, ["Run the press", "Open for day 2", "Wall", "{mesmo}, ordered on day 1"])
   expect tab.count(css(".turning")) == 0
   expect_stripes(tab, "#disc", (0.15, 0.85), [(255, 226, 20), (20, 136, 51), (20, 150, 224)])
 }
