@@ -2,32 +2,28 @@
 // In every room and dialog, a display mode leaves each color as it is in the ordinary look, and
 // high contrast has its way with the text.
 import { ok } from "node:assert"
-import { expectSoon, isNear, withBrowser } from "./support/chromium.mjs"
+import { expectSoon, withBrowser } from "./support/chromium.mjs"
 import {
   automaticDark, highContrasts, ordinary, setMode, unreadableWords,
 } from "./support/modes.mjs"
+import { colorGrids, isNear } from "./support/pixels.mjs"
 import { tour } from "./support/tour.mjs"
 
 // A color that comes from the game can only reach the screen by a canvas, a style or a fill.
 const colored = "canvas, [style*=color], [fill^=rgb]"
 
-// Reads a grid of points from the middle of each colored element. A can that can't be picked is
-// faded on purpose.
-function samples(colorAt, selector) {
-  const front = document.querySelector(":modal") ?? document
-  return [...front.querySelectorAll(selector)]
-    .filter(element => element.checkVisibility({ visibilityProperty: true }))
-    .filter(element => !element.closest(":disabled"))
-    .map(element => {
-      // A spinning disc is larger than the window that it shows through.
-      const box = (element.closest(".window") ?? element).getBoundingClientRect()
-      const shares = [0.3, 0.35, 0.4, 0.45, 0.5, 0.55, 0.6, 0.65, 0.7]
-      const colors = shares.flatMap(across => shares.map(down =>
-        colorAt(box.x + across * box.width, box.y + down * box.height)))
-      return { name: element.cloneNode().outerHTML, colors }
-    })
-    // What the notice covers is its ground, and not a color.
-    .filter(({ name }) => !(name.includes(`id="sheet"`) && front.querySelector(".notice")))
+// The dialog if one is open, and otherwise the whole page.
+const front = ":modal, :root:not(:has(:modal))"
+
+// A can that can't be picked is faded on purpose, and a sheet under the notice is only its ground.
+const leftOut = ":disabled, :disabled *, #sheet:has(~ .notice)"
+
+// The colors in the middle of each colored element that shows.
+async function samples(tab) {
+  const selector = `:is(${front}) :is(${colored}):not(${leftOut})`
+  const shares = [0.3, 0.35, 0.4, 0.45, 0.5, 0.55, 0.6, 0.65, 0.7]
+  const grids = await tab.look(colorGrids, selector, shares)
+  return grids.filter(grid => grid.isVisible)
 }
 
 // A mode may add a border that moves a picture a little, so this goes by its main colors. They only
@@ -69,12 +65,12 @@ await withBrowser(async browser => {
   const tab = await browser.openTab()
   await setMode(tab, ordinary)
   await tour(tab, async () => {
-    const expected = await tab.look(samples, colored)
+    const expected = await samples(tab)
     ok(expected.length >= 2)
     for (const mode of [automaticDark, ...highContrasts]) {
       console.log(`  in ${mode.name}`)
       await setMode(tab, mode)
-      await expectSoon(async () => missingColors(expected, await tab.look(samples, colored)), [])
+      await expectSoon(async () => missingColors(expected, await samples(tab)), [])
       if (!mode.isForced) continue
       const words = ":modal *, .game:not(:has(:modal)) :is(.cans button, :not(:disabled))"
       await expectSoon(() => tab.look(unreadableWords, words), [])

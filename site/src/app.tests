@@ -1,6 +1,8 @@
 import json
 import test_tabs { css, open_tab }
-import ./playing { click_each, mesmo, open_saved, open_shop, open_with_windfall, plan, standing }
+import ./playing {
+  click_each, close_early, mesmo, open_saved, open_shop, open_with_windfall, plan, standing,
+}
 import ./rules/career { played_until }
 
 with test_tabs
@@ -14,6 +16,15 @@ test "the first day's tickets give each job's fee, terms and inks" {
   expect tab.texts(css("#counter .recipe .ink-name"))
     == ["Yellow", "Blue", "Blue", "Yellow", "Yellow", "Pink", "Aqua"]
   expect tab.count(css("#counter .recipe.bad")) == 1
+}
+
+test "the counter names the fashion from the second day on" {
+  tab = open_tab("/")
+  expect not tab.has_text(css("#counter"), "In fashion:")
+  close_early(tab)
+  expect tab.has_text(css("#counter"), "In fashion:")
+  expect tab.texts(css(".fashion .ink-name")).sorted()
+    == ["Aqua", "Blue", "Orange", "Pink", "Yellow"]
 }
 
 test "an accepted job is on the docket after a reload, and can be handed back that day" {

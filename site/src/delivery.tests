@@ -1,7 +1,7 @@
 // What the player sees once the press has started.
 import test_tabs { css, open_tab, wait }
 import ./pixels { expect_stripes }
-import ./playing { click_each, mesmo, open_shop, plan, snails, standing }
+import ./playing { click_each, lolly, mesmo, open_shop, plan, snails, standing }
 import ./rules/offers { opening_offers }
 import ./rules/samples { edit_save, stocked_shop }
 import ./rules/shop { Shop }
@@ -60,4 +60,15 @@ test "the ninetieth star brings the museum, and a mural that it rejects wins not
   expect tab.texts(css(".paid")) == ["$0"] and tab.count(css("#plaque")) == 0
   tab.press("escape")
   expect tab.has_text(css("#notice"), "Earn 2 more stars to reach the rank of Master printer.")
+}
+
+test "a client who's only satisfied says how the worst color strays" {
+  tab = open_tab("/")
+  plan(tab, [mesmo, snails, lolly], ["Blue", "Yellow", "Pink"])
+  click_each(tab, ["Run the press", "Skip"])
+  expect tab.texts(css(".results li > p")) == [
+    "“One color is a little pale, but it'll do.”",
+    "“One color is a little dark, but it's growing on me.”",
+    "“Those are the very colors that I dreamed.”",
+  ]
 }

@@ -18,16 +18,15 @@ type WindowSize = (Int, Int)
 const laptop = (1366, 768)
 const phone = (390, 800)
 
-// Whether the target is there, and all of it shows. A dialog scrolls, so while one is open, a thing
-// has to be within it as well as within the window.
+// Whether the target is there, and all of it shows. It has to be within the window, the page and
+// any dialog that's open, since a dialog scrolls too.
 fn is_in_view(tab: BrowserTab, target: Str, window: WindowSize) -> Bool {
   var left = 0.0, top = 0.0, right = F64(window.0), bottom = F64(window.1)
-  if tab.count(css("dialog")) > 0 {
-    dialog = tab.bounding_box(css("dialog"))
-    left = max(left, dialog.x)
-    top = max(top, dialog.y)
-    right = min(right, dialog.x + dialog.width)
-    bottom = min(bottom, dialog.y + dialog.height)
+  for frame in tab.bounding_boxes(css("html, dialog")) {
+    left = max(left, frame.x)
+    top = max(top, frame.y)
+    right = min(right, frame.x + frame.width)
+    bottom = min(bottom, frame.y + frame.height)
   }
 
   boxes = tab.bounding_boxes(target)

@@ -142,3 +142,24 @@ test "an ink that no poster on the sheet uses is marked, and is still charged" {
   tab.click("Put on sheet: {lolly}")
   expect tab.count(css(".unused")) == 0
 }
+
+test "with no inks, a poster is only sketched, and has no verdict" {
+  tab = open_tab("/")
+  plan(tab, [mesmo], [])
+  expect_stripes(tab, "#sheet", (0.1, 0.45), [(218, 222, 232), (255, 255, 255)])
+  expect tab.texts(css("#range")) == ["With no inks, there's only the paper"]
+  tab.resize(390, 800)
+  expect tab.texts(css("#verdicts span")) == ["{mesmo} $60", "no inks yet"]
+}
+
+test "the tooltips name the inks that make each color" {
+  tab = open_tab("/")
+  plan(tab, [mesmo], ["Yellow", "Blue"])
+  expect tab.count(css(".chip")) == 4
+  for at, inks in ["Bare paper", "Yellow", "Blue", "Yellow + Blue"] {
+    expect tab.attribute(css(".overprints li:nth-child({at + 1}) .chip"), "data-tip") == inks
+  }
+
+  expect tab.attribute(css("#docket .matches li:nth-child(2)"), "data-tip")
+    == "Yellow + Blue (right) is 3.2 from the color asked for (left)"
+}

@@ -1,10 +1,14 @@
 // Reading and signing the proposals for standing orders.
 import test_tabs { BrowserTab, css, open_tab }
 import ./pixels { expect_swatches }
-import ./playing { behind_its_back, close_early, lolly, mesmo, open_shop, plan, standing }
+import ./playing {
+  accept, behind_its_back, click_each, close_early, lolly, mesmo, open_shop, plan, standing, suds,
+}
 import ./rules/job { Job }
+import ./rules/offers { opening_offers }
 import ./rules/samples {
-  after_printing, courted_shop, flyers, print_jobs, sample_job, stocked_shop,
+  after_printing, courted_shop, flyers, lolly_job, mesmo_job, print_jobs, sample_job, stocked_shop,
+  suds_job,
 }
 
 with test_tabs
@@ -88,6 +92,19 @@ test "a proposal says that it can't be signed with two standing orders running" 
   for client in [mesmo, lolly] { tab.click("Sign with {client}") }
   expect tab.is_disabled("Sign with Orbit Rink") and tab.texts(css("#places")) == ["2 of 6"]
   expect tab.texts(css(".refusal")) == ["You already hold 2 standing orders."]
+}
+
+test "with the diary and the docket both full, a proposal names only the diary" {
+  set_time_limit(2m)
+  var shop = stocked_shop(opening_offers())
+  print_jobs(edit shop, [mesmo_job, lolly_job, suds_job], [:yellow, :aqua, :pink, :blue])
+  tab = open_shop(shop)
+  click_each(tab, ["Sign with {mesmo}", "Sign with {lolly}"])
+  accept(tab, shop.orders.jobs_at(:offered).map(job => job.client.label))
+  expect tab.texts(css("#places")) == ["6 of 6"] and tab.is_disabled("Sign with {suds}")
+  expect tab.texts(css(".refusal")) == ["You already hold 2 standing orders."]
+  expect tab.has_text(css("#counter"), "Your docket is full, so print something first.")
+  expect not tab.has_text(css("#counter"), "In fashion:")
 }
 
 test "a client who's delighted twice proposes the dearer poster, with the tolerance rounded down" {

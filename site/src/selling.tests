@@ -2,12 +2,13 @@
 import json
 import test_tabs { BrowserTab, css, open_tab }
 import ./playing {
-  behind_its_back, bill, click_each, close_early, mesmo, open_shop, open_with_windfall, plan,
+  behind_its_back, bill, click_each, close_early, lolly, mesmo, open_shop, open_with_windfall, plan,
   save_print, saved_shop, standing, suds,
 }
+import ./rules/offers { opening_offers }
 import ./rules/samples {
-  edit_save, flyers, print_first_sheet, print_jobs, shop_that_needs_aqua, sign_all, stocked_shop,
-  suds_job,
+  edit_save, flyers, lolly_job, mesmo_job, print_first_sheet, print_jobs, shop_that_needs_aqua,
+  sign_all, stocked_shop, suds_job,
 }
 import ./rules/shop { Shop }
 
@@ -186,6 +187,21 @@ test "a can that two standing orders need names the one that ends last" {
   expect tab.texts(css(".needed"))
     == ["Orbit Rink has a standing order that needs it through day 9."]
   expect tab.is_disabled(sell_aqua)
+}
+
+test "a can that a standing order and a proposal both need names the standing order" {
+  set_time_limit(2m)
+  var shop = stocked_shop(opening_offers())
+  expect shop.accept(lolly_job.id)
+  print_jobs(edit shop, [mesmo_job], [:yellow, :blue, :aqua])
+  sign_all(edit shop)
+  print_jobs(edit shop, [lolly_job], [:yellow, :pink, :aqua])
+  tab = open_supplier(shop)
+  expect tab.texts(css("#aqua .needed"))
+    == ["{mesmo} has a standing order that needs it through day 8."]
+  click_each(tab, ["Press room", "Sign with {lolly}", "Supplier"])
+  expect tab.texts(css("#aqua .needed"))
+    == ["{lolly} has a standing order that needs it through day 9."]
 }
 
 test "a yes sells nothing if another tab has meanwhile made the can needed" {

@@ -1,8 +1,12 @@
 // Looking back at finished posters.
 import test_tabs { BrowserTab, css, open_tab }
 import ./pixels { expect_saved_stripes, expect_stripes, is_near }
-import ./playing { click_each, lolly, mesmo, plan, save_print, snails }
+import ./playing { click_each, lolly, mesmo, open_shop, plan, save_print, snails }
 import ./png { Png }
+import ./rules/job { Job }
+import ./rules/poster { Poster }
+import ./rules/samples { edit_save, print_first_sheet, sample_job }
+import ./rules/shop { Shop }
 
 with test_tabs
 
@@ -36,6 +40,32 @@ test "the newest poster hangs first, and an older one keeps the inks of its own 
   expect_stripes(tab, ".wall li:nth-child(2) canvas", (0.1, 0.9), [
     (255, 226, 20), (20, 136, 51), (20, 150, 224),
   ])
+}
+
+test "a full wall drops its oldest posters" {
+  set_time_limit(2m)
+
+  // Their days tell the old posters apart.
+  hung = List.filled_by(48, at => {
+    Poster(Job { ..sample_job(id: 100 + at), offered_on: 100 + at }, [:yellow])
+  })
+
+  var shop = Shop(7)
+  edit_save(edit shop, save => save.wall = hung)
+  print_first_sheet(edit shop)
+  tab = open_shop(shop)
+  tab.click("Wall")
+  expect tab.count(css(".wall li")) == 48
+  labels = [1, 2, 3, 48].map(place => {
+    tab.attribute(css(".wall li:nth-child({place}) button"), "aria-label") else ""
+  })
+
+  expect labels == [
+    "{lolly}, ordered on day 1",
+    "{mesmo}, ordered on day 1",
+    "{mesmo}, ordered on day 147",
+    "{mesmo}, ordered on day 102",
+  ]
 }
 
 test "a poster can be compared with its order, stopped and saved" {

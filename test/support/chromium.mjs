@@ -25,10 +25,6 @@ export async function expectSoon(read, expected) {
   deepStrictEqual(found, expected)
 }
 
-export function isNear(color, other) {
-  return color.every((channel, at) => Math.abs(channel - other[at]) <= 2)
-}
-
 // Runs the steps with a browser that has never seen the site, and then clears it away.
 export async function withBrowser(steps, flags = []) {
   const server = createServer(async (request, response) => {

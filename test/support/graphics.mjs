@@ -1,6 +1,7 @@
 // Resetting a browser's graphics.
 import { ok } from "node:assert"
-import { expectSoon, isNear } from "./chromium.mjs"
+import { expectSoon } from "./chromium.mjs"
+import { colorGrids, isNear } from "./pixels.mjs"
 
 // These have canvases drawn by a GPU that's made in software, which is kept however often it fails.
 export const gpuFlags = [
@@ -11,15 +12,17 @@ export const gpuFlags = [
   "--disable-gpu-process-crash-limit",
 ]
 
+const pictures = tab => tab.look(colorGrids, "canvas", [0.2, 0.3, 0.4, 0.5, 0.6, 0.7, 0.8])
+
 export async function expectPicturesToSurviveReset(browser, tab) {
-  const before = await tab.look(pictures)
+  const before = await pictures(tab)
   ok(before.length > 0)
   await tab.run(watchForLoss)
   await browser.send("Browser.crashGpuProcess")
 
   // Otherwise this would pass on a browser that had lost nothing.
   await expectSoon(() => tab.run(() => window.lostPictures.size), before.length)
-  await expectSoon(async () => changedPictures(before, await tab.look(pictures)), [])
+  await expectSoon(async () => changedPictures(before, await pictures(tab)), [])
 }
 
 // A few points fall on the edge of a stripe, which a new GPU process may smooth another way.
@@ -29,17 +32,6 @@ function changedPictures(before, after) {
   return before
     .filter(({ colors }, at) => shareKept(colors, after[at].colors) < 0.8)
     .map(({ name }) => name)
-}
-
-// A grid of points from each canvas, as the screen shows it.
-function pictures(colorAt) {
-  const shares = [0.2, 0.3, 0.4, 0.5, 0.6, 0.7, 0.8]
-  return [...document.querySelectorAll("canvas")].map(canvas => {
-    const box = (canvas.closest(".window") ?? canvas).getBoundingClientRect()
-    const colors = shares.flatMap(across => shares.map(down =>
-      colorAt(box.x + across * box.width, box.y + down * box.height)))
-    return { name: canvas.ariaLabel ?? canvas.outerHTML, colors }
-  })
 }
 
 function watchForLoss() {

@@ -7,6 +7,7 @@ import ./ink { Ink, paper }
 import ./job { Design, Dollars, Format, Job }
 import ./offers { opening_offers }
 import ./orders { Orders }
+import ./poster { Poster }
 import ./press { Bill }
 import ./recipe { recipes_for }
 import ./shelf { Shelf }
@@ -92,6 +93,7 @@ pub data Save is Json {
   books: Books,
   day: Int,
   stars: Int,
+  wall: List<Poster>,
   rest: json.Unknown,
 }
 
