@@ -25,12 +25,12 @@ claim before game.play(move) {
     :close_early(_) => dialog.confirm(title: "Close without printing?") returned true
     :print(run, end) => dialog.confirm(title: "Print it anyway?") returned true
       or (end.missed.is_empty() and every poster in run.posters { poster.verdict() != :rejected })
-    :sell_ink(offer) => dialog.confirm(title: offer_for(offer.ink)) returned true
+    :sell_ink(question) => dialog.confirm(title: sale_title(question.ink)) returned true
     else => true
   }
 }
 
-spec fn offer_for(ink: Ink) -> Text { "Sell {ink.label} for {dollars(ink.resale_price())}?" }
+spec fn sale_title(ink: Ink) -> Text { "Sell {ink.label} for {dollars(ink.resale_price())}?" }
 
 table Room | label: Str {
   press    | "Press room"

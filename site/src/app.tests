@@ -13,9 +13,9 @@ test "the first day's tickets give each job's fee, terms and inks" {
   expect tab.texts(css("#counter .fee")) == ["$60", "$36", "$95", "$44"]
   expect tab.texts(css("#counter .tolerance b")) == ["9.0", "10.0", "10.0", "12.0"]
   expect tab.texts(css("#counter .terms"))[0] == "Banner, due in 2 days"
-  expect tab.texts(css("#counter .recipe .ink-name"))
+  expect tab.texts(css("#counter .hint .ink-name"))
     == ["Yellow", "Blue", "Blue", "Yellow", "Yellow", "Pink", "Aqua"]
-  expect tab.count(css("#counter .recipe.bad")) == 1
+  expect tab.count(css("#counter .hint.bad")) == 1
 }
 
 test "the counter names the fashion from the second day on" {

@@ -23,7 +23,7 @@ test "a new can is paid for once, and brings a job within reach" {
   tab.double_click("Buy Aqua for $90")
   expect standing(tab)[1] == "$110" and tab.has_text(css("#aqua"), "Yours")
   tab.click("Press room")
-  expect tab.count(css(".recipe.bad")) == 0
+  expect tab.count(css(".hint.bad")) == 0
   plan(tab, [suds], ["Pink", "Aqua"])
   expect tab.texts(css("#docket .gap")) == ["3.3", "2.8", "7.4"]
     and tab.texts(css("#docket .stamp")) == ["Satisfied"]

@@ -2,10 +2,10 @@
 import storage
 import widgets/toasts
 import ./backup { Backup }
+import ./rules/hint { hints_for }
 import ./rules/ink { Ink }
 import ./rules/job { Job }
-import ./rules/move { DayEnd, Move, SaleOffer }
-import ./rules/recipe { recipes_for }
+import ./rules/move { DayEnd, Move, SaleQuestion }
 import ./rules/run { Run }
 import ./rules/shop { Shop }
 import ./rules/standing_order { StandingOrder }
@@ -33,15 +33,15 @@ live jobs = @shop.orders.all.map(order => order.job)
 live owned = @shop.shelf.owned
 
 // Each job's hint, by its id. The tickets and the supplier both read these.
-pub live recipes = by_id(@jobs, recipes_for(@jobs, @owned))
+pub live hints = by_id(@jobs, hints_for(@jobs, @owned))
 
 // A tab that read the shop before its save was spoiled still has it, and has lost nothing.
 pub live has_lost_save = @saved.is_unreadable and @saved.found is none
 
-fn by_id(jobs: [Job], recipes: [List<Ink>?]) -> Map<Int, List<Ink>> {
+fn by_id(jobs: [Job], hints: [List<Ink>?]) -> Map<Int, List<Ink>> {
   var found = Map<Int, List<Ink>>()
   for at, job in jobs {
-    if recipes[at] is some(recipe) { found[job.id] = recipe }
+    if hints[at] is some(hint) { found[job.id] = hint }
   }
 
   found
@@ -94,8 +94,8 @@ pub fn close_early(end: DayEnd) { play(:close_early(end)) }
 pub fn buy_ink(ink: Ink) { play(:buy_ink(ink)) }
 pub fn buy_twin_press() { play(:buy_twin_press) }
 
-pub fn sell_ink(offer: SaleOffer) {
-  if not play(:sell_ink(offer)) {
+pub fn sell_ink(question: SaleQuestion) {
+  if not play(:sell_ink(question)) {
     toasts.show("The shop has changed since you were asked, so nothing was sold.", kind: :warning)
   }
 }

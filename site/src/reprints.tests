@@ -38,7 +38,7 @@ test "reprints join the docket, and are printed as any other job is" {
     "Banner, due today", "Yellow", "Blue", "Reprint 1 of 3",
     "Broadsheet, due today", "Yellow", "Pink", "Reprint 1 of 3",
   ]
-  expect tab.has_text(css("#docket li:first-child .recipe"), "Try")
+  expect tab.has_text(css("#docket li:first-child .hint"), "Try")
   expect not tab.is_visible("Hand back {mesmo}") and not tab.is_visible("Hand back {lolly}")
 
   plan_reprints(tab, [mesmo, lolly], ["Pink", "Yellow", "Blue"])

@@ -60,8 +60,7 @@ test "a can is sold only after a yes, and is then wanted again" {
     expect tab.has_text(css("#aqua .badge"), "Wanted")
     tab.click("Press room")
     expect tab.texts(css(".cans button")) == ["Yellow", "Pink", "Blue"]
-    expect tab.texts(css("#docket :is(h3 span, .recipe)"))
-      == [suds, "$44", "Calls for a can of Aqua"]
+    expect tab.texts(css("#docket :is(h3 span, .hint)")) == [suds, "$44", "Calls for a can of Aqua"]
     tab.reload()
   }
 }

@@ -4,7 +4,7 @@ import ./playing { click_each, close_early, mesmo, open_shop, plan }
 import ./rules/color { rgb }
 import ./rules/ink { Ink, paper }
 import ./rules/job { Job }
-import ./rules/offers { commission }
+import ./rules/offers { mural_job }
 import ./rules/samples { ballet_job, flyers, lay_out, stocked_shop }
 
 with test_tabs
@@ -13,12 +13,12 @@ fn open_with(job: Job, bought: [Ink]) -> BrowserTab {
   open_shop(stocked_shop([job], bought: bought))
 }
 
-fn hinted_inks(tab: BrowserTab) -> List<Text> { tab.texts(css(".recipe .ink-name")) }
+fn hinted_inks(tab: BrowserTab) -> List<Text> { tab.texts(css(".hint .ink-name")) }
 
 // The ticket has to name just these inks, and its own order of them has to satisfy the client.
 fn follow_ticket(tab: BrowserTab, client: Str, inks: [Text]) {
   hinted = hinted_inks(tab)
-  expect tab.has_text(css(".recipe"), "Try") and hinted.sorted() == inks.sorted()
+  expect tab.has_text(css(".hint"), "Try") and hinted.sorted() == inks.sorted()
   plan(tab, [client], hinted.map(ink => ink[..]))
   expect tab.texts(css("#docket .stamp")) is ["Satisfied"] | ["Delighted"]
 }
@@ -53,25 +53,25 @@ test "a new can shortens a ticket's run" {
 
 test "a ticket calls for cans when the shelf won't do, and those are wanted" {
   tab = open_with(ballet_job(), [])
-  expect tab.has_text(css(".recipe"), "Calls for a can of")
+  expect tab.has_text(css(".hint"), "Calls for a can of")
   expect hinted_inks(tab) == ["Aqua", "Midnight"] and wanted_cans(tab) == ["Aqua", "Midnight"]
 }
 
 test "the museum's ticket calls for the cheapest cans, and those are wanted" {
-  tab = open_with(commission(1), [])
+  tab = open_with(mural_job(1), [])
   cans: List<Text> = ["Aqua", "Lilac", "Scarlet"]
-  expect tab.has_text(css(".recipe"), "Calls for a can of") and hinted_inks(tab).sorted() == cans
+  expect tab.has_text(css(".hint"), "Calls for a can of") and hinted_inks(tab).sorted() == cans
   expect wanted_cans(tab).sorted() == cans
 }
 
 test "with every ink but Lilac and Gold, the museum calls for Lilac alone" {
-  tab = open_with(commission(1), Ink.all.filter(ink => ink != :lilac and ink != :gold))
-  expect tab.has_text(css(".recipe"), "Calls for a can of")
+  tab = open_with(mural_job(1), Ink.all.filter(ink => ink != :lilac and ink != :gold))
+  expect tab.has_text(css(".hint"), "Calls for a can of")
   expect hinted_inks(tab) == ["Lilac"] and wanted_cans(tab) == ["Lilac"]
 }
 
 test "with Aqua, Lilac and Scarlet, the museum's ticket gives a run that wins" {
-  tab = open_with(commission(1), [:aqua, :lilac, :scarlet])
+  tab = open_with(mural_job(1), [:aqua, :lilac, :scarlet])
   expect wanted_cans(tab).is_empty()
   tab.click("Press room")
   follow_ticket(tab, "Museum of Seeing", ["Yellow", "Blue", "Aqua", "Lilac", "Scarlet"])
@@ -82,14 +82,14 @@ test "with Aqua, Lilac and Scarlet, the museum's ticket gives a run that wins" {
 // No client asks for this green, but a save that was edited could.
 test "a ticket doesn't say to try anything when nothing would do" {
   tab = open_with(Job { ..ballet_job(), colors: [paper, rgb(0, 255, 0)] }, [])
-  expect tab.texts(css(".recipe")) == ["No run of your inks will do"]
+  expect tab.texts(css(".hint")) == ["No run of your inks will do"]
   expect wanted_cans(tab).is_empty()
 }
 
 // A full docket and counter. With every ink but Aqua, each job takes the longest search.
 fn open_with_ten_jobs(bought: [Ink]) -> BrowserTab {
   colors = [paper, rgb(40, 30, 40), Ink.yellow.color, Ink.aqua.color].list()
-  jobs = List.filled_by(9, id => Job { ..ballet_job(), id, colors }) + [commission(1)]
+  jobs = List.filled_by(9, id => Job { ..ballet_job(), id, colors }) + [mural_job(1)]
   var shop = stocked_shop(jobs, bought: bought)
   for job in jobs.last_items(6) { expect shop.accept(job.id) }
   open_shop(shop)
@@ -103,16 +103,16 @@ test "ten jobs that eleven inks can't print each call for the twelfth" {
   tab.click("Supplier")
   expect tab.texts(css(".badge")) == ["Wanted for 10 jobs"]
   tab.click("Press room")
-  expect tab.count(css(".recipe.bad")) == 10
+  expect tab.count(css(".hint.bad")) == 10
   close_early(tab)
-  expect tab.count(css("#docket .recipe.bad")) == 6
+  expect tab.count(css("#docket .hint.bad")) == 6
 }
 
 // To time it, pass this test to `stet profile`.
 test "selling the can that every job needs changes all ten hints" {
   set_time_limit(2m)
   tab = open_with_ten_jobs(Ink.all)
-  expect tab.count(css(".recipe.bad")) == 0
+  expect tab.count(css(".hint.bad")) == 0
   click_each(tab, ["Supplier", "Sell Aqua for $45", "Sell the can"])
   expect tab.texts(css(".badge")) == ["Wanted for 10 jobs"]
   tab.click("Press room")
@@ -130,6 +130,6 @@ test "six proposals that each take five of twelve inks all get their hints" {
   lay_out(edit shop, jobs, [:yellow, :pink, :peach, :lilac, :aqua])
   tab = open_shop(shop)
   click_each(tab, ["Run the press", "Skip", "Open for day 2", "Sign with {mesmo}"])
-  expect tab.texts(css(":is(#proposals, #diary) .recipe"))
+  expect tab.texts(css(":is(#proposals, #diary) .hint"))
     == List.filled(6, "Try Yellow › Pink › Peach › Lilac › Aqua")
 }

@@ -3,7 +3,7 @@ import ./ink { Ink }
 import ./job { Job }
 import ./poster { Poster }
 import ./run { Run }
-import ./samples { edit_save, empty_the_till, recipe_for, replace_offers }
+import ./samples { edit_save, empty_the_till, hint_for, replace_offers }
 import ./sheet
 import ./shelf { most_inks }
 import ./shop { Shop }
@@ -12,9 +12,9 @@ import ./shop { Shop }
 fn ink_choices(shop: Shop) -> List<List<Ink>> {
   var choices: List<List<Ink>> = [[]]
   for job in shop.orders.jobs_at(:offered) {
-    recipe = recipe_for(job, shop.shelf.owned) else continue
-    if not recipe.all(ink => shop.shelf.owned.has(ink)) { continue }
-    choices += choices.map(inks => inks + recipe.filter(ink => not inks.has(ink)))
+    hint = hint_for(job, shop.shelf.owned) else continue
+    if not hint.all(ink => shop.shelf.owned.has(ink)) { continue }
+    choices += choices.map(inks => inks + hint.filter(ink => not inks.has(ink)))
   }
 
   choices.filter(inks => inks.size <= most_inks)

@@ -2,7 +2,7 @@
 import ./color { rgb }
 import ./ink { Ink, paper }
 import ./job { Job }
-import ./offers { commission }
+import ./offers { mural_job }
 import ./samples {
   after_printing, close_until, courted_shop, empty_the_till, flyers, lay_out, print_jobs, reprints,
   sample_job, shop_that_needs_aqua, sign_all, stocked_shop,
@@ -38,7 +38,7 @@ test "a client proposes their dearest delight, or on a tie the one that was offe
 }
 
 test "a mural that delights the museum brings no proposal" {
-  shop = after_printing([Job { ..commission(1), colors: [paper, Ink.yellow.color] }])
+  shop = after_printing([Job { ..mural_job(1), colors: [paper, Ink.yellow.color] }])
   expect shop.wall[0].verdict() == :delighted and shop.diary.proposals.is_empty()
 }
 

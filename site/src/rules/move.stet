@@ -16,7 +16,7 @@ pub type Move =
   | print(Run, DayEnd)
   | close_early(DayEnd)
   | buy_ink(Ink)
-  | sell_ink(SaleOffer)
+  | sell_ink(SaleQuestion)
   | buy_twin_press
 
 // What the player agrees to by ending a day: which day it is, the jobs that will be missed, and how
@@ -44,18 +44,18 @@ pub fn DayEnd.by_closing(shop: Shop) -> DayEnd {
   DayEnd { day: shop.day, missed, star_change: shop.star_change([], missed) }
 }
 
-// The can that the player is asked about selling. One can of an ink is like the next, so it's known
-// by its shop's seed, and by what sales had brought in when the question was asked.
-pub data SaleOffer { ink: Ink, seed: u32, cans_sold: Dollars }
+// Whether the player wants to sell a can. One can of an ink is like the next, so it's known by its
+// shop's seed, and by what sales had brought in when the question was asked.
+pub data SaleQuestion { ink: Ink, seed: u32, cans_sold: Dollars }
 
-pub fn SaleOffer.new(shop: Shop, ink: Ink) -> SaleOffer {
+pub fn SaleQuestion.new(shop: Shop, ink: Ink) -> SaleQuestion {
   claim result.ink == ink and result.seed == shop.seed and result.cans_sold == shop.books.cans_sold
 
-  SaleOffer { ink, seed: shop.seed, cans_sold: shop.books.cans_sold }
+  SaleQuestion { ink, seed: shop.seed, cans_sold: shop.books.cans_sold }
 }
 
 // Whether it's for another shop, or this one has sold a can since.
-spec fn SaleOffer.has_lapsed(self, shop: Shop) -> Bool {
+spec fn SaleQuestion.has_lapsed(self, shop: Shop) -> Bool {
   @seed != shop.seed or @cans_sold < shop.books.cans_sold
 }
 
@@ -86,29 +86,28 @@ pub fn Move.apply(self, edit shop: Shop) -> Bool {
 
   // Only a sale takes a can off the shelf, and only the one that it names.
   claim match self {
-    :sell_ink(offer) => every ink in old shop.shelf.owned {
-      ink == offer.ink or shop.shelf.owned.has(ink)
+    :sell_ink(question) => every ink in old shop.shelf.owned {
+      ink == question.ink or shop.shelf.owned.has(ink)
     }
     else => shop.shelf.owned.starts_with(old shop.shelf.owned)
   }
 
-  // A yes sells only the can that was asked about. Every offer that's been made for a can lapses
-  // when that can leaves the shelf, no move brings one back, and one that has lapsed changes
-  // nothing.
-  claim every offer: SaleOffer {
-    has_left = (old shop.shelf.owned).has(offer.ink) and not shop.shelf.owned.has(offer.ink)
-    is_made = offer.cans_sold <= old shop.books.cans_sold
-    if offer.has_lapsed(old shop) or (is_made and has_left) { offer.has_lapsed(shop) }
+  // A yes sells only the can that was asked about. Every question about a can lapses when that can
+  // leaves the shelf, no move brings one back, and a yes to one that has lapsed changes nothing.
+  claim every question: SaleQuestion {
+    has_left = (old shop.shelf.owned).has(question.ink) and not shop.shelf.owned.has(question.ink)
+    is_asked = question.cans_sold <= old shop.books.cans_sold
+    if question.has_lapsed(old shop) or (is_asked and has_left) { question.has_lapsed(shop) }
   }
 
-  claim if self is :sell_ink(offer) and offer.has_lapsed(old shop) {
+  claim if self is :sell_ink(question) and question.has_lapsed(old shop) {
     not result and identical(shop, old shop)
   }
 
   // No move but a sale voids a yes, so long as it leaves the can free to sell.
   claim self is :sell_ink(_) or shop.books.cans_sold == old shop.books.cans_sold
-  claim if self is :sell_ink(offer) and offer == SaleOffer(old shop, offer.ink) {
-    result == (old shop).can_sell(offer.ink)
+  claim if self is :sell_ink(question) and question == SaleQuestion(old shop, question.ink) {
+    result == (old shop).can_sell(question.ink)
   }
 
   // The page asks its question about the run in the move, so that's the run that has to be printed.
@@ -135,7 +134,8 @@ pub fn Move.apply(self, edit shop: Shop) -> Bool {
     :print(run, end) => return end == DayEnd.by_printing(shop) and shop.print(run)
     :close_early(end) => if end == DayEnd.by_closing(shop) { shop.end_day() } else { return false }
     :buy_ink(ink) => return shop.buy_ink(ink)
-    :sell_ink(offer) => return offer == SaleOffer(shop, offer.ink) and shop.sell_ink(offer.ink)
+    :sell_ink(question) =>
+      return question == SaleQuestion(shop, question.ink) and shop.sell_ink(question.ink)
     :buy_twin_press => return shop.buy_twin_press()
   }
 

@@ -5,7 +5,7 @@ import random { Rng }
 import ./color { Color, gap_between, rgb }
 import ./job { Job }
 import ./poster { Poster }
-import ./samples { close_until, flyers, print_jobs, recipe_for, sign_all, stocked_shop }
+import ./samples { close_until, flyers, print_jobs, hint_for, sign_all, stocked_shop }
 
 // `next` is the reprint that's to come, with the first poster's id until its day.
 data Contract { first_id: Int, first_run: List<Ink>, next: Job }
@@ -68,11 +68,11 @@ fn Model.apply(edit self, move: Move) {
       @spent += ink.price
       @owned.push(ink)
     }
-    :sell_ink(offer) => {
-      ink = offer.ink
+    :sell_ink(question) => {
+      ink = question.ink
       is_bought = @owned.has(ink) and ink is not :yellow | :pink | :blue
       is_needed = (@signed + @proposed).any(contract => contract.first_run.has(ink))
-      if not is_bought or is_needed or offer.cans_sold != @sold { return }
+      if not is_bought or is_needed or question.cans_sold != @sold { return }
       @cash += ink.price / 2
       @sold += ink.price / 2
       @owned.retain(other => other != ink)
@@ -249,11 +249,11 @@ fn random_turn(edit rng: Rng, shop: Shop) -> List<Move> {
     12 | 13 => [:print(shop.preview(), maybe_stale(edit rng, DayEnd.by_printing(shop)))]
     14 => {
       // The second yes is to the same question, and comes after the can may have been bought again.
-      offer = SaleOffer(shop, rng.choice(shop.shelf.chosen + [ink]) else ink)
-      moves: List<Move> = [:sell_ink(offer), :buy_ink(offer.ink), :sell_ink(offer)]
+      question = SaleQuestion(shop, rng.choice(shop.shelf.chosen + [ink]) else ink)
+      moves: List<Move> = [:sell_ink(question), :buy_ink(question.ink), :sell_ink(question)]
       moves.first_items(1 + rng.below(3))
     }
-    else => moves_to_plan(shop, job, recipe_for(job, shop.shelf.owned) else [])
+    else => moves_to_plan(shop, job, hint_for(job, shop.shelf.owned) else [])
   }
 }
 
@@ -293,7 +293,7 @@ fn diligent_turn(edit rng: Rng, shop: Shop) -> List<Move> {
   due = shop.orders.due_by(shop.day).filter(job => job.is_reprint())
   reprint = rng.choice(due) else {
     offer = shop.orders.jobs_at(:offered)[0]
-    return moves_to_plan(shop, offer, recipe_for(offer, shop.shelf.owned) else [])
+    return moves_to_plan(shop, offer, hint_for(offer, shop.shelf.owned) else [])
   }
 
   order = shop.diary.running.first_where(running => running.client() == reprint.client)

@@ -1,9 +1,9 @@
 // The mural, from its offer to the win.
 import ./ink { Ink, starting_inks }
 import ./job { Job }
-import ./offers { commission }
+import ./offers { mural_job }
 import ./poster { Poster }
-import ./samples { all_runs, outlay, print_jobs, recipe_for, stocked_shop }
+import ./samples { all_runs, outlay, print_jobs, hint_for, stocked_shop }
 import ./shop { Shop }
 
 fn second_day(stars: Size) -> Shop {
@@ -51,7 +51,7 @@ test "the museum stays away while the shop is back under 90 stars" {
 
 test "on every shelf, the museum's hint wins for as little as any run could" {
   set_time_limit(5m)
-  mural = commission(1)
+  mural = mural_job(1)
   winners = all_runs(Ink.all, 5).filter(run => Poster(mural, run).verdict() != :rejected)
   var shelves = [starting_inks].list()
   for ink in Ink.all.filter(can => not starting_inks.has(can)) {
@@ -59,7 +59,7 @@ test "on every shelf, the museum's hint wins for as little as any run could" {
   }
 
   for shelf in shelves {
-    hinted = recipe_for(mural, shelf) else panic("there's no recipe")
+    hinted = hint_for(mural, shelf) else panic("there's no hint")
     expect winners.has(hinted)
     expect (outlay(hinted, shelf), hinted.size)
       == winners.map(run => (outlay(run, shelf), run.size)).min()

@@ -51,6 +51,8 @@ fn Town.tastes(self) -> List<Ink> {
   rng.sample(Ink.all, Ink.all.size)
 }
 
+// A job's recipe is the inks that its colors and its fee come from. The player never sees it, and
+// the job's hint may name others.
 fn Town.invent(self, edit rng: Rng, number: Int, client: Client, inks: [Ink]) -> Job {
   is_elaborate = rng.below(100) < 15 + min(@stars / 2, 35)
   recipe = rng.sample(inks, if is_elaborate { 3 } else { 2 })
@@ -152,10 +154,10 @@ fn opening(
   }
 }
 
-pub const commission_inks: List<Ink> = [:lilac, :aqua, :gold, :scarlet, :midnight]
+pub const mural_inks: List<Ink> = [:lilac, :aqua, :gold, :scarlet, :midnight]
 
 // The job that wins the game. It fills a sheet, and takes several of the rarer inks.
-pub fn commission(day: Int) -> Job {
+pub fn mural_job(day: Int) -> Job {
   Job {
     id: job_id(day, 9),
     client: :museum,

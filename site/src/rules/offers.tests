@@ -1,6 +1,6 @@
 import ./ink { starting_inks }
 import ./poster { Poster }
-import ./samples { recipe_for }
+import ./samples { hint_for }
 
 fn town_of(seed: u32, day: u8, stars: u8, bought: [Ink]) -> Town {
   var shelf = copy starting_inks
@@ -19,9 +19,9 @@ test "every offer can be printed, and two of them from the shelf" (
   jobs = town.offers()
   expect jobs.size == 4 and Set.of(jobs.map(job => job.id)).size == 4
   for at, job in jobs {
-    recipe = recipe_for(job, town.shelf) else panic("there's no recipe")
-    expect Poster(job, recipe).verdict() != :rejected
-    if at < 2 { expect recipe.all(ink => town.shelf.has(ink)) }
+    hint = hint_for(job, town.shelf) else panic("there's no hint")
+    expect Poster(job, hint).verdict() != :rejected
+    if at < 2 { expect hint.all(ink => town.shelf.has(ink)) }
     expect job.due_on > town.day and job.client.stars <= town.stars
     expect job.tolerance == job.client.tolerance
   }
@@ -68,7 +68,7 @@ test "a fashion lasts five days" {
 }
 
 test "the first day's jobs need the inks that they're meant to teach" {
-  expect opening_offers().map(job => recipe_for(job, starting_inks)) == [
+  expect opening_offers().map(job => hint_for(job, starting_inks)) == [
     some([:yellow, :blue]),
     some([:blue, :yellow]),
     some([:yellow, :pink]),
@@ -77,6 +77,6 @@ test "the first day's jobs need the inks that they're meant to teach" {
 }
 
 test "the museum's inks satisfy it, and the starting inks don't" {
-  expect Poster(commission(1), commission_inks).verdict() != :rejected
-  expect Poster(commission(1), starting_inks).verdict() == :rejected
+  expect Poster(mural_job(1), mural_inks).verdict() != :rejected
+  expect Poster(mural_job(1), starting_inks).verdict() == :rejected
 }

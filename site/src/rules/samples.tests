@@ -3,13 +3,13 @@ import json { Json }
 import ./books { Books, Entry }
 import ./client { Client }
 import ./color { Color, Gap, rgb }
+import ./hint { hints_for }
 import ./ink { Ink, paper }
 import ./job { Design, Dollars, Format, Job }
 import ./offers { opening_offers }
 import ./orders { Orders }
 import ./poster { Poster }
 import ./press { Bill }
-import ./recipe { recipes_for }
 import ./shelf { Shelf }
 import ./shop { Shop }
 
@@ -156,7 +156,7 @@ pub fn shop_that_needs_aqua() -> Shop {
   shop
 }
 
-pub fn recipe_for(job: Job, shelf: [Ink]) -> List<Ink>? { recipes_for([job], shelf)[0] }
+pub fn hint_for(job: Job, shelf: [Ink]) -> List<Ink>? { hints_for([job], shelf)[0] }
 
 // Every run of up to `size` of these inks, from the shortest up.
 pub fn all_runs(inks: [Ink], size: Int) -> List<List<Ink>> {

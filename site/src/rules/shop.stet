@@ -4,7 +4,7 @@ import ./books { Books, Entry }
 import ./diary { Diary }
 import ./ink { Ink, starting_inks }
 import ./job { Job }
-import ./offers { Town, commission, opening_offers }
+import ./offers { Town, mural_job, opening_offers }
 import ./orders { Order, Orders, docket_size }
 import ./poster { Poster }
 import ./press { Press, left_on }
@@ -540,7 +540,7 @@ fn Shop.arrivals(self) -> List<Job> {
   is_promised =
     @orders.docket().any(order => order.job.client == :museum and order.job.due_on >= @day)
   if @rank() != :master or @won_on is not none or is_promised { return offers }
-  offers.first_items(3).list() + [commission(@day)]
+  offers.first_items(3).list() + [mural_job(@day)]
 }
 
 pub fn Shop.buy_ink(edit self, ink: Ink) -> ignorable Bool {

@@ -4,7 +4,7 @@ import widgets/dialog
 import ../game
 import ../rules/diary { most_standing_orders }
 import ../rules/ink { names }
-import ../rules/offers { commission_inks }
+import ../rules/offers { mural_inks }
 import ../rules/orders { docket_size }
 import ../rules/poster { Verdict }
 import ../rules/press { paper_price, pass_price, wash_price }
@@ -121,7 +121,7 @@ view Rules() {
     <section>
       <h3>"Winning"</h3>
       <p>
-        "Stars bring fussier clients who pay more. At {Rank.master.stars}, the museum orders a mural in {names(commission_inks)}. Other inks can match those, and its ticket calls for the cheapest. See how few days you need to print it."
+        "Stars bring fussier clients who pay more. At {Rank.master.stars}, the museum orders a mural in {names(mural_inks)}. Other inks can match those, and its ticket calls for the cheapest. See how few days you need to print it."
       </p>
     </section>
   </div>

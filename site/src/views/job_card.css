@@ -6,7 +6,7 @@ h3 { display: flex; justify-content: space-between; gap: 8px; font-size: 14px; l
 .terms, .tolerance { color: var(--faded-ink) }
 .terms svg { display: inline; margin-right: 5px; vertical-align: -2px }
 .urgent { color: var(--bad); font-weight: 700 }
-.recipe, .days { display: flex; flex-wrap: wrap; gap: 0 4px }
+.hint, .days { display: flex; flex-wrap: wrap; gap: 0 4px }
 footer { grid-area: 3 / 1 / auto / -1; display: flex; flex-wrap: wrap; align-items: center; gap: 2px 6px; margin: 0 }
 
 .day, .legend { padding: 0 5px; border-radius: 3px; background: var(--newsprint) }

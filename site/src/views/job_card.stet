@@ -57,10 +57,10 @@ view Ticket(job: Job, timing: view(), notes: view(), children: view(), ...li) {
         timing()
       </p>
       <p class="tolerance">"Each color within " <b>{in_points(job.tolerance)}</b></p>
-      if game.recipes.get(job.id) is some(recipe) {
-        <Recipe recipe={recipe}/>
+      if game.hints.get(job.id) is some(hint) {
+        <Hint hint={hint}/>
       } else {
-        <p class="recipe bad">"No run of your inks will do"</p>
+        <p class="hint bad">"No run of your inks will do"</p>
       }
       notes()
     </div>
@@ -120,13 +120,13 @@ view Footprint(format: Format) {
   </svg>
 }
 
-view Recipe(recipe: [Ink]) {
-  live missing = recipe.filter(ink => not game.shop.shelf.owned.has(ink))
+view Hint(hint: [Ink]) {
+  live missing = hint.filter(ink => not game.shop.shelf.owned.has(ink))
 
-  <p class="recipe" class.bad={not @missing.is_empty()}>
+  <p class="hint" class.bad={not @missing.is_empty()}>
     if @missing.is_empty() {
       "Try "
-      for at, ink in recipe key ink {
+      for at, ink in hint key ink {
         if at > 0 { "›" }
         <InkName ink={ink}/>
       }

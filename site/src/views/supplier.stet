@@ -6,7 +6,7 @@ import ../game
 import ../rules/diary { Diary }
 import ../rules/ink { Ink, paper, starting_inks }
 import ../rules/job { Design, Pattern }
-import ../rules/move { SaleOffer }
+import ../rules/move { SaleQuestion }
 import ../rules/press { pass_price }
 import ../rules/shop { twin_press_price }
 import ./swatches { Can, Swatch }
@@ -21,7 +21,7 @@ pub view Supplier() {
   </div>
   <ul class="bare wares">
     for ink in Ink.all.filter(ink => not starting_inks.has(ink)) {
-      <InkForSale ink={ink} wanted_by={game.recipes.count((_, recipe) => recipe.has(ink))}/>
+      <InkForSale ink={ink} wanted_by={game.hints.count((_, hint) => hint.has(ink))}/>
     }
     <TwinPress/>
   </ul>
@@ -90,14 +90,14 @@ fn why_needed(diary: Diary, ink: Ink) -> Text? {
 action ask_to_sell(ink: Ink) {
   skip if running
 
-  offer = SaleOffer(game.shop, ink)
+  question = SaleQuestion(game.shop, ink)
   if await dialog.confirm(
     "Sell {ink.label} for {dollars(ink.resale_price())}?",
     detail: "The can will leave your shelf. Buying it again costs {dollars(ink.price)}.",
     accept: "Sell the can",
     decline: "Go back",
   ) {
-    game.sell_ink(offer)
+    game.sell_ink(question)
   }
 }
 

@@ -14,9 +14,9 @@ import ./scrolling { scroll_back_to_top }
 const saved_width = 2400
 
 pub view Viewer(poster: Poster, on.close) {
-  var shows_order = false
+  var shows_as_ordered = false
   var is_spinning = not Window.matches_media("(prefers-reduced-motion: reduce)")
-  live shown = if @shows_order {
+  live shown = if @shows_as_ordered {
     artwork.as_ordered(poster.job)
   } else {
     artwork.as_printed(poster)
@@ -40,10 +40,12 @@ pub view Viewer(poster: Poster, on.close) {
         </p>
         <div><Matches poster={poster}/></div>
         <div class="segmented" role="group" aria-label="Version">
-          <button aria-pressed={not @shows_order} on.click={@shows_order = false}>
+          <button aria-pressed={not @shows_as_ordered} on.click={@shows_as_ordered = false}>
             "As printed"
           </button>
-          <button aria-pressed={@shows_order} on.click={@shows_order = true}>"As ordered"</button>
+          <button aria-pressed={@shows_as_ordered} on.click={@shows_as_ordered = true}>
+            "As ordered"
+          </button>
         </div>
         <label><input type="checkbox" role="switch" checked={edit @is_spinning}/>"Spin"</label>
         <footer>

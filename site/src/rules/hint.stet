@@ -8,20 +8,20 @@ import ./shelf { most_inks }
 const longest_to_buy_for = 3
 
 // All that a ticket promises of the inks that it names.
-spec fn is_best(recipe: List<Ink>?, job: Job, shelf: [Ink]) -> Bool {
-  works = if recipe is some(inks) { would_do(inks, job, Ink.all, 5) }
+spec fn is_best(hint: List<Ink>?, job: Job, shelf: [Ink]) -> Bool {
+  works = if hint is some(inks) { would_do(inks, job, Ink.all, 5) }
 
   // Nobody is sent to buy a can, or to pay for a pass, that they could do without.
   keeps_to_shelf = every run: List<Ink> {
     if would_do(run, job, shelf, 5) {
-      recipe is some(inks) and would_do(inks, job, shelf, 5) and inks.size <= run.size
+      hint is some(inks) and would_do(inks, job, shelf, 5) and inks.size <= run.size
     }
   }
 
   // No other cans would do for less, in a run of up to three inks or in any run for the museum.
   is_cheapest = every run: List<Ink> {
     if would_do(run, job, Ink.all, 5) and (run.size <= 3 or job.client == :museum) {
-      recipe is some(inks) and price_to_buy(inks, shelf) <= price_to_buy(run, shelf)
+      hint is some(inks) and price_to_buy(inks, shelf) <= price_to_buy(run, shelf)
     }
   }
 
@@ -31,7 +31,7 @@ spec fn is_best(recipe: List<Ink>?, job: Job, shelf: [Ink]) -> Bool {
 // For each job, inks that satisfy the client, in an order that works. They have the least to buy,
 // and after that the fewest inks. The jobs come together so that they can share the shelf's chart,
 // which takes most of the time.
-pub fn recipes_for(jobs: [Job], shelf: [Ink]) -> List<List<Ink>?> {
+pub fn hints_for(jobs: [Job], shelf: [Ink]) -> List<List<Ink>?> {
   claim result.size == jobs.size
   claim every at, job in jobs { is_best(result[at], job, shelf) }
 
@@ -39,9 +39,9 @@ pub fn recipes_for(jobs: [Job], shelf: [Ink]) -> List<List<Ink>?> {
   List.filled_by(jobs.size, at => owned[at] else with_cans(jobs[at], shelf))
 }
 
-spec fn is_shortest(recipe: List<Ink>?, job: Job, shelf: [Ink], most: Int) -> Bool {
-  (if recipe is some(inks) { would_do(inks, job, shelf, most) }) and every run: List<Ink> {
-    if would_do(run, job, shelf, most) { recipe is some(inks) and inks.size <= run.size }
+spec fn is_shortest(hint: List<Ink>?, job: Job, shelf: [Ink], most: Int) -> Bool {
+  (if hint is some(inks) { would_do(inks, job, shelf, most) }) and every run: List<Ink> {
+    if would_do(run, job, shelf, most) { hint is some(inks) and inks.size <= run.size }
   }
 }
 
@@ -80,9 +80,9 @@ fn best_of(runs: [List<Ink>], shelf: [Ink]) -> List<Ink>? {
   runs.min_by(run => (price_to_buy(run, shelf), run.size, run.map(ink => Int(ink))))
 }
 
-fn price_to_buy(recipe: [Ink], shelf: [Ink]) -> Int {
-  claim result >= 0 and result == recipe.sum(ink => if shelf.has(ink) { 0 } else { ink.price })
-  claim if every ink in recipe { shelf.has(ink) } { result == 0 }
+fn price_to_buy(hint: [Ink], shelf: [Ink]) -> Int {
+  claim result >= 0 and result == hint.sum(ink => if shelf.has(ink) { 0 } else { ink.price })
+  claim if every ink in hint { shelf.has(ink) } { result == 0 }
 
-  recipe.filter(ink => not shelf.has(ink)).sum(ink => ink.price)
+  hint.filter(ink => not shelf.has(ink)).sum(ink => ink.price)
 }

@@ -3,11 +3,11 @@ import ./ink { starting_inks }
 import ./offers { Town }
 import ./overprint { overprints }
 import ./poster { Poster }
-import ./samples { all_runs, ballet_job, outlay, recipe_for, sample_job }
+import ./samples { all_runs, ballet_job, outlay, hint_for, sample_job }
 
 // Orange is 8.1 points from yellow over pink.
 test "a hint takes two inks from the shelf before one new can" {
-  expect recipe_for(sample_job(color: Ink.orange.color, tolerance: 81), starting_inks)
+  expect hint_for(sample_job(color: Ink.orange.color, tolerance: 81), starting_inks)
     == some([:pink, :yellow])
 }
 
@@ -15,7 +15,7 @@ test "a hint takes two inks from the shelf before one new can" {
 // 9.9, $210 within 9.5, and $340 within 1.6.
 test "a hint calls for the cheapest cans that will do" {
   hints = [99, 98, 94, 15].map(tolerance => {
-    recipe_for(sample_job(color: Ink.gold.color, tolerance: tolerance), starting_inks) else []
+    hint_for(sample_job(color: Ink.gold.color, tolerance: tolerance), starting_inks) else []
   })
 
   expect hints == [[:orange], [:aqua, :orange, :yellow], [:yellow, :lilac], [:gold]]
@@ -25,7 +25,7 @@ test "a hint calls for the cheapest cans that will do" {
 test "a hint takes one more ink before a dearer can" {
   job = Town { seed: 146, day: 2, stars: 0, shelf: starting_inks }.offers()[3]
   expect Poster(job, [:yellow, :blue, :violet]).verdict() != :rejected
-  hinted = recipe_for(job, starting_inks) else []
+  hinted = hint_for(job, starting_inks) else []
   expect hinted.filter(ink => not starting_inks.has(ink)) == [:violet]
 }
 
@@ -38,7 +38,7 @@ test "no run of three inks would satisfy a client for less than the hint's cans 
   set_time_limit(2m)
   shelf = Ink.all.filter(ink => starting_inks.has(ink) or ink == bought.0 or ink == bought.1)
   job = Town { seed, day: 2, stars, shelf }.offers()[2]
-  hinted = recipe_for(job, shelf) else panic("there's no recipe")
+  hinted = hint_for(job, shelf) else panic("there's no hint")
   expect Poster(job, hinted).verdict() != :rejected
   for first in Ink.all {
     for second in Ink.all {
@@ -55,7 +55,7 @@ test "no run of three inks would satisfy a client for less than the hint's cans 
 test "jobs that are searched together get the hints that they'd get alone" (seed: u32, stars: u8) {
   shelf = starting_inks + [:aqua, :violet]
   jobs = [ballet_job()].list() + Town { seed, day: 2, stars, shelf }.offers()
-  expect recipes_for(jobs, shelf) == jobs.map(job => recipe_for(job, shelf))
+  expect hints_for(jobs, shelf) == jobs.map(job => hint_for(job, shelf))
 }
 
 // The colors are drawn from a run of the shelf's inks, which may have one more that isn't owned.
@@ -69,10 +69,10 @@ test "a hint keeps to the shelf, with the fewest inks, whenever any run from it 
   made = overprints(rng.sample(inks, 5)).map(overprint => overprint.color)
   job = Job { ..sample_job(tolerance: rng.between(0, 60)), colors: rng.sample(made, 3) }
   shortest = all_runs(shelf, 5).first_where(run => Poster(job, run).verdict() != :rejected)
-  hinted = recipe_for(job, shelf)
-  if hinted is some(recipe) { expect Poster(job, recipe).verdict() != :rejected }
+  hinted = hint_for(job, shelf)
+  if hinted is some(hint) { expect Poster(job, hint).verdict() != :rejected }
   if shortest is some(run) {
-    expect hinted is some(recipe) and recipe.all(ink => shelf.has(ink)) and recipe.size == run.size
+    expect hinted is some(hint) and hint.all(ink => shelf.has(ink)) and hint.size == run.size
   } else {
     short_runs = all_runs(Ink.all, 3).filter(run => Poster(job, run).verdict() != :rejected)
     expect hinted == short_runs.min_by(run => outlay(run, shelf))
