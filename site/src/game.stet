@@ -27,7 +27,7 @@ pub live previewed_end = DayEnd.by_printing(@shop)
 // The standing orders are sorted so that signing one is no such change.
 live standing_orders = @shop.diary.running + @shop.diary.proposals
 
-live jobs = @shop.orders.all.map(order => order.job)
+live jobs = @shop.jobs.all.map(staged => staged.job)
   + @standing_orders.map(order => order.terms()).sorted_by(job => job.id)
 
 live owned = @shop.shelf.owned

@@ -69,7 +69,7 @@ test "two standing orders and four jobs fill the docket" {
   set_time_limit(2m)
   tab = open_courted()
   for client in [mesmo, lolly] { tab.click("Sign with {client}") }
-  for job in courted_shop().orders.jobs_at(:offered) { tab.click("Accept {job.client.label}") }
+  for job in courted_shop().jobs.at(:offered) { tab.click("Accept {job.client.label}") }
   expect tab.texts(css("#places, #held")) == ["6 of 6", "(2 for the diary)"]
   close_early(tab)
   expect tab.count(css(".offers button:disabled")) == 4
@@ -100,7 +100,7 @@ test "with the diary and the docket both full, a proposal names only the diary" 
   print_jobs(edit shop, [mesmo_job, lolly_job, suds_job], [:yellow, :aqua, :pink, :blue])
   tab = open_shop(shop)
   click_each(tab, ["Sign with {mesmo}", "Sign with {lolly}"])
-  accept(tab, shop.orders.jobs_at(:offered).map(job => job.client.label))
+  accept(tab, shop.jobs.at(:offered).map(job => job.client.label))
   expect tab.texts(css("#places")) == ["6 of 6"] and tab.is_disabled("Sign with {suds}")
   expect tab.texts(css(".refusal")) == ["You already hold 2 standing orders."]
   expect tab.has_text(css("#counter"), "Your docket is full, so print something first.")

@@ -11,7 +11,7 @@ import ./shop { Shop }
 // The inks of each group of offers that could be printed together.
 fn ink_choices(shop: Shop) -> List<List<Ink>> {
   var choices: List<List<Ink>> = [[]]
-  for job in shop.orders.jobs_at(:offered) {
+  for job in shop.jobs.at(:offered) {
     hint = hint_for(job, shop.shelf.owned) else continue
     if not hint.all(ink => shop.shelf.owned.has(ink)) { continue }
     choices += choices.map(inks => inks + hint.filter(ink => not inks.has(ink)))
@@ -22,7 +22,7 @@ fn ink_choices(shop: Shop) -> List<List<Ink>> {
 
 fn fill_sheet(shop: Shop, inks: [Ink]) -> Run {
   var jobs = List<Job>(), room = sheet.cells
-  for job in shop.orders.jobs_at(:offered).sorted_by(job => -job.fee) {
+  for job in shop.jobs.at(:offered).sorted_by(job => -job.fee) {
     if job.format.cells() > room or Poster(job, inks).verdict() == :rejected { continue }
     room -= job.format.cells()
     jobs.push(job)

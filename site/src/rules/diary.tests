@@ -46,9 +46,9 @@ test "a shop holds two standing orders, and each takes a place on the docket" {
   var shop = after_printing(flyers(3))
   proposals = copy shop.diary.proposals
   expect shop.sign(proposals[2]) and shop.sign(proposals[0]) and not shop.sign(proposals[1])
-  for job in shop.orders.jobs_at(:offered) { expect shop.accept(job.id) }
+  for job in shop.jobs.at(:offered) { expect shop.accept(job.id) }
   shop.end_day()
-  for job in shop.orders.jobs_at(:offered) { expect not shop.accept(job.id) }
+  for job in shop.jobs.at(:offered) { expect not shop.accept(job.id) }
 }
 
 test "a reprint joins the docket on its day, can't be handed back, and changes no offer" {
@@ -58,7 +58,7 @@ test "a reprint joins the docket on its day, can't be handed back, and changes n
   expect reprints(shop).is_empty()
   close_until(edit shop, 4)
   close_until(edit unsigned, 4)
-  expect shop.orders.jobs_at(:offered) == unsigned.orders.jobs_at(:offered)
+  expect shop.jobs.at(:offered) == unsigned.jobs.at(:offered)
   expect reprints(shop).size == 2 and shop.places_used() == 2
   for at, job in reprints(shop) {
     first = copy shop.wall[at].job

@@ -24,23 +24,23 @@ pub type Move =
 pub data DayEnd { day: Int, missed: List<Job>, star_change: Int }
 
 pub fn DayEnd.by_printing(shop: Shop) -> DayEnd {
-  claim every order in shop.orders.all {
-    result.missed.has(order.job) == (order.stage == :accepted and order.job.due_on <= shop.day)
+  claim every staged in shop.jobs.all {
+    result.missed.has(staged.job) == (staged.stage == :accepted and staged.job.due_on <= shop.day)
   }
 
   spec earned = shop.preview().posters.sum(poster => stars_for(poster))
-  spec lost = shop.orders.all
-    .filter(order => order.stage == :accepted and order.job.due_on <= shop.day)
-    .sum(order => cost_of_missing(order.job))
+  spec lost = shop.jobs.all
+    .filter(staged => staged.stage == :accepted and staged.job.due_on <= shop.day)
+    .sum(staged => cost_of_missing(staged.job))
   claim shop.stars + result.star_change == max(shop.stars + earned - lost, 0)
 
-  missed = shop.orders.jobs_at(:accepted).filter(job => job.due_on <= shop.day)
+  missed = shop.jobs.at(:accepted).filter(job => job.due_on <= shop.day)
   prove missed.sum(job => cost_of_missing(job)) == lost
   DayEnd { day: shop.day, missed, star_change: shop.star_change(shop.preview().posters, missed) }
 }
 
 pub fn DayEnd.by_closing(shop: Shop) -> DayEnd {
-  missed = shop.orders.due_by(shop.day)
+  missed = shop.jobs.due_by(shop.day)
   DayEnd { day: shop.day, missed, star_change: shop.star_change([], missed) }
 }
 
@@ -80,8 +80,10 @@ pub fn Move.apply(self, edit shop: Shop) -> Bool {
     else => false
   }
 
-  claim every order in old shop.orders.all {
-    if order.stage != :offered { shop.orders.is_promised(order.job) or @lets_go_of(order.job) }
+  claim every staged in old shop.jobs.all {
+    if staged.stage != :offered {
+      shop.jobs.is_on_docket(staged.job) or @lets_go_of(staged.job)
+    }
   }
 
   // Only a sale takes a can off the shelf, and only the one that it names.

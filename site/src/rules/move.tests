@@ -204,13 +204,13 @@ fn play_on_both(edit shop: Shop, edit model: Model, move: Move) {
   _ = move.apply(edit shop)
   day = model.day
   model.apply(move)
-  if model.day > day { model.counter = shop.orders.jobs_at(:offered) }
+  if model.day > day { model.counter = shop.jobs.at(:offered) }
   expect (shop.day, shop.books.cash, shop.stars) == (model.day, model.cash, model.stars)
   expect shop.won_on == model.won_on and shop.press.drums == model.drums
   expect shop.shelf.owned == model.owned and shop.shelf.chosen == model.chosen
-  expect shop.orders.jobs_at(:offered) == by_arrival(model.counter)
-  expect shop.orders.jobs_at(:accepted) == by_arrival(model.waiting)
-  expect shop.orders.jobs_at(:on_sheet) == by_arrival(model.sheet)
+  expect shop.jobs.at(:offered) == by_arrival(model.counter)
+  expect shop.jobs.at(:accepted) == by_arrival(model.waiting)
+  expect shop.jobs.at(:on_sheet) == by_arrival(model.sheet)
   expect shop.wall.map(poster => poster.job.id) == model.hung.last_items(48)
   expect shop.places_used() == model.places()
   expect shop.books.runs.sum(row => row.bonuses) == model.bonuses
@@ -235,7 +235,7 @@ fn maybe_stale(edit rng: Rng, end: DayEnd) -> DayEnd {
 
 // Inks that are picked blindly would please nobody, so some turns follow a ticket's hint.
 fn random_turn(edit rng: Rng, shop: Shop) -> List<Move> {
-  job = (rng.choice(shop.orders.all) else panic("there are always offers")).job
+  job = (rng.choice(shop.jobs.all) else panic("there are always offers")).job
   ink = Ink.all[rng.below(Ink.all.size)]
   match rng.below(17) {
     0..=2 => [:accept(job.id)]
@@ -264,7 +264,7 @@ fn moves_to_plan(shop: Shop, job: Job, inks: [Ink]) -> List<Move> {
 }
 
 fn new_game(seed: u32, is_famous: Bool) -> (Shop, Model) {
-  counter = Shop(seed).orders.jobs_at(:offered)
+  counter = Shop(seed).jobs.at(:offered)
   if is_famous {
     (
       stocked_shop(counter, stars: 95),
@@ -290,9 +290,9 @@ test "a shop agrees with a plain model, and its save always reads back" (
 
 // Lays out today's reprints with one of their first runs, or else an offer with its hint.
 fn diligent_turn(edit rng: Rng, shop: Shop) -> List<Move> {
-  due = shop.orders.due_by(shop.day).filter(job => job.is_reprint())
+  due = shop.jobs.due_by(shop.day).filter(job => job.is_reprint())
   reprint = rng.choice(due) else {
-    offer = shop.orders.jobs_at(:offered)[0]
+    offer = shop.jobs.at(:offered)[0]
     return moves_to_plan(shop, offer, hint_for(offer, shop.shelf.owned) else [])
   }
 
@@ -351,6 +351,6 @@ test "the model agrees that a reprint comes after a mural that was offered that 
   sign_all(edit shop)
   close_until(edit shop, 4)
   expect shop.accept(49)
-  docket = shop.orders.jobs_at(:accepted)
+  docket = shop.jobs.at(:accepted)
   expect docket.map(job => job.id) == [49, 44] and by_arrival(docket.reversed()) == docket
 }

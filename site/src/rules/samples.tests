@@ -6,8 +6,8 @@ import ./color { Color, Gap, rgb }
 import ./hint { hints_for }
 import ./ink { Ink, paper }
 import ./job { Design, Dollars, Format, Job }
+import ./jobs { Jobs }
 import ./offers { opening_offers }
-import ./orders { Orders }
 import ./poster { Poster }
 import ./press { Bill }
 import ./shelf { Shelf }
@@ -54,7 +54,7 @@ pub fn flyers(count: Size) -> List<Job> {
 }
 
 pub fn reprints(shop: Shop) -> List<Job> {
-  shop.orders.docket().map(order => order.job).filter(job => job.is_reprint())
+  shop.jobs.docket().map(staged => staged.job).filter(job => job.is_reprint())
 }
 
 // Puts these jobs on the sheet, from the counter or the docket, and picks the inks.
@@ -86,9 +86,9 @@ pub fn close_until(edit shop: Shop, day: Int) {
 }
 
 // Only the rules can write a shop's fields, so a test that needs to cheat edits the shop's save.
-pub data Save is Json {
+pub data Save {
   seed: u32,
-  orders: Orders,
+  jobs: Jobs,
   shelf: Shelf,
   books: Books,
   day: Int,
@@ -96,6 +96,8 @@ pub data Save is Json {
   wall: List<Poster>,
   rest: json.Unknown,
 }
+
+Save is Json { jobs as "orders" }
 
 pub fn edit_save(edit shop: Shop, change: fn(edit Save)) {
   var save = json.decode<Save>(json.encode(shop))
@@ -106,8 +108,8 @@ pub fn edit_save(edit shop: Shop, change: fn(edit Save)) {
 // Turns today's clients away, and lets these in instead.
 pub fn replace_offers(edit shop: Shop, jobs: [Job]) {
   edit_save(edit shop, save => {
-    save.orders.end_day(save.day - 1, [])
-    save.orders.end_day(save.day - 1, jobs)
+    save.jobs.end_day(save.day - 1, [])
+    save.jobs.end_day(save.day - 1, jobs)
   })
 }
 

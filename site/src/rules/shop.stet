@@ -4,8 +4,8 @@ import ./books { Books, Entry }
 import ./diary { Diary }
 import ./ink { Ink, starting_inks }
 import ./job { Job }
+import ./jobs { Jobs, StagedJob, docket_size }
 import ./offers { Town, mural_job, opening_offers }
-import ./orders { Order, Orders, docket_size }
 import ./poster { Poster }
 import ./press { Press, left_on }
 import ./rank { Rank }
@@ -20,7 +20,7 @@ pub const wall_size = 48
 // The wall has the newest last.
 pub type Shop {
   pub readonly seed: u32,
-  pub readonly orders: Orders,
+  pub readonly jobs: Jobs,
   pub readonly shelf: Shelf = Shelf(),
   pub readonly press: Press = Press(),
   pub readonly books: Books = Books(),
@@ -31,19 +31,19 @@ pub type Shop {
   pub readonly diary: Diary = Diary(),
 }
   // Each day has ten ids of its own, so a new job never takes the id of one that's here.
-  claim every order in @orders.all { order.job.id < 10 * (@day + 1) }
+  claim every staged in @jobs.all { staged.job.id < 10 * (@day + 1) }
   claim @stars >= 0
   // The museum never has two murals on order.
-  claim @orders.all.count(order => order.job.client == :museum) <= 1
+  claim @jobs.all.count(staged => staged.job.client == :museum) <= 1
   // Each standing order has a place on the docket that no other job can take, for its reprints.
-  claim @orders.all.count(order => order.stage != :offered and not order.job.is_reprint())
+  claim @jobs.all.count(staged => staged.stage != :offered and not staged.job.is_reprint())
       + @diary.running.size
     <= 6
-  claim @orders.all.count(order => order.job.is_reprint()) <= @diary.running.size
+  claim @jobs.all.count(staged => staged.job.is_reprint()) <= @diary.running.size
   // A reprint is never in the shop before its day, and never on offer.
-  claim every order in @orders.all {
-    if order.job.is_reprint() {
-      order.stage != :offered and order.job.offered_on < order.job.due_on <= @day
+  claim every staged in @jobs.all {
+    if staged.job.is_reprint() {
+      staged.stage != :offered and staged.job.offered_on < staged.job.due_on <= @day
     }
   }
   // The run that printed a standing order's first poster can always be picked again.
@@ -67,8 +67,8 @@ pub type Shop {
   // A job leaves the docket only by being printed, handed back or missed. Those three methods say
   // just which jobs go.
   claim every pub method except [print, hand_back, end_day] {
-    every order in old @orders.all {
-      if order.stage != :offered { @orders.is_promised(order.job) }
+    every staged in old @jobs.all {
+      if staged.stage != :offered { @jobs.is_on_docket(staged.job) }
     }
   }
   // A job that has left the shop never comes back.
@@ -84,21 +84,21 @@ pub type Shop {
       and @shelf.owned == old @shelf.owned
   }
 
-pub Shop is Json
+pub Shop is Json { jobs as "orders" }
 
 pub fn Shop.new(seed: u32) -> Shop {
   claim result.books.cash == 60 and result.stars == 0 and result.won_on is none
   claim result.shelf.owned == [:yellow, :pink, :blue] and result.press.drums == [none]
   claim result.day == 1 and result.has_new_offers()
 
-  var orders = Orders()
-  orders.end_day(0, opening_offers())
-  Shop { seed, orders }
+  var jobs = Jobs()
+  jobs.end_day(0, opening_offers())
+  Shop { seed, jobs }
 }
 
 // Whether a job's day has come, and it's no longer in the shop.
 pub spec fn Shop.is_done_with(self, id: Int) -> Bool {
-  id < 10 * (@day + 1) and every order in @orders.all { order.job.id != id }
+  id < 10 * (@day + 1) and every staged in @jobs.all { staged.job.id != id }
 }
 
 // Whether this is still the shop that `before` was, with nothing taken back that it had earned.
@@ -123,10 +123,10 @@ pub fn Shop.town(self) -> Town {
 
 // A standing order holds a place on the docket from signing until it ends, and its reprints use it.
 pub fn Shop.places_used(self) -> Int {
-  spec ordinary = @orders.all.count(order => order.stage != :offered and order.job.reprint is none)
+  spec ordinary = @jobs.all.count(staged => staged.stage != :offered and staged.job.reprint is none)
   claim result == ordinary + @diary.running.size and result <= 6
 
-  @orders.docket().count(order => not order.job.is_reprint()) + @diary.running.size
+  @jobs.docket().count(staged => not staged.job.is_reprint()) + @diary.running.size
 }
 
 pub fn Shop.is_docket_full(self) -> Bool { @places_used() >= docket_size }
@@ -149,67 +149,51 @@ pub fn Shop.sign(edit self, order: StandingOrder) -> ignorable Bool {
 }
 
 pub fn Shop.accept(edit self, id: Int) -> ignorable Bool {
-  claim result == ((old @orders).has_at(id, :offered) and (old self).places_used() < 6)
-  claim if result {
-    @orders.has_moved(old @orders, id, :accepted)
-  } else {
-    identical(self, old self)
-  }
+  claim result == ((old @jobs).has_at(id, :offered) and (old self).places_used() < 6)
+  claim if result { @jobs.has_moved(old @jobs, id, :accepted) } else { identical(self, old self) }
 
   // Reprints use their orders' places, so a free place means that there's room for a job.
-  prove @orders.all.count(order => order.stage != :offered)
-    <= @orders.all.count(order => order.stage != :offered and not order.job.is_reprint())
-      + @orders.all.count(order => order.job.is_reprint())
-  not @is_docket_full() and @orders.accept(id)
+  prove @jobs.all.count(staged => staged.stage != :offered)
+    <= @jobs.all.count(staged => staged.stage != :offered and not staged.job.is_reprint())
+      + @jobs.all.count(staged => staged.job.is_reprint())
+  not @is_docket_full() and @jobs.accept(id)
 }
 
 pub fn Shop.hand_back(edit self, id: Int) -> ignorable Bool {
-  claim result == any order in old @orders.all {
-    order.job.id == id and order.stage != :offered and order.job.offered_on == @day
+  claim result == any staged in old @jobs.all {
+    staged.job.id == id and staged.stage != :offered and staged.job.offered_on == @day
   }
 
-  claim if result {
-    @orders.has_moved(old @orders, id, :offered)
-  } else {
-    identical(self, old self)
+  claim if result { @jobs.has_moved(old @jobs, id, :offered) } else { identical(self, old self) }
+
+  claim every staged in old @jobs.all {
+    if staged.job.id == id and staged.job.is_reprint() { not result }
   }
 
-  claim every order in old @orders.all {
-    if order.job.id == id and order.job.is_reprint() { not result }
-  }
-
-  @orders.hand_back(id, @day)
+  @jobs.hand_back(id, @day)
 }
 
 pub fn Shop.put_on_sheet(edit self, id: Int) -> ignorable Bool {
-  spec used = (old @orders.all).sum(order => if order.stage == :on_sheet {
-    order.job.format.cells()
+  spec used = (old @jobs.all).sum(staged => if staged.stage == :on_sheet {
+    staged.job.format.cells()
   } else {
     0
   })
 
-  claim result == any order in old @orders.all {
-    order.job.id == id and order.stage == :accepted and used + order.job.format.cells() <= 8
+  claim result == any staged in old @jobs.all {
+    staged.job.id == id and staged.stage == :accepted and used + staged.job.format.cells() <= 8
   }
 
-  claim if result {
-    @orders.has_moved(old @orders, id, :on_sheet)
-  } else {
-    identical(self, old self)
-  }
+  claim if result { @jobs.has_moved(old @jobs, id, :on_sheet) } else { identical(self, old self) }
 
-  @orders.put_on_sheet(id)
+  @jobs.put_on_sheet(id)
 }
 
 pub fn Shop.take_off_sheet(edit self, id: Int) -> ignorable Bool {
-  claim result == (old @orders).has_at(id, :on_sheet)
-  claim if result {
-    @orders.has_moved(old @orders, id, :accepted)
-  } else {
-    identical(self, old self)
-  }
+  claim result == (old @jobs).has_at(id, :on_sheet)
+  claim if result { @jobs.has_moved(old @jobs, id, :accepted) } else { identical(self, old self) }
 
-  @orders.take_off_sheet(id)
+  @jobs.take_off_sheet(id)
 }
 
 pub fn Shop.toggle_ink(edit self, ink: Ink) { @shelf.toggle(ink) }
@@ -217,20 +201,20 @@ pub fn Shop.reorder_ink(edit self, ink: Ink, to: Size) { @shelf.reorder(ink, to)
 
 // What would happen if the press ran now.
 pub fn Shop.preview(self) -> Run {
-  spec jobs = @orders.all.filter(order => order.stage == :on_sheet).map(order => order.job)
+  spec jobs = @jobs.all.filter(staged => staged.stage == :on_sheet).map(staged => staged.job)
   claim result.inks == @shelf.chosen and result.posters.size == jobs.size
   claim every at, job in jobs { result.posters[at] == Poster(job, @shelf.chosen) }
 
   // No job on the sheet is left out.
-  claim every order in @orders.all {
-    if order.stage == :on_sheet {
-      any poster in result.posters { poster.job == order.job }
+  claim every staged in @jobs.all {
+    if staged.stage == :on_sheet {
+      any poster in result.posters { poster.job == staged.job }
     }
   }
 
   // Each poster is for a different job on the sheet, and no ink is in the run twice.
   claim result.posters.all_distinct(poster => poster.job.id)
-  claim every poster in result.posters { @orders.has_at(poster.job.id, :on_sheet) }
+  claim every poster in result.posters { @jobs.has_at(poster.job.id, :on_sheet) }
   claim result.inks.all_distinct(ink => ink) by { no_ink_is_chosen_twice(@shelf) }
   claim result.inks.size <= 5 and every ink in result.inks { @shelf.owned.has(ink) }
   claim result.posters.sum(poster => poster.job.format.cells()) <= 8
@@ -243,7 +227,7 @@ pub fn Shop.preview(self) -> Run {
   claim result.bill == @press.bill(@shelf.chosen) and result.layers == @press.layers(@shelf.chosen)
   claim result.bill.washes == result.layers.count(layer => layer.needs_wash)
 
-  Run(@orders.jobs_at(:on_sheet), @shelf.chosen, @press)
+  Run(@jobs.at(:on_sheet), @shelf.chosen, @press)
 }
 
 // A day's stars are added up, and the shop can't lose more than it has.
@@ -320,9 +304,9 @@ pub fn Shop.print(edit self, previewed: Run) -> Bool {
 
   // Each verdict counts, and so does each job that was due and left off the sheet.
   spec earned = previewed.posters.sum(poster => stars_for(poster))
-  spec missed = (old @orders.all)
-    .filter(order => order.stage == :accepted and order.job.due_on <= old @day)
-    .sum(order => cost_of_missing(order.job))
+  spec missed = (old @jobs.all)
+    .filter(staged => staged.stage == :accepted and staged.job.due_on <= old @day)
+    .sum(staged => cost_of_missing(staged.job))
   claim if result { @stars == max(old @stars + earned - missed, 0) }
 
   // The game is won by a mural with no color outside the museum's tolerance, and only once.
@@ -349,17 +333,17 @@ pub fn Shop.print(edit self, previewed: Run) -> Bool {
   // The posters that go on the wall are the ones that were previewed.
   claim if result { @wall == (old @wall + previewed.posters).last_items(48) }
 
-  // The other promises stay as they were, unless they were due, and only reprints join them.
+  // The docket's other jobs stay as they were, unless they were due, and only reprints join them.
   claim if result {
-    every order in old @orders.all {
-      if order.stage != :offered {
-        @orders.all.has(order) == (order.stage == :accepted and order.job.due_on > old @day)
+    every staged in old @jobs.all {
+      if staged.stage != :offered {
+        @jobs.all.has(staged) == (staged.stage == :accepted and staged.job.due_on > old @day)
       }
     }
   }
 
-  claim every order in @orders.all {
-    order.stage == :offered or order.job.is_reprint() or (old @orders.all).has(order)
+  claim every staged in @jobs.all {
+    staged.stage == :offered or staged.job.is_reprint() or (old @jobs.all).has(staged)
   }
 
   // No job is paid twice. Each is in this run once, was on the sheet, and is now done with for
@@ -367,13 +351,13 @@ pub fn Shop.print(edit self, previewed: Run) -> Bool {
   claim if result { previewed.posters.all_distinct(poster => poster.job.id) }
   claim if result {
     every poster in previewed.posters {
-      (old @orders).has_at(poster.job.id, :on_sheet) and @is_done_with(poster.job.id)
+      (old @jobs).has_at(poster.job.id, :on_sheet) and @is_done_with(poster.job.id)
     }
   }
 
   // Nothing is left on the sheet to be charged for or paid for again.
   claim if result {
-    every order in @orders.all { order.stage != :on_sheet }
+    every staged in @jobs.all { staged.stage != :on_sheet }
   }
 
   if previewed != @preview() or obstacle_to(previewed, @books.cash) is not none { return false }
@@ -388,7 +372,7 @@ pub fn Shop.print(edit self, previewed: Run) -> Bool {
 
   @press.run(previewed.inks)
   @shelf.put_away()
-  @orders.clear_sheet()
+  @jobs.clear_sheet()
   @deliver(previewed)
   @turn_day(previewed.posters)
   true
@@ -408,15 +392,18 @@ pub fn wins_the_game(poster: Poster) -> Bool {
 }
 
 // How every day begins. There are four new offers, and the museum makes one of them just if the
-// shop has 90 stars, hasn't won, and hasn't already promised it a mural.
+// shop has 90 stars, hasn't won, and has no mural on its docket.
 pub spec fn Shop.has_new_offers(self) -> Bool {
-  is_promised = any order in @orders.all { order.stage != :offered and order.job.client == :museum }
-  is_offered = any order in @orders.all { order.stage == :offered and order.job.client == :museum }
-  @orders.all.count(order => order.stage == :offered) == 4
-    and is_offered == (@stars >= 90 and @won_on is none and not is_promised)
-    and every order in @orders.all {
-      if order.stage == :offered {
-        order.job.offered_on == @day and @day + 1 <= order.job.due_on <= @day + 3
+  is_on_docket = any staged in @jobs.all {
+    staged.stage != :offered and staged.job.client == :museum
+  }
+
+  is_offered = any staged in @jobs.all { staged.stage == :offered and staged.job.client == :museum }
+  @jobs.all.count(staged => staged.stage == :offered) == 4
+    and is_offered == (@stars >= 90 and @won_on is none and not is_on_docket)
+    and every staged in @jobs.all {
+      if staged.stage == :offered {
+        staged.job.offered_on == @day and @day + 1 <= staged.job.due_on <= @day + 3
       }
     }
 }
@@ -424,30 +411,30 @@ pub spec fn Shop.has_new_offers(self) -> Bool {
 // Each day also begins with the reprints that are due on it, and no others, waiting on the docket.
 pub spec fn Shop.has_todays_reprints(self) -> Bool {
   opaque
-  @orders.all.filter(order => order.job.is_reprint())
-    == @diary.reprints_on(@day).map(job => Order { job, stage: :accepted })
+  @jobs.all.filter(staged => staged.job.is_reprint())
+    == @diary.reprints_on(@day).map(job => StagedJob { job, stage: :accepted })
 }
 
 pub fn Shop.end_day(edit self) {
   claim @day == old @day + 1 and @has_new_offers()
   claim @has_todays_reprints() and @diary.follows(old @diary, old @day, [])
 
-  // Each promise that was due costs stars, and an offer that wasn't taken costs none.
-  spec missed = (old @orders.all)
-    .filter(order => order.stage != :offered and order.job.due_on <= old @day)
-    .sum(order => cost_of_missing(order.job))
+  // Each job that was due costs stars, and an offer that wasn't taken costs none.
+  spec missed = (old @jobs.all)
+    .filter(staged => staged.stage != :offered and staged.job.due_on <= old @day)
+    .sum(staged => cost_of_missing(staged.job))
   claim @stars == max(old @stars - missed, 0)
 
-  // The other promises stay as they were.
-  claim every order in old @orders.all {
-    if order.stage != :offered { @orders.all.has(order) == (order.job.due_on > old @day) }
+  // The docket's other jobs stay as they were.
+  claim every staged in old @jobs.all {
+    if staged.stage != :offered { @jobs.all.has(staged) == (staged.job.due_on > old @day) }
   }
 
   // Waiting is free.
   claim identical(@books, old @books) and identical(@wall, old @wall)
   claim identical(@press, old @press) and identical(@shelf, old @shelf)
-  claim every order in @orders.all {
-    order.stage == :offered or order.job.is_reprint() or (old @orders.all).has(order)
+  claim every staged in @jobs.all {
+    staged.stage == :offered or staged.job.is_reprint() or (old @jobs.all).has(staged)
   }
 
   @turn_day([])
@@ -462,65 +449,60 @@ fn Shop.turn_day(edit self, printed: [Poster]) {
 
   claim @day == old @day + 1 and @has_new_offers() and @has_todays_reprints()
   claim @diary.follows(old @diary, old @day, printed)
-  claim identical(self, Shop {
-    ..old self,
-    day: @day,
-    stars: @stars,
-    orders: @orders,
-    diary: @diary,
-  })
+  claim identical(self, Shop { ..old self, day: @day, stars: @stars, jobs: @jobs, diary: @diary })
 
-  spec missed = (old @orders.all)
-    .filter(order => order.stage != :offered and order.job.due_on <= old @day)
-    .sum(order => cost_of_missing(order.job))
+  spec missed = (old @jobs.all)
+    .filter(staged => staged.stage != :offered and staged.job.due_on <= old @day)
+    .sum(staged => cost_of_missing(staged.job))
   claim @stars == max(old @stars + printed.sum(poster => stars_for(poster)) - missed, 0)
 
-  claim every order in old @orders.all {
-    if order.stage != :offered { @orders.all.has(order) == (order.job.due_on > old @day) }
+  claim every staged in old @jobs.all {
+    if staged.stage != :offered { @jobs.all.has(staged) == (staged.job.due_on > old @day) }
   }
 
-  claim every order in @orders.all {
-    (old @orders.all).has(order)
-      or (order.job.id >= 10 * @day
-        and order.stage == if order.job.is_reprint() { :accepted } else { :offered })
+  claim every staged in @jobs.all {
+    (old @jobs.all).has(staged)
+      or (staged.job.id >= 10 * @day
+        and staged.stage == if staged.job.is_reprint() { :accepted } else { :offered })
   }
 
-  prove @orders.due_by(@day).sum(job => cost_of_missing(job)) == missed
-  @stars += @star_change(printed, @orders.due_by(@day))
+  prove @jobs.due_by(@day).sum(job => cost_of_missing(job)) == missed
+  @stars += @star_change(printed, @jobs.due_by(@day))
   @open_counter()
   @diary.end_day(@day - 1, printed)
-  @orders.add_reprints(@diary.reprints_on(@day))
+  @jobs.add_reprints(@diary.reprints_on(@day))
 }
 
 // Moves on to the next day and its offers.
 fn Shop.open_counter(edit self) {
-  claim identical(self, Shop { ..old self, day: @day, orders: @orders })
+  claim identical(self, Shop { ..old self, day: @day, jobs: @jobs })
   claim @day == old @day + 1 and @has_new_offers()
-  claim every order in old @orders.all {
-    if order.stage != :offered { @orders.all.has(order) == (order.job.due_on > old @day) }
+  claim every staged in old @jobs.all {
+    if staged.stage != :offered { @jobs.all.has(staged) == (staged.job.due_on > old @day) }
   }
 
-  claim every order in @orders.all {
-    (old @orders.all).has(order) or (order.stage == :offered and order.job.id >= 10 * @day)
+  claim every staged in @jobs.all {
+    (old @jobs.all).has(staged) or (staged.stage == :offered and staged.job.id >= 10 * @day)
   }
 
   // Yesterday's reprints have gone, so today's will find their places and their ids free.
-  claim @orders.all.count(order => order.stage != :offered) + @diary.running.size <= 6
-  claim every order in @orders.all {
-    not order.job.is_reprint() and (order.job.id < 10 * @day + 4 or order.job.id == 10 * @day + 9)
+  claim @jobs.all.count(staged => staged.stage != :offered) + @diary.running.size <= 6
+  claim every staged in @jobs.all {
+    not staged.job.is_reprint()
+      and (staged.job.id < 10 * @day + 4 or staged.job.id == 10 * @day + 9)
   }
 
   @day += 1
-  @orders.end_day(@day - 1, @arrivals())
-  prove @orders.all.count(order => order.stage != :offered) + @diary.running.size <= 6
-  prove @orders.all.count(order => order.stage != :offered and not order.job.is_reprint())
-    <= @orders.all.count(order => order.stage != :offered)
+  @jobs.end_day(@day - 1, @arrivals())
+  prove @jobs.all.count(staged => staged.stage != :offered) + @diary.running.size <= 6
+  prove @jobs.all.count(staged => staged.stage != :offered and not staged.job.is_reprint())
+    <= @jobs.all.count(staged => staged.stage != :offered)
 }
 
 // The museum takes the last place at the counter until it has had its mural.
 fn Shop.arrivals(self) -> List<Job> {
-  spec is_on_docket = any order in @orders.all {
-    order.job.client == :museum and order.stage != :offered and order.job.due_on >= @day
+  spec is_on_docket = any staged in @jobs.all {
+    staged.job.client == :museum and staged.stage != :offered and staged.job.due_on >= @day
   }
 
   claim result.size == 4 and result.all_distinct(job => job.id)
@@ -537,9 +519,9 @@ fn Shop.arrivals(self) -> List<Job> {
     == if @stars >= 90 and @won_on is none and not is_on_docket { 1 } else { 0 }
 
   offers = @town().offers()
-  is_promised =
-    @orders.docket().any(order => order.job.client == :museum and order.job.due_on >= @day)
-  if @rank() != :master or @won_on is not none or is_promised { return offers }
+  is_on_docket =
+    @jobs.docket().any(staged => staged.job.client == :museum and staged.job.due_on >= @day)
+  if @rank() != :master or @won_on is not none or is_on_docket { return offers }
   offers.first_items(3).list() + [mural_job(@day)]
 }
 

@@ -18,7 +18,7 @@ test "three customers share one bill" {
   expect shop.books.cash == 60 + 214 - 99
   expect (shop.day, shop.stars, shop.wall.size) == (2, 4, 3)
   expect shop.press.drums == [some(:pink)] and shop.shelf.chosen.is_empty()
-  expect shop.orders.docket().is_empty()
+  expect shop.jobs.docket().is_empty()
 }
 
 test "a rejected poster earns nothing, and the run is still paid for" {
@@ -30,9 +30,9 @@ test "a rejected poster earns nothing, and the run is still paid for" {
 test "a run leaves the other accepted jobs as they were" {
   var shop = first_day_with([mesmo_job], [:yellow, :blue])
   for job in [snails_job, suds_job] { expect shop.accept(job.id) }
-  waiting = shop.orders.jobs_at(:accepted)
+  waiting = shop.jobs.at(:accepted)
   expect shop.print(shop.preview())
-  expect shop.orders.jobs_at(:accepted) == waiting and shop.orders.docket().size == 2
+  expect shop.jobs.at(:accepted) == waiting and shop.jobs.docket().size == 2
   expect not shop.hand_back(snails_job.id)
 }
 
@@ -54,14 +54,14 @@ test "the press won't run with no posters, no inks or a bill that can't be paid"
   expect obstacle_to(doomed, 70) == :no_money and obstacle_to(doomed, 71) is none
 }
 
-test "a promised job that's missed costs a star, and an offer that's ignored costs none" {
+test "an accepted job that's missed costs a star, and an offer that's ignored costs none" {
   var shop = after_a_good_day()
-  job = shop.orders.jobs_at(:offered)[0]
+  job = shop.jobs.at(:offered)[0]
   shop.accept(job.id)
   while shop.day < job.due_on { shop.end_day() }
   expect shop.stars == 4
   shop.end_day()
-  expect shop.stars == 3 and shop.orders.docket().is_empty()
+  expect shop.stars == 3 and shop.jobs.docket().is_empty()
 }
 
 test "three jobs that are missed on one day cost three stars, or as many as there are" {
@@ -114,9 +114,9 @@ const first_release: [u8] = embed "saves/first_release.json"
 test "a shop that the first release saved can still be played" {
   var shop = json.decode<Shop>(first_release.utf8_lossy())
   expect (shop.day, shop.stars, shop.books.cash, shop.wall.size) == (4, 8, 149, 7)
-  expect shop.orders.docket().map(order => order.job.id) == [30, 40]
+  expect shop.jobs.docket().map(staged => staged.job.id) == [30, 40]
   expect shop.diary.running.is_empty() and shop.diary.proposals.is_empty()
   expect shop.books.cans_sold == 0
   shop.end_day()
-  expect shop.orders.jobs_at(:offered).map(job => job.id) == [50, 51, 52, 53]
+  expect shop.jobs.at(:offered).map(job => job.id) == [50, 51, 52, 53]
 }

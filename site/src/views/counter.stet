@@ -5,7 +5,7 @@ import ./job_card { JobCard }
 import ./swatches { InkName }
 
 pub view Counter() {
-  live offers = game.shop.orders.jobs_at(:offered)
+  live offers = game.shop.jobs.at(:offered)
 
   <section id="counter" tabindex="-1" aria-label="At the counter">
     <div class="heading">

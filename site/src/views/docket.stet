@@ -1,10 +1,10 @@
-// The jobs that the shop has promised to print.
+// The jobs that the shop has accepted.
 import ../game
-import ../rules/orders { Order, docket_size }
+import ../rules/jobs { StagedJob, docket_size }
 import ./job_card { JobCard }
 
 pub view Docket() {
-  live orders = game.shop.orders.docket()
+  live docket = game.shop.jobs.docket()
   live held = game.shop.diary.running.size
 
   <section id="docket" tabindex="-1" aria-label="Your docket">
@@ -14,8 +14,8 @@ pub view Docket() {
       if @held > 0 { <p id="held" class="muted">"({@held} for the diary)"</p> }
     </div>
     <ul class="bare ticket-stack">
-      for order in @orders key order.job.id { <Promise order={order}/> }
-      if @orders.is_empty() {
+      for staged in @docket key staged.job.id { <DocketCard staged={staged}/> }
+      if @docket.is_empty() {
         <li class="placeholder">
           "Jobs that you accept wait here until you print them, or until they're overdue."
         </li>
@@ -24,24 +24,24 @@ pub view Docket() {
   </section>
 }
 
-view Promise(order: Order) {
-  <JobCard job={order.job} is_promised class.on-sheet={order.stage == :on_sheet}>
-    <SheetButton order={order}/>
+view DocketCard(staged: StagedJob) {
+  <JobCard job={staged.job} is_on_docket class.on-sheet={staged.stage == :on_sheet}>
+    <SheetButton staged={staged}/>
   </JobCard>
 }
 
-view SheetButton(order: Order) {
-  live is_on = order.stage == :on_sheet
-  live fits = @is_on or order.job.format.cells() <= game.shop.orders.free_cells()
+view SheetButton(staged: StagedJob) {
+  live is_on = staged.stage == :on_sheet
+  live fits = @is_on or staged.job.format.cells() <= game.shop.jobs.free_cells()
   live words = if @is_on { "Take off" } else if @fits { "Put on sheet" } else { "No room" }
 
   <button
     class="small"
     class.ghost={@is_on}
-    aria-label="{@words}: {order.job.client.label}"
+    aria-label="{@words}: {staged.job.client.label}"
     disabled={not @fits}
     on.click={
-      if @is_on { game.take_off_sheet(order.job.id) } else { game.put_on_sheet(order.job.id) }
+      if @is_on { game.take_off_sheet(staged.job.id) } else { game.put_on_sheet(staged.job.id) }
     }
   >
     {@words}

@@ -4,8 +4,8 @@ import widgets/dialog
 import ../game
 import ../rules/diary { most_standing_orders }
 import ../rules/ink { names }
+import ../rules/jobs { docket_size }
 import ../rules/offers { mural_inks }
-import ../rules/orders { docket_size }
 import ../rules/poster { Verdict }
 import ../rules/press { paper_price, pass_price, wash_price }
 import ../rules/rank { Rank }

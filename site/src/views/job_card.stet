@@ -11,7 +11,7 @@ import ./matches { Matches, Stamp }
 import ./swatches { InkName, Palette }
 import ./wording { deadline, dollars }
 
-pub view JobCard(job: Job, is_promised: Bool = false, children: view(), ...li) {
+pub view JobCard(job: Job, is_on_docket: Bool = false, children: view(), ...li) {
   <Ticket job={job} ...>
     view timing() {
       <span class.urgent={job.due_on == game.shop.day}>{deadline(job.due_on, game.shop.day)}</span>
@@ -20,7 +20,7 @@ pub view JobCard(job: Job, is_promised: Bool = false, children: view(), ...li) {
       if job.reprint is some(number) {
         <p class="reprint"><b>"Reprint {number} of {last_reprint}"</b></p>
       }
-      if is_promised and job.offered_on == game.shop.day { <HandBack job={job}/> }
+      if is_on_docket and job.offered_on == game.shop.day { <HandBack job={job}/> }
     }
     children()
   </Ticket>

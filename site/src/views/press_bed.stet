@@ -16,7 +16,7 @@ pub view PressBed() {
     <div class="heading">
       <h2>"The sheet"</h2>
       <p id="cells" class="muted">
-        "{sheet.cells - game.shop.orders.free_cells()} of {sheet.cells} cells used"
+        "{sheet.cells - game.shop.jobs.free_cells()} of {sheet.cells} cells used"
       </p>
     </div>
     <div class="bed">
