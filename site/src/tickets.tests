@@ -4,7 +4,7 @@ import ./playing { click_each, close_early, mesmo, open_shop, plan }
 import ./rules/color { rgb }
 import ./rules/ink { Ink, paper }
 import ./rules/job { Job }
-import ./rules/offers { mural_job }
+import ./rules/museum { mural_job }
 import ./rules/samples { ballet_job, flyers, lay_out, stocked_shop }
 
 with test_tabs

@@ -2,7 +2,7 @@
 import ./color { rgb }
 import ./ink { Ink, paper }
 import ./job { Job }
-import ./offers { mural_job }
+import ./museum { mural_job }
 import ./samples {
   after_printing, close_until, courted_shop, empty_the_till, flyers, lay_out, print_jobs, reprints,
   sample_job, shop_that_needs_aqua, sign_all, stocked_shop,

@@ -2,8 +2,9 @@
 import ./ink { Ink }
 import ./job { Dollars, Job }
 import ./run { Run }
-import ./shop { Shop, cost_of_missing, stars_for }
+import ./shop { Shop }
 import ./standing_order { StandingOrder }
+import ./stars { cost_of_missing, star_change, stars_for }
 
 pub type Move =
   | accept(id: Int)
@@ -36,12 +37,16 @@ pub fn DayEnd.by_printing(shop: Shop) -> DayEnd {
 
   missed = shop.jobs.at(:accepted).filter(job => job.due_on <= shop.day)
   prove missed.sum(job => cost_of_missing(job)) == lost
-  DayEnd { day: shop.day, missed, star_change: shop.star_change(shop.preview().posters, missed) }
+  DayEnd {
+    day: shop.day,
+    missed,
+    star_change: star_change(shop.stars, shop.preview().posters, missed),
+  }
 }
 
 pub fn DayEnd.by_closing(shop: Shop) -> DayEnd {
   missed = shop.jobs.due_by(shop.day)
-  DayEnd { day: shop.day, missed, star_change: shop.star_change([], missed) }
+  DayEnd { day: shop.day, missed, star_change: star_change(shop.stars, [], missed) }
 }
 
 // Whether the player wants to sell a can. One can of an ink is like the next, so it's known by its

@@ -1,8 +1,5 @@
 // The mural, from its offer to the win.
-import ./ink { Ink, starting_inks }
-import ./job { Job }
-import ./offers { mural_job }
-import ./poster { Poster }
+import ./ink { starting_inks }
 import ./samples { all_runs, outlay, print_jobs, hint_for, stocked_shop }
 import ./shop { Shop }
 
@@ -64,4 +61,9 @@ test "on every shelf, the museum's hint wins for as little as any run could" {
     expect (outlay(hinted, shelf), hinted.size)
       == winners.map(run => (outlay(run, shelf), run.size)).min()
   }
+}
+
+test "the museum's inks satisfy it, and the starting inks don't" {
+  expect Poster(mural_job(1), mural_inks).verdict() != :rejected
+  expect Poster(mural_job(1), starting_inks).verdict() == :rejected
 }

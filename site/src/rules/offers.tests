@@ -75,8 +75,3 @@ test "the first day's jobs need the inks that they're meant to teach" {
     some([:pink, :aqua]),
   ]
 }
-
-test "the museum's inks satisfy it, and the starting inks don't" {
-  expect Poster(mural_job(1), mural_inks).verdict() != :rejected
-  expect Poster(mural_job(1), starting_inks).verdict() == :rejected
-}

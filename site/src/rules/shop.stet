@@ -5,16 +5,17 @@ import ./diary { Diary }
 import ./ink { Ink, starting_inks }
 import ./job { Job }
 import ./jobs { Jobs, StagedJob, docket_size }
-import ./offers { Town, mural_job, opening_offers }
+import ./museum { mural_job, wins_the_game }
+import ./offers { Town, opening_offers }
 import ./poster { Poster }
 import ./press { Press, left_on }
 import ./rank { Rank }
-import ./run { Run }
+import ./run { Run, obstacle_to }
 import ./shelf { Shelf, no_ink_is_chosen_twice }
-import ./standing_order { StandingOrder, stars_lost_when_broken }
+import ./standing_order { StandingOrder }
+import ./stars { cost_of_missing, star_change, stars_for }
 
 pub const twin_press_price = 320
-pub const stars_lost_when_late = 1
 pub const wall_size = 48
 
 // The wall has the newest last.
@@ -230,46 +231,6 @@ pub fn Shop.preview(self) -> Run {
   Run(@jobs.at(:on_sheet), @shelf.chosen, @press)
 }
 
-// A day's stars are added up, and the shop can't lose more than it has.
-pub fn Shop.star_change(self, printed: [Poster], missed: [Job]) -> Int {
-  spec earned = printed.sum(poster => stars_for(poster))
-  claim @stars + result == max(@stars + earned - missed.sum(job => cost_of_missing(job)), 0)
-
-  max(printed.sum(stars_earned_by) - missed.sum(stars_lost_by_missing), -@stars)
-}
-
-pub fn stars_earned_by(poster: Poster) -> Int {
-  claim result == stars_for(poster)
-
-  poster.verdict().stars - if poster.breaks_its_order() { stars_lost_when_broken } else { 0 }
-}
-
-pub fn stars_lost_by_missing(job: Job) -> Int {
-  stars_lost_when_late + if job.is_reprint() { stars_lost_when_broken } else { 0 }
-}
-
-pub type Obstacle = no_posters | no_inks | no_money
-
-// The takings and bonuses help to pay the bill, so even an empty till can run a good sheet.
-pub fn obstacle_to(run: Run, cash: Int) -> Obstacle? {
-  if run.posters.is_empty() { return :no_posters }
-  if run.inks.is_empty() { return :no_inks }
-  if cash + run.profit() < 0 { return :no_money }
-  none
-}
-
-pub spec fn stars_for(poster: Poster) -> Int {
-  match poster.verdict() {
-    :rejected => if poster.job.reprint is none { -2 } else { -4 }
-    :satisfied => 1
-    :delighted => 2
-  }
-}
-
-pub spec fn cost_of_missing(job: Job) -> Int {
-  if job.reprint is none { 1 } else { 3 }
-}
-
 // Runs the press, which takes the rest of the day. It refuses unless `previewed` is still what
 // would happen, so a second click or a change in another tab can't print something unseen.
 pub fn Shop.print(edit self, previewed: Run) -> Bool {
@@ -383,14 +344,6 @@ fn Shop.deliver(edit self, run: Run) {
   if @won_on is none and run.posters.any(wins_the_game) { @won_on = @day }
 }
 
-pub fn wins_the_game(poster: Poster) -> Bool {
-  claim result
-    == (poster.job.client == :museum
-      and every pair in poster.matches { pair.gap() <= poster.job.tolerance })
-
-  poster.job.client == :museum and poster.verdict() != :rejected
-}
-
 // How every day begins. There are four new offers, and the museum makes one of them just if the
 // shop has 90 stars, hasn't won, and has no mural on its docket.
 pub spec fn Shop.has_new_offers(self) -> Bool {
@@ -467,7 +420,7 @@ fn Shop.turn_day(edit self, printed: [Poster]) {
   }
 
   prove @jobs.due_by(@day).sum(job => cost_of_missing(job)) == missed
-  @stars += @star_change(printed, @jobs.due_by(@day))
+  @stars += star_change(@stars, printed, @jobs.due_by(@day))
   @open_counter()
   @diary.end_day(@day - 1, printed)
   @jobs.add_reprints(@diary.reprints_on(@day))

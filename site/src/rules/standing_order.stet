@@ -6,9 +6,6 @@ import ./ink { Ink }
 import ./job { Job }
 import ./poster { Poster }
 
-// What a missed or rejected reprint costs, on top of what any other job would.
-pub const stars_lost_when_broken = 2
-
 // It can be signed only on the day that it's proposed.
 pub data StandingOrder is Json { first: Poster, proposed_on: Int }
 

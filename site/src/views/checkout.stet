@@ -4,7 +4,8 @@ import ../game
 import ../rules/job { Job }
 import ../rules/move { DayEnd }
 import ../rules/poster { Poster }
-import ../rules/shop { Obstacle, obstacle_to, stars_earned_by, stars_lost_by_missing }
+import ../rules/run { Obstacle, obstacle_to }
+import ../rules/stars { stars_earned_by, stars_lost_by_missing }
 import ./receipt { Receipt }
 import ./wording { with_sign }
 

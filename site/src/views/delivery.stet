@@ -5,10 +5,10 @@ import ../art/artwork
 import ../art/picture { Picture, Scene }
 import ../game { Delivery }
 import ../rules/ink
+import ../rules/museum { wins_the_game }
 import ../rules/poster { Poster }
 import ../rules/rank { Rank }
 import ../rules/run { Run }
-import ../rules/shop { wins_the_game }
 import ./matches { Matches, Stamp }
 import ./receipt { Receipt }
 import ./remarks { remark }

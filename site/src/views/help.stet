@@ -5,12 +5,11 @@ import ../game
 import ../rules/diary { most_standing_orders }
 import ../rules/ink { names }
 import ../rules/jobs { docket_size }
-import ../rules/offers { mural_inks }
+import ../rules/museum { mural_inks }
 import ../rules/poster { Verdict }
 import ../rules/press { paper_price, pass_price, wash_price }
 import ../rules/rank { Rank }
-import ../rules/shop { stars_lost_when_late }
-import ../rules/standing_order { stars_lost_when_broken }
+import ../rules/stars { stars_lost_when_broken, stars_lost_when_late }
 
 pub view Help() {
   var is_open = false

@@ -2,7 +2,8 @@
 import ../game
 import ../rules/diary { most_standing_orders }
 import ../rules/shop { Shop }
-import ../rules/standing_order { StandingOrder, stars_lost_when_broken }
+import ../rules/standing_order { StandingOrder }
+import ../rules/stars { stars_lost_when_broken }
 import ./job_card { StandingOrderCard }
 
 pub view Proposals() {

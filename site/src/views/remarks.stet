@@ -1,6 +1,6 @@
 // What clients say when they see their posters.
+import ../rules/museum { wins_the_game }
 import ../rules/poster { Match, Poster }
-import ../rules/shop { wins_the_game }
 
 const raptures: List<Text> = [
   "I had to sit down. Keep the change.",
