@@ -5,6 +5,7 @@ import test_tabs { BrowserTab, css, open_blank_tab, open_tab, wait }
 import ./playing { accept, click_each, close_early, lolly, mesmo, open_shop, plan, snails, suds }
 import ./rules/client { Client }
 import ./rules/job { Job }
+import ./rules/job_ids { offer_id }
 import ./rules/samples {
   after_printing, close_until, flyers, lay_out, print_jobs, replace_offers, reprints, sample_job,
   sign_all, stocked_shop,
@@ -37,7 +38,7 @@ fn is_in_view(tab: BrowserTab, target: Str, window: WindowSize) -> Bool {
 
 fn offer_four_flyers(edit shop: Shop) -> List<Job> {
   jobs = List.filled_by(4, at => Job {
-    ..sample_job(id: 10 * shop.day + at),
+    ..sample_job(id: offer_id(shop.day, at)),
     client: Client.all[10 + at],
     offered_on: shop.day,
     due_on: shop.day + 1,

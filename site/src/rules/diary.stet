@@ -1,7 +1,7 @@
 // The standing orders that are running, and those that are proposed today.
 import json { Json }
 import ./job { Job }
-import ./offers { job_id }
+import ./job_ids { reprint_id }
 import ./poster { Poster }
 import ./standing_order { StandingOrder }
 
@@ -44,10 +44,9 @@ pub fn Diary.is_shared(self, order: StandingOrder, day: Int) -> Bool {
   @running.any(other => other.client() != order.client() and other.is_due_on(day))
 }
 
-// Their ids come after those of the day's four offers.
 pub fn Diary.reprints_on(self, day: Int) -> List<Job> {
   claim result.size == @running.count(order => order.is_due_on(day))
-  claim every at, job in result { job.id == 10 * day + 4 + at }
+  claim every at, job in result { job.id == reprint_id(day, at) }
   claim every job in result {
     job.is_reprint() and job.client != :museum and job.offered_on < job.due_on == day
   }
@@ -64,7 +63,7 @@ pub fn Diary.reprints_on(self, day: Int) -> List<Job> {
   }
 
   due = @running.filter(order => order.is_due_on(day))
-  List.filled_by(due.size, at => due[at].reprint(job_id(day, 4 + at), day))
+  List.filled_by(due.size, at => due[at].reprint(reprint_id(day, at), day))
 }
 
 // Whether this is what `before` becomes overnight, after these posters were printed.

@@ -3,7 +3,7 @@ import ./client { Client }
 import ./color { rgb }
 import ./ink { Ink }
 import ./job { Design, Format, Job }
-import ./offers { job_id }
+import ./job_ids { mural_id }
 import ./poster { Poster }
 
 pub const mural_inks: List<Ink> = [:lilac, :aqua, :gold, :scarlet, :midnight]
@@ -11,7 +11,7 @@ pub const mural_inks: List<Ink> = [:lilac, :aqua, :gold, :scarlet, :midnight]
 // It fills a sheet, and takes several of the rarer inks.
 pub fn mural_job(day: Int) -> Job {
   Job {
-    id: job_id(day, 9),
+    id: mural_id(day),
     client: :museum,
     format: :mural,
     design: Design { pattern: :sunflower, variation: 7 },

@@ -5,6 +5,7 @@ import ./client { Client }
 import ./color { Channel, Color, Gap, gap_between, rgb }
 import ./ink { Ink, paper }
 import ./job { Design, Dollars, Format, Job, Palette, Pattern }
+import ./job_ids { offer_id }
 import ./overprint { overprints }
 import ./rank { Rank }
 
@@ -24,7 +25,7 @@ pub data Town { seed: u32, day: Int, stars: Int, shelf: List<Ink> }
 pub fn Town.offers(self) -> List<Job> {
   proved require @stars >= 0
   claim result.size == 4
-  claim every at, job in result { job.id == 10 * @day + at and job.client != :museum }
+  claim every at, job in result { job.id == offer_id(@day, at) and job.client != :museum }
   claim every job in result { not job.is_reprint() }
   claim every job in result {
     job.offered_on == @day and @day + 1 <= job.due_on <= @day + 3
@@ -58,7 +59,7 @@ fn Town.invent(self, edit rng: Rng, number: Int, client: Client, inks: [Ink]) ->
   recipe = rng.sample(inks, if is_elaborate { 3 } else { 2 })
   format = pick<Format>(edit rng, [:flyer, :flyer, :flyer, :banner, :banner, :broadsheet])
   Job {
-    id: job_id(@day, number),
+    id: offer_id(@day, number),
     client,
     format,
     design: Design { pattern: pick(edit rng, Pattern.all), variation: rng.below(1000) },
@@ -69,8 +70,6 @@ fn Town.invent(self, edit rng: Rng, number: Int, client: Client, inks: [Ink]) ->
     due_on: @day + rng.between(1, 3),
   }
 }
-
-pub fn job_id(day: Int, number: Int) -> Int { day * 10 + number }
 
 fn pick<T: Copy>(edit rng: Rng, choices: [T]) -> T { choices[rng.below(choices.size)] }
 
@@ -142,7 +141,7 @@ fn opening(
   colors: Palette,
 ) -> Job {
   Job {
-    id: job_id(1, number),
+    id: offer_id(1, number),
     client,
     format,
     design: Design { pattern, variation: number },

@@ -4,6 +4,7 @@ import ./books { Books, Entry }
 import ./diary { Diary }
 import ./ink { Ink, starting_inks }
 import ./job { Job }
+import ./job_ids { first_id, is_offer_id }
 import ./jobs { Jobs, StagedJob, docket_size }
 import ./museum { mural_job, wins_the_game }
 import ./offers { Town, opening_offers }
@@ -31,8 +32,8 @@ pub type Shop {
   pub readonly won_on: Int? = none,
   pub readonly diary: Diary = Diary(),
 }
-  // Each day has ten ids of its own, so a new job never takes the id of one that's here.
-  claim every staged in @jobs.all { staged.job.id < 10 * (@day + 1) }
+  // No job has a later day's id, so a new job never takes the id of one that's here.
+  claim every staged in @jobs.all { staged.job.id < first_id(@day + 1) }
   claim @stars >= 0
   // The museum never has two murals on order.
   claim @jobs.all.count(staged => staged.job.client == :museum) <= 1
@@ -99,7 +100,7 @@ pub fn Shop.new(seed: u32) -> Shop {
 
 // Whether a job's day has come, and it's no longer in the shop.
 pub spec fn Shop.is_done_with(self, id: Int) -> Bool {
-  id < 10 * (@day + 1) and every staged in @jobs.all { staged.job.id != id }
+  id < first_id(@day + 1) and every staged in @jobs.all { staged.job.id != id }
 }
 
 // Whether this is still the shop that `before` was, with nothing taken back that it had earned.
@@ -415,7 +416,7 @@ fn Shop.turn_day(edit self, printed: [Poster]) {
 
   claim every staged in @jobs.all {
     (old @jobs.all).has(staged)
-      or (staged.job.id >= 10 * @day
+      or (staged.job.id >= first_id(@day)
         and staged.stage == if staged.job.is_reprint() { :accepted } else { :offered })
   }
 
@@ -435,14 +436,14 @@ fn Shop.open_counter(edit self) {
   }
 
   claim every staged in @jobs.all {
-    (old @jobs.all).has(staged) or (staged.stage == :offered and staged.job.id >= 10 * @day)
+    (old @jobs.all).has(staged) or (staged.stage == :offered and staged.job.id >= first_id(@day))
   }
 
   // Yesterday's reprints have gone, so today's will find their places and their ids free.
   claim @jobs.all.count(staged => staged.stage != :offered) + @diary.running.size <= 6
   claim every staged in @jobs.all {
     not staged.job.is_reprint()
-      and (staged.job.id < 10 * @day + 4 or staged.job.id == 10 * @day + 9)
+      and (staged.job.id < first_id(@day) or is_offer_id(staged.job.id, @day))
   }
 
   @day += 1
@@ -459,10 +460,7 @@ fn Shop.arrivals(self) -> List<Job> {
   }
 
   claim result.size == 4 and result.all_distinct(job => job.id)
-  claim every job in result {
-    10 * @day <= job.id < 10 * @day + 4 or job.id == 10 * @day + 9
-  }
-
+  claim every job in result { is_offer_id(job.id, @day) }
   claim every job in result { not job.is_reprint() }
   claim every job in result {
     job.offered_on == @day and @day + 1 <= job.due_on <= @day + 3
