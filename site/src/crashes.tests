@@ -102,7 +102,7 @@ test "a backup doesn't undo a later move in a tab of an earlier release" {
   tab = open_shop(aqua_shop())
   close_early(tab)
   var shop = saved_shop(tab)
-  shop.end_day()
+  shop.close_early()
   tab.store(:local, "shop", json.encode(shop), is_heard: false)
   tab.reload()
   wait(1s)

@@ -250,7 +250,7 @@ fn Meanwhile.happen_to(self, edit shop: Shop) -> Bool {
     :sell_orange => return shop.sell_ink(:orange)
     :buy_aqua => _ = shop.buy_ink(:aqua)
     :buy_violet => _ = shop.buy_ink(:violet)
-    :close_early => shop.end_day()
+    :close_early => shop.close_early()
     :start_over => {
       shop = shop_with_two_cans()
       edit_save(edit shop, save => save.seed += 1)

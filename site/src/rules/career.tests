@@ -36,7 +36,7 @@ fn work_a_day(edit shop: Shop) {
   if shop.shelf.owned.size == Ink.all.size { shop.buy_twin_press() }
   best = ink_choices(shop).map(inks => fill_sheet(shop, inks)).max_by(run => run.profit())
     else panic("there's always the choice of no inks")
-  if best.profit() <= 0 { return shop.end_day() }
+  if best.profit() <= 0 { return shop.close_early() }
 
   for poster in best.posters {
     expect shop.accept(poster.job.id) and shop.put_on_sheet(poster.job.id)

@@ -25,7 +25,7 @@ test "a proposal lasts a day, and is signed once" {
   var shop = courted_shop()
   proposals = copy shop.diary.proposals
   expect shop.sign(proposals[0]) and not shop.sign(proposals[0])
-  shop.end_day()
+  shop.close_early()
   expect not shop.sign(proposals[1]) and shop.diary.running == [proposals[0]]
   expect (shop.books.cash, shop.stars, shop.places_used()) == (154, 4, 1)
 }
@@ -47,7 +47,7 @@ test "a shop holds two standing orders, and each takes a place on the docket" {
   proposals = copy shop.diary.proposals
   expect shop.sign(proposals[2]) and shop.sign(proposals[0]) and not shop.sign(proposals[1])
   for job in shop.jobs.at(:offered) { expect shop.accept(job.id) }
-  shop.end_day()
+  shop.close_early()
   for job in shop.jobs.at(:offered) { expect not shop.accept(job.id) }
 }
 
@@ -94,7 +94,7 @@ test "a client proposes again only once their standing order has ended" {
   var shop = signed
   while shop.day <= day {
     jobs = reprints(shop) + [second].filter(_ => shop.day == day)
-    if jobs.is_empty() { shop.end_day() } else { print_jobs(edit shop, jobs, [:yellow]) }
+    if jobs.is_empty() { shop.close_early() } else { print_jobs(edit shop, jobs, [:yellow]) }
   }
 
   expect proposed_ids(shop) == List.filled(proposals, second.id)
@@ -148,7 +148,7 @@ test "with an empty till, a dear run is refused until the bonus helps to pay for
 test "a proposal keeps the cans of its first run for its day, and no others" {
   var shop = shop_that_needs_aqua()
   expect not shop.sell_ink(:aqua) and shop.sell_ink(:gold)
-  shop.end_day()
+  shop.close_early()
   expect shop.sell_ink(:aqua)
 }
 
@@ -160,7 +160,7 @@ test "a standing order keeps the cans of its first run until it's finished or br
   while shop.day <= last_day {
     expect not shop.sell_ink(:aqua)
     if last_day == 4 or reprints(shop).is_empty() {
-      shop.end_day()
+      shop.close_early()
     } else {
       print_jobs(edit shop, reprints(shop), [:yellow, :aqua])
     }

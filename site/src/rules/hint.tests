@@ -23,7 +23,7 @@ test "a hint calls for the cheapest cans that will do" {
 
 // Blue and a $400 can of gold would do too, in one pass fewer.
 test "a hint takes one more ink before a dearer can" {
-  job = Town { seed: 146, day: 2, stars: 0, shelf: starting_inks }.offers()[3]
+  job = Town { seed: 146, day: 2, stars: 0, shelf: starting_inks }.regular_offers()[3]
   expect Poster(job, [:yellow, :blue, :violet]).verdict() != :rejected
   hinted = hint_for(job, starting_inks) else []
   expect hinted.filter(ink => not starting_inks.has(ink)) == [:violet]
@@ -37,7 +37,7 @@ test "no run of three inks would satisfy a client for less than the hint's cans 
 ) {
   set_time_limit(2m)
   shelf = Ink.all.filter(ink => starting_inks.has(ink) or ink == bought.0 or ink == bought.1)
-  job = Town { seed, day: 2, stars, shelf }.offers()[2]
+  job = Town { seed, day: 2, stars, shelf }.regular_offers()[2]
   hinted = hint_for(job, shelf) else panic("there's no hint")
   expect Poster(job, hinted).verdict() != :rejected
   for first in Ink.all {
@@ -54,7 +54,7 @@ test "no run of three inks would satisfy a client for less than the hint's cans 
 
 test "jobs that are searched together get the hints that they'd get alone" (seed: u32, stars: u8) {
   shelf = starting_inks + [:aqua, :violet]
-  jobs = [ballet_job()].list() + Town { seed, day: 2, stars, shelf }.offers()
+  jobs = [ballet_job()].list() + Town { seed, day: 2, stars, shelf }.regular_offers()
   expect hints_for(jobs, shelf) == jobs.map(job => hint_for(job, shelf))
 }
 

@@ -93,6 +93,8 @@ fn Jobs.find(self, id: Int, stage: Stage) -> Int? {
 // The jobs on the sheet have been printed, so they leave the shop.
 pub fn Jobs.clear_sheet(edit self) {
   claim @all == (old @all).filter(staged => staged.stage != :on_sheet)
+
+  // The rest follows from that, and is spelled out only for the shop's proofs.
   claim @all.count(staged => staged.job.client == :museum)
     <= (old @all).count(staged => staged.job.client == :museum)
 
@@ -104,44 +106,28 @@ pub fn Jobs.due_by(self, today: Int) -> List<Job> {
   @docket().filter(staged => staged.job.due_on <= today).map(staged => staged.job)
 }
 
-// Drops the offers that weren't taken and the jobs that were due, and lets the next clients in.
-pub fn Jobs.end_day(edit self, today: Int, offers: [Job]) {
+// Drops the offers that weren't taken, and the jobs that were due.
+pub fn Jobs.end_day(edit self, today: Int) {
+  claim @all == (old @all).filter(staged => staged.stage != :offered and staged.job.due_on > today)
+
+  // The rest follows from that, and is spelled out only for the shop's proofs.
+  claim @all.count(staged => staged.job.client == :museum)
+    <= (old @all).count(staged => staged.job.client == :museum)
+  claim @all.count(staged => staged.stage != :offered and not staged.job.is_reprint())
+    <= (old @all).count(staged => staged.stage != :offered and not staged.job.is_reprint())
+
+  @all.retain(staged => staged.stage != :offered and staged.job.due_on > today)
+}
+
+pub fn Jobs.add_offers(edit self, offers: [Job]) {
   proved require offers.all_distinct(job => job.id)
   proved require every job in offers {
     every staged in @all { staged.job.id != job.id }
   }
 
-  claim @all
-    == (old @all).filter(staged => staged.stage != :offered and staged.job.due_on > today)
-      + offers.map(job => StagedJob { job, stage: :offered })
-  claim every staged in @all { staged.stage == :offered or (old @all).has(staged) }
+  claim @all == old @all + offers.map(job => StagedJob { job, stage: :offered })
 
-  // No reprint is kept overnight, so the docket is left with ordinary jobs alone.
-  claim if every staged in old @all { not staged.job.is_reprint() or staged.job.due_on <= today } {
-    @all.count(staged => staged.stage != :offered)
-      <= (old @all).count(staged => staged.stage != :offered and not staged.job.is_reprint())
-  }
-
-  spec keeps_mural = any staged in old @all {
-    staged.job.client == :museum and staged.stage != :offered and staged.job.due_on > today
-  }
-
-  spec new_murals = offers.count(job => job.client == :museum)
-  claim @all.count(staged => staged.job.client == :museum)
-    <= new_murals
-      + if keeps_mural { (old @all).count(staged => staged.job.client == :museum) } else { 0 }
-  claim keeps_mural
-    == any staged in @all { staged.stage != :offered and staged.job.client == :museum }
-  claim (new_murals > 0)
-    == any staged in @all { staged.stage == :offered and staged.job.client == :museum }
-
-  // A job stays on the docket until its day is over.
-  claim every staged in old @all {
-    if staged.stage != :offered and staged.job.due_on > today { @all.has(staged) }
-  }
-
-  @all.retain(staged => staged.stage != :offered and staged.job.due_on > today)
-  for job in offers { @all.push(StagedJob { job, stage: :offered }) }
+  @all += offers.map(job => StagedJob { job, stage: :offered })
 }
 
 // Reprints go straight on the docket.
@@ -155,6 +141,8 @@ pub fn Jobs.add_reprints(edit self, jobs: [Job]) {
   }
 
   claim @all == old @all + jobs.map(job => StagedJob { job, stage: :accepted })
+
+  // The rest follows from that, and is spelled out only for the shop's proofs.
   claim @all.filter(staged => staged.job.is_reprint())
     == jobs.map(job => StagedJob { job, stage: :accepted })
   claim @all.count(staged => staged.stage == :offered)

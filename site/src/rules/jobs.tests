@@ -4,7 +4,7 @@ import ./samples { sample_job }
 // The jobs' ids count from 0, and all are offered on day 1 and due on day 2.
 fn offered(formats: [Format]) -> Jobs {
   var jobs = Jobs()
-  jobs.end_day(0, List.filled_by(formats.size, id => sample_job(id: id, format: formats[id])))
+  jobs.add_offers(List.filled_by(formats.size, id => sample_job(id: id, format: formats[id])))
   jobs
 }
 
@@ -45,9 +45,9 @@ test "an offer lasts a day, and an accepted job lasts until it's due" {
   var jobs = offered([:flyer, :flyer])
   jobs.accept(1)
   expect jobs.due_by(1).is_empty()
-  jobs.end_day(1, [])
+  jobs.end_day(1)
   expect jobs.all.map(staged => staged.job.id) == [1]
   expect jobs.due_by(2).size == 1
-  jobs.end_day(2, [])
+  jobs.end_day(2)
   expect jobs.all.is_empty()
 }

@@ -4,7 +4,7 @@ import ./job { Dollars, Job }
 import ./run { Run }
 import ./shop { Shop }
 import ./standing_order { StandingOrder }
-import ./stars { cost_of_missing, star_change, stars_for }
+import ./stars { cost_of_missing, star_change }
 
 pub type Move =
   | accept(id: Int)
@@ -29,19 +29,12 @@ pub fn DayEnd.by_printing(shop: Shop) -> DayEnd {
     result.missed.has(staged.job) == (staged.stage == :accepted and staged.job.due_on <= shop.day)
   }
 
-  spec earned = shop.preview().posters.sum(poster => stars_for(poster))
-  spec lost = shop.jobs.all
-    .filter(staged => staged.stage == :accepted and staged.job.due_on <= shop.day)
-    .sum(staged => cost_of_missing(staged.job))
-  claim shop.stars + result.star_change == max(shop.stars + earned - lost, 0)
+  claim shop.stars + result.star_change == shop.stars_after(shop.preview().posters)
 
+  printed = shop.preview().posters
   missed = shop.jobs.at(:accepted).filter(job => job.due_on <= shop.day)
-  prove missed.sum(job => cost_of_missing(job)) == lost
-  DayEnd {
-    day: shop.day,
-    missed,
-    star_change: star_change(shop.stars, shop.preview().posters, missed),
-  }
+  prove missed.sum(job => cost_of_missing(job)) == shop.cost_of_missed_jobs(printed)
+  DayEnd { day: shop.day, missed, star_change: star_change(shop.stars, printed, missed) }
 }
 
 pub fn DayEnd.by_closing(shop: Shop) -> DayEnd {
@@ -139,7 +132,11 @@ pub fn Move.apply(self, edit shop: Shop) -> Bool {
     :toggle_ink(ink) => shop.toggle_ink(ink)
     :reorder_ink(ink, to) => shop.reorder_ink(ink, to)
     :print(run, end) => return end == DayEnd.by_printing(shop) and shop.print(run)
-    :close_early(end) => if end == DayEnd.by_closing(shop) { shop.end_day() } else { return false }
+    :close_early(end) => if end == DayEnd.by_closing(shop) {
+      shop.close_early()
+    } else {
+      return false
+    }
     :buy_ink(ink) => return shop.buy_ink(ink)
     :sell_ink(question) =>
       return question == SaleQuestion(shop, question.ink) and shop.sell_ink(question.ink)

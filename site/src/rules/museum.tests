@@ -5,7 +5,7 @@ import ./shop { Shop }
 
 fn second_day(stars: Size) -> Shop {
   var shop = stocked_shop([], stars: stars)
-  shop.end_day()
+  shop.close_early()
   shop
 }
 
@@ -24,11 +24,11 @@ test "the museum offers no second mural until the first has been missed" {
   var shop = second_day(91)
   expect shop.accept(murals_on_offer(shop)[0].id)
   for _ in 0..3 {
-    shop.end_day()
+    shop.close_early()
     expect murals_on_offer(shop).is_empty() and shop.jobs.docket().size == 1
   }
 
-  shop.end_day()
+  shop.close_early()
   expect shop.stars == 90 and murals_on_offer(shop).size == 1 and shop.jobs.docket().is_empty()
 }
 

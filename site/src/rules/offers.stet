@@ -5,7 +5,8 @@ import ./client { Client }
 import ./color { Channel, Color, Gap, gap_between, rgb }
 import ./ink { Ink, paper }
 import ./job { Design, Dollars, Format, Job, Palette, Pattern }
-import ./job_ids { offer_id }
+import ./job_ids { is_offer_id, offer_id }
+import ./museum { mural_job }
 import ./overprint { overprints }
 import ./rank { Rank }
 
@@ -20,9 +21,26 @@ const least_contrast = 170
 // What the day's offers depend on.
 pub data Town { seed: u32, day: Int, stars: Int, shelf: List<Ink> }
 
+// The museum takes the last place at the counter, unless its mural is on the docket or has won.
+pub fn Town.offers(self, is_mural_taken: Bool) -> List<Job> {
+  proved require @stars >= 0
+  claim result.size == 4 and result.all_distinct(job => job.id)
+  claim every job in result { is_offer_id(job.id, @day) and not job.is_reprint() }
+  claim every job in result {
+    job.offered_on == @day and @day + 1 <= job.due_on <= @day + 3
+  }
+
+  claim result.count(job => job.client == :museum)
+    == if @stars >= 90 and not is_mural_taken { 1 } else { 0 }
+
+  regular = @regular_offers()
+  if Rank.with_stars(@stars) != :master or is_mural_taken { return regular }
+  regular.first_items(3).list() + [mural_job(@day)]
+}
+
 // Half of the offers can be printed from the shelf. The others follow the fashion, whether or not
 // the shop has those inks. Drawing on only a few inks is what lets jobs share a sheet.
-pub fn Town.offers(self) -> List<Job> {
+pub fn Town.regular_offers(self) -> List<Job> {
   proved require @stars >= 0
   claim result.size == 4
   claim every at, job in result { job.id == offer_id(@day, at) and job.client != :museum }

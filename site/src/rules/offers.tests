@@ -16,7 +16,7 @@ test "every offer can be printed, and two of them from the shelf" (
 ) {
   set_time_limit(2m)
   town = town_of(seed, day, stars, bought)
-  jobs = town.offers()
+  jobs = town.regular_offers()
   expect jobs.size == 4 and Set.of(jobs.map(job => job.id)).size == 4
   for at, job in jobs {
     hint = hint_for(job, town.shelf) else panic("there's no hint")
@@ -44,7 +44,7 @@ fn towns_at(stars: Int) -> List<Town> {
 test "each rank brings its own clients, and a fashion that reaches its last ink" {
   (stars, last_ink, newcomers) =
     each((0, Ink.orange, 6), (10, Ink.emerald, 4), (28, Ink.peach, 3), (55, Ink.gold, 3))
-  clients = Set.of(towns_at(stars).flat_map(town => town.offers().map(job => job.client)))
+  clients = Set.of(towns_at(stars).flat_map(town => town.regular_offers().map(job => job.client)))
   expect Client.all.count(client => clients.has(client) and client.stars == stars) == newcomers
   expect towns_at(stars).flat_map(town => town.fashion().map(ink => Int(ink))).max()
     == Int(last_ink)
@@ -52,7 +52,8 @@ test "each rank brings its own clients, and a fashion that reaches its last ink"
 
 test "two shops get different offers" {
   towns = towns_at(0)
-  expect towns[0].offers().map(job => job.design) != towns[1].offers().map(job => job.design)
+  expect towns[0].regular_offers().map(job => job.design)
+    != towns[1].regular_offers().map(job => job.design)
 }
 
 // The last is $85 × 170% × (100 + 25 + 930 / 14)%, with the division and the total rounded down.

@@ -82,7 +82,7 @@ pub fn sign_all(edit shop: Shop) {
 }
 
 pub fn close_until(edit shop: Shop, day: Int) {
-  while shop.day < day { shop.end_day() }
+  while shop.day < day { shop.close_early() }
 }
 
 // Only the rules can write a shop's fields, so a test that needs to cheat edits the shop's save.
@@ -108,8 +108,8 @@ pub fn edit_save(edit shop: Shop, change: fn(edit Save)) {
 // Turns today's clients away, and lets these in instead.
 pub fn replace_offers(edit shop: Shop, jobs: [Job]) {
   edit_save(edit shop, save => {
-    save.jobs.end_day(save.day - 1, [])
-    save.jobs.end_day(save.day - 1, jobs)
+    save.jobs.end_day(save.day - 1)
+    save.jobs.add_offers(jobs)
   })
 }
 

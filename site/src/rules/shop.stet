@@ -6,7 +6,7 @@ import ./ink { Ink, starting_inks }
 import ./job { Job }
 import ./job_ids { first_id, is_offer_id }
 import ./jobs { Jobs, StagedJob, docket_size }
-import ./museum { mural_job, wins_the_game }
+import ./museum { wins_the_game }
 import ./offers { Town, opening_offers }
 import ./poster { Poster }
 import ./press { Press, left_on }
@@ -53,7 +53,7 @@ pub type Shop {
   // allow(slow-guard): A run has at most five inks.
   claim every order in @diary.proposals { order.first.inks.all(ink => @shelf.owned.has(ink)) }
   // Signing is final.
-  claim every pub method except [print, end_day, sign] { identical(@diary, old @diary) }
+  claim every pub method except [print, close_early, sign] { identical(@diary, old @diary) }
   // Only a run can win the game or hang a poster, and only a run or a sale can bring in money.
   claim every pub method except [print] { @won_on == old @won_on and identical(@wall, old @wall) }
   claim every pub method except [print, sell_ink] { @books.cash <= old @books.cash }
@@ -64,10 +64,10 @@ pub type Shop {
   // Only a sale counts toward the cans sold, so the rest of the books can't hide in them.
   claim every pub method except [sell_ink] { @books.cans_sold == old @books.cans_sold }
   // The day and the stars stay as they are until the day ends.
-  claim every pub method except [print, end_day] { @day == old @day and @stars == old @stars }
+  claim every pub method except [print, close_early] { @day == old @day and @stars == old @stars }
   // A job leaves the docket only by being printed, handed back or missed. Those three methods say
   // just which jobs go.
-  claim every pub method except [print, hand_back, end_day] {
+  claim every pub method except [print, hand_back, close_early] {
     every staged in old @jobs.all {
       if staged.stage != :offered { @jobs.is_on_docket(staged.job) }
     }
@@ -93,7 +93,7 @@ pub fn Shop.new(seed: u32) -> Shop {
   claim result.day == 1 and result.has_new_offers()
 
   var jobs = Jobs()
-  jobs.end_day(0, opening_offers())
+  jobs.add_offers(opening_offers())
   Shop { seed, jobs }
 }
 

@@ -58,9 +58,9 @@ test "an accepted job that's missed costs a star, and an offer that's ignored co
   var shop = after_a_good_day()
   job = shop.jobs.at(:offered)[0]
   shop.accept(job.id)
-  while shop.day < job.due_on { shop.end_day() }
+  while shop.day < job.due_on { shop.close_early() }
   expect shop.stars == 4
-  shop.end_day()
+  shop.close_early()
   expect shop.stars == 3 and shop.jobs.docket().is_empty()
 }
 
@@ -69,7 +69,7 @@ test "three jobs that are missed on one day cost three stars, or as many as ther
   var shop = stocked_shop(opening_offers(), stars: stars)
   for job in [mesmo_job, snails_job, lolly_job] { expect shop.accept(job.id) }
   expect shop.put_on_sheet(lolly_job.id)
-  for _ in 0..3 { shop.end_day() }
+  for _ in 0..3 { shop.close_early() }
   expect shop.stars == if stars == 5 { 2 } else { 0 }
 }
 
@@ -117,6 +117,6 @@ test "a shop that the first release saved can still be played" {
   expect shop.jobs.docket().map(staged => staged.job.id) == [30, 40]
   expect shop.diary.running.is_empty() and shop.diary.proposals.is_empty()
   expect shop.books.cans_sold == 0
-  shop.end_day()
+  shop.close_early()
   expect shop.jobs.at(:offered).map(job => job.id) == [50, 51, 52, 53]
 }

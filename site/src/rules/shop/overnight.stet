@@ -25,109 +25,119 @@ pub spec fn Shop.has_todays_reprints(self) -> Bool {
     == @diary.reprints_on(@day).map(job => StagedJob { job, stage: :accepted })
 }
 
-pub fn Shop.end_day(edit self) {
+// The stars that the shop will have tomorrow, if today ends with these posters printed. Each
+// verdict counts, and so does each job that's missed.
+pub spec fn Shop.stars_after(self, printed: [Poster]) -> Int {
+  max(@stars + printed.sum(poster => stars_for(poster)) - @cost_of_missed_jobs(printed), 0)
+}
+
+pub spec fn Shop.cost_of_missed_jobs(self, printed: [Poster]) -> Int {
+  @jobs.all
+    .filter(staged => staged.job.due_on <= @day and is_left_unprinted(staged, printed))
+    .sum(staged => cost_of_missing(staged.job))
+}
+
+// A run prints the whole sheet, and closing early prints none of it.
+spec fn is_left_unprinted(staged: StagedJob, printed: [Poster]) -> Bool {
+  staged.stage == :accepted or (staged.stage == :on_sheet and printed.is_empty())
+}
+
+pub fn Shop.close_early(edit self) {
   claim @day == old @day + 1 and @has_new_offers()
   claim @has_todays_reprints() and @diary.follows(old @diary, old @day, [])
+  claim @stars == (old self).stars_after([])
 
-  // Each job that was due costs stars, and an offer that wasn't taken costs none.
-  spec missed = (old @jobs.all)
-    .filter(staged => staged.stage != :offered and staged.job.due_on <= old @day)
-    .sum(staged => cost_of_missing(staged.job))
-  claim @stars == max(old @stars - missed, 0)
-
-  // The docket's other jobs stay as they were.
+  // The docket's jobs stay as they were, unless they were due, and only reprints join them.
   claim every staged in old @jobs.all {
     if staged.stage != :offered { @jobs.all.has(staged) == (staged.job.due_on > old @day) }
+  }
+
+  claim every staged in @jobs.all {
+    staged.stage == :offered or staged.job.is_reprint() or (old @jobs.all).has(staged)
   }
 
   // Waiting is free.
   claim identical(@books, old @books) and identical(@wall, old @wall)
   claim identical(@press, old @press) and identical(@shelf, old @shelf)
-  claim every staged in @jobs.all {
-    staged.stage == :offered or staged.job.is_reprint() or (old @jobs.all).has(staged)
-  }
 
   @turn_day([])
 }
 
-// Ends a day on which these posters were printed, and have left the docket.
+// Turns to the next day, once these posters have been printed and have left the docket. The rules
+// are claimed by `print` and `close_early`, and the claims from here on are steps for their proofs.
 fn Shop.turn_day(edit self, printed: [Poster]) {
-  proved require printed.all_distinct(poster => poster.job.id)
-  proved require every poster in printed {
-    poster.is_from_a_run() and poster.inks.all(ink => @shelf.owned.has(ink))
+  proved require @could_have_printed(printed)
+  claim @day == old @day + 1 and @has_new_offers() and @has_todays_reprints()
+  claim @diary.follows(old @diary, old @day, printed)
+  claim @stars == (old self).stars_after(printed)
+  claim identical(self, Shop { ..old self, day: @day, stars: @stars, jobs: @jobs, diary: @diary })
+  claim every staged in old @jobs.all {
+    if staged.stage != :offered { @jobs.all.has(staged) == (staged.job.due_on > old @day) }
+  }
+
+  claim every staged in @jobs.all { (old @jobs.all).has(staged) or is_new_on(staged, @day) }
+
+  @end_day(printed)
+  @begin_next_day()
+}
+
+fn Shop.end_day(edit self, printed: [Poster]) {
+  proved require @could_have_printed(printed)
+  claim @stars == (old self).stars_after(printed)
+  claim @jobs.all
+    == (old @jobs.all).filter(staged => staged.stage != :offered and staged.job.due_on > @day)
+  claim @diary.follows(old @diary, @day, printed)
+  claim identical(self, Shop { ..old self, stars: @stars, jobs: @jobs, diary: @diary })
+
+  @stars += star_change(@stars, printed, @jobs.due_by(@day))
+  @jobs.end_day(@day)
+  @diary.end_day(@day, printed)
+}
+
+fn Shop.begin_next_day(edit self) {
+  proved require every staged in @jobs.all {
+    staged.stage != :offered and not staged.job.is_reprint()
   }
 
   claim @day == old @day + 1 and @has_new_offers() and @has_todays_reprints()
-  claim @diary.follows(old @diary, old @day, printed)
-  claim identical(self, Shop { ..old self, day: @day, stars: @stars, jobs: @jobs, diary: @diary })
+  claim every staged in old @jobs.all { @jobs.all.has(staged) }
+  claim every staged in @jobs.all { (old @jobs.all).has(staged) or is_new_on(staged, @day) }
+  claim identical(self, Shop { ..old self, day: @day, jobs: @jobs })
 
-  spec missed = (old @jobs.all)
-    .filter(staged => staged.stage != :offered and staged.job.due_on <= old @day)
-    .sum(staged => cost_of_missing(staged.job))
-  claim @stars == max(old @stars + printed.sum(poster => stars_for(poster)) - missed, 0)
-
-  claim every staged in old @jobs.all {
-    if staged.stage != :offered { @jobs.all.has(staged) == (staged.job.due_on > old @day) }
-  }
-
-  claim every staged in @jobs.all {
-    (old @jobs.all).has(staged)
-      or (staged.job.id >= first_id(@day)
-        and staged.stage == if staged.job.is_reprint() { :accepted } else { :offered })
-  }
-
-  prove @jobs.due_by(@day).sum(job => cost_of_missing(job)) == missed
-  @stars += star_change(@stars, printed, @jobs.due_by(@day))
+  @day += 1
   @open_counter()
-  @diary.end_day(@day - 1, printed)
   @jobs.add_reprints(@diary.reprints_on(@day))
 }
 
-// Moves on to the next day and its offers.
 fn Shop.open_counter(edit self) {
-  claim identical(self, Shop { ..old self, day: @day, jobs: @jobs })
-  claim @day == old @day + 1 and @has_new_offers()
-  claim every staged in old @jobs.all {
-    if staged.stage != :offered { @jobs.all.has(staged) == (staged.job.due_on > old @day) }
+  proved require every staged in @jobs.all {
+    staged.stage != :offered and staged.job.id < first_id(@day)
   }
 
+  claim @has_new_offers() and identical(self, Shop { ..old self, jobs: @jobs })
+  claim @jobs.all.count(staged => staged.stage != :offered) == old @jobs.all.size
+  claim every staged in old @jobs.all { @jobs.all.has(staged) }
   claim every staged in @jobs.all {
-    (old @jobs.all).has(staged) or (staged.stage == :offered and staged.job.id >= first_id(@day))
+    (old @jobs.all).has(staged)
+      or (staged.stage == :offered
+        and is_offer_id(staged.job.id, @day)
+        and not staged.job.is_reprint())
   }
 
-  // Yesterday's reprints have gone, so today's will find their places and their ids free.
-  claim @jobs.all.count(staged => staged.stage != :offered) + @diary.running.size <= 6
-  claim every staged in @jobs.all {
-    not staged.job.is_reprint()
-      and (staged.job.id < first_id(@day) or is_offer_id(staged.job.id, @day))
-  }
-
-  @day += 1
-  @jobs.end_day(@day - 1, @arrivals())
-  prove @jobs.all.count(staged => staged.stage != :offered) + @diary.running.size <= 6
-  prove @jobs.all.count(staged => staged.stage != :offered and not staged.job.is_reprint())
-    <= @jobs.all.count(staged => staged.stage != :offered)
+  is_mural_taken = @won_on is not none or @jobs.all.any(staged => staged.job.client == :museum)
+  @jobs.add_offers(@town().offers(is_mural_taken))
 }
 
-// The museum takes the last place at the counter until it has had its mural.
-fn Shop.arrivals(self) -> List<Job> {
-  spec is_on_docket = any staged in @jobs.all {
-    staged.job.client == :museum and staged.stage != :offered and staged.job.due_on >= @day
-  }
+// Whether these posters are one run from the shop's inks, which has left the sheet empty.
+spec fn Shop.could_have_printed(self, printed: [Poster]) -> Bool {
+  printed.all_distinct(poster => poster.job.id)
+    and (printed.is_empty() or every staged in @jobs.all { staged.stage != :on_sheet })
+    and every poster in printed {
+      poster.is_from_a_run() and poster.inks.all(ink => @shelf.owned.has(ink))
+    }
+}
 
-  claim result.size == 4 and result.all_distinct(job => job.id)
-  claim every job in result { is_offer_id(job.id, @day) }
-  claim every job in result { not job.is_reprint() }
-  claim every job in result {
-    job.offered_on == @day and @day + 1 <= job.due_on <= @day + 3
-  }
-
-  claim result.count(job => job.client == :museum)
-    == if @stars >= 90 and @won_on is none and not is_on_docket { 1 } else { 0 }
-
-  offers = @town().offers()
-  is_on_docket =
-    @jobs.docket().any(staged => staged.job.client == :museum and staged.job.due_on >= @day)
-  if @rank() != :master or @won_on is not none or is_on_docket { return offers }
-  offers.first_items(3).list() + [mural_job(@day)]
+spec fn is_new_on(staged: StagedJob, day: Int) -> Bool {
+  staged.job.id >= first_id(day)
+    and staged.stage == if staged.job.is_reprint() { :accepted } else { :offered }
 }

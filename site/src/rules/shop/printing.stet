@@ -50,6 +50,7 @@ pub fn Shop.print(edit self, previewed: Run) -> Bool {
   claim if result { @day == old @day + 1 and @has_new_offers() }
   claim if result { @has_todays_reprints() }
   claim if result { @diary.follows(old @diary, old @day, previewed.posters) }
+  claim if result { @stars == (old self).stars_after(previewed.posters) }
 
   // The bill is charged once, however many posters share the sheet, and the books get one row.
   claim if result {
@@ -65,13 +66,6 @@ pub fn Shop.print(edit self, previewed: Run) -> Bool {
       and row.bonuses == bonuses
       and row.bill == bill
   }
-
-  // Each verdict counts, and so does each job that was due and left off the sheet.
-  spec earned = previewed.posters.sum(poster => stars_for(poster))
-  spec missed = (old @jobs.all)
-    .filter(staged => staged.stage == :accepted and staged.job.due_on <= old @day)
-    .sum(staged => cost_of_missing(staged.job))
-  claim if result { @stars == max(old @stars + earned - missed, 0) }
 
   // The game is won by a mural with no color outside the museum's tolerance, and only once.
   spec has_good_mural = any poster in previewed.posters {
@@ -137,12 +131,8 @@ pub fn Shop.print(edit self, previewed: Run) -> Bool {
   @press.run(previewed.inks)
   @shelf.put_away()
   @jobs.clear_sheet()
-  @deliver(previewed)
+  @wall = (@wall + previewed.posters).last_items(wall_size).list()
+  if @won_on is none and previewed.posters.any(wins_the_game) { @won_on = @day }
   @turn_day(previewed.posters)
   true
-}
-
-fn Shop.deliver(edit self, run: Run) {
-  @wall = (@wall + run.posters).last_items(wall_size).list()
-  if @won_on is none and run.posters.any(wins_the_game) { @won_on = @day }
 }
