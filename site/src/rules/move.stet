@@ -70,6 +70,7 @@ spec fn Move.lets_go_of(self, job: Job) -> Bool {
 // Returns false if the shop refused the move.
 pub fn Move.apply(self, edit shop: Shop) -> Bool {
   claim shop.carries_on_from(old shop)
+  claim if not result { identical(shop, old shop) }
 
   // Whatever another tab has done meanwhile, a move ends no day and loses no job that it doesn't
   // name.
@@ -100,14 +101,12 @@ pub fn Move.apply(self, edit shop: Shop) -> Bool {
     if question.has_lapsed(old shop) or (is_asked and has_left) { question.has_lapsed(shop) }
   }
 
-  claim if self is :sell_ink(question) and question.has_lapsed(old shop) {
-    not result and identical(shop, old shop)
-  }
+  claim if self is :sell_ink(question) and question.has_lapsed(old shop) { not result }
 
   // No move but a sale voids a yes, so long as it leaves the can free to sell.
   claim self is :sell_ink(_) or shop.books.cans_sold == old shop.books.cans_sold
   claim if self is :sell_ink(question) and question == SaleQuestion(old shop, question.ink) {
-    result == (old shop).can_sell(question.ink)
+    result == ((old shop).refusal_to_sell(question.ink) is none)
   }
 
   // The page asks its question about the run in the move, so that's the run that has to be printed.
@@ -124,24 +123,22 @@ pub fn Move.apply(self, edit shop: Shop) -> Bool {
   claim if self is :close_early(end) and result { shop.stars == old shop.stars + end.star_change }
 
   match self {
-    :accept(id) => return shop.accept(id)
-    :hand_back(id) => return shop.hand_back(id)
-    :sign(order) => return shop.sign(order)
-    :put_on_sheet(id) => return shop.put_on_sheet(id)
-    :take_off_sheet(id) => return shop.take_off_sheet(id)
+    :accept(id) => shop.accept(id)
+    :hand_back(id) => shop.hand_back(id)
+    :sign(order) => shop.sign(order)
+    :put_on_sheet(id) => shop.put_on_sheet(id)
+    :take_off_sheet(id) => shop.take_off_sheet(id)
     :toggle_ink(ink) => shop.toggle_ink(ink)
     :reorder_ink(ink, to) => shop.reorder_ink(ink, to)
-    :print(run, end) => return end == DayEnd.by_printing(shop) and shop.print(run)
-    :close_early(end) => if end == DayEnd.by_closing(shop) {
+    :print(run, end) => end == DayEnd.by_printing(shop) and shop.print(run)
+    :close_early(end) => {
+      if end != DayEnd.by_closing(shop) { return false }
       shop.close_early()
-    } else {
-      return false
+      true
     }
-    :buy_ink(ink) => return shop.buy_ink(ink)
+    :buy_ink(ink) => shop.buy_ink(ink)
     :sell_ink(question) =>
       return question == SaleQuestion(shop, question.ink) and shop.sell_ink(question.ink)
-    :buy_twin_press => return shop.buy_twin_press()
+    :buy_twin_press => shop.buy_twin_press()
   }
-
-  true
 }

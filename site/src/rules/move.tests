@@ -354,3 +354,13 @@ test "the model agrees that a reprint comes after a mural that was offered that 
   docket = shop.jobs.at(:accepted)
   expect docket.map(job => job.id) == [49, 44] and by_arrival(docket.reversed()) == docket
 }
+
+test "an ink that can't be picked, or isn't in the run to be reordered, is a refused move" {
+  var shop = stocked_shop([], bought: [:aqua, :orange, :violet])
+  expect not Move.toggle_ink(:gold).apply(edit shop)
+  for ink in Ink.all[..5] { expect Move.toggle_ink(ink).apply(edit shop) }
+  expect not Move.toggle_ink(:violet).apply(edit shop)
+  expect not Move.reorder_ink(:violet, 0).apply(edit shop)
+  expect Move.reorder_ink(:aqua, 0).apply(edit shop) and Move.toggle_ink(:pink).apply(edit shop)
+  expect shop.shelf.chosen == [:aqua, :yellow, :blue, :orange]
+}

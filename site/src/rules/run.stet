@@ -32,10 +32,10 @@ pub fn Run.wastes(self, ink: Ink) -> Bool {
     and not @posters.any(poster => poster.matches.any(pair => pair.printed.inks.has(ink)))
 }
 
-pub type Obstacle = no_posters | no_inks | no_money
+pub type PrintRefusal = no_posters | no_inks | no_money
 
 // The takings and bonuses help to pay the bill, so even an empty till can run a good sheet.
-pub fn obstacle_to(run: Run, cash: Int) -> Obstacle? {
+pub fn refusal_to_print(run: Run, cash: Int) -> PrintRefusal? {
   if run.posters.is_empty() { return :no_posters }
   if run.inks.is_empty() { return :no_inks }
   if cash + run.profit() < 0 { return :no_money }

@@ -38,23 +38,24 @@ pub fn Shelf.give_up(edit self, ink: Ink) {
   @chosen.retain(other => other != ink)
 }
 
-pub fn Shelf.can_choose(self, ink: Ink) -> Bool {
-  @owned.has(ink) and not @chosen.has(ink) and @chosen.size < most_inks
+pub fn Shelf.can_toggle(self, ink: Ink) -> Bool {
+  @chosen.has(ink) or (@owned.has(ink) and @chosen.size < most_inks)
 }
 
-// Makes the ink the last of the run, or takes it out if it's already in.
-pub fn Shelf.toggle(edit self, ink: Ink) {
-  if @chosen.find(ink) is some(at) {
-    @chosen.remove(at)
-  } else if @can_choose(ink) {
-    @chosen.push(ink)
-  }
+// Makes the ink the last of the run, or takes it out if it's already in. Returns false if it can't
+// be picked.
+pub fn Shelf.toggle(edit self, ink: Ink) -> ignorable Bool {
+  if not @can_toggle(ink) { return false }
+  if @chosen.find(ink) is some(at) { @chosen.remove(at) } else { @chosen.push(ink) }
+  true
 }
 
-pub fn Shelf.reorder(edit self, ink: Ink, to: Size) {
-  from = @chosen.find(ink) else return
+// Returns false if the ink isn't in the run.
+pub fn Shelf.reorder(edit self, ink: Ink, to: Size) -> ignorable Bool {
+  from = @chosen.find(ink) else return false
   @chosen.remove(from)
   @chosen.insert(min(to, @chosen.size), ink)
+  true
 }
 
 pub fn Shelf.put_away(edit self) { @chosen.clear() }

@@ -11,7 +11,7 @@ import ./offers { Town, opening_offers }
 import ./poster { Poster }
 import ./press { Press, left_on }
 import ./rank { Rank }
-import ./run { Run, obstacle_to }
+import ./run { Run, refusal_to_print }
 import ./shelf { Shelf, no_ink_is_chosen_twice }
 import ./standing_order { StandingOrder }
 import ./stars { cost_of_missing, star_change, stars_for }

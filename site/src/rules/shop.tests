@@ -48,10 +48,10 @@ test "a preview can't be printed twice, or after the plan has changed" {
 }
 
 test "the press won't run with no posters, no inks or a bill that can't be paid" {
-  expect obstacle_to(first_day_with([], [:blue]).preview(), 60) == :no_posters
-  expect obstacle_to(first_day_with([mesmo_job], []).preview(), 60) == :no_inks
+  expect refusal_to_print(first_day_with([], [:blue]).preview(), 60) == :no_posters
+  expect refusal_to_print(first_day_with([mesmo_job], []).preview(), 60) == :no_inks
   doomed = first_day_with([suds_job], [:yellow, :blue]).preview()
-  expect obstacle_to(doomed, 70) == :no_money and obstacle_to(doomed, 71) is none
+  expect refusal_to_print(doomed, 70) == :no_money and refusal_to_print(doomed, 71) is none
 }
 
 test "an accepted job that's missed costs a star, and an offer that's ignored costs none" {

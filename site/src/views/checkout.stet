@@ -4,7 +4,7 @@ import ../game
 import ../rules/job { Job }
 import ../rules/move { DayEnd }
 import ../rules/poster { Poster }
-import ../rules/run { Obstacle, obstacle_to }
+import ../rules/run { PrintRefusal, refusal_to_print }
 import ../rules/stars { stars_earned_by, stars_lost_by_missing }
 import ./receipt { Receipt }
 import ./wording { with_sign }
@@ -12,7 +12,7 @@ import ./wording { with_sign }
 const ending_warning = "Their standing order will end, with no bonus."
 
 pub view Checkout() {
-  live obstacle = obstacle_to(game.preview, game.shop.books.cash)
+  live refusal = refusal_to_print(game.preview, game.shop.books.cash)
 
   <section id="bill" class="slip" aria-label="The bill">
     if not game.preview.inks.is_empty() {
@@ -21,9 +21,9 @@ pub view Checkout() {
         <StarChange end={game.previewed_end}/>
       </div>
     }
-    if @obstacle is some(obstacle) { <p class="muted">{advice_on(obstacle)}</p> }
+    if @refusal is some(refusal) { <p class="muted">{explain(refusal)}</p> }
     <div class="buttons">
-      <button class="primary" disabled={@obstacle is not none} on.click={ask_to_print()}>
+      <button class="primary" disabled={@refusal is not none} on.click={ask_to_print()}>
         "Run the press"
       </button>
       <button class="ghost" on.click={ask_to_close()}>"Close early"</button>
@@ -47,7 +47,7 @@ view StarChange(end: DayEnd) {
   </p>
 }
 
-table advice_on(obstacle: Obstacle) -> Str {
+table explain(refusal: PrintRefusal) -> Str {
   :no_posters => "Put a job on the sheet first."
   :no_inks    => "Pick at least one ink."
   :no_money   => "The till and the fees together won't cover this run."

@@ -20,7 +20,7 @@ pub view InkRack() {
         <button
           class="plain"
           aria-pressed={@shelf.chosen.has(ink)}
-          disabled={not @shelf.chosen.has(ink) and not @shelf.can_choose(ink)}
+          disabled={not @shelf.can_toggle(ink)}
           on.click={game.toggle_ink(ink)}
         >
           <Can ink={ink}/>

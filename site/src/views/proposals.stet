@@ -1,7 +1,7 @@
 // The standing orders that can be signed today.
 import ../game
 import ../rules/diary { most_standing_orders }
-import ../rules/shop { Shop }
+import ../rules/shop { SignRefusal }
 import ../rules/standing_order { StandingOrder }
 import ../rules/stars { stars_lost_when_broken }
 import ./job_card { StandingOrderCard }
@@ -23,7 +23,7 @@ pub view Proposals() {
 }
 
 view Proposal(order: StandingOrder) {
-  live refusal = why_not_sign(game.shop)
+  live refusal = game.shop.refusal_to_sign()
 
   <StandingOrderCard order={order}>
     <button
@@ -37,15 +37,13 @@ view Proposal(order: StandingOrder) {
     <p class="penalty muted">
       "A missed or rejected reprint ends it, with no bonus, and costs {stars_lost_when_broken} extra stars."
     </p>
-    if @refusal is some(refusal) { <p class="refusal bad">{refusal}</p> }
+    if @refusal is some(refusal) { <p class="refusal bad">{explain(refusal)}</p> }
   </StandingOrderCard>
 }
 
-fn why_not_sign(shop: Shop) -> Text? {
-  if shop.diary.is_full() {
-    return "You already hold {most_standing_orders} standing orders."
+fn explain(refusal: SignRefusal) -> Text {
+  match refusal {
+    :diary_full => "You already hold {most_standing_orders} standing orders."
+    :docket_full => "Your docket is full."
   }
-
-  if shop.is_docket_full() { return "Your docket is full." }
-  none
 }

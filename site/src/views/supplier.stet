@@ -3,12 +3,11 @@ import widgets/dialog
 import ../art/artwork { Artwork }
 import ../art/picture { Picture }
 import ../game
-import ../rules/diary { Diary }
 import ../rules/ink { Ink, paper, starting_inks }
 import ../rules/job { Design, Pattern }
 import ../rules/move { SaleQuestion }
 import ../rules/press { pass_price }
-import ../rules/shop { twin_press_price }
+import ../rules/shop { SaleRefusal, twin_press_price }
 import ./swatches { Can, Swatch }
 import ./wording { dollars }
 
@@ -65,26 +64,29 @@ view InkForSale(ink: Ink, wanted_by: Int) {
 
 view Sale(ink: Ink) {
   live amount = dollars(ink.resale_price())
+  live refusal = game.shop.refusal_to_sell(ink)
 
   <button
     class="small ghost"
     aria-label="Sell {ink.label} for {@amount}"
-    disabled={not game.shop.can_sell(ink)}
+    disabled={@refusal is not none}
     on.click={ask_to_sell(ink)}
   >
     "Sell for {@amount}"
   </button>
-  if why_needed(game.shop.diary, ink) is some(reason) { <p class="needed muted">{reason}</p> }
+  if @refusal is some(refusal) and explain(refusal) is some(reason) {
+    <p class="needed muted">{reason}</p>
+  }
 }
 
-// The order that was signed last is the one that ends last.
-fn why_needed(diary: Diary, ink: Ink) -> Text? {
-  if diary.running.last_where(order => order.needs(ink)) is some(order) {
-    return "{order.client().label} has a standing order that needs it through day {order.last_day()}."
+// A can that wasn't bought has no button to sell it, so there's nothing to explain.
+fn explain(refusal: SaleRefusal) -> Text? {
+  match refusal {
+    :not_bought => none
+    :needed_by_order(order) =>
+      "{order.client().label} has a standing order that needs it through day {order.last_day()}."
+    :needed_by_proposal(order) => "{order.client().label} has a proposal that needs it today."
   }
-
-  proposal = try diary.proposals.first_where(order => order.needs(ink))
-  "{proposal.client().label} has a proposal that needs it today."
 }
 
 action ask_to_sell(ink: Ink) {

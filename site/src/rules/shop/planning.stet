@@ -11,6 +11,15 @@ pub fn Shop.places_used(self) -> Int {
 
 pub fn Shop.is_docket_full(self) -> Bool { @places_used() >= docket_size }
 
+pub type SignRefusal = diary_full | docket_full
+
+// Why none of today's proposals can be signed.
+pub fn Shop.refusal_to_sign(self) -> SignRefusal? {
+  if @diary.is_full() { return :diary_full }
+  if @is_docket_full() { return :docket_full }
+  none
+}
+
 pub fn Shop.sign(edit self, order: StandingOrder) -> ignorable Bool {
   claim result
     == ((old @diary.proposals).has(order)
@@ -25,7 +34,7 @@ pub fn Shop.sign(edit self, order: StandingOrder) -> ignorable Bool {
   // It's free, and moves no job.
   claim identical(self, Shop { ..old self, diary: @diary })
 
-  not @is_docket_full() and @diary.sign(order)
+  @refusal_to_sign() is none and @diary.sign(order)
 }
 
 pub fn Shop.accept(edit self, id: Int) -> ignorable Bool {
@@ -76,5 +85,6 @@ pub fn Shop.take_off_sheet(edit self, id: Int) -> ignorable Bool {
   @jobs.take_off_sheet(id)
 }
 
-pub fn Shop.toggle_ink(edit self, ink: Ink) { @shelf.toggle(ink) }
-pub fn Shop.reorder_ink(edit self, ink: Ink, to: Size) { @shelf.reorder(ink, to) }
+pub fn Shop.toggle_ink(edit self, ink: Ink) -> ignorable Bool { @shelf.toggle(ink) }
+
+pub fn Shop.reorder_ink(edit self, ink: Ink, to: Size) -> ignorable Bool { @shelf.reorder(ink, to) }

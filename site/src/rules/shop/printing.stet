@@ -118,7 +118,10 @@ pub fn Shop.print(edit self, previewed: Run) -> Bool {
     every staged in @jobs.all { staged.stage != :on_sheet }
   }
 
-  if previewed != @preview() or obstacle_to(previewed, @books.cash) is not none { return false }
+  if previewed != @preview() or refusal_to_print(previewed, @books.cash) is not none {
+    return false
+  }
+
   prove previewed.posters.all_distinct(poster => poster.job.id)
   @books.record(Entry {
     day: @day,

@@ -25,11 +25,21 @@ pub fn Shop.buy_ink(edit self, ink: Ink) -> ignorable Bool {
   true
 }
 
-pub fn Shop.can_sell(self, ink: Ink) -> Bool {
-  @shelf.owned.has(ink)
-    and not starting_inks.has(ink)
-    and not @diary.running.any(order => order.needs(ink))
-    and not @diary.proposals.any(order => order.needs(ink))
+pub type SaleRefusal =
+  | not_bought
+  | needed_by_order(StandingOrder)
+  | needed_by_proposal(StandingOrder)
+
+// Of those who need the can, this names the one who needs it longest. The order that was signed
+// last is the one that ends last.
+pub fn Shop.refusal_to_sell(self, ink: Ink) -> SaleRefusal? {
+  if not @shelf.owned.has(ink) or starting_inks.has(ink) { return :not_bought }
+  if @diary.running.last_where(order => order.needs(ink)) is some(order) {
+    return :needed_by_order(order)
+  }
+
+  proposal = try @diary.proposals.first_where(order => order.needs(ink))
+  :needed_by_proposal(proposal)
 }
 
 pub fn Shop.sell_ink(edit self, ink: Ink) -> ignorable Bool {
@@ -54,7 +64,7 @@ pub fn Shop.sell_ink(edit self, ink: Ink) -> ignorable Bool {
 
   claim identical(self, Shop { ..old self, shelf: @shelf, books: @books })
 
-  if not @can_sell(ink) { return false }
+  if @refusal_to_sell(ink) is not none { return false }
   @books.record_sale(ink.resale_price())
   @shelf.give_up(ink)
   true
