@@ -5,6 +5,7 @@ import widgets/toasts
 import widgets/tooltips
 import ./game
 import ./rules/ink { Ink }
+import ./saving
 import ./views/delivery { DeliveryDialog }
 import ./views/ledger { Ledger }
 import ./views/masthead { Masthead }
@@ -15,12 +16,12 @@ import ./views/wording { dollars }
 
 // A shop is never thrown away unless the player has said yes to that very question. The only other
 // ways to save are a move, which carries the same shop on, and putting back what a crash took.
-claim before game.start_over() { dialog.confirm(title: "Start a new shop?") returned true }
-claim never uses Storage.set except [game.start_over, game.play, game.restore]
+claim before saving.start_over() { dialog.confirm(title: "Start a new shop?") returned true }
+claim never uses Storage.set except [saving.start_over, saving.play, saving.restore]
 
 // It takes a yes to give up a day, to miss a job, to print a poster that will be rejected, or to
 // sell a can.
-claim before game.play(move) {
+claim before saving.play(move) {
   match move {
     :close_early(_) => dialog.confirm(title: "Close without printing?") returned true
     :print(run, end) => dialog.confirm(title: "Print it anyway?") returned true
@@ -55,7 +56,7 @@ view Page() {
       </tabs.Tabs>
     </Masthead>
     <main>
-      if game.has_lost_save {
+      if saving.has_lost_save {
         <p class="alert warning" role="alert">
           "Your saved shop couldn't be read, so this is a new one. Your first move will replace the old save."
         </p>

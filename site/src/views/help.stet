@@ -1,7 +1,6 @@
 // The rules, and the way to begin again.
 import icons { Icon }
 import widgets/dialog
-import ../game
 import ../rules/diary { most_standing_orders }
 import ../rules/ink { names }
 import ../rules/jobs { docket_size }
@@ -10,6 +9,7 @@ import ../rules/poster { Verdict }
 import ../rules/press { paper_price, pass_price, wash_price }
 import ../rules/rank { Rank }
 import ../rules/stars { stars_lost_when_broken, stars_lost_when_late }
+import ../saving
 
 pub view Help() {
   var is_open = false
@@ -24,7 +24,7 @@ pub view Help() {
       is_destructive: true,
     )
     if is_sure {
-      game.start_over()
+      saving.start_over()
       @is_open = false
     }
   }

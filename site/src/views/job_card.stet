@@ -2,6 +2,7 @@
 import ../art/artwork
 import ../art/picture { Picture }
 import ../game
+import ../hint_cache
 import ../rules/color { in_points }
 import ../rules/ink { Ink }
 import ../rules/job { Format, Job, last_reprint }
@@ -57,7 +58,7 @@ view Ticket(job: Job, timing: view(), notes: view(), children: view(), ...li) {
         timing()
       </p>
       <p class="tolerance">"Each color within " <b>{in_points(job.tolerance)}</b></p>
-      if game.hints.get(job.id) is some(hint) {
+      if hint_cache.hints.get(job.id) is some(hint) {
         <Hint hint={hint}/>
       } else {
         <p class="hint bad">"No run of your inks will do"</p>

@@ -3,6 +3,7 @@ import widgets/dialog
 import ../art/artwork { Artwork }
 import ../art/picture { Picture }
 import ../game
+import ../hint_cache
 import ../rules/ink { Ink, paper, starting_inks }
 import ../rules/job { Design, Pattern }
 import ../rules/move { SaleQuestion }
@@ -20,7 +21,7 @@ pub view Supplier() {
   </div>
   <ul class="bare wares">
     for ink in Ink.all.filter(ink => not starting_inks.has(ink)) {
-      <InkForSale ink={ink} wanted_by={game.hints.count((_, hint) => hint.has(ink))}/>
+      <InkForSale ink={ink} wanted_by={hint_cache.hints.count((_, hint) => hint.has(ink))}/>
     }
     <TwinPress/>
   </ul>
