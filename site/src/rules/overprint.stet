@@ -55,10 +55,6 @@ pub proof fn is_made_by_its_inks(some_inks: [Ink], inks: [Ink], prints: [Bool]) 
 pub fn overprints(inks: [Ink]) -> List<Overprint> {
   claim not result.is_empty()
   claim every made in result { made.color == stacked(made.inks) }
-  claim every made in result {
-    every ink in made.inks { inks.has(ink) }
-  }
-
   claim every made in result { is_drawn_from(made.inks, inks) }
   claim every prints: List<Bool> {
     any made in result { made.color == spot_color(inks, prints) }

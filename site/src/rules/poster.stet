@@ -24,23 +24,20 @@ pub fn Poster.new(job: Job, inks: [Ink]) -> Poster {
   claim result.job == job and result.inks == inks
 
   // Each color is really made by inks of this run, in the order of its passes.
-  claim every pair in result.matches {
-    pair.printed.color == stacked(pair.printed.inks)
-      and every ink in pair.printed.inks { inks.has(ink) }
-  }
-
+  claim every pair in result.matches { pair.printed.color == stacked(pair.printed.inks) }
   claim every pair in result.matches { is_drawn_from(pair.printed.inks, inks) }
-
-  claim every pair in result.matches {
-    overprints(inks).has(pair.printed)
-      and every made in overprints(inks) { pair.gap() <= gap_between(pair.wanted, made.color) }
-  }
 
   // No other choice of which inks to print there would have come closer.
   claim every pair in result.matches {
     every prints: List<Bool> {
       pair.gap() <= gap_between(pair.wanted, spot_color(inks, prints))
     }
+  }
+
+  // This says the same of the list of overprints, for the proof of `first_run_matches`.
+  claim every pair in result.matches {
+    overprints(inks).has(pair.printed)
+      and every made in overprints(inks) { pair.gap() <= gap_between(pair.wanted, made.color) }
   }
 
   choices = overprints(inks)

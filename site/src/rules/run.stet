@@ -7,6 +7,7 @@ import ./press { Bill, Layer, Press }
 pub data Run { inks: List<Ink>, layers: List<Layer>, posters: List<Poster>, bill: Bill }
 
 pub fn Run.new(jobs: [Job], inks: [Ink], press: Press) -> Run {
+  // The proof that a preview fits on one sheet needs this.
   claim result.posters.sum(poster => poster.job.format.cells())
     == jobs.sum(job => job.format.cells())
 

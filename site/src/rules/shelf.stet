@@ -32,6 +32,8 @@ pub fn Shelf.give_up(edit self, ink: Ink) {
   proved require not starting_inks.has(ink)
   claim @owned == (old @owned).filter(other => other != ink)
   claim @chosen == (old @chosen).filter(other => other != ink)
+
+  // This follows from the first claim, and is for the proof that no sale makes a shop richer.
   claim if (old @owned).has(ink) { @worth() + ink.price / 2 <= (old self).worth() }
 
   @owned.retain(other => other != ink)
