@@ -9,8 +9,9 @@ import {
 import { colorGrids, isNear } from "./support/pixels.mjs"
 import { tour } from "./support/tour.mjs"
 
-// A color that comes from the game can only reach the screen by a canvas, a style or a fill.
-const colored = "canvas, [style*=color], [fill^=rgb]"
+// A color that comes from the game can only reach the screen by a canvas, a style or a fill. Its
+// fills are those that end in an opacity.
+const colored = "canvas, [style*=color], [fill$=ff]"
 
 // The dialog if one is open, and otherwise the whole page.
 const front = ":modal, :root:not(:has(:modal))"

@@ -2,8 +2,7 @@
 import ../rules/color { Color, rgb }
 import ../rules/ink { Ink }
 import ../rules/overprint { is_made_by_its_inks, spot_color }
-import ../rules/job { Design, Job, Palette }
-import ../rules/offers { opening_offers }
+import ../rules/job { Design, Format, Job, Palette }
 import ../rules/poster { Poster }
 import ./pattern { Point }
 
@@ -12,11 +11,11 @@ pub data Plate { color: Color, areas: List<Int>, slip: Point = Point { x: 0.0, y
 
 pub data Artwork { job: Job, plates: List<Plate> }
 
+// A spiral alone, with no lettering, in the circle that covers a poster of its format.
+pub data Disc { format: Format, design: Design, areas: Size, plates: List<Plate> }
+
 // The client's own picture, with a perfect ink for each color.
-pub fn as_ordered(job: Job) -> Artwork {
-  plates = List.filled_by(job.colors.size, area => Plate { color: job.colors[area], areas: [area] })
-  Artwork { job, plates }
-}
+pub fn as_ordered(job: Job) -> Artwork { Artwork { job, plates: perfect_plates(job.colors) } }
 
 // A plate for each ink of the run, in order. The painter really does print one over another.
 pub fn as_printed(poster: Poster) -> Artwork {
@@ -46,9 +45,17 @@ pub fn as_sketched(job: Job) -> Artwork {
   Artwork { job, plates: [Plate { color: rgb(218, 222, 232), areas: [darkest_area(job)] }] }
 }
 
-// A spiral that shows off some colors. It's drawn as a disc, so the rest of its job never shows.
-pub fn specimen(design: Design, colors: Palette) -> Artwork {
-  as_ordered(Job { ..opening_offers()[0], design, colors })
+// A spiral that shows off some colors. Its plates are in register, so any format would do.
+pub fn specimen(design: Design, colors: Palette) -> Disc {
+  Disc { format: :banner, design, areas: colors.size, plates: perfect_plates(colors) }
+}
+
+fn perfect_plates(colors: Palette) -> List<Plate> {
+  List.filled_by(colors.size, area => Plate { color: colors[area], areas: [area] })
+}
+
+pub fn Artwork.disc(self) -> Disc {
+  Disc { format: @job.format, design: @job.design, areas: @job.colors.size, plates: @plates }
 }
 
 pub fn Artwork.after_inks(self, count: Size) -> Artwork {

@@ -2,9 +2,9 @@
 import browser
 import ../rules/color { Color }
 import ../rules/ink { cover_percent }
-import ../rules/job { Format, Job }
+import ../rules/job { Design, Format, Job }
 import ../rules/sheet
-import ./artwork { Artwork, Plate, darkest_area }
+import ./artwork { Artwork, Disc, Plate, darkest_area }
 import ./pattern { tiles }
 
 // Lengths are in cell widths, and the pen is scaled to suit the canvas.
@@ -49,7 +49,7 @@ pub fn paint_paper(pen: CanvasRenderingContext2D, extent: Extent) {
 
 pub fn paint_poster(pen: CanvasRenderingContext2D, artwork: Artwork) {
   frame = window_of(artwork.job.format)
-  shapes = area_shapes(artwork.job)
+  shapes = area_shapes(artwork.job.design, artwork.job.colors.size)
   for plate in artwork.plates {
     pen.save()
     pen.translate(plate.slip.x, plate.slip.y)
@@ -60,10 +60,10 @@ pub fn paint_poster(pen: CanvasRenderingContext2D, artwork: Artwork) {
 }
 
 // The spiral alone, in the circle around a poster's window, so that it can be spun behind one.
-pub fn paint_disc(pen: CanvasRenderingContext2D, artwork: Artwork) {
-  reach = window_of(artwork.job.format).reach()
-  shapes = area_shapes(artwork.job)
-  for plate in artwork.plates {
+pub fn paint_disc(pen: CanvasRenderingContext2D, disc: Disc) {
+  reach = window_of(disc.format).reach()
+  shapes = area_shapes(disc.design, disc.areas)
+  for plate in disc.plates {
     pen.save()
     pen.translate(reach + plate.slip.x, reach + plate.slip.y)
     pen.scale(reach, reach)
@@ -89,7 +89,7 @@ fn lay_ink(pen: CanvasRenderingContext2D, color: Color, fill: fn()) {
   pen.fill_style = "rgb(255 255 255 / {cover_percent}%)"
   fill()
   pen.global_composite_operation = :multiply
-  pen.fill_style = color.css()
+  pen.fill_style = "{color.css()}"
   fill()
 }
 
@@ -111,10 +111,10 @@ fn paint_lettering(pen: CanvasRenderingContext2D, job: Job, color: Color) {
   pen.restore()
 }
 
-// A path for each of the job's colors.
-fn area_shapes(job: Job) -> List<Path2D> {
-  shapes = List.filled_by(job.colors.size, _ => Path2D())
-  for tile in tiles(job.design, job.colors.size) {
+// A path for each area.
+fn area_shapes(design: Design, areas: Size) -> List<Path2D> {
+  shapes = List.filled_by(areas, _ => Path2D())
+  for tile in tiles(design, areas) {
     shape = shapes[tile.area]
     shape.move_to(tile.outline[0].x, tile.outline[0].y)
     for point in tile.outline { shape.line_to(point.x, point.y) }

@@ -1,14 +1,14 @@
 // The canvases that show artwork.
 import browser
-import ./artwork { Artwork }
+import ./artwork { Artwork, Disc }
 import ./painter { Extent }
 
-pub type Scene = disc(Artwork) | poster(Artwork) | sheet(List<Artwork>)
+pub type Scene = disc(Disc) | poster(Artwork) | sheet(List<Artwork>)
 
 fn Scene.extent(self) -> Extent {
   match self {
-    :disc(artwork) => {
-      across = 2.0 * painter.window_of(artwork.job.format).reach()
+    :disc(disc) => {
+      across = 2.0 * painter.window_of(disc.format).reach()
       Extent { width: across, height: across }
     }
     :poster(artwork) => painter.poster_extent(artwork.job.format)
@@ -26,7 +26,7 @@ pub fn paint(canvas: HTMLCanvasElement, scene: Scene, pixels: Int) {
   pen.scale(scale, scale)
   painter.paint_paper(pen, extent)
   match scene {
-    :disc(artwork) => painter.paint_disc(pen, artwork)
+    :disc(disc) => painter.paint_disc(pen, disc)
     :poster(artwork) => painter.paint_poster(pen, artwork)
     :sheet(artworks) => painter.paint_sheet(pen, artworks)
   }

@@ -1,4 +1,5 @@
 // Colors, and how far apart two of them look.
+import colors
 import json { Json }
 
 pub type Channel = Int where 0 <= it <= 255
@@ -10,7 +11,8 @@ pub type Gap = Int where 0 <= it <= 2000
 
 pub fn rgb(red: Channel, green: Channel, blue: Channel) -> Color { Color { red, green, blue } }
 
-pub fn Color.css(self) -> Text { "rgb({@red} {@green} {@blue})" }
+// A style won't take a Text, so this gives Stet's own kind of color, which prints as CSS.
+pub fn Color.css(self) -> colors.Color { colors.rgb(u8(@red), u8(@green), u8(@blue)) }
 
 // The distance in Oklab, a space in which equal steps look about equally large.
 pub fn gap_between(one: Color, other: Color) -> Gap { one.oklab().gap_to(other.oklab()) }

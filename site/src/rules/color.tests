@@ -25,5 +25,6 @@ test "a color matches itself, and a gap is the same both ways" (one: Color, othe
   expect gap_between(one, other) == gap_between(other, one)
 }
 
+expect "{rgb(255, 84, 10).css()}" == "#ff540a"
 expect in_points(43) == "4.3"
 expect in_points(120) == "12.0"

@@ -6,7 +6,11 @@ test "yellow and blue make green, and a lighter one with yellow on top" {
 expect names([:yellow, :blue]) == "Yellow + Blue"
 
 test "the inks have the colors and prices that README.md gives" {
-  expect Ink.all.map(ink => "{ink.label} {ink.color.css()} ${ink.price}") == [
+  rows = Ink.all.map(ink => {
+    "{ink.label} rgb({ink.color.red} {ink.color.green} {ink.color.blue}) ${ink.price}"
+  })
+
+  expect rows == [
     "Yellow rgb(255 226 20) $0",
     "Pink rgb(255 84 168) $0",
     "Blue rgb(20 150 224) $0",

@@ -3,7 +3,6 @@ import json { Json }
 import ./books { Books, Entry }
 import ./diary { Diary }
 import ./ink { Ink, starting_inks }
-import ./job { Job }
 import ./job_ids { first_id, is_offer_id }
 import ./jobs { Jobs, StagedJob, docket_size }
 import ./museum { wins_the_game }

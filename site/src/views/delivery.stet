@@ -100,8 +100,7 @@ view Pass(run: Run, pass: Int) {
   <Picture class="wet" scene={after_passes(run, pass + 1)} pixels={1400} aria-hidden="true"/>
   <div class="drums">
     for layer in run.layers.filter(layer => layer.pass == pass) key layer.drum {
-      paint = layer.ink.color
-      <div style.background-color="rgb({paint.red} {paint.green} {paint.blue})"></div>
+      <div style.background-color="{layer.ink.color.css()}"></div>
     }
   </div>
 }

@@ -44,7 +44,7 @@ view Ticket(job: Job, timing: view(), notes: view(), children: view(), ...li) {
   <li class="slip job" ...>
     <div class="thumbnail">
       <Picture
-        scene={:disc(artwork.as_ordered(job))}
+        scene={:disc(artwork.as_ordered(job).disc())}
         pixels={240}
         role="img"
         aria-label="The {job.design.pattern.name} pattern that {job.client.label} wants"

@@ -1,6 +1,6 @@
 // Where profits are spent, on new inks and on the twin press, and where cans are sold back.
 import widgets/dialog
-import ../art/artwork { Artwork }
+import ../art/artwork { Disc }
 import ../art/picture { Picture }
 import ../game
 import ../hint_cache
@@ -105,7 +105,7 @@ action ask_to_sell(ink: Ink) {
 }
 
 // A spiral in the ink and two of its overprints, which stands on the shelf as an advertisement.
-fn sample_of(ink: Ink) -> Artwork {
+fn sample_of(ink: Ink) -> Disc {
   design = Design { pattern: Pattern.all[Int(ink) % Pattern.all.size], variation: Int(ink) }
   artwork.specimen(design, [ink.color, paper, ink.over(Ink.pink.color), ink.over(Ink.yellow.color)])
 }

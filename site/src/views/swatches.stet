@@ -3,11 +3,7 @@ import ../rules/color { Color }
 import ../rules/ink { Ink }
 
 pub view Swatch(color: Color, ...span) {
-  <span
-    class="swatch"
-    style.background-color="rgb({color.red} {color.green} {color.blue})"
-    ...
-  ></span>
+  <span class="swatch" style.background-color="{color.css()}" ...></span>
 }
 
 pub view InkName(ink: Ink) {
@@ -15,23 +11,14 @@ pub view InkName(ink: Ink) {
 }
 
 pub view Can(ink: Ink) {
-  live paint = ink.color
+  live paint = ink.color.css()
 
   <svg class="can" viewBox="0 0 40 44" aria-hidden="true">
     <path d="M3 9v27c0 9 34 9 34 0V9z" fill="#d5d7e2"/>
-    <path
-      d="M3 17v16c0 9 34 9 34 0V17c0 9-34 9-34 0z"
-      fill="rgb({@paint.red} {@paint.green} {@paint.blue})"
-    />
+    <path d="M3 17v16c0 9 34 9 34 0V17c0 9-34 9-34 0z" fill="{@paint}"/>
     <path d="M8 14v27l4 1V15z" fill="white" opacity="0.35"/>
     <ellipse cx="20" cy="9" rx="17" ry="7" fill="#9a9db3"/>
-    <ellipse
-      cx="20"
-      cy="9"
-      rx="14.5"
-      ry="5.2"
-      fill="rgb({@paint.red} {@paint.green} {@paint.blue})"
-    />
+    <ellipse cx="20" cy="9" rx="14.5" ry="5.2" fill="{@paint}"/>
   </svg>
 }
 

@@ -77,7 +77,7 @@ view Spinner(artwork: Artwork, is_spinning: Bool) {
         class.turning={is_spinning}
         style.width="{200.0 * @frame.reach() / @frame.width}%"
       >
-        <Picture id="disc" scene={:disc(artwork)} pixels={1600} aria-hidden="true"/>
+        <Picture id="disc" scene={:disc(artwork.disc())} pixels={1600} aria-hidden="true"/>
       </div>
     </div>
   </div>
