@@ -4,6 +4,7 @@ import ./playing {
   click_each, close_early, mesmo, open_saved, open_shop, open_with_windfall, plan, standing,
 }
 import ./rules/career { played_until }
+import ./rules/samples { courted_shop }
 
 with test_tabs
 
@@ -34,6 +35,22 @@ test "an accepted job is on the docket after a reload, and can be handed back th
   expect tab.texts(css("#docket .fee")) == ["$60"] and tab.count(css("#counter .job")) == 3
   tab.click("Hand back {mesmo}")
   expect tab.count(css("#docket .job")) == 0 and tab.count(css("#counter .job")) == 4
+}
+
+test "the keyboard's focus stays nearby when a button goes away" {
+  set_time_limit(2m)
+  shop = courted_shop()
+  client = shop.jobs.at(:offered)[0].client.label
+  tab = open_shop(shop)
+  for step in [
+    ("Accept {client}", "#counter"),
+    ("Hand back {client}", "#docket"),
+    ("Sign with {mesmo}", "#proposals"),
+  ] {
+    (button, section) = step
+    tab.press_in(button, "enter")
+    expect tab.is_focused(css(section))
+  }
 }
 
 test "a new shop is begun only after a yes" {

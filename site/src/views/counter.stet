@@ -7,6 +7,7 @@ import ./swatches { InkName }
 pub view Counter() {
   live offers = game.shop.jobs.at(:offered)
 
+  // With a tabindex, this catches the keyboard's focus when "Accept" leaves with its ticket.
   <section id="counter" tabindex="-1" aria-label="At the counter">
     <div class="heading">
       <h2>"At the counter"</h2>

@@ -1,18 +1,32 @@
-/* `--room` is the height that the window has left for the sheet's bed, after the title and "Skip". */
 .delivery {
-  --title-lines: 1;
-  --skip-and-margins: 130px;
-  --room: max(130px, 100dvh - var(--skip-and-margins) - var(--title-lines) * 32px);
+  --outer-margin: 12px;
+  --border-thickness: 1px;
+  --block-padding: 18px;
+  --spread-margin: 12px;
+  --spread-gap: 18px;
+  --results-width: 310px;
   --bed-padding: 18px;
-  width: min(1120px, 100vw - 24px);
+  --title-lines: 1;
+  --title-line-height: 32px;
+
+  /* Stet's look makes a button this high on a touch screen. It also draws the dialog's border. */
+  --skip-height: 44px;
+
+  /* `--room` is the height that the window has left for the sheet's bed. The least room matters only
+     in a window under 320px high, where the dialog scrolls and the sheet stops shrinking. */
+  --edges: calc(2 * (var(--outer-margin) + var(--border-thickness) + var(--block-padding) + var(--spread-margin)));
+  --least-room: 130px;
+  --room: max(var(--least-room), 100dvh - var(--edges) - var(--skip-height) - var(--title-lines) * var(--title-line-height));
+
+  width: min(1120px, 100vw - 2 * var(--outer-margin));
   max-width: none;
-  max-height: calc(100dvh - 24px);
-  padding: 18px 20px;
+  max-height: calc(100dvh - 2 * var(--outer-margin));
+  padding: var(--block-padding) 20px;
   color: var(--ink);
 }
 
 h2 { font-size: 22px }
-.spread { display: grid; grid-template-columns: minmax(0, 1fr) 310px; align-items: start; gap: 18px; margin: 12px 0 }
+.spread { display: grid; grid-template-columns: minmax(0, 1fr) var(--results-width); align-items: start; gap: var(--spread-gap); margin: var(--spread-margin) 0 }
 
 /* The sheet is one and a half times as wide as it's high. */
 .bed {
@@ -25,7 +39,8 @@ h2 { font-size: 22px }
   transition: translate 0.4s;
 }
 
-.bed.centered { translate: 164px }
+/* While the results are hidden, the bed moves over by half of their space, to the dialog's middle. */
+.bed.centered { translate: calc((var(--results-width) + var(--spread-gap)) / 2) }
 .sheet { position: relative; box-shadow: 0 3px 12px rgb(0 0 0 / 50%) }
 
 /* Both animations end a little before `pass_time` does. */
@@ -58,7 +73,7 @@ footer p { flex: 1 1 240px; font-size: 15px }
 footer b { padding: 2px 6px; background: var(--yellow) }
 
 @media (max-width: 800px), (max-height: 500px) {
-  .delivery { --skip-and-margins: 118px; --bed-padding: 8px; padding: 12px }
+  .delivery { --block-padding: 12px; --bed-padding: 8px; padding-inline: 12px }
 }
 
 @media (max-width: 480px) {

@@ -7,6 +7,7 @@ pub view Docket() {
   live docket = game.shop.jobs.docket()
   live held = game.shop.diary.running.size
 
+  // With a tabindex, this catches the keyboard's focus when "Hand back" leaves with its ticket.
   <section id="docket" tabindex="-1" aria-label="Your docket">
     <div class="heading">
       <h2>"Your docket"</h2>

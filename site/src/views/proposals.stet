@@ -8,6 +8,7 @@ import ./job_card { StandingOrderCard }
 
 pub view Proposals() {
   if not game.shop.diary.proposals.is_empty() {
+    // With a tabindex, this catches the keyboard's focus when "Sign" leaves with its ticket.
     <section id="proposals" tabindex="-1" aria-label="Proposals">
       <div class="heading">
         <h2>"Proposals"</h2>

@@ -30,6 +30,7 @@ pub view Supplier() {
 view InkForSale(ink: Ink, wanted_by: Int) {
   live owned = game.shop.shelf.owned
 
+  // With a tabindex, this catches the keyboard's focus when "Buy" and "Sell" replace each other.
   <li id={ink.name} tabindex="-1" class="slip ware">
     <div class="sample">
       <Picture scene={:disc(sample_of(ink))} pixels={360} aria-hidden="true"/>
