@@ -3,7 +3,7 @@ import ./ink { starting_inks }
 import ./offers { Town }
 import ./overprint { overprints }
 import ./poster { Poster }
-import ./samples { all_runs, ballet_job, outlay, hint_for, sample_job }
+import ./samples { all_runs, ballet_job, hint_for, outlay, sample_job }
 
 // Orange is 8.1 points from yellow over pink.
 test "a hint takes two inks from the shelf before one new can" {

@@ -33,6 +33,8 @@ pub fn DayEnd.by_printing(shop: Shop) -> DayEnd {
 
   printed = shop.preview().posters
   missed = shop.jobs.at(:accepted).filter(job => job.due_on <= shop.day)
+
+  // The proof needs to be told that these are the jobs that the claim counts.
   prove missed.sum(job => cost_of_missing(job)) == shop.cost_of_missed_jobs(printed)
   DayEnd { day: shop.day, missed, star_change: star_change(shop.stars, printed, missed) }
 }
@@ -138,7 +140,7 @@ pub fn Move.apply(self, edit shop: Shop) -> Bool {
     }
     :buy_ink(ink) => shop.buy_ink(ink)
     :sell_ink(question) =>
-      return question == SaleQuestion(shop, question.ink) and shop.sell_ink(question.ink)
+      question == SaleQuestion(shop, question.ink) and shop.sell_ink(question.ink)
     :buy_twin_press => shop.buy_twin_press()
   }
 }

@@ -5,7 +5,7 @@ import random { Rng }
 import ./color { Color, gap_between, rgb }
 import ./job { Job }
 import ./poster { Poster }
-import ./samples { close_until, flyers, print_jobs, hint_for, sign_all, stocked_shop }
+import ./samples { close_until, flyers, hint_for, print_jobs, sign_all, stocked_shop }
 
 // `next` is the reprint that's to come, with the first poster's id until its day.
 data Contract { first_id: Int, first_run: List<Ink>, next: Job }

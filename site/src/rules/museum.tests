@@ -1,6 +1,6 @@
 // The mural, from its offer to the win.
 import ./ink { starting_inks }
-import ./samples { all_runs, outlay, print_jobs, hint_for, stocked_shop }
+import ./samples { all_runs, hint_for, outlay, print_jobs, stocked_shop }
 import ./shop { Shop }
 
 fn second_day(stars: Size) -> Shop {

@@ -1,7 +1,7 @@
+import ./job { Job }
 import ./samples { lay_out, lolly_job, mesmo_job, snails_job, stocked_shop, suds_job }
-import ./job
 
-fn first_day_with(jobs: [job.Job], inks: [Ink]) -> Shop {
+fn first_day_with(jobs: [Job], inks: [Ink]) -> Shop {
   var shop = Shop(7)
   lay_out(edit shop, jobs, inks)
   shop

@@ -81,6 +81,7 @@ fn Shop.turn_day(edit self, printed: [Poster]) {
   @begin_next_day()
 }
 
+// Settles today's stars, and drops the jobs and the standing orders that don't go on to tomorrow.
 fn Shop.end_day(edit self, printed: [Poster]) {
   proved require @could_have_printed(printed)
   claim @stars == (old self).stars_after(printed)
@@ -94,6 +95,7 @@ fn Shop.end_day(edit self, printed: [Poster]) {
   @diary.end_day(@day, printed)
 }
 
+// Brings the new day's offers, and then its reprints.
 fn Shop.begin_next_day(edit self) {
   proved require every staged in @jobs.all {
     staged.stage != :offered and not staged.job.is_reprint()
