@@ -44,7 +44,8 @@ you can spin one, compare it with what was ordered, or save it as a PNG.
 - **Offers.** Four offers come each day, and last that day. Each is due one to three days later, and
   can still be printed on the day that it's due.
 - **The fashion.** Two of a day's offers can be printed from your shelf, so an empty till doesn't
-  end the game. The others follow the inks in fashion, which the counter names from day 2 on.
+  end the game. The others follow the inks in fashion, which the counter names from day 2 on,
+  unless the docket is full.
 - **The docket** has six places, and accepting a job takes a free one. A job stays there until it's
   printed or handed back, or is missed at the end of the day that it's due.
 - **Handing back.** On the day of its offer, and no later, a job can be handed back for free, even
@@ -215,7 +216,7 @@ bold are the rules above.
 - The shop always owns the inks that printed a standing order's first poster. In the same order,
   they match each of a reprint's colors as well as that very color would. The run still has to be
   paid for, so a shop that's short of money can miss it.
-- The supplier follows **buying** and **selling**, and refuses just the **cans that are needed**.
+- The supplier follows **buying**, **selling** and the rule on **cans that are needed**.
   Trading never makes a shop richer, counting its cans at what they'd sell for.
 - **The books** always add up to the till. It's never negative, and only a run, a purchase or a sale
   touches it. A refused run or sale changes nothing.
@@ -225,14 +226,15 @@ bold are the rules above.
   free to sell if nothing has been sold meanwhile. Shops are told apart by a random number out of a
   billion.
 
-The rest are proved of Stet's experimental model of a page, which leaves out two tabs that save
+The next four rest on Stet's experimental model of a page. They don't cover two tabs that save
 within a few milliseconds of each other.
 
 - The page keeps to **asking first**, and a sale's question names the ink and the sum. A shop is
   replaced with no yes only after **a bad save**, or by a backup.
 - No move takes back a day, a run, the twin press or a win, and only selling a can takes it away.
 - Whatever another tab has done meanwhile, "Run the press" and "Close early" never end a different
-  day, print a different run or miss more jobs than when they were pressed.
+  day, print a different run or miss more jobs than when they were pressed. That the warning lists
+  those jobs is only tested.
 - A saved PNG is painted from the poster as printed, and not as ordered.
 
 ## What's only tested
@@ -253,6 +255,7 @@ within a few milliseconds of each other.
 - Random games compare every move with a plain model of the rules. Only tests cover picking inks and
   putting them in order, which hint is given on a tie, and that a standing order pays **the bonus**
   just once in a whole game.
+- Every possible sheet is tried, to see that its posters never overlap.
 - An offer's client, fee and colors are tested, and so is **the fashion**. In those tests every
   offer can be printed with some inks, a shop with an empty till soon makes a profit, and a simple
   player wins six sample games in 14 to 59 days, without signing anything.

@@ -1,7 +1,8 @@
 import json
 import test_tabs { css, open_tab }
 import ./playing {
-  click_each, close_early, mesmo, open_saved, open_shop, open_with_windfall, plan, standing,
+  accept, bill, click_each, close_early, lolly, mesmo, open_saved, open_shop, open_with_windfall,
+  plan, standing,
 }
 import ./rules/career { played_until }
 import ./rules/samples { courted_shop }
@@ -17,6 +18,17 @@ test "the first day's tickets give each job's fee, terms and inks" {
   expect tab.texts(css("#counter .hint .ink-name"))
     == ["Yellow", "Blue", "Blue", "Yellow", "Yellow", "Pink", "Aqua"]
   expect tab.count(css("#counter .hint.bad")) == 1
+}
+
+test "README.md's first day goes as it says" {
+  tab = open_tab("/")
+  accept(tab, [mesmo, lolly])
+  click_each(tab, ["Put on sheet: {mesmo}", "Put on sheet: {lolly}"])
+  plan(tab, [], ["Yellow", "Pink", "Blue"])
+  expect tab.texts(css("#docket .stamp")) == ["Delighted", "Delighted"]
+  expect bill(tab) == ["−$15", "−$30", "−$54", "$193", "$94"]
+  click_each(tab, ["Run the press", "Skip", "Open for day 2"])
+  expect standing(tab) == ["2", "$154", "★ 4"] and tab.count(css("#proposals .job")) == 2
 }
 
 test "the counter names the fashion from the second day on" {
