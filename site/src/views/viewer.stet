@@ -84,7 +84,7 @@ view Spinner(artwork: Artwork, is_spinning: Bool) {
 }
 
 fn save(poster: Poster) {
-  // The file shows the real print, even while the order is on the screen.
+  // The file shows the real print, even while the screen shows the poster as ordered.
   claim before picture.paint(_, scene, _) { identical(scene, :poster(artwork.as_printed(poster))) }
 
   canvas = document.create_element("canvas")
